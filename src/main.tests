@@ -1,0 +1,28 @@
+// Tests of the whole server, which find each route by themselves.
+import server/access_test { Customer }
+import server/request_search
+import server/scenarios
+import ./scene { log_in, sign_up, with_server }
+
+with scenarios
+
+// The community shares everything, so a customer here is just a member and what they've done.
+fn set_up_customer(name: Str) -> Customer {
+  (admin, member, helper) = (log_in("admin"), sign_up(name), sign_up("{name}-helper"))
+  _ = admin.client.put("/moderators/{helper.id}", "")
+  _ = admin.add_topic("{name} narrow", admin.add_topic("{name} broad"))
+  Customer {
+    people: [member.client],
+    staff: [admin.client],
+    staff_only: ["/moderators/*", "POST /topics"],
+  }
+}
+
+test "members can't use the moderators' routes, and guests can't use the members'" {
+  set_time_limit(5m)
+  access_test.run(with_server, set_up_customer, [:shared("/*")])
+}
+
+test "no sequence of requests breaks a rule, panics or gets a 500" (seed: request_search.Seed) {
+  request_search.run(with_server, seed, set_up_customer)
+}

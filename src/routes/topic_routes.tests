@@ -1,0 +1,30 @@
+import server/scenarios
+import /src/scene { log_in, refusal, sign_up, with_server }
+
+with scenarios
+
+test "a topic needs a parent that exists, and a name of its own" {
+  with_server(() => {
+    admin = log_in("admin")
+    programming = admin.add_topic("编程")
+    _ = admin.add_topic("Java", programming)
+    expect refusal(admin.try_topic("Go", "nothing")) == (400, "unknown_topic")
+    expect refusal(admin.try_topic("Ｊａｖａ　")) == (409, "name_taken")
+    expect admin.try_topic("\u{3000}").status() == 400
+    expect admin.try_topic("长".repeat(50)).status() == 201
+    expect admin.try_topic("长".repeat(51)).status() == 400
+  })
+}
+
+test "only a moderator adds topics, and only an admin appoints one" {
+  with_server(() => {
+    (admin, lin, bo) = (log_in("admin"), sign_up("小林"), sign_up("bo"))
+    expect lin.try_topic("数学").status() == 403
+    expect admin.client.put("/moderators/{lin.id}", "").status() == 204
+    expect lin.try_topic("数学").status() == 201
+    expect lin.client.put("/moderators/{bo.id}", "").status() == 403
+    expect admin.client.put("/moderators/nobody", "").status() == 404
+    expect admin.client.delete("/moderators/{lin.id}").status() == 204
+    expect lin.try_topic("物理").status() == 403
+  })
+}

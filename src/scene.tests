@@ -1,0 +1,35 @@
+// The steps that scenes share. A scene runs the real server on a simulated network, disk and clock.
+import json
+import server/scenarios { Reply, TestClient, anonymous, as_user }
+import ./main
+
+pub fn with_server(scene: fn()) {
+  scenarios.run(main.main, settings: ["ADMIN_NAME=admin", "ADMIN_PASSWORD=admin password"], scene)
+}
+
+pub data Person { id: Text, client: TestClient }
+
+fn enter(path: Str, name: Str) -> Person {
+  login = json.object().put("name", name).put("password", "{name} password").finish()
+  reply = anonymous().post(path, login)
+  Person { id: reply.text_at("id"), client: as_user(name).with_login(reply) }
+}
+
+pub fn sign_up(name: Str) -> Person { enter("/join", name) }
+pub fn log_in(name: Str) -> Person { enter("/login", name) }
+
+// Returns the id of what a request created.
+pub fn created(reply: Reply) -> Text {
+  expect reply.status() == 201
+  reply.text_at("id")
+}
+
+pub fn refusal(reply: Reply) -> (Int, Text) { (reply.status(), reply.text_at("error")) }
+
+pub fn Person.try_topic(self, name: Str, parent: Str? = none) -> Reply {
+  @client.post("/topics", json.object().put("name", name).put("parent", parent).finish())
+}
+
+pub fn Person.add_topic(self, name: Str, parent: Str? = none) -> Text {
+  created(@try_topic(name, parent))
+}
