@@ -3,8 +3,10 @@ import error
 import unicode
 import server/store
 
+const max_name_chars = 50
+
 pub type TopicId = Text
-pub type Name = Text where it.char_count() <= 50 and not unicode.trim(it).is_empty()
+pub type Name = Text where it.char_count() <= max_name_chars and not unicode.trim(it).is_empty()
 
 pub data Topic { name: Name, parent: TopicId? }
 pub data TopicIndexes { name: store.Index<Text> }
@@ -17,6 +19,28 @@ pub type Topics = store.Table<TopicId, Topic, store.InMemory, TopicIndexes>
 
 // Chinese keyboards often type full-width letters, so "Ｊａｖａ" has to be the same name as "java".
 fn name_key(name: Str) -> Text { unicode.name_key(unicode.nfkc(name)) }
+
+pub fn find_by_name(topics: Topics, name: Str) -> TopicId? {
+  if name.char_count() > max_name_chars { return none }
+  (id, _) = try topics.find(it => it.name, name_key(name))
+  id
+}
+
+// Returns the topic and then each broader one, up to its root.
+pub fn path(topics: Topics, id: TopicId) -> List<TopicId> {
+  var found = List<TopicId>(), next: TopicId? = id
+  while next.take() is some(current) {
+    next = stored(topics, current).parent
+    found.push(current)
+  }
+
+  found
+}
+
+// This is for an id that came from a stored row, and not from a client.
+pub fn stored(topics: Topics, id: TopicId) -> Topic {
+  topics.get(id) else panic("a topic is never removed")
+}
 
 pub fn add(edit topics: Topics, id: TopicId, topic: Topic) {
   if topic.parent is some(parent) and not topics.has(parent) {

@@ -1,19 +1,53 @@
 // The routes for the topic tree.
+import error
 import json { Json }
-import server/http { Created, Reply, Request, Response, Staff }
+import server/http { Created, Reply, Request, Response, SignedIn, Staff }
 import server/verbs { Verbs }
+import ./paging { Listing, Wanted }
 import /src/state { database }
-import /src/topics { Topic, TopicId }
+import /src/topics { Topic, TopicId, Topics }
 
-pub fn add_routes(edit router: http.Router<Text>) { router.write("POST /topics", create) }
+pub fn add_routes(edit router: http.Router<Text>) {
+  router.read("GET /topics", list)
+  router.read("GET /topics/:id", show)
+  router.read("GET /topics/named/:name*", show_by_name)
+  router.write("POST /topics", create)
+}
+
+// `broader` starts with the topic's parent, and ends with its root.
+data TopicView is Json { id: TopicId, name: Text, broader: List<TopicId> }
+
+fn view(tree: Topics, id: TopicId) -> TopicView {
+  path = topics.path(tree, id)
+  TopicView { id, name: topics.stored(tree, id).name, broader: path[1..] }
+}
+
+fn list(_: SignedIn<Text>, request: Request, wanted: Wanted) -> Listing<TopicView> {
+  database.read(request, state => {
+    rows = state.topics.all()
+    paging.listing(rows.page(wanted.from, wanted.limit, (id, _) => view(state.topics, id)))
+  })
+}
+
+fn show(_: SignedIn<Text>, request: Request, id: Str) -> TopicView {
+  database.read(request, state => {
+    if not state.topics.has(id) { fail error.not_found() }
+    view(state.topics, id)
+  })
+}
+
+fn show_by_name(_: SignedIn<Text>, request: Request, name: http.WithSlashes) -> TopicView {
+  database.read(request, state => {
+    view(state.topics, error.found(topics.find_by_name(state.topics, name.text)))
+  })
+}
 
 data NewTopic is Json { name: topics.Name, parent: TopicId? }
-data TopicView is Json { id: TopicId, name: Text, parent: TopicId? }
 
 fn create(caller: Staff<Text>, request: Request, new: NewTopic) -> Response {
   database.write(request, caller, (state, tx) => {
     id = tx.new_id()
     topics.add(edit state.topics, id, Topic { name: new.name, parent: new.parent })
-    Created(TopicView { id, name: new.name, parent: new.parent }).respond()
+    Created(view(state.topics, id)).respond()
   })
 }

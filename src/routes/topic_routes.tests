@@ -28,3 +28,21 @@ test "only a moderator adds topics, and only an admin appoints one" {
     expect lin.try_topic("物理").status() == 403
   })
 }
+
+test "a topic is found by its id, by its name and in the list, with its broader topics" {
+  with_server(() => {
+    (admin, lin) = (log_in("admin"), sign_up("小林").client)
+    computing = admin.add_topic("计算机")
+    networks = admin.add_topic("网络", computing)
+    tcp = admin.add_topic("TCP/IP 协议", networks)
+
+    expect lin.get("/topics/{tcp}").json_at("broader") == json.encode([networks, computing])
+    expect lin.get("/topics/named/{"ｔｃｐ/ip 协议".percent_encode()}").text_at("id") == tcp
+    expect lin.get("/topics/nothing").status() == 404
+    expect lin.get("/topics/named/nothing").status() == 404
+
+    first = lin.get("/topics?limit=2")
+    expect first.int_at("items.size") == 2
+    expect lin.get("/topics?from={first.text_at("next")}").text_at("items.0.id") == tcp
+  })
+}
