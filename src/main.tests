@@ -10,8 +10,9 @@ with scenarios
 fn set_up_customer(name: Str) -> Customer {
   (admin, member, helper) = (log_in("admin"), sign_up(name), sign_up("{name}-helper"))
   _ = admin.client.put("/moderators/{helper.id}", "")
-  _ = admin.add_topic("{name} narrow", admin.add_topic("{name} broad"))
+  topic = admin.add_topic("{name} narrow", admin.add_topic("{name} broad"))
   _ = member.client.get("/topics/named/{name}%20broad")
+  _ = member.answer(member.ask([topic]))
   Customer {
     people: [member.client],
     staff: [admin.client],

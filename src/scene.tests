@@ -33,3 +33,18 @@ pub fn Person.try_topic(self, name: Str, parent: Str? = none) -> Reply {
 pub fn Person.add_topic(self, name: Str, parent: Str? = none) -> Text {
   created(@try_topic(name, parent))
 }
+
+pub fn Person.try_question(self, title: Str, body: Str, tags: [Text]) -> Reply {
+  question = json.object().put("title", title).put("body", body).put("tags", tags)
+  @client.post("/questions", question.finish())
+}
+
+pub fn Person.ask(self, tags: [Text]) -> Text {
+  created(@try_question("为什么？", "请解释。", tags))
+}
+
+pub fn Person.try_answer(self, question: Str) -> Reply {
+  @client.post("/questions/{question}/answers", `{"body":"因为……"}`)
+}
+
+pub fn Person.answer(self, question: Str) -> Text { created(@try_answer(question)) }

@@ -42,11 +42,15 @@ pub fn stored(topics: Topics, id: TopicId) -> Topic {
   topics.get(id) else panic("a topic is never removed")
 }
 
-pub fn add(edit topics: Topics, id: TopicId, topic: Topic) {
-  if topic.parent is some(parent) and not topics.has(parent) {
+// Refuses an id that a client sent in a request's body, unless it's a topic's.
+pub fn require_known(topics: Topics, id: TopicId) {
+  if not topics.has(id) {
     fail error.bad_request("there is no such topic", code: "unknown_topic")
   }
+}
 
+pub fn add(edit topics: Topics, id: TopicId, topic: Topic) {
+  if topic.parent is some(parent) { require_known(topics, parent) }
   if topics.has_conflict(id, topic) {
     fail error.conflict("a topic already has that name", code: "name_taken")
   }

@@ -1,0 +1,40 @@
+// Questions and their answers.
+import error
+import unicode
+import server/store
+import ./access { MemberId }
+import ./state { State }
+import ./topics { TopicId }
+
+pub type QuestionId = Text
+pub type AnswerId = Text
+pub type Title = Text where it.char_count() <= 150 and not unicode.trim(it).is_empty()
+pub type Body = Text where it.char_count() <= 20_000 and not unicode.trim(it).is_empty()
+pub type Tags = List<TopicId> where 1 <= it.size <= 5
+
+pub data Question { author: MemberId, title: Title, body: Body, tags: Tags, asked_at: Moment }
+pub data QuestionIndexes { author: store.Index<MemberId> }
+
+pub QuestionIndexes is store.Indexes<QuestionId, Question> {
+  fn add_keys(edit self, _id: QuestionId, question: Question) { @author.add(question.author) }
+}
+
+pub data Answer { question: QuestionId, author: MemberId, body: Body, answered_at: Moment }
+pub data AnswerIndexes { question: store.Index<QuestionId>, author: store.Index<MemberId> }
+
+pub AnswerIndexes is store.Indexes<AnswerId, Answer> {
+  fn add_keys(edit self, _id: AnswerId, answer: Answer) {
+    @question.add(answer.question)
+    @author.add(answer.author)
+  }
+}
+
+pub fn ask(edit state: State, id: QuestionId, question: Question) {
+  for tag in question.tags { topics.require_known(state.topics, tag) }
+  state.questions.insert(id, question)
+}
+
+pub fn add_answer(edit state: State, id: AnswerId, answer: Answer) {
+  if not state.questions.has(answer.question) { fail error.not_found() }
+  state.answers.insert(id, answer)
+}

@@ -1,0 +1,85 @@
+// The routes for questions and answers.
+import error
+import json { Json }
+import server/http { Created, Reply, Request, Response, SignedIn }
+import server/verbs { Verbs }
+import ./paging { Listing, Wanted }
+import /src/access { MemberId }
+import /src/questions { Answer, AnswerId, Body, Question, QuestionId, Tags, Title }
+import /src/state { database }
+import /src/topics { TopicId }
+
+pub fn add_routes(edit router: http.Router<Text>) {
+  router.read("GET /questions", list)
+  router.read("GET /questions/:id", show)
+  router.write("POST /questions", ask)
+  router.read("GET /questions/:id/answers", list_answers)
+  router.write("POST /questions/:id/answers", add_answer)
+}
+
+data QuestionView is Json {
+  id: QuestionId,
+  author: MemberId,
+  title: Text,
+  body: Text,
+  tags: List<TopicId>,
+  asked_at: Moment,
+}
+
+fn view(id: QuestionId, question: Question) -> QuestionView {
+  Question { author, title, body, tags, asked_at } = question
+  QuestionView { id, author, title, body, tags, asked_at }
+}
+
+fn list(_: SignedIn<Text>, request: Request, wanted: Wanted) -> Listing<QuestionView> {
+  database.read(request, state => {
+    newest_first = state.questions.all().reversed()
+    paging.listing(newest_first.page(wanted.from, wanted.limit, (id, row) => view(id, row)))
+  })
+}
+
+fn show(_: SignedIn<Text>, request: Request, id: Str) -> QuestionView {
+  database.read(request, state => view(id, error.found(state.questions.get(id))))
+}
+
+data NewQuestion is Json { title: Title, body: Body, tags: Tags }
+
+fn ask(caller: SignedIn<Text>, request: Request, new: NewQuestion) -> Response {
+  database.write(request, caller, (state, tx) => {
+    id = tx.new_id()
+    NewQuestion { title, body, tags } = new
+    question = Question { author: tx.user_id, title, body, tags, asked_at: tx.now }
+    questions.ask(edit state, id, question)
+    Created(view(id, question)).respond()
+  })
+}
+
+data AnswerView is Json { id: AnswerId, author: MemberId, body: Text, answered_at: Moment }
+
+fn answer_view(id: AnswerId, answer: Answer) -> AnswerView {
+  AnswerView { id, author: answer.author, body: answer.body, answered_at: answer.answered_at }
+}
+
+fn list_answers(
+  _: SignedIn<Text>,
+  request: Request,
+  id: Str,
+  wanted: Wanted,
+) -> Listing<AnswerView> {
+  database.read(request, state => {
+    if not state.questions.has(id) { fail error.not_found() }
+    rows = state.answers.all_with_key(it => it.question, id)
+    paging.listing(rows.page(wanted.from, wanted.limit, (key, row) => answer_view(key, row)))
+  })
+}
+
+data NewAnswer is Json { body: Body }
+
+fn add_answer(caller: SignedIn<Text>, request: Request, id: Str, new: NewAnswer) -> Response {
+  database.write(request, caller, (state, tx) => {
+    answer_id = tx.new_id()
+    answer = Answer { question: id, author: tx.user_id, body: new.body, answered_at: tx.now }
+    questions.add_answer(edit state, answer_id, answer)
+    Created(answer_view(answer_id, answer)).respond()
+  })
+}
