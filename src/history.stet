@@ -1,0 +1,20 @@
+// The order in which things happened, which every replay follows.
+import time
+
+// `sequence` numbers the events from 1. A sequence of 0 is the start of a day, when votes fade.
+pub data Stamp { day: Int, sequence: Int }
+pub Stamp is Ordered
+
+// The community is in China, where a day starts eight hours before it does in UTC.
+const china_offset = 8h
+
+fn day_of(moment: Moment) -> Int { time.date(moment + china_offset).day_number() }
+
+pub fn Stamp.date(self) -> time.Date { time.Date.from_day_number(@day) }
+
+// Returns the stamp for the event after this one. It's later even if the clock has been set back.
+pub fn Stamp.next(self, now: Moment) -> Stamp {
+  claim result.day >= @day and result.sequence > @sequence
+
+  Stamp { day: max(@day, day_of(now)), sequence: @sequence + 1 }
+}
