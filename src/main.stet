@@ -13,12 +13,14 @@ import ./access
 import ./routes/account_routes
 import ./routes/question_routes
 import ./routes/topic_routes
+import ./routes/vote_routes
 import ./state { database }
 
 fn add_routes(edit router: http.Router<Text>) {
   account_routes.add_routes(edit router)
   topic_routes.add_routes(edit router)
   question_routes.add_routes(edit router)
+  vote_routes.add_routes(edit router)
   router.health("/healthz", () => true)
 }
 

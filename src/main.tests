@@ -12,11 +12,15 @@ fn set_up_customer(name: Str) -> Customer {
   _ = admin.client.put("/moderators/{helper.id}", "")
   topic = admin.add_topic("{name} narrow", admin.add_topic("{name} broad"))
   _ = member.client.get("/topics/named/{name}%20broad")
-  _ = member.answer(member.ask([topic]))
+  question = member.ask([topic])
+  _ = member.up_vote(helper.answer(question))
+  _ = helper.up_vote(member.answer(question))
   Customer {
     people: [member.client],
     staff: [admin.client],
-    staff_only: ["/moderators/*", "POST /topics"],
+    staff_only: [
+      "/moderators/*", "POST /topics", "/members/:id/votes-cast", "/members/:id/votes-received",
+    ],
   }
 }
 

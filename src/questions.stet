@@ -29,6 +29,11 @@ pub AnswerIndexes is store.Indexes<AnswerId, Answer> {
   }
 }
 
+// This is for an id that came from a stored row, and not from a client.
+pub fn stored(state: State, id: QuestionId) -> Question {
+  state.questions.get(id) else panic("a question is never removed")
+}
+
 pub fn ask(edit state: State, id: QuestionId, question: Question) {
   for tag in question.tags { topics.require_known(state.topics, tag) }
   state.questions.insert(id, question)

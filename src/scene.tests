@@ -48,3 +48,9 @@ pub fn Person.try_answer(self, question: Str) -> Reply {
 }
 
 pub fn Person.answer(self, question: Str) -> Text { created(@try_answer(question)) }
+
+pub fn Person.try_vote(self, answer: Str, direction: Str) -> Reply {
+  @client.post("/answers/{answer}/votes", json.object().put("direction", direction).finish())
+}
+
+pub fn Person.up_vote(self, answer: Str) -> Text { created(@try_vote(answer, "up")) }

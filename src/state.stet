@@ -2,27 +2,38 @@
 import server/saved_state { Tx }
 import server/store
 import ./access
+import ./history { Stamp }
 import ./questions { Answer, AnswerId, AnswerIndexes, Question, QuestionId, QuestionIndexes }
 import ./topics { Topics }
+import ./votes { Vote, VoteIndexes, VoteKey }
 
 const max_posts_per_member = 20_000
+const max_votes_per_member = 200_000
 
 pub data State {
   topics: Topics = store.Table(),
   questions: store.Table<QuestionId, Question, store.InMemory, QuestionIndexes> = store.Table(),
   answers: store.Table<AnswerId, Answer, store.InMemory, AnswerIndexes> = store.Table(),
+  votes: store.Table<VoteKey, Vote, store.InMemory, VoteIndexes> = store.Table(),
+  latest: Stamp = Stamp { day: 0, sequence: 0 },
 }
 
 pub State is store.Tables
 
 pub const database = saved_state.Database<State>.new()
 
+// Gives an event its place in the history.
+pub fn State.new_stamp(edit self, now: Moment) -> Stamp {
+  @latest = @latest.next(now)
+  @latest
+}
+
 pub State is saved_state.Stored {
   keeps_members = true
 
   fn rules(before: State, after: State, edit tx: Tx) {
     // A new table won't compile until it's listed here.
-    State { topics, questions, answers } = after
+    State { topics, questions, answers, votes, latest: _ } = after
 
     by_moderator = topics.all_changes(before.topics, (_, _, _) => access.is_by_moderator(tx))
     tx.guard_rule("only a moderator changes the topic tree", by_moderator)
@@ -37,6 +48,21 @@ pub State is saved_state.Stored {
       "a member's posts are within the quota",
       post_count <= max_posts_per_member,
       message: "You have posted too much.",
+    )
+
+    fair_votes = votes.all_changes(before.votes, ((author, _), old_vote, new_vote) => {
+      old_vote is none
+        and new_vote is some(vote)
+        and vote.voter == tx.user_id
+        and vote.voter != author
+    })
+
+    tx.guard_rule("a vote is the voter's own, is for someone else and never changes", fair_votes)
+
+    tx.guard_rule(
+      "a member's votes are within the quota",
+      votes.count_by(it => it.voter, tx.user_id) <= max_votes_per_member,
+      message: "You have voted too much.",
     )
   }
 }

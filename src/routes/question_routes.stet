@@ -6,8 +6,9 @@ import server/verbs { Verbs }
 import ./paging { Listing, Wanted }
 import /src/access { MemberId }
 import /src/questions { Answer, AnswerId, Body, Question, QuestionId, Tags, Title }
-import /src/state { database }
+import /src/state { database, State }
 import /src/topics { TopicId }
+import /src/votes
 
 pub fn add_routes(edit router: http.Router<Text>) {
   router.read("GET /questions", list)
@@ -54,10 +55,19 @@ fn ask(caller: SignedIn<Text>, request: Request, new: NewQuestion) -> Response {
   })
 }
 
-data AnswerView is Json { id: AnswerId, author: MemberId, body: Text, answered_at: Moment }
+data AnswerView is Json {
+  id: AnswerId,
+  author: MemberId,
+  body: Text,
+  answered_at: Moment,
+  up_votes: Int,
+  down_votes: Int,
+}
 
-fn answer_view(id: AnswerId, answer: Answer) -> AnswerView {
-  AnswerView { id, author: answer.author, body: answer.body, answered_at: answer.answered_at }
+fn answer_view(state: State, id: AnswerId, answer: Answer) -> AnswerView {
+  Answer { author, body, answered_at, .. } = answer
+  (up_votes, down_votes) = (votes.tally(state, id, :up), votes.tally(state, id, :down))
+  AnswerView { id, author, body, answered_at, up_votes, down_votes }
 }
 
 fn list_answers(
@@ -69,7 +79,7 @@ fn list_answers(
   database.read(request, state => {
     if not state.questions.has(id) { fail error.not_found() }
     rows = state.answers.all_with_key(it => it.question, id)
-    paging.listing(rows.page(wanted.from, wanted.limit, (key, row) => answer_view(key, row)))
+    paging.listing(rows.page(wanted.from, wanted.limit, (key, row) => answer_view(state, key, row)))
   })
 }
 
@@ -80,6 +90,6 @@ fn add_answer(caller: SignedIn<Text>, request: Request, id: Str, new: NewAnswer)
     answer_id = tx.new_id()
     answer = Answer { question: id, author: tx.user_id, body: new.body, answered_at: tx.now }
     questions.add_answer(edit state, answer_id, answer)
-    Created(answer_view(answer_id, answer)).respond()
+    Created(answer_view(state, answer_id, answer)).respond()
   })
 }

@@ -1,0 +1,63 @@
+// Votes on answers. They're the history that every score is worked out from.
+import error
+import server/store
+import ./access { MemberId }
+import ./history { Stamp }
+import ./questions { AnswerId, Tags }
+import ./state { State }
+import ./worth { Direction }
+
+pub type VoteId = Text
+
+// The answer's author comes first, so that a member's votes are next to each other, in order.
+pub type VoteKey = (MemberId, Stamp)
+
+pub data Vote {
+  id: VoteId,
+  voter: MemberId,
+  answer: AnswerId,
+  direction: Direction,
+  tags: Tags,  // as they were when it was cast, so that an edit can't move reputation
+  cast_at: Moment,
+}
+
+pub data VoteIndexes {
+  ballot: store.Index<(MemberId, AnswerId)>,
+  tally: store.Index<(AnswerId, Text)>,
+  voter: store.Index<MemberId>,
+}
+
+pub VoteIndexes is store.Indexes<VoteKey, Vote> {
+  fn add_keys(edit self, _key: VoteKey, vote: Vote) {
+    @ballot.add_unique((vote.voter, vote.answer))
+    @tally.add((vote.answer, vote.direction.name))
+    @voter.add(vote.voter)
+  }
+}
+
+pub fn cast(
+  edit state: State,
+  id: VoteId,
+  voter: MemberId,
+  answer_id: AnswerId,
+  direction: Direction,
+  now: Moment,
+) {
+  answer = error.found(state.answers.get(answer_id))
+  if answer.author == voter {
+    fail error.forbidden("you can't vote on your own answer", code: "own_answer")
+  }
+
+  if state.votes.find(it => it.ballot, (voter, answer_id)) is not none {
+    fail error.conflict("you have already voted on this answer", code: "already_voted")
+  }
+
+  tags = questions.stored(state, answer.question).tags
+  vote = Vote { id, voter, answer: answer_id, direction, tags, cast_at: now }
+  stamp = state.new_stamp(now)
+  state.votes.insert((answer.author, stamp), vote)
+}
+
+pub fn tally(state: State, answer: AnswerId, direction: Direction) -> Int {
+  state.votes.count_by(it => it.tally, (answer, direction.name))
+}
