@@ -12,6 +12,7 @@ import server/saved_state
 import ./access
 import ./routes/account_routes
 import ./routes/question_routes
+import ./routes/reputation_routes
 import ./routes/topic_routes
 import ./routes/vote_routes
 import ./state { database }
@@ -21,6 +22,7 @@ fn add_routes(edit router: http.Router<Text>) {
   topic_routes.add_routes(edit router)
   question_routes.add_routes(edit router)
   vote_routes.add_routes(edit router)
+  reputation_routes.add_routes(edit router)
   router.health("/healthz", () => true)
 }
 

@@ -15,6 +15,7 @@ fn set_up_customer(name: Str) -> Customer {
   question = member.ask([topic])
   _ = member.up_vote(helper.answer(question))
   _ = helper.up_vote(member.answer(question))
+  _ = member.client.get("/members/{member.id}/topics/{topic}")
   Customer {
     people: [member.client],
     staff: [admin.client],

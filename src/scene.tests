@@ -54,3 +54,15 @@ pub fn Person.try_vote(self, answer: Str, direction: Str) -> Reply {
 }
 
 pub fn Person.up_vote(self, answer: Str) -> Text { created(@try_vote(answer, "up")) }
+
+// The voter gives an up vote, worth 10 points, to each of `count` new answers. Returns the votes.
+pub fn Person.praise(self, author: Person, tags: [Text], count: Size) -> List<Text> {
+  question = @ask(tags)
+  var votes = List<Text>()
+  for _ in 0..count { votes.push(@up_vote(author.answer(question))) }
+  votes
+}
+
+pub fn Person.standing(self, topic: Str) -> Reply { @client.get("/members/{@id}/topics/{topic}") }
+pub fn Person.score(self, topic: Str) -> Text { @standing(topic).json_at("score") }
+pub fn Person.privileges(self, topic: Str) -> Text { @standing(topic).json_at("privileges") }

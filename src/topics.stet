@@ -37,6 +37,10 @@ pub fn path(topics: Topics, id: TopicId) -> List<TopicId> {
   found
 }
 
+pub fn paths(topics: Topics, tags: [TopicId]) -> List<List<TopicId>> {
+  tags.map(tag => path(topics, tag))
+}
+
 // This is for an id that came from a stored row, and not from a client.
 pub fn stored(topics: Topics, id: TopicId) -> Topic {
   topics.get(id) else panic("a topic is never removed")

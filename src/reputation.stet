@@ -1,0 +1,85 @@
+// A member's standing in every topic. It's never stored, but replayed from the votes that they've
+// received each time that it's needed, so it can't disagree with the history.
+import ./access { MemberId }
+import ./history { Stamp }
+import ./privileges { Privilege }
+import ./standing { Standing }
+import ./state { State }
+import ./topics { TopicId }
+import ./worth { Direction, Weight, freshness }
+
+// What a replay needs to know of a vote.
+data Ballot { stamp: Stamp, direction: Direction, weights: Frozen<Map<TopicId, Weight>> }
+
+spec fn Ballot.worth(self, topic: TopicId, day: Int) -> Int {
+  @direction.points * (@weights.get(topic) else 0) * freshness(day - @stamp.day)
+}
+
+pub type Reputation { pub readonly standings: Map<TopicId, Standing> }
+
+spec fn Reputation.score_on(self, topic: TopicId, day: Int) -> Int {
+  if @standings.get(topic) is some(standing) { standing.score.on(day) } else { 0 }
+}
+
+pub fn Reputation.score(self, topic: TopicId) -> Int { @standings.get(topic)?.score.value else 0 }
+
+// A privilege in a topic also covers every narrower one. `paths` are those of a question's tags.
+pub fn Reputation.qualified(self, privilege: Privilege, paths: [List<TopicId>], at: Stamp) -> Bool {
+  paths.any(path => path.any(topic => {
+    @standings.get(topic) is some(standing) and standing.held(privilege, at)
+  }))
+}
+
+fn Reputation.count(edit self, ballot: Ballot, last_day: Int) {
+  require ballot.stamp.day <= last_day
+
+  claim every topic: TopicId {
+    @score_on(topic, last_day)
+      == (old self).score_on(topic, last_day) + ballot.worth(topic, last_day)
+  }
+
+  for topic, weight in ballot.weights {
+    invariant every other: TopicId {
+      @score_on(other, last_day)
+        == (old self).score_on(other, last_day)
+          + if _rest.has(other) { 0 } else { ballot.worth(other, last_day) }
+    }
+
+    edit standing = @standings.get_or_insert_by(topic, () => Standing(ballot.stamp.day))
+    standing.add_vote(ballot.stamp, ballot.direction.points * weight)
+  }
+}
+
+// The ballots have to be in order, and none may be later than `day`.
+fn replay(ballots: [Ballot], day: Int) -> Reputation {
+  claim every topic: TopicId {
+    result.score(topic) == ballots.sum(ballot => ballot.worth(topic, day))
+  }
+
+  var reputation = Reputation { standings: Map() }
+  for done, ballot in ballots {
+    invariant every topic: TopicId {
+      reputation.score_on(topic, day) == ballots[..done].sum(each => each.worth(topic, day))
+    }
+
+    reputation.count(ballot, day)
+  }
+
+  for _, edit standing in reputation.standings { standing.fade_to(day) }
+  reputation
+}
+
+// Returns a member's reputation at a point in the history.
+pub fn of(state: State, member: MemberId, at: Stamp) -> Reputation {
+  var ballots = List<Ballot>(), known = Map<List<TopicId>, Frozen<Map<TopicId, Weight>>>()
+  for row in state.votes.all().under(member).through((member, at)) {
+    vote = row.value()
+    weights = known.get_or_insert_by(vote.tags, () => {
+      Frozen.of(worth.weights_by_topic(topics.paths(state.topics, vote.tags)))
+    })
+
+    ballots.push(Ballot { stamp: row.key().1, direction: vote.direction, weights })
+  }
+
+  replay(ballots, at.day)
+}
