@@ -11,6 +11,7 @@ import server/members
 import server/saved_state
 import ./access
 import ./routes/account_routes
+import ./routes/proposal_routes
 import ./routes/question_routes
 import ./routes/reputation_routes
 import ./routes/topic_routes
@@ -23,6 +24,7 @@ fn add_routes(edit router: http.Router<Text>) {
   question_routes.add_routes(edit router)
   vote_routes.add_routes(edit router)
   reputation_routes.add_routes(edit router)
+  proposal_routes.add_routes(edit router)
   router.health("/healthz", () => true)
 }
 

@@ -2,7 +2,7 @@
 import server/access_test { Customer }
 import server/request_search
 import server/scenarios
-import ./scene { log_in, sign_up, with_server }
+import ./scene { log_in, retitle, sign_up, with_server }
 
 with scenarios
 
@@ -16,6 +16,9 @@ fn set_up_customer(name: Str) -> Customer {
   _ = member.up_vote(helper.answer(question))
   _ = helper.up_vote(member.answer(question))
   _ = member.client.get("/members/{member.id}/topics/{topic}")
+  for editor in [member, helper] { _ = admin.praise(editor, [topic], 5) }
+  _ = helper.support(member.propose(question, retitle("{name} title")))
+  _ = member.propose(question, retitle("{name} other title"))
   Customer {
     people: [member.client],
     staff: [admin.client],

@@ -3,10 +3,11 @@ import ./history { Stamp }
 import ./worth { point }
 
 // A privilege is gained on reaching `gained_at` points, and lost on falling below `kept_at`.
-pub table Privilege | gained_at: Int | kept_at: Int {
-  editing           | 50             | 30
-  closing           | 100            | 60
-  reopening         | 150            | 90
+// Using it takes a `quorum` of members who hold it.
+pub table Privilege | gained_at: Int | kept_at: Int | quorum: Int {
+  editing           | 50             | 30           | 2
+  closing           | 100            | 60           | 3
+  reopening         | 150            | 90           | 3
 }
 
 pub data Change { stamp: Stamp, is_grant: Bool, score: Int }

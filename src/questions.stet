@@ -12,7 +12,16 @@ pub type Title = Text where it.char_count() <= 150 and not unicode.trim(it).is_e
 pub type Body = Text where it.char_count() <= 20_000 and not unicode.trim(it).is_empty()
 pub type Tags = List<TopicId> where 1 <= it.size <= 5
 
-pub data Question { author: MemberId, title: Title, body: Body, tags: Tags, asked_at: Moment }
+pub data Question {
+  author: MemberId,
+  title: Title,
+  body: Body,
+  tags: Tags,
+  asked_at: Moment,
+  is_closed: Bool = false,
+  revision: Int = 0,  // how many decisions have changed it
+}
+
 pub data QuestionIndexes { author: store.Index<MemberId> }
 
 pub QuestionIndexes is store.Indexes<QuestionId, Question> {
@@ -34,12 +43,18 @@ pub fn stored(state: State, id: QuestionId) -> Question {
   state.questions.get(id) else panic("a question is never removed")
 }
 
+pub fn require_open(question: Question) {
+  if question.is_closed {
+    fail error.conflict("the question is closed", code: "question_closed")
+  }
+}
+
 pub fn ask(edit state: State, id: QuestionId, question: Question) {
-  for tag in question.tags { topics.require_known(state.topics, tag) }
+  topics.require_all_known(state.topics, question.tags)
   state.questions.insert(id, question)
 }
 
 pub fn add_answer(edit state: State, id: AnswerId, answer: Answer) {
-  if not state.questions.has(answer.question) { fail error.not_found() }
+  require_open(error.found(state.questions.get(answer.question)))
   state.answers.insert(id, answer)
 }

@@ -66,3 +66,34 @@ pub fn Person.praise(self, author: Person, tags: [Text], count: Size) -> List<Te
 pub fn Person.standing(self, topic: Str) -> Reply { @client.get("/members/{@id}/topics/{topic}") }
 pub fn Person.score(self, topic: Str) -> Text { @standing(topic).json_at("score") }
 pub fn Person.privileges(self, topic: Str) -> Text { @standing(topic).json_at("privileges") }
+
+pub const close = `{"type":"close"}`
+pub const reopen = `{"type":"reopen"}`
+
+pub fn retitle(title: Str) -> Text {
+  json.object().put("type", "edit").put("title", title).finish()
+}
+
+pub fn Person.try_proposal(self, question: Str, action: Str) -> Reply {
+  @client.post("/questions/{question}/proposals", "\{\"reason\":\"理由\",\"action\":{action}}")
+}
+
+pub fn Person.propose(self, question: Str, action: Str) -> Text {
+  created(@try_proposal(question, action))
+}
+
+pub fn Person.try_support(self, proposal: Str) -> Reply {
+  @client.post("/proposals/{proposal}/support", "")
+}
+
+// Returns the proposal's status afterward.
+pub fn Person.support(self, proposal: Str) -> Text { @try_support(proposal).text_at("status") }
+
+pub data Expert { person: Person, votes: List<Text> }
+
+// Signs up a member, and gives them up votes in a topic.
+pub fn Person.make_expert(self, name: Str, topic: Text, vote_count: Size) -> Expert {
+  person = sign_up(name)
+  votes = @praise(person, [topic], vote_count)
+  Expert { person, votes }
+}

@@ -3,6 +3,7 @@ import server/saved_state { Tx }
 import server/store
 import ./access
 import ./history { Stamp }
+import ./proposals { Proposal, ProposalId, ProposalIndexes }
 import ./questions { Answer, AnswerId, AnswerIndexes, Question, QuestionId, QuestionIndexes }
 import ./topics { Topics }
 import ./votes { Vote, VoteIndexes, VoteKey }
@@ -15,6 +16,7 @@ pub data State {
   questions: store.Table<QuestionId, Question, store.InMemory, QuestionIndexes> = store.Table(),
   answers: store.Table<AnswerId, Answer, store.InMemory, AnswerIndexes> = store.Table(),
   votes: store.Table<VoteKey, Vote, store.InMemory, VoteIndexes> = store.Table(),
+  proposals: store.Table<ProposalId, Proposal, store.InMemory, ProposalIndexes> = store.Table(),
   latest: Stamp = Stamp { day: 0, sequence: 0 },
 }
 
@@ -33,7 +35,7 @@ pub State is saved_state.Stored {
 
   fn rules(before: State, after: State, edit tx: Tx) {
     // A new table won't compile until it's listed here.
-    State { topics, questions, answers, votes, latest: _ } = after
+    State { topics, questions, answers, votes, proposals, latest: _ } = after
 
     by_moderator = topics.all_changes(before.topics, (_, _, _) => access.is_by_moderator(tx))
     tx.guard_rule("only a moderator changes the topic tree", by_moderator)
@@ -44,6 +46,7 @@ pub State is saved_state.Stored {
 
     post_count = questions.count_by(it => it.author, tx.user_id)
       + answers.count_by(it => it.author, tx.user_id)
+      + proposals.count_by(it => it.proposer, tx.user_id)
     tx.guard_rule(
       "a member's posts are within the quota",
       post_count <= max_posts_per_member,
@@ -64,5 +67,18 @@ pub State is saved_state.Stored {
       votes.count_by(it => it.voter, tx.user_id) <= max_votes_per_member,
       message: "You have voted too much.",
     )
+
+    by_decision = questions.all_changes(before.questions, (id, old_question, new_question) => {
+      revision = old_question?.revision else return true
+      (_, proposal) = proposals.find(it => it.decided, (id, revision)) else return false
+      new_question?.revision == revision + 1
+        and proposal.decision is some(decision)
+        and proposal.is_carried_by(decision.qualified)
+    })
+
+    tx.guard_rule("a question changes only by a decision that has its quorum", by_decision)
+
+    decisions_stand = proposals.all_old_rows(before.proposals, it => it.decision is none)
+    tx.guard_rule("the record of a decision never changes", decisions_stand)
   }
 }

@@ -53,6 +53,10 @@ pub fn require_known(topics: Topics, id: TopicId) {
   }
 }
 
+pub fn require_all_known(topics: Topics, ids: [TopicId]) {
+  for id in ids { require_known(topics, id) }
+}
+
 pub fn add(edit topics: Topics, id: TopicId, topic: Topic) {
   if topic.parent is some(parent) { require_known(topics, parent) }
   if topics.has_conflict(id, topic) {

@@ -25,11 +25,12 @@ data QuestionView is Json {
   body: Text,
   tags: List<TopicId>,
   asked_at: Moment,
+  is_closed: Bool,
 }
 
 fn view(id: QuestionId, question: Question) -> QuestionView {
-  Question { author, title, body, tags, asked_at } = question
-  QuestionView { id, author, title, body, tags, asked_at }
+  Question { author, title, body, tags, asked_at, is_closed, .. } = question
+  QuestionView { id, author, title, body, tags, asked_at, is_closed }
 }
 
 fn list(_: SignedIn<Text>, request: Request, wanted: Wanted) -> Listing<QuestionView> {

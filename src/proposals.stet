@@ -1,0 +1,164 @@
+// Proposals to edit, close or reopen a question. One becomes a decision, and takes effect, as soon
+// as enough of its supporters hold the privilege that it needs.
+import error
+import json { Json }
+import unicode
+import server/store
+import ./access { MemberId }
+import ./history { Stamp }
+import ./privileges { Privilege }
+import ./questions { Body, Question, QuestionId, Tags, Title }
+import ./reputation
+import ./state { State }
+import ./topics
+
+pub type ProposalId = Text
+pub type Reason = Text where it.char_count() <= 500 and not unicode.trim(it).is_empty()
+
+// What's left out stays as it is.
+pub data Edit { title: Title?, body: Body?, tags: Tags? }
+
+pub type Action = revise(Edit) | close | reopen
+
+pub Action is Json {
+  tag = :member("type")
+  revise as "edit"
+}
+
+pub table privilege_for(action: Action) -> Privilege {
+  :revise(_) => :editing
+  :close     => :closing
+  :reopen    => :reopening
+}
+
+// `qualified` has the supporters who held the privilege at the moment of the decision.
+pub data Decision { stamp: Stamp, decided_at: Moment, qualified: Set<MemberId> }
+
+// `revision` and `tags` are the question's, from when this was proposed. The tags say whose subject
+// it is, so an edit can't bring in its own supporters by changing them.
+pub data Proposal {
+  question: QuestionId,
+  revision: Int,
+  tags: Tags,
+  proposer: MemberId,
+  action: Action,
+  reason: Reason,
+  supporters: Set<MemberId>,
+  decision: Decision?,
+}
+
+pub data ProposalIndexes {
+  question: store.Index<QuestionId>,
+  proposer: store.Index<MemberId>,
+  decided: store.Index<(QuestionId, Int)>,
+}
+
+pub ProposalIndexes is store.Indexes<ProposalId, Proposal> {
+  fn add_keys(edit self, _id: ProposalId, proposal: Proposal) {
+    @question.add(proposal.question)
+    @proposer.add(proposal.proposer)
+    if proposal.decision is not none { @decided.add_unique((proposal.question, proposal.revision)) }
+  }
+}
+
+pub fn Proposal.privilege(self) -> Privilege { privilege_for(@action) }
+
+pub fn Proposal.is_carried_by(self, qualified: Set<MemberId>) -> Bool {
+  qualified.size >= @privilege().quorum and @supporters.has_all(qualified)
+}
+
+// A proposal lapses when another changes the question, since its supporters never saw that version.
+pub type Status = pending | decided | lapsed
+
+pub fn status(state: State, proposal: Proposal) -> Status {
+  if proposal.decision is not none { return :decided }
+  is_current = questions.stored(state, proposal.question).revision == proposal.revision
+  if is_current { :pending } else { :lapsed }
+}
+
+// The proposer is its first supporter, and so needs the privilege too.
+pub fn propose(
+  edit state: State,
+  id: ProposalId,
+  proposer: MemberId,
+  question_id: QuestionId,
+  action: Action,
+  reason: Reason,
+  now: Moment,
+) {
+  question = error.found(state.questions.get(question_id))
+  require_possible(state, question, action)
+  state.proposals.insert(id, Proposal {
+    question: question_id,
+    revision: question.revision,
+    tags: question.tags,
+    proposer,
+    action,
+    reason,
+    supporters: Set(),
+    decision: none,
+  })
+
+  support(edit state, id, proposer, now)
+}
+
+fn require_possible(state: State, question: Question, action: Action) {
+  match action {
+    :revise(change) => {
+      if revised(question, change) == question {
+        fail error.bad_request("the edit changes nothing", code: "no_change")
+      }
+
+      if change.tags is some(tags) { topics.require_all_known(state.topics, tags) }
+    }
+    :close => questions.require_open(question)
+    :reopen => if not question.is_closed {
+      fail error.conflict("the question is open", code: "question_open")
+    }
+  }
+}
+
+fn revised(take question: Question, change: Edit) -> Question {
+  if change.title is some(title) { question.title = title }
+  if change.body is some(body) { question.body = body }
+  if change.tags is some(tags) { question.tags = tags }
+  question
+}
+
+// Every supporter is judged afresh, since an earlier one may have lost the privilege meanwhile.
+pub fn support(edit state: State, id: ProposalId, member: MemberId, now: Moment) {
+  var proposal = error.found(state.proposals.get(id))
+  if status(state, proposal) is not :pending {
+    fail error.conflict("the proposal has been decided or has lapsed", code: "not_pending")
+  }
+
+  stamp = state.new_stamp(now)
+  paths = topics.paths(state.topics, proposal.tags)
+  proposal.supporters.add(member)
+  qualified = proposal.supporters.filter(supporter => {
+    reputation.of(state, supporter, stamp).qualified(proposal.privilege(), paths, stamp)
+  })
+
+  if not qualified.has(member) {
+    fail error.forbidden("you don't hold that privilege in this subject", code: "not_qualified")
+  }
+
+  if proposal.is_carried_by(qualified) {
+    proposal.decision = Decision { stamp, decided_at: now, qualified }
+    carry_out(edit state, proposal)
+  }
+
+  state.proposals.put(id, proposal)
+}
+
+fn carry_out(edit state: State, proposal: Proposal) {
+  var question = questions.stored(state, proposal.question)
+  match proposal.action {
+    :revise(change) => question = revised(question, change)
+    :close => question.is_closed = true
+    :reopen => question.is_closed = false
+  }
+
+  question.revision += 1
+  state.questions.put(proposal.question, question)
+}

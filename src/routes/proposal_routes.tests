@@ -1,0 +1,101 @@
+import tasks
+import server/scenarios { day, move_clock }
+import /src/scene { Person, close, log_in, refusal, reopen, retitle, with_server }
+
+with scenarios
+
+fn experts(admin: Person, topic: Text, names: Str, vote_count: Size) -> List<Person> {
+  var people = List<Person>()
+  for name in names.words() {
+    people.push(admin.make_expert(name, topic, vote_count).person)
+  }
+
+  people
+}
+
+test "three members close a question, which then takes no answers until three reopen it" {
+  with_server(() => {
+    admin = log_in("admin")
+    math = admin.add_topic("数学")
+    question = admin.ask([admin.add_topic("代数", math)])
+    [an, bo, chen] = experts(admin, math, "an bo chen", 15) else panic("there are three")
+    expect refusal(an.try_proposal(question, reopen)) == (409, "question_open")
+
+    closing = an.propose(question, close)
+    expect [an, bo, bo, chen].map(it => it.support(closing))
+      == ["pending", "pending", "pending", "decided"]
+    expect refusal(an.try_support(closing)) == (409, "not_pending")
+    expect refusal(an.try_answer(question)) == (409, "question_closed")
+    expect refusal(an.try_proposal(question, close)) == (409, "question_closed")
+
+    reopening = bo.propose(question, reopen)
+    expect an.support(reopening) == "pending" and chen.support(reopening) == "decided"
+    expect an.try_answer(question).status() == 201
+  })
+}
+
+test "a privilege is good for just its own action and subject, and being a moderator isn't one" {
+  with_server(() => {
+    admin = log_in("admin")
+    math = admin.add_topic("数学")
+    algebra = admin.add_topic("代数", math)
+    an = admin.make_expert("an", algebra, 9).person
+    (narrow, broad) = (admin.ask([algebra]), admin.ask([math]))
+    expect refusal(an.try_proposal(narrow, close)) == (403, "not_qualified")
+    expect refusal(an.try_proposal(broad, retitle("新"))) == (403, "not_qualified")
+    expect an.try_proposal(broad, `{"type":"edit","tags":["ID"]}`.replace("ID", algebra)).status()
+      == 403
+    expect an.client.get("/questions/{broad}/proposals").int_at("items.size") == 0
+    expect refusal(an.try_proposal(narrow, `{"type":"edit"}`)) == (400, "no_change")
+    expect refusal(an.try_proposal(narrow, `{"type":"edit","tags":["x"]}`))
+      == (400, "unknown_topic")
+    expect refusal(admin.try_support(an.propose(narrow, retitle("新")))) == (403, "not_qualified")
+  })
+}
+
+test "a supporter whose privilege has faded no longer counts" {
+  with_server(() => {
+    math = log_in("admin").add_topic("数学")
+    an = log_in("admin").make_expert("an", math, 5).person
+    proposal = an.propose(an.ask([math]), retitle("新"))
+
+    move_clock(day * 300)
+    [bo, chen] = experts(log_in("admin"), math, "bo chen", 5) else panic("there are two")
+    expect bo.support(proposal) == "pending" and chen.support(proposal) == "decided"
+    expect bo.client.get("/proposals/{proposal}").json_at("decision.qualified")
+      == json.encode([bo.id, chen.id])
+  })
+}
+
+test "a new tag gets the votes that are cast after the edit, and not the earlier ones" {
+  with_server(() => {
+    admin = log_in("admin")
+    (math, physics) = (admin.add_topic("数学"), admin.add_topic("物理"))
+    [an, bo] = experts(admin, math, "an bo", 5) else panic("there are two")
+    question = admin.ask([math])
+    answer = admin.answer(question)
+    _ = an.up_vote(answer)
+    retag = `{"type":"edit","tags":["ID"]}`.replace("ID", physics)
+    expect bo.support(an.propose(question, retag)) == "decided"
+    _ = bo.up_vote(answer)
+    expect admin.score(math) == "10.00" and admin.score(physics) == "10.00"
+  })
+}
+
+test "when two edits get their last support at once, one takes effect and the other lapses" {
+  with_server(() => {
+    admin = log_in("admin")
+    math = admin.add_topic("数学")
+    [an, bo] = experts(admin, math, "an bo", 5) else panic("there are two")
+    question = admin.ask([math])
+    (people, titles) = ([an, bo], ["甲", "乙"])
+    edits = [bo.propose(question, retitle(titles[0])), an.propose(question, retitle(titles[1]))]
+    statuses =
+      simulate(only: [], () => tasks.map_index(2, i => people[i].try_support(edits[i]).status()))
+
+    expect statuses.sorted() == [200, 409]
+    winner = if statuses[0] == 200 { 0 } else { 1 }
+    expect an.client.get("/questions/{question}").text_at("title") == titles[winner]
+    expect an.client.get("/proposals/{edits[1 - winner]}").text_at("status") == "lapsed"
+  })
+}
