@@ -11,6 +11,7 @@ import server/members
 import server/saved_state
 import ./access
 import ./routes/account_routes
+import ./routes/correction_routes
 import ./routes/proposal_routes
 import ./routes/question_routes
 import ./routes/reputation_routes
@@ -25,6 +26,7 @@ fn add_routes(edit router: http.Router<Text>) {
   vote_routes.add_routes(edit router)
   reputation_routes.add_routes(edit router)
   proposal_routes.add_routes(edit router)
+  correction_routes.add_routes(edit router)
   router.health("/healthz", () => true)
 }
 

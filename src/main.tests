@@ -13,7 +13,7 @@ fn set_up_customer(name: Str) -> Customer {
   topic = admin.add_topic("{name} narrow", admin.add_topic("{name} broad"))
   _ = member.client.get("/topics/named/{name}%20broad")
   question = member.ask([topic])
-  _ = member.up_vote(helper.answer(question))
+  _ = admin.strike(member.praise(helper, [topic], 2))
   _ = helper.up_vote(member.answer(question))
   _ = member.client.get("/members/{member.id}/topics/{topic}")
   for editor in [member, helper] { _ = admin.praise(editor, [topic], 5) }
@@ -23,7 +23,8 @@ fn set_up_customer(name: Str) -> Customer {
     people: [member.client],
     staff: [admin.client],
     staff_only: [
-      "/moderators/*", "POST /topics", "/members/:id/votes-cast", "/members/:id/votes-received",
+      "/moderators/*", "POST /topics", "/strikes/*", "/corrections/*", "/members/:id/votes-cast",
+      "/members/:id/votes-received",
     ],
   }
 }

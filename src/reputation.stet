@@ -9,11 +9,18 @@ import ./topics { TopicId }
 import ./worth { Direction, Weight, freshness }
 
 // What a replay needs to know of a vote.
-data Ballot { stamp: Stamp, direction: Direction, weights: Frozen<Map<TopicId, Weight>> }
+data Ballot {
+  stamp: Stamp,
+  direction: Direction,
+  weights: Frozen<Map<TopicId, Weight>>,
+  is_struck: Bool,
+}
 
 spec fn Ballot.worth(self, topic: TopicId, day: Int) -> Int {
   @direction.points * (@weights.get(topic) else 0) * freshness(day - @stamp.day)
 }
+
+spec fn unstruck(ballots: [Ballot]) -> [Ballot] { ballots.filter(ballot => not ballot.is_struck) }
 
 pub type Reputation { pub readonly standings: Map<TopicId, Standing> }
 
@@ -52,24 +59,26 @@ fn Reputation.count(edit self, ballot: Ballot, last_day: Int) {
 
 // The ballots have to be in order, and none may be later than `day`.
 fn replay(ballots: [Ballot], day: Int) -> Reputation {
+  // Every score is just what the other votes add up to, as if the struck ones had never been cast.
   claim every topic: TopicId {
-    result.score(topic) == ballots.sum(ballot => ballot.worth(topic, day))
+    result.score(topic) == unstruck(ballots).sum(ballot => ballot.worth(topic, day))
   }
 
   var reputation = Reputation { standings: Map() }
   for done, ballot in ballots {
     invariant every topic: TopicId {
-      reputation.score_on(topic, day) == ballots[..done].sum(each => each.worth(topic, day))
+      reputation.score_on(topic, day)
+        == unstruck(ballots[..done]).sum(each => each.worth(topic, day))
     }
 
-    reputation.count(ballot, day)
+    if not ballot.is_struck { reputation.count(ballot, day) }
   }
 
   for _, edit standing in reputation.standings { standing.fade_to(day) }
   reputation
 }
 
-// Returns a member's reputation at a point in the history.
+// Returns a member's reputation at a point in the history, with the corrections made by then.
 pub fn of(state: State, member: MemberId, at: Stamp) -> Reputation {
   var ballots = List<Ballot>(), known = Map<List<TopicId>, Frozen<Map<TopicId, Weight>>>()
   for row in state.votes.all().under(member).through((member, at)) {
@@ -78,7 +87,8 @@ pub fn of(state: State, member: MemberId, at: Stamp) -> Reputation {
       Frozen.of(worth.weights_by_topic(topics.paths(state.topics, vote.tags)))
     })
 
-    ballots.push(Ballot { stamp: row.key().1, direction: vote.direction, weights })
+    is_struck = vote.was_struck_by(at)
+    ballots.push(Ballot { stamp: row.key().1, direction: vote.direction, weights, is_struck })
   }
 
   replay(ballots, at.day)

@@ -97,3 +97,9 @@ pub fn Person.make_expert(self, name: Str, topic: Text, vote_count: Size) -> Exp
   votes = @praise(person, [topic], vote_count)
   Expert { person, votes }
 }
+
+pub fn Person.try_strike(self, votes: [Text]) -> Reply {
+  @client.post("/strikes", json.object().put("votes", votes).put("reason", "刷票").finish())
+}
+
+pub fn Person.strike(self, votes: [Text]) -> Text { created(@try_strike(votes)) }

@@ -2,6 +2,7 @@
 import server/saved_state { Tx }
 import server/store
 import ./access
+import ./corrections { Correction, CorrectionId }
 import ./history { Stamp }
 import ./proposals { Proposal, ProposalId, ProposalIndexes }
 import ./questions { Answer, AnswerId, AnswerIndexes, Question, QuestionId, QuestionIndexes }
@@ -17,6 +18,7 @@ pub data State {
   answers: store.Table<AnswerId, Answer, store.InMemory, AnswerIndexes> = store.Table(),
   votes: store.Table<VoteKey, Vote, store.InMemory, VoteIndexes> = store.Table(),
   proposals: store.Table<ProposalId, Proposal, store.InMemory, ProposalIndexes> = store.Table(),
+  corrections: store.Table<CorrectionId, Correction> = store.Table(),
   latest: Stamp = Stamp { day: 0, sequence: 0 },
 }
 
@@ -35,7 +37,7 @@ pub State is saved_state.Stored {
 
   fn rules(before: State, after: State, edit tx: Tx) {
     // A new table won't compile until it's listed here.
-    State { topics, questions, answers, votes, proposals, latest: _ } = after
+    State { topics, questions, answers, votes, proposals, corrections: _, latest: _ } = after
 
     by_moderator = topics.all_changes(before.topics, (_, _, _) => access.is_by_moderator(tx))
     tx.guard_rule("only a moderator changes the topic tree", by_moderator)
@@ -54,13 +56,20 @@ pub State is saved_state.Stored {
     )
 
     fair_votes = votes.all_changes(before.votes, ((author, _), old_vote, new_vote) => {
-      old_vote is none
-        and new_vote is some(vote)
-        and vote.voter == tx.user_id
-        and vote.voter != author
+      old_vote is not none
+        or new_vote is some(vote) and vote.voter == tx.user_id and vote.voter != author
     })
 
-    tx.guard_rule("a vote is the voter's own, is for someone else and never changes", fair_votes)
+    tx.guard_rule("a vote is the voter's own, and is for someone else", fair_votes)
+
+    only_struck = votes.all_changes(before.votes, (_, old_vote, new_vote) => {
+      standing = old_vote else return true
+      access.is_by_moderator(tx)
+        and new_vote is some(vote)
+        and Vote { ..vote, strike: none } == standing
+    })
+
+    tx.guard_rule("a vote changes only once, when a moderator strikes it", only_struck)
 
     tx.guard_rule(
       "a member's votes are within the quota",

@@ -2,6 +2,7 @@
 import error
 import server/store
 import ./access { MemberId }
+import ./corrections { CorrectionId }
 import ./history { Stamp }
 import ./questions { AnswerId, Tags }
 import ./state { State }
@@ -12,6 +13,9 @@ pub type VoteId = Text
 // The answer's author comes first, so that a member's votes are next to each other, in order.
 pub type VoteKey = (MemberId, Stamp)
 
+pub data Strike { correction: CorrectionId, stamp: Stamp }
+
+// A struck vote is kept, so that it can't be cast again.
 pub data Vote {
   id: VoteId,
   voter: MemberId,
@@ -19,9 +23,15 @@ pub data Vote {
   direction: Direction,
   tags: Tags,  // as they were when it was cast, so that an edit can't move reputation
   cast_at: Moment,
+  strike: Strike? = none,
+}
+
+pub fn Vote.was_struck_by(self, at: Stamp) -> Bool {
+  @strike is some(strike) and strike.stamp <= at
 }
 
 pub data VoteIndexes {
+  id: store.Index<VoteId>,
   ballot: store.Index<(MemberId, AnswerId)>,
   tally: store.Index<(AnswerId, Text)>,
   voter: store.Index<MemberId>,
@@ -29,8 +39,9 @@ pub data VoteIndexes {
 
 pub VoteIndexes is store.Indexes<VoteKey, Vote> {
   fn add_keys(edit self, _key: VoteKey, vote: Vote) {
+    @id.add_unique(vote.id)
     @ballot.add_unique((vote.voter, vote.answer))
-    @tally.add((vote.answer, vote.direction.name))
+    if vote.strike is none { @tally.add((vote.answer, vote.direction.name)) }
     @voter.add(vote.voter)
   }
 }

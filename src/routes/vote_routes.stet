@@ -4,6 +4,7 @@ import server/http { Created, Reply, Request, Response, SignedIn, Staff }
 import server/verbs { Verbs }
 import ./paging { Listing, Wanted }
 import /src/access { MemberId }
+import /src/corrections { CorrectionId }
 import /src/questions { AnswerId }
 import /src/state { database }
 import /src/votes { Vote, VoteId, VoteKey }
@@ -34,11 +35,20 @@ data VoteView is Json {
   answer: AnswerId,
   direction: Direction,
   cast_at: Moment,
+  struck_by: CorrectionId?,
 }
 
 fn view(key: VoteKey, vote: Vote) -> VoteView {
   Vote { id, voter, answer, direction, cast_at, .. } = vote
-  VoteView { id, voter, author: key.0, answer, direction, cast_at }
+  VoteView {
+    id,
+    voter,
+    author: key.0,
+    answer,
+    direction,
+    cast_at,
+    struck_by: vote.strike?.correction,
+  }
 }
 
 fn list_cast(_: Staff<Text>, request: Request, id: Str, wanted: Wanted) -> Listing<VoteView> {

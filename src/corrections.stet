@@ -1,0 +1,59 @@
+// The ways in which moderators correct the history. Nothing is erased: a correction has a stamp,
+// and applies to the whole past for anyone who looks back from that stamp or a later one.
+import error
+import ./access { MemberId }
+import ./history { Stamp }
+import ./proposals { Reason }
+import ./state { State }
+import ./votes { Strike, VoteId, VoteKey }
+
+pub type CorrectionId = Text
+
+// `authors` are those whose answers the votes were for.
+pub data StruckVotes { count: Int, authors: Set<MemberId> }
+pub type Effect = strike(StruckVotes)
+
+// Who is making a correction, and why.
+pub data Order { id: CorrectionId, moderator: MemberId, reason: Reason, now: Moment }
+
+pub data Correction {
+  stamp: Stamp,
+  moderator: MemberId,
+  reason: Reason,
+  made_at: Moment,
+  effect: Effect,
+}
+
+fn record(edit state: State, order: Order, stamp: Stamp, effect: Effect) {
+  Order { id, moderator, reason, now } = order
+  state.corrections.insert(id, Correction { stamp, moderator, reason, made_at: now, effect })
+}
+
+// A vote that's already struck is passed over, since two moderators' lists may overlap.
+pub fn strike_votes(edit state: State, order: Order, ids: [VoteId]) {
+  var keys = Set<VoteKey>()
+  for id in ids {
+    (key, vote) = state.votes.find(it => it.id, id)
+      else fail error.bad_request("there is no such vote", code: "unknown_vote")
+    if vote.strike is none { keys.add(key) }
+  }
+
+  strike(edit state, order, keys.keys())
+}
+
+fn strike(edit state: State, order: Order, keys: [VoteKey]) {
+  if keys.is_empty() {
+    fail error.conflict("none of those votes is left to strike", code: "nothing_to_strike")
+  }
+
+  stamp = state.new_stamp(order.now)
+  for key in keys {
+    was_found =
+      state.votes.update(key, vote => { vote.strike = Strike { correction: order.id, stamp } })
+
+    if not was_found { panic("a vote is never removed") }
+  }
+
+  authors = Set.of(keys.map(((author, _)) => author))
+  record(edit state, order, stamp, :strike(StruckVotes { count: keys.size, authors }))
+}

@@ -1,0 +1,76 @@
+// The routes by which moderators correct the history.
+import error
+import json { Json }
+import server/http { Created, Reply, Request, Response, Staff }
+import server/saved_state { Tx }
+import server/verbs { Verbs }
+import ./paging { Listing, Wanted }
+import /src/access { MemberId }
+import /src/corrections { Correction, CorrectionId, Order }
+import /src/proposals { Reason }
+import /src/state { database, State }
+import /src/votes { VoteId }
+
+pub fn add_routes(edit router: http.Router<Text>) {
+  router.read("GET /corrections", list)
+  router.read("GET /corrections/:id", show)
+  router.with(http.Options { cpu: 1s }, group => { group.write("POST /strikes", strike_votes) })
+}
+
+data StrikeView { vote_count: Int }
+type EffectView = strike(StrikeView)
+EffectView is Json { tag = :member("type") }
+
+data CorrectionView is Json {
+  id: CorrectionId,
+  moderator: MemberId,
+  reason: Text,
+  made_at: Moment,
+  effect: EffectView,
+}
+
+fn view(id: CorrectionId, correction: Correction) -> CorrectionView {
+  Correction { moderator, reason, made_at, .. } = correction
+  effect: EffectView = match correction.effect {
+    :strike(struck) => :strike(StrikeView { vote_count: struck.count })
+  }
+
+  CorrectionView { id, moderator, reason, made_at, effect }
+}
+
+fn find(state: State, id: CorrectionId) -> CorrectionView {
+  view(id, error.found(state.corrections.get(id)))
+}
+
+fn list(_: Staff<Text>, request: Request, wanted: Wanted) -> Listing<CorrectionView> {
+  database.read(request, state => {
+    newest_first = state.corrections.all().reversed()
+    paging.listing(newest_first.page(wanted.from, wanted.limit, (id, row) => view(id, row)))
+  })
+}
+
+fn show(_: Staff<Text>, request: Request, id: Str) -> CorrectionView {
+  database.read(request, state => find(state, id))
+}
+
+fn correct(
+  edit state: State,
+  edit tx: Tx,
+  reason: Reason,
+  make: fn(edit State, Order) fails error.Error,
+) -> Response {
+  id = tx.new_id()
+  make(edit state, Order { id, moderator: tx.user_id, reason, now: tx.now })
+  Created(find(state, id)).respond()
+}
+
+type VoteIds = List<VoteId> where 1 <= it.size <= 5_000
+data NewStrike is Json { votes: VoteIds, reason: Reason }
+
+fn strike_votes(caller: Staff<Text>, request: Request, new: NewStrike) -> Response {
+  database.write(request, caller, (state, tx) => {
+    correct(edit state, edit tx, new.reason, (draft, order) => {
+      corrections.strike_votes(edit draft, order, new.votes)
+    })
+  })
+}
