@@ -22,6 +22,12 @@ pub data Correction {
   reason: Reason,
   made_at: Moment,
   effect: Effect,
+  is_reviewed: Bool = false,
+}
+
+// This is for an id that came from a stored row or job, and not from a client.
+pub fn stored(state: State, id: CorrectionId) -> Correction {
+  state.corrections.get(id) else panic("a correction is never removed")
 }
 
 fn record(edit state: State, order: Order, stamp: Stamp, effect: Effect) {

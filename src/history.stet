@@ -18,3 +18,6 @@ pub fn Stamp.next(self, now: Moment) -> Stamp {
 
   Stamp { day: max(@day, day_of(now)), sequence: @sequence + 1 }
 }
+
+// Returns a stamp that's earlier than this event's, and no earlier than any event before it.
+pub fn Stamp.just_before(self) -> Stamp { Stamp { day: @day, sequence: @sequence - 1 } }

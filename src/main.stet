@@ -10,11 +10,13 @@ import server/http
 import server/members
 import server/saved_state
 import ./access
+import ./review_jobs
 import ./routes/account_routes
 import ./routes/correction_routes
 import ./routes/proposal_routes
 import ./routes/question_routes
 import ./routes/reputation_routes
+import ./routes/review_routes
 import ./routes/topic_routes
 import ./routes/vote_routes
 import ./state { database }
@@ -27,6 +29,8 @@ fn add_routes(edit router: http.Router<Text>) {
   reputation_routes.add_routes(edit router)
   proposal_routes.add_routes(edit router)
   correction_routes.add_routes(edit router)
+  review_routes.add_routes(edit router)
+  router.background(() => review_jobs.run())
   router.health("/healthz", () => true)
 }
 

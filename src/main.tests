@@ -16,15 +16,16 @@ fn set_up_customer(name: Str) -> Customer {
   _ = admin.strike(member.praise(helper, [topic], 2))
   _ = helper.up_vote(member.answer(question))
   _ = member.client.get("/members/{member.id}/topics/{topic}")
-  for editor in [member, helper] { _ = admin.praise(editor, [topic], 5) }
+  (_, votes) = (admin.praise(member, [topic], 5), admin.praise(helper, [topic], 5))
   _ = helper.support(member.propose(question, retitle("{name} title")))
   _ = member.propose(question, retitle("{name} other title"))
+  _ = admin.unsupported_after(admin.strike(votes))
   Customer {
     people: [member.client],
     staff: [admin.client],
     staff_only: [
-      "/moderators/*", "POST /topics", "/strikes/*", "/corrections/*", "/members/:id/votes-cast",
-      "/members/:id/votes-received",
+      "/moderators/*", "POST /topics", "/strikes/*", "/corrections/*", "/unsupported-decisions",
+      "/members/:id/votes-cast", "/members/:id/votes-received",
     ],
   }
 }

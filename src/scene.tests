@@ -1,6 +1,6 @@
 // The steps that scenes share. A scene runs the real server on a simulated network, disk and clock.
 import json
-import server/scenarios { Reply, TestClient, anonymous, as_user }
+import server/scenarios { Reply, TestClient, anonymous, as_user, becomes_true }
 import ./main
 
 pub fn with_server(scene: fn()) {
@@ -103,3 +103,18 @@ pub fn Person.try_strike(self, votes: [Text]) -> Reply {
 }
 
 pub fn Person.strike(self, votes: [Text]) -> Text { created(@try_strike(votes)) }
+
+fn proposals_in(listing: Reply) -> List<Text> {
+  List.filled_by(listing.int_at("items.size"), i => listing.text_at("items.{i}.proposal"))
+}
+
+// Waits for a correction's review, and returns the proposals that it lists.
+pub fn Person.unsupported_after(self, correction: Str) -> List<Text> {
+  path = "/corrections/{correction}/unsupported-decisions"
+  expect becomes_true(15m, () => @client.get(path).status() == 200)
+  proposals_in(@client.get(path))
+}
+
+pub fn Person.unsupported_now(self) -> List<Text> {
+  proposals_in(@client.get("/unsupported-decisions"))
+}

@@ -6,6 +6,7 @@ import ./corrections { Correction, CorrectionId }
 import ./history { Stamp }
 import ./proposals { Proposal, ProposalId, ProposalIndexes }
 import ./questions { Answer, AnswerId, AnswerIndexes, Question, QuestionId, QuestionIndexes }
+import ./review { Finding, FindingIndexes, FindingKey }
 import ./topics { Topics }
 import ./votes { Vote, VoteIndexes, VoteKey }
 
@@ -19,6 +20,7 @@ pub data State {
   votes: store.Table<VoteKey, Vote, store.InMemory, VoteIndexes> = store.Table(),
   proposals: store.Table<ProposalId, Proposal, store.InMemory, ProposalIndexes> = store.Table(),
   corrections: store.Table<CorrectionId, Correction> = store.Table(),
+  findings: store.Table<FindingKey, Finding, store.InMemory, FindingIndexes> = store.Table(),
   latest: Stamp = Stamp { day: 0, sequence: 0 },
 }
 
@@ -34,10 +36,12 @@ pub fn State.new_stamp(edit self, now: Moment) -> Stamp {
 
 pub State is saved_state.Stored {
   keeps_members = true
+  keeps_jobs = true
 
   fn rules(before: State, after: State, edit tx: Tx) {
     // A new table won't compile until it's listed here.
-    State { topics, questions, answers, votes, proposals, corrections: _, latest: _ } = after
+    State { topics, questions, answers, votes, proposals, corrections: _, findings: _, latest: _ } =
+      after
 
     by_moderator = topics.all_changes(before.topics, (_, _, _) => access.is_by_moderator(tx))
     tx.guard_rule("only a moderator changes the topic tree", by_moderator)

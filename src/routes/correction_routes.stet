@@ -8,6 +8,7 @@ import ./paging { Listing, Wanted }
 import /src/access { MemberId }
 import /src/corrections { Correction, CorrectionId, Order }
 import /src/proposals { Reason }
+import /src/review_jobs
 import /src/state { database, State }
 import /src/votes { VoteId }
 
@@ -27,15 +28,16 @@ data CorrectionView is Json {
   reason: Text,
   made_at: Moment,
   effect: EffectView,
+  is_reviewed: Bool,
 }
 
 fn view(id: CorrectionId, correction: Correction) -> CorrectionView {
-  Correction { moderator, reason, made_at, .. } = correction
+  Correction { moderator, reason, made_at, is_reviewed, .. } = correction
   effect: EffectView = match correction.effect {
     :strike(struck) => :strike(StrikeView { vote_count: struck.count })
   }
 
-  CorrectionView { id, moderator, reason, made_at, effect }
+  CorrectionView { id, moderator, reason, made_at, effect, is_reviewed }
 }
 
 fn find(state: State, id: CorrectionId) -> CorrectionView {
@@ -61,6 +63,7 @@ fn correct(
 ) -> Response {
   id = tx.new_id()
   make(edit state, Order { id, moderator: tx.user_id, reason, now: tx.now })
+  review_jobs.schedule(edit tx, id)
   Created(find(state, id)).respond()
 }
 

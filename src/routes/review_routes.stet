@@ -1,0 +1,69 @@
+// The lists of decisions that no longer had enough qualified supporters.
+import error
+import json { Json }
+import server/http { Request, Staff }
+import server/verbs { Verbs }
+import ./paging { Listing, Wanted }
+import /src/access { MemberId }
+import /src/corrections { CorrectionId }
+import /src/privileges { Privilege }
+import /src/proposals { ProposalId }
+import /src/questions { QuestionId }
+import /src/review { Finding }
+import /src/state { database, State }
+
+pub fn add_routes(edit router: http.Router<Text>) {
+  router.read("GET /corrections/:id/unsupported-decisions", list_for_correction)
+  router.read("GET /unsupported-decisions", list_current)
+}
+
+data FindingView is Json {
+  proposal: ProposalId,
+  question: QuestionId,
+  privilege: Privilege,
+  correction: CorrectionId,
+  quorum: Int,
+  qualified: List<MemberId>,
+  unqualified: List<MemberId>,
+}
+
+fn view(state: State, id: ProposalId, finding: Finding) -> FindingView {
+  proposal = state.proposals.get(id) else panic("a proposal is never removed")
+  FindingView {
+    proposal: id,
+    question: proposal.question,
+    privilege: proposal.privilege(),
+    correction: finding.correction,
+    quorum: proposal.privilege().quorum,
+    qualified: finding.qualified.keys(),
+    unqualified: proposal.supporters.difference(finding.qualified).keys(),
+  }
+}
+
+fn list_for_correction(
+  _: Staff<Text>,
+  request: Request,
+  id: Str,
+  wanted: Wanted,
+) -> Listing<FindingView> {
+  database.read(request, state => {
+    // Part of the list could be mistaken for all of it.
+    if not error.found(state.corrections.get(id)).is_reviewed {
+      fail error.conflict("the history is still being replayed", code: "review_running")
+    }
+
+    rows = state.findings.all_with_key(it => it.unsupported_after, id)
+    paging.listing(rows.page(wanted.from, wanted.limit, (key, row) => view(state, key.0, row)))
+  })
+}
+
+// A later correction can give a decision its support back, as when down votes are struck.
+fn list_current(_: Staff<Text>, request: Request, wanted: Wanted) -> Listing<FindingView> {
+  database.read(request, state => {
+    rows = state.findings.all_by(it => it.unsupported_after).reversed()
+    paging.listing(rows.page(wanted.from, wanted.limit, (key, row) => {
+      (latest, _) = try review.latest_finding(state, key.0)
+      if latest == key { view(state, key.0, row) } else { none }
+    }))
+  })
+}

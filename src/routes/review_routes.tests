@@ -1,0 +1,82 @@
+import tasks
+import server/scenarios { day, move_clock, wait }
+import /src/scene { Person, created, log_in, retitle, sign_up, with_server }
+
+with scenarios
+
+fn edit_together(first: Person, second: Person, topic: Text) -> Text {
+  proposal = first.propose(first.ask([topic]), retitle("新"))
+  expect second.support(proposal) == "decided"
+  proposal
+}
+
+test "a strike lists just the decisions that were short of support when they were made" {
+  with_server(() => {
+    admin = log_in("admin")
+    math = admin.add_topic("数学")
+    (an, bo) = (admin.make_expert("an", math, 5), admin.make_expert("bo", math, 6))
+    early = edit_together(an.person, bo.person, math)
+    _ = admin.praise(an.person, [math], 1)
+    _ = edit_together(an.person, bo.person, math)
+
+    // That they've since lost the privilege to age takes nothing from what they did with it.
+    move_clock(day * 1_000)
+    later = log_in("admin")
+    expect later.unsupported_after(later.strike([bo.votes[0]])).is_empty()
+    expect later.unsupported_after(later.strike([an.votes[0]])) == [early]
+
+    listed = later.client.get("/unsupported-decisions")
+    expect listed.json_at("items.0.qualified") == json.encode([bo.person.id])
+    expect listed.json_at("items.0.unqualified") == json.encode([an.person.id])
+    question = listed.text_at("items.0.question")
+    expect later.client.get("/questions/{question}").text_at("title") == "新"
+  })
+}
+
+test "striking a down vote can give a decision its support back" {
+  with_server(() => {
+    (admin, an) = (log_in("admin"), sign_up("an"))
+    math = admin.add_topic("数学")
+    down = created(admin.try_vote(an.answer(an.ask([math])), "down"))
+    ups = admin.praise(an, [math], 6)
+    decision = edit_together(an, admin.make_expert("bo", math, 5).person, math)
+
+    first = admin.strike([ups[0]])
+    expect admin.unsupported_after(first) == [decision] and admin.unsupported_now() == [decision]
+    expect admin.unsupported_after(admin.strike([down])).is_empty()
+    expect admin.unsupported_after(first) == [decision] and admin.unsupported_now().is_empty()
+  })
+}
+
+test "when a strike races the last support, the edit is either not made or listed" {
+  with_server(() => {
+    admin = log_in("admin")
+    math = admin.add_topic("数学")
+    (an, bo) = (admin.make_expert("an", math, 5), admin.make_expert("bo", math, 5).person)
+    proposal = an.person.propose(bo.ask([math]), retitle("新"))
+    (status, strike) = simulate(only: [], () => {
+      tasks.all(() => bo.support(proposal), () => admin.strike([an.votes[0]]))
+    })
+
+    expect admin.unsupported_after(strike).has(proposal) == (status == "decided")
+  })
+}
+
+test "whatever fails, a strike that's retried is made once and gets its review" {
+  with_server(() => {
+    admin = log_in("admin")
+    math = admin.add_topic("数学")
+    (an, bo) = (admin.make_expert("an", math, 5), admin.make_expert("bo", math, 5))
+    decision = edit_together(an.person, bo.person, math)
+    retrying = Person { id: admin.id, client: admin.client.with_header("idempotency-key", "k") }
+    reply = simulate(() => {
+      sent = retrying.try_strike(an.votes)
+      wait(2s)
+      sent
+    })
+
+    if reply.end is :status(201) { expect an.person.score(math) == "0.00" }
+    expect admin.unsupported_after(retrying.strike(an.votes)) == [decision]
+    expect admin.client.get("/corrections").int_at("items.size") == 1
+  })
+}
