@@ -5,13 +5,15 @@ import ./access { MemberId }
 import ./history { Stamp }
 import ./proposals { Reason }
 import ./state { State }
+import ./topics { TopicId }
 import ./votes { Strike, VoteId, VoteKey }
 
 pub type CorrectionId = Text
 
 // `authors` are those whose answers the votes were for.
 pub data StruckVotes { count: Int, authors: Set<MemberId> }
-pub type Effect = strike(StruckVotes)
+pub data MergedTopics { source: TopicId, target: TopicId }
+pub type Effect = strike(StruckVotes) | merge(MergedTopics)
 
 // Who is making a correction, and why.
 pub data Order { id: CorrectionId, moderator: MemberId, reason: Reason, now: Moment }
@@ -62,4 +64,10 @@ fn strike(edit state: State, order: Order, keys: [VoteKey]) {
 
   authors = Set.of(keys.map(((author, _)) => author))
   record(edit state, order, stamp, :strike(StruckVotes { count: keys.size, authors }))
+}
+
+pub fn merge_topics(edit state: State, order: Order, source: TopicId, target: TopicId) {
+  stamp = state.new_stamp(order.now)
+  topics.merge(edit state.topics, source, target, stamp)
+  record(edit state, order, stamp, :merge(MergedTopics { source, target }))
 }

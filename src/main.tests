@@ -20,12 +20,13 @@ fn set_up_customer(name: Str) -> Customer {
   _ = helper.support(member.propose(question, retitle("{name} title")))
   _ = member.propose(question, retitle("{name} other title"))
   _ = admin.unsupported_after(admin.strike(votes))
+  _ = admin.merge(admin.add_topic("{name} spare"), topic)
   Customer {
     people: [member.client],
     staff: [admin.client],
     staff_only: [
-      "/moderators/*", "POST /topics", "/strikes/*", "/corrections/*", "/unsupported-decisions",
-      "/members/:id/votes-cast", "/members/:id/votes-received",
+      "/moderators/*", "POST /topics", "/strikes/*", "/merges", "/corrections/*",
+      "/unsupported-decisions", "/members/:id/votes-cast", "/members/:id/votes-received",
     ],
   }
 }

@@ -133,7 +133,7 @@ pub fn support(edit state: State, id: ProposalId, member: MemberId, now: Moment)
   }
 
   stamp = state.new_stamp(now)
-  paths = topics.paths(state.topics, proposal.tags)
+  paths = topics.paths(state.topics, proposal.tags, stamp)
   proposal.supporters.add(member)
   qualified = proposal.supporters.filter(supporter => {
     reputation.of(state, supporter, stamp).qualified(proposal.privilege(), paths, stamp)

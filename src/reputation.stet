@@ -84,7 +84,7 @@ pub fn of(state: State, member: MemberId, at: Stamp) -> Reputation {
   for row in state.votes.all().under(member).through((member, at)) {
     vote = row.value()
     weights = known.get_or_insert_by(vote.tags, () => {
-      Frozen.of(worth.weights_by_topic(topics.paths(state.topics, vote.tags)))
+      Frozen.of(worth.weights_by_topic(topics.paths(state.topics, vote.tags, at)))
     })
 
     is_struck = vote.was_struck_by(at)

@@ -70,6 +70,7 @@ fn cases_for(state: State, correction: Correction, after: ProposalId?, limit: Si
 fn could_affect(correction: Correction, proposal: Proposal) -> Bool {
   match correction.effect {
     :strike(struck) => struck.authors.has_any(proposal.supporters)
+    :merge(_) => true
   }
 }
 
@@ -86,7 +87,7 @@ fn qualified_supporters(state: State, cases: [Case], hindsight: Stamp) -> List<S
     earned = reputation.of(state, member, hindsight)
     for i in supported {
       Case { proposal, decided, .. } = cases[i]
-      paths = topics.paths(state.topics, proposal.tags)
+      paths = topics.paths(state.topics, proposal.tags, hindsight)
       if earned.qualified(proposal.privilege(), paths, decided) { qualified[i].add(member) }
     }
   }

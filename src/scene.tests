@@ -104,6 +104,13 @@ pub fn Person.try_strike(self, votes: [Text]) -> Reply {
 
 pub fn Person.strike(self, votes: [Text]) -> Text { created(@try_strike(votes)) }
 
+pub fn Person.try_merge(self, source: Str, target: Str) -> Reply {
+  merge = json.object().put("source", source).put("target", target).put("reason", "同义")
+  @client.post("/merges", merge.finish())
+}
+
+pub fn Person.merge(self, source: Str, target: Str) -> Text { created(@try_merge(source, target)) }
+
 fn proposals_in(listing: Reply) -> List<Text> {
   List.filled_by(listing.int_at("items.size"), i => listing.text_at("items.{i}.proposal"))
 }

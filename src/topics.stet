@@ -1,14 +1,20 @@
-// The topic tree.
+// The topic tree. A merge rewrites no other row, so the tree can still be seen as it was before.
+// Functions that take a stamp see it with the merges that had been made by then.
 import error
 import unicode
 import server/store
+import ./history { Stamp }
 
 const max_name_chars = 50
 
 pub type TopicId = Text
 pub type Name = Text where it.char_count() <= max_name_chars and not unicode.trim(it).is_empty()
 
-pub data Topic { name: Name, parent: TopicId? }
+pub data Merge { into: TopicId, stamp: Stamp }
+
+// A merged topic keeps its id and its name, which then stand for the topic that it went into.
+pub data Topic { name: Name, parent: TopicId?, merge: Merge? = none }
+
 pub data TopicIndexes { name: store.Index<Text> }
 
 pub TopicIndexes is store.Indexes<TopicId, Topic> {
@@ -26,10 +32,18 @@ pub fn find_by_name(topics: Topics, name: Str) -> TopicId? {
   id
 }
 
+// Returns the topic that an id stands for.
+pub fn resolve(topics: Topics, id: TopicId, at: Stamp) -> TopicId {
+  var current = id
+  while stored(topics, current).merge is some(merge) and merge.stamp <= at { current = merge.into }
+  current
+}
+
 // Returns the topic and then each broader one, up to its root.
-pub fn path(topics: Topics, id: TopicId) -> List<TopicId> {
+pub fn path(topics: Topics, id: TopicId, at: Stamp) -> List<TopicId> {
   var found = List<TopicId>(), next: TopicId? = id
-  while next.take() is some(current) {
+  while next.take() is some(link) {
+    current = resolve(topics, link, at)
     next = stored(topics, current).parent
     found.push(current)
   }
@@ -37,8 +51,8 @@ pub fn path(topics: Topics, id: TopicId) -> List<TopicId> {
   found
 }
 
-pub fn paths(topics: Topics, tags: [TopicId]) -> List<List<TopicId>> {
-  tags.map(tag => path(topics, tag))
+pub fn paths(topics: Topics, tags: [TopicId], at: Stamp) -> List<List<TopicId>> {
+  tags.map(tag => path(topics, tag, at))
 }
 
 // This is for an id that came from a stored row, and not from a client.
@@ -64,4 +78,20 @@ pub fn add(edit topics: Topics, id: TopicId, topic: Topic) {
   }
 
   topics.insert(id, topic)
+}
+
+// The source's narrower topics move under the target, which stays where it is.
+pub fn merge(edit topics: Topics, source: TopicId, target: TopicId, stamp: Stamp) {
+  require_all_known(topics, [source, target])
+  if stored(topics, source).merge is not none {
+    fail error.conflict("that topic has already been merged", code: "already_merged")
+  }
+
+  // The target would become its own ancestor.
+  if path(topics, target, stamp).has(source) {
+    fail error.conflict("a topic can't be merged into itself or a narrower one", code: "cycle")
+  }
+
+  merged = Merge { into: resolve(topics, target, stamp), stamp }
+  topics.put(source, Topic { ..stored(topics, source), merge: merged })
 }

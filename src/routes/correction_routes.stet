@@ -10,16 +10,19 @@ import /src/corrections { Correction, CorrectionId, Order }
 import /src/proposals { Reason }
 import /src/review_jobs
 import /src/state { database, State }
+import /src/topics { TopicId }
 import /src/votes { VoteId }
 
 pub fn add_routes(edit router: http.Router<Text>) {
   router.read("GET /corrections", list)
   router.read("GET /corrections/:id", show)
+  router.write("POST /merges", merge_topics)
   router.with(http.Options { cpu: 1s }, group => { group.write("POST /strikes", strike_votes) })
 }
 
 data StrikeView { vote_count: Int }
-type EffectView = strike(StrikeView)
+data MergeView { source: TopicId, target: TopicId }
+type EffectView = strike(StrikeView) | merge(MergeView)
 EffectView is Json { tag = :member("type") }
 
 data CorrectionView is Json {
@@ -35,6 +38,7 @@ fn view(id: CorrectionId, correction: Correction) -> CorrectionView {
   Correction { moderator, reason, made_at, is_reviewed, .. } = correction
   effect: EffectView = match correction.effect {
     :strike(struck) => :strike(StrikeView { vote_count: struck.count })
+    :merge(merged) => :merge(MergeView { source: merged.source, target: merged.target })
   }
 
   CorrectionView { id, moderator, reason, made_at, effect, is_reviewed }
@@ -74,6 +78,16 @@ fn strike_votes(caller: Staff<Text>, request: Request, new: NewStrike) -> Respon
   database.write(request, caller, (state, tx) => {
     correct(edit state, edit tx, new.reason, (draft, order) => {
       corrections.strike_votes(edit draft, order, new.votes)
+    })
+  })
+}
+
+data NewMerge is Json { source: TopicId, target: TopicId, reason: Reason }
+
+fn merge_topics(caller: Staff<Text>, request: Request, new: NewMerge) -> Response {
+  database.write(request, caller, (state, tx) => {
+    correct(edit state, edit tx, new.reason, (draft, order) => {
+      corrections.merge_topics(edit draft, order, new.source, new.target)
     })
   })
 }

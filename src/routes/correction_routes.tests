@@ -1,3 +1,4 @@
+import tasks
 import server/scenarios { day, move_clock }
 import /src/scene { log_in, refusal, sign_up, with_server }
 
@@ -36,5 +37,47 @@ test "a vote is struck once, by a moderator, and can't be cast again" {
     expect admin.try_strike([vote, other]).int_at("effect.vote_count") == 1
     expect admin.client.get("/members/{bo.id}/votes-cast").text_at("items.0.struck_by") == strike
     expect admin.client.get("/corrections").text_at("items.1.id") == strike
+  })
+}
+
+test "merged topics count as if they had always been one, and a vote for both counts once" {
+  with_server(() => {
+    (admin, lin) = (log_in("admin"), sign_up("小林"))
+    (home, science) = (admin.add_topic("家电"), admin.add_topic("科学"))
+    (source, target) = (admin.add_topic("电脑", home), admin.add_topic("计算机", science))
+    laptops = admin.add_topic("笔记本", source)
+    _ = admin.praise(lin, [source, target], 3)
+    _ = admin.praise(lin, [laptops], 4)
+    question = lin.ask([source, target])
+    expect [source, target, home, science].map(it => lin.score(it))
+      == ["50.00", "30.00", "25.00", "15.00"]
+
+    _ = admin.merge(source, target)
+    expect [source, target, home, science].map(it => lin.score(it))
+      == ["50.00", "50.00", "0.00", "25.00"]
+    expect lin.privileges(target) == `["editing"]`
+    expect lin.client.get("/topics/{laptops}").json_at("broader") == json.encode([target, science])
+    expect lin.client.get("/topics/named/{"电脑".percent_encode()}").text_at("id") == target
+    expect lin.client.get("/questions/{question}").json_at("tags") == json.encode([target])
+    expect lin.client.get("/topics").int_at("items.size") == 4
+  })
+}
+
+test "no merge makes a cycle, even when two moderators merge both ways at once" {
+  with_server(() => {
+    admin = log_in("admin")
+    pair = [admin.add_topic("甲"), admin.add_topic("乙")]
+    child = admin.add_topic("丙", pair[0])
+    expect refusal(admin.try_merge(child, child)) == (409, "cycle")
+    expect refusal(admin.try_merge(pair[0], child)) == (409, "cycle")
+    expect refusal(admin.try_merge(child, "nothing")) == (400, "unknown_topic")
+
+    statuses = simulate(only: [], () => {
+      tasks.map_index(2, i => admin.try_merge(pair[i], pair[1 - i]).status())
+    })
+
+    expect statuses.sorted() == [201, 409]
+    expect pair.map(it => admin.try_merge(it, child).text_at("error")).sorted()
+      == ["already_merged", "cycle"]
   })
 }

@@ -28,20 +28,21 @@ data QuestionView is Json {
   is_closed: Bool,
 }
 
-fn view(id: QuestionId, question: Question) -> QuestionView {
-  Question { author, title, body, tags, asked_at, is_closed, .. } = question
+fn view(state: State, id: QuestionId, question: Question) -> QuestionView {
+  Question { author, title, body, asked_at, is_closed, .. } = question
+  tags = Set.of(question.tags.map(tag => topics.resolve(state.topics, tag, state.latest))).keys()
   QuestionView { id, author, title, body, tags, asked_at, is_closed }
 }
 
 fn list(_: SignedIn<Text>, request: Request, wanted: Wanted) -> Listing<QuestionView> {
   database.read(request, state => {
     newest_first = state.questions.all().reversed()
-    paging.listing(newest_first.page(wanted.from, wanted.limit, (id, row) => view(id, row)))
+    paging.listing(newest_first.page(wanted.from, wanted.limit, (id, row) => view(state, id, row)))
   })
 }
 
 fn show(_: SignedIn<Text>, request: Request, id: Str) -> QuestionView {
-  database.read(request, state => view(id, error.found(state.questions.get(id))))
+  database.read(request, state => view(state, id, error.found(state.questions.get(id))))
 }
 
 data NewQuestion is Json { title: Title, body: Body, tags: Tags }
@@ -52,7 +53,7 @@ fn ask(caller: SignedIn<Text>, request: Request, new: NewQuestion) -> Response {
     NewQuestion { title, body, tags } = new
     question = Question { author: tx.user_id, title, body, tags, asked_at: tx.now }
     questions.ask(edit state, id, question)
-    Created(view(id, question)).respond()
+    Created(view(state, id, question)).respond()
   })
 }
 

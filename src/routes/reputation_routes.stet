@@ -66,11 +66,12 @@ fn show_standing(_: SignedIn<Text>, request: Request, id: Str, topic: Str) -> St
     if not state.topics.has(topic) { fail error.not_found() }
     at = state.latest.next(now)
     earned = reputation.of(state, id, at)
-    paths = topics.paths(state.topics, [topic])
+    current = topics.resolve(state.topics, topic, at)
+    paths = topics.paths(state.topics, [current], at)
     StandingView {
-      score: to_points(earned.score(topic)),
+      score: to_points(earned.score(current)),
       privileges: Privilege.all.filter(privilege => earned.qualified(privilege, paths, at)),
-      history: history_in(earned, topic),
+      history: history_in(earned, current),
     }
   })
 }

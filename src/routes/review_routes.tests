@@ -48,6 +48,19 @@ test "striking a down vote can give a decision its support back" {
   })
 }
 
+test "a merge lists a decision whose question has left its supporters' subject" {
+  with_server(() => {
+    admin = log_in("admin")
+    fruit = admin.add_topic("水果")
+    (apple, pear) = (admin.add_topic("苹果", fruit), admin.add_topic("梨", fruit))
+    company = admin.add_topic("苹果公司", admin.add_topic("科技"))
+    (an, bo) = (admin.make_expert("an", fruit, 5).person, admin.make_expert("bo", fruit, 5).person)
+    moved = edit_together(an, bo, apple)
+    _ = edit_together(an, bo, pear)
+    expect admin.unsupported_after(admin.merge(apple, company)) == [moved]
+  })
+}
+
 test "when a strike races the last support, the edit is either not made or listed" {
   with_server(() => {
     admin = log_in("admin")

@@ -4,8 +4,8 @@ import json { Json }
 import server/http { Created, Reply, Request, Response, SignedIn, Staff }
 import server/verbs { Verbs }
 import ./paging { Listing, Wanted }
-import /src/state { database }
-import /src/topics { Topic, TopicId, Topics }
+import /src/state { database, State }
+import /src/topics { Topic, TopicId }
 
 pub fn add_routes(edit router: http.Router<Text>) {
   router.read("GET /topics", list)
@@ -17,28 +17,31 @@ pub fn add_routes(edit router: http.Router<Text>) {
 // `broader` starts with the topic's parent, and ends with its root.
 data TopicView is Json { id: TopicId, name: Text, broader: List<TopicId> }
 
-fn view(tree: Topics, id: TopicId) -> TopicView {
-  path = topics.path(tree, id)
-  TopicView { id, name: topics.stored(tree, id).name, broader: path[1..] }
+// A merged topic is shown as the one that it went into.
+fn view(state: State, id: TopicId) -> TopicView {
+  path = topics.path(state.topics, id, state.latest)
+  TopicView { id: path[0], name: topics.stored(state.topics, path[0]).name, broader: path[1..] }
 }
 
 fn list(_: SignedIn<Text>, request: Request, wanted: Wanted) -> Listing<TopicView> {
   database.read(request, state => {
     rows = state.topics.all()
-    paging.listing(rows.page(wanted.from, wanted.limit, (id, _) => view(state.topics, id)))
+    paging.listing(rows.page(wanted.from, wanted.limit, (id, topic) => {
+      if topic.merge is none { view(state, id) } else { none }
+    }))
   })
 }
 
 fn show(_: SignedIn<Text>, request: Request, id: Str) -> TopicView {
   database.read(request, state => {
     if not state.topics.has(id) { fail error.not_found() }
-    view(state.topics, id)
+    view(state, id)
   })
 }
 
 fn show_by_name(_: SignedIn<Text>, request: Request, name: http.WithSlashes) -> TopicView {
   database.read(request, state => {
-    view(state.topics, error.found(topics.find_by_name(state.topics, name.text)))
+    view(state, error.found(topics.find_by_name(state.topics, name.text)))
   })
 }
 
@@ -48,6 +51,6 @@ fn create(caller: Staff<Text>, request: Request, new: NewTopic) -> Response {
   database.write(request, caller, (state, tx) => {
     id = tx.new_id()
     topics.add(edit state.topics, id, Topic { name: new.name, parent: new.parent })
-    Created(view(state.topics, id)).respond()
+    Created(view(state, id)).respond()
   })
 }
