@@ -8,6 +8,9 @@ import ./state { State }
 import ./topics { TopicId }
 import ./votes { Strike, VoteId, VoteKey }
 
+// Other writers wait while the votes are marked.
+pub const max_votes_per_strike = 5_000
+
 pub type CorrectionId = Text
 
 // `authors` are those whose answers the votes were for.
@@ -49,9 +52,26 @@ pub fn strike_votes(edit state: State, order: Order, ids: [VoteId]) {
   strike(edit state, order, keys.keys())
 }
 
+// Strikes the up votes that these members have given each other.
+pub fn strike_ring(edit state: State, order: Order, members: Set<MemberId>) {
+  var keys = List<VoteKey>()
+  for author in members {
+    for row in state.votes.all().under(author) {
+      vote = row.value()
+      if vote.is_standing_up_vote() and members.has(vote.voter) { keys.push(row.key()) }
+    }
+  }
+
+  strike(edit state, order, keys)
+}
+
 fn strike(edit state: State, order: Order, keys: [VoteKey]) {
   if keys.is_empty() {
     fail error.conflict("none of those votes is left to strike", code: "nothing_to_strike")
+  }
+
+  if keys.size > max_votes_per_strike {
+    fail error.conflict("strike fewer members' votes, or strike by id", code: "too_many_votes")
   }
 
   stamp = state.new_stamp(order.now)

@@ -17,6 +17,7 @@ import ./routes/proposal_routes
 import ./routes/question_routes
 import ./routes/reputation_routes
 import ./routes/review_routes
+import ./routes/ring_routes
 import ./routes/topic_routes
 import ./routes/vote_routes
 import ./state { database }
@@ -31,6 +32,7 @@ fn add_routes(edit router: http.Router<Text>) {
   correction_routes.add_routes(edit router)
   review_routes.add_routes(edit router)
   router.background(() => review_jobs.run())
+  ring_routes.add_routes(edit router)
   router.health("/healthz", () => true)
 }
 

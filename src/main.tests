@@ -21,11 +21,12 @@ fn set_up_customer(name: Str) -> Customer {
   _ = member.propose(question, retitle("{name} other title"))
   _ = admin.unsupported_after(admin.strike(votes))
   _ = admin.merge(admin.add_topic("{name} spare"), topic)
+  _ = admin.try_ring_strike([member.id, helper.id])
   Customer {
     people: [member.client],
     staff: [admin.client],
     staff_only: [
-      "/moderators/*", "POST /topics", "/strikes/*", "/merges", "/corrections/*",
+      "/moderators/*", "POST /topics", "/strikes/*", "/merges", "/rings", "/corrections/*",
       "/unsupported-decisions", "/members/:id/votes-cast", "/members/:id/votes-received",
     ],
   }

@@ -104,6 +104,13 @@ pub fn Person.try_strike(self, votes: [Text]) -> Reply {
 
 pub fn Person.strike(self, votes: [Text]) -> Text { created(@try_strike(votes)) }
 
+pub fn Person.try_ring_strike(self, members: [Text]) -> Reply {
+  @client.post(
+    "/strikes/ring",
+    json.object().put("members", members).put("reason", "互赞").finish(),
+  )
+}
+
 pub fn Person.try_merge(self, source: Str, target: Str) -> Reply {
   merge = json.object().put("source", source).put("target", target).put("reason", "同义")
   @client.post("/merges", merge.finish())

@@ -5,6 +5,7 @@ import ./access { MemberId }
 import ./corrections { CorrectionId }
 import ./history { Stamp }
 import ./questions { AnswerId, Tags }
+import ./rings { Ties }
 import ./state { State }
 import ./worth { Direction }
 
@@ -29,6 +30,8 @@ pub data Vote {
 pub fn Vote.was_struck_by(self, at: Stamp) -> Bool {
   @strike is some(strike) and strike.stamp <= at
 }
+
+pub fn Vote.is_standing_up_vote(self) -> Bool { @direction is :up and @strike is none }
 
 pub data VoteIndexes {
   id: store.Index<VoteId>,
@@ -71,4 +74,16 @@ pub fn cast(
 
 pub fn tally(state: State, answer: AnswerId, direction: Direction) -> Int {
   state.votes.count_by(it => it.tally, (answer, direction.name))
+}
+
+pub fn ties(state: State) -> Ties {
+  var given: Ties = Map()
+  for row in state.votes.all() {
+    vote = row.value()
+    if vote.is_standing_up_vote() {
+      given.get_or_insert(vote.voter, Map()).increment(row.key().0)
+    }
+  }
+
+  given
 }

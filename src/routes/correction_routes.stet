@@ -9,6 +9,7 @@ import /src/access { MemberId }
 import /src/corrections { Correction, CorrectionId, Order }
 import /src/proposals { Reason }
 import /src/review_jobs
+import /src/rings
 import /src/state { database, State }
 import /src/topics { TopicId }
 import /src/votes { VoteId }
@@ -17,7 +18,10 @@ pub fn add_routes(edit router: http.Router<Text>) {
   router.read("GET /corrections", list)
   router.read("GET /corrections/:id", show)
   router.write("POST /merges", merge_topics)
-  router.with(http.Options { cpu: 1s }, group => { group.write("POST /strikes", strike_votes) })
+  router.with(http.Options { cpu: 1s }, group => {
+    group.write("POST /strikes", strike_votes)
+    group.write("POST /strikes/ring", strike_ring)
+  })
 }
 
 data StrikeView { vote_count: Int }
@@ -71,13 +75,28 @@ fn correct(
   Created(find(state, id)).respond()
 }
 
-type VoteIds = List<VoteId> where 1 <= it.size <= 5_000
+type VoteIds = List<VoteId> where 1 <= it.size <= corrections.max_votes_per_strike
 data NewStrike is Json { votes: VoteIds, reason: Reason }
 
 fn strike_votes(caller: Staff<Text>, request: Request, new: NewStrike) -> Response {
   database.write(request, caller, (state, tx) => {
     correct(edit state, edit tx, new.reason, (draft, order) => {
       corrections.strike_votes(edit draft, order, new.votes)
+    })
+  })
+}
+
+type RingMembers = List<MemberId> where 2 <= it.size <= rings.max_ring_size
+data NewRingStrike is Json { members: RingMembers, reason: Reason }
+
+fn strike_ring(caller: Staff<Text>, request: Request, new: NewRingStrike) -> Response {
+  database.write(request, caller, (state, tx) => {
+    if new.members.any(id => tx.members.get(id) is none) {
+      fail error.bad_request("there is no such member", code: "unknown_member")
+    }
+
+    correct(edit state, edit tx, new.reason, (draft, order) => {
+      corrections.strike_ring(edit draft, order, Set.of(new.members))
     })
   })
 }
