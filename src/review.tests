@@ -1,0 +1,249 @@
+// Plays random histories on the service's State and on the model, and compares every score,
+// privilege, decision and review.
+import error
+import random
+import ./corrections { Order }
+import ./model { Model, Need }
+import ./privileges { Privilege }
+import ./proposals { Action, Edit }
+import ./questions { Answer, Question }
+import ./topics { Topic }
+import ./votes
+
+const member_count = 4
+const topic_count = 6
+
+// What a correction should have found: the qualified supporters of each decision that it changed.
+data Expected { correction: Text, qualified: Map<Text, List<Text>> }
+
+type World {
+  rng: random.Rng,
+  state: State = State {},
+  model: Model = Model {},
+  expected: List<Expected> = [],
+  day: Int = 0,
+  time: Int = 0,
+}
+
+fn World.now(self) -> Moment { Moment.epoch() + 24h * @day }
+
+fn World.order(self) -> Order {
+  Order { id: id_at(@time), moderator: "m", reason: "why", now: @now() }
+}
+
+fn id_at(time: Int) -> Text { time.zero_pad(4) }
+fn names(numbers: [Int]) -> List<Text> { numbers.map(number => "{number}") }
+
+fn World.some_topic(edit self) -> Int {
+  live = @model.parents.keys()
+  live[@rng.below(live.size)]
+}
+
+fn World.add_topic(edit self, number: Int) {
+  parent: Int? = if number == 0 or @rng.below(4) == 0 { none } else { @some_topic() }
+  topics.add(edit @state.topics, "{number}", Topic {
+    name: "{number}",
+    parent: parent.map(it => "{it}"),
+  })
+
+  @model.parents[number] = parent
+}
+
+// Asks a question whose id is the time, and returns its tags.
+fn World.ask(edit self, is_closed: Bool) -> List<Int> {
+  var tags = List<Int>()
+  for _ in 0..=@rng.below(3) { tags.push(@some_topic()) }
+  question = Question {
+    author: "asker",
+    title: "t",
+    body: "b",
+    tags: names(tags),
+    asked_at: @now(),
+    is_closed,
+  }
+
+  questions.ask(edit @state, id_at(@time), question)
+  tags
+}
+
+fn World.vote(edit self) {
+  id = id_at(@time)
+  tags = @ask(is_closed: false)
+  author = @rng.below(member_count)
+  is_up = @rng.below(5) > 0
+  answer = Answer { question: id, author: "{author}", body: "b", answered_at: @now() }
+  questions.add_answer(edit @state, id, answer)
+  votes.cast(edit @state, id, "voter", id, if is_up { :up } else { :down }, @now())
+  @model.votes.push(model.Vote {
+    time: @time,
+    day: @day,
+    author,
+    points: if is_up { 10 } else { -2 },
+    tags,
+  })
+}
+
+fn need_for(privilege: Privilege) -> Need {
+  match privilege {
+    :editing => model.to_edit
+    :closing => model.to_close
+    :reopening => model.to_reopen
+  }
+}
+
+// Everyone tries to support a proposal in turn, until it's decided.
+fn World.decide(edit self) {
+  id = id_at(@time)
+  privilege = Privilege.all[@rng.below(3)]
+  action: Action = match privilege {
+    :editing => :revise(Edit { title: "new", body: none, tags: none })
+    :closing => :close
+    :reopening => :reopen
+  }
+
+  tags = @ask(is_closed: privilege is :reopening)
+  need = need_for(privilege)
+  var decision = model.Decision { time: @time, day: @day, need, tags, supporters: [] }
+  for member in 0..member_count {
+    is_qualified = @model.qualified(model.Decision { ..decision, supporters: [member] }) == [member]
+    expect @try_support(id, "{member}", action) == is_qualified
+    if is_qualified { decision.supporters.push(member) }
+    is_decided = decision.supporters.size == need.quorum
+    expect (questions.stored(@state, id).revision == 1) == is_decided
+    if is_decided { return @model.decisions.push(decision) }
+  }
+}
+
+// As in the store, a change that fails saves nothing.
+fn World.try_support(edit self, id: Text, member: Text, action: Action) -> Bool {
+  var draft = copy @state
+  {
+    if draft.proposals.has(id) {
+      proposals.support(edit draft, id, member, @now())
+    } else {
+      proposals.propose(edit draft, id, member, id, action, "why", @now())
+    }
+  } catch error.Error { status: 403, .. } {
+    return false
+  }
+
+  @state = draft
+  true
+}
+
+fn World.strike(edit self) {
+  var ids = List<Text>()
+  before = copy @model
+  for _ in 0..min(@model.votes.size, 1 + @rng.below(6)) {
+    ids.push(id_at(@model.votes.remove(@rng.below(@model.votes.size)).time))
+  }
+
+  if ids.is_empty() { return }
+  corrections.strike_votes(edit @state, @order(), ids)
+  @expect_review(before)
+}
+
+fn World.merge(edit self) {
+  source = @some_topic()
+  target = @some_topic()
+  if @model.levels_up(target, source) is not none {
+    expect corrections.merge_topics(
+      edit @state,
+      @order(),
+      "{source}",
+      "{target}",
+    ) fails error.Error { status: 409, .. }
+    return
+  }
+
+  before = copy @model
+  @model.merge(source, target)
+  corrections.merge_topics(edit @state, @order(), "{source}", "{target}")
+  @expect_review(before)
+}
+
+fn World.expect_review(edit self, before: Model) {
+  var qualified = Map<Text, List<Text>>()
+  for i, decision in @model.decisions {
+    left = @model.qualified(decision)
+    if left != before.qualified(before.decisions[i]) {
+      qualified[id_at(decision.time)] = names(left)
+    }
+  }
+
+  @expected.push(Expected { correction: id_at(@time), qualified })
+}
+
+fn World.compare_standings(self) {
+  at = @state.latest.next(@now())
+  for member in 0..member_count {
+    earned = reputation.of(@state, "{member}", at)
+    expect earned.standings.keys().all(topic => names(@model.parents.keys()).has(topic))
+    for topic, _ in @model.parents {
+      expect earned.score("{topic}") == @model.score(member, topic, @day)
+      for privilege in Privilege.all {
+        expect earned.qualified(privilege, [["{topic}"]], at)
+          == @model.holds(member, topic, need_for(privilege), @day, @time + 1)
+      }
+    }
+  }
+}
+
+// The reviews run after everything else, newest first and in small batches, to show that none of
+// that matters. Returns how many decisions are unsupported in the end.
+fn World.compare_reviews(edit self) -> Int {
+  for Expected { correction, qualified } in copy @expected.reversed() {
+    var found = Map<Text, List<Text>>(), after: Text? = none
+    while not corrections.stored(@state, correction).is_reviewed {
+      batch = examine(@state, correction, after, 3)
+      for ((id, _), finding) in batch.findings { found[id] = finding.qualified.keys().sorted() }
+      save(edit @state, correction, batch)
+      after = batch.last
+    }
+
+    expect found == qualified
+  }
+
+  @model.decisions.count(decision => {
+    is_unsupported = @model.qualified(decision).size < decision.need.quorum
+    expect (latest_finding(@state, id_at(decision.time)) is some((_, it)) and not it.has_quorum)
+      == is_unsupported
+    is_unsupported
+  })
+}
+
+// Returns how many decisions were made, and how many of them ended up unsupported.
+fn play(seed: u64) -> (Int, Int) {
+  var world = World { rng: random.new(seed) }
+  for number in 0..topic_count { world.add_topic(number) }
+  for time in 0..300 {
+    world.time = time
+    match world.rng.below(100) {
+      0 => world.merge()
+      1..=2 => world.strike()
+      3 => world.day += world.rng.below(400)
+      4..=9 => world.day += world.rng.below(10)
+      10..=19 => world.decide()
+      else => world.vote()
+    }
+  }
+
+  world.compare_standings()
+  (world.model.decisions.size, world.compare_reviews())
+}
+
+test "the service agrees with the model" (seed: u64) {
+  set_time_limit(120s)
+  _ = play(seed)
+}
+
+test "the random histories have both supported and unsupported decisions" {
+  var made = 0, unsupported = 0
+  for seed in 0..20 {
+    counts = play(u64(seed))
+    made += counts.0
+    unsupported += counts.1
+  }
+
+  expect unsupported >= 10 and made - unsupported >= 10
+}
