@@ -1,0 +1,142 @@
+#!/usr/bin/env python3
+"""Sends the built server the largest requests that it allows, and prints how long each takes.
+
+Three experts get ANSWERS x 50 votes each, on questions with five tags that are eight levels deep.
+"""
+import http.client, json, os, subprocess, threading, time
+from concurrent.futures import ThreadPoolExecutor
+
+ANSWERS = int(os.environ.get("ANSWERS", 100))
+PASSWORD = "a long password"
+local = threading.local()
+
+
+def start():
+    env = dict(os.environ, ADMIN_NAME="admin", ADMIN_PASSWORD=PASSWORD)
+    with open("server.log", "a") as log:
+        server = subprocess.Popen([env["PROGRAM"]], env=env, stdout=subprocess.PIPE, stderr=log)
+    assert server.stdout.readline(), "the server didn't start"
+    return server
+
+
+def call(who, path, body=None, status=None):
+    if not hasattr(local, "link"):
+        local.link = http.client.HTTPConnection("127.0.0.1", int(os.environ["PORT"]), timeout=120)
+    headers = {"content-type": "application/json"}
+    if who:
+        headers["authorization"] = "Bearer " + who["token"]
+    if body is None:
+        local.link.request("GET", path, headers=headers)
+    else:
+        local.link.request("POST", path, json.dumps(body).encode(), headers)
+    reply = local.link.getresponse()
+    text = reply.read()
+    assert reply.status in ([status] if status else [200, 201]), (path, reply.status, text[:300])
+    return json.loads(text)
+
+
+def each(function, items, workers=16):
+    local.link.close()  # Otherwise the server may close it as idle. It reopens when it's next used.
+    with ThreadPoolExecutor(workers) as pool:
+        return list(pool.map(function, items))
+
+
+def timed(label, work):
+    began = time.monotonic()
+    result = work()
+    print(f"{label}: {time.monotonic() - began:.3f} s", flush=True)
+    return result
+
+
+def unsupported_after(admin, correction):
+    deadline = time.monotonic() + 120
+    while not call(admin, f"/corrections/{correction['id']}")["is_reviewed"]:
+        assert time.monotonic() < deadline, "the review didn't finish"
+        time.sleep(0.01)
+    listing = call(admin, f"/corrections/{correction['id']}/unsupported-decisions")
+    return [item["proposal"] for item in listing["items"]]
+
+
+def add_branch(admin, name):
+    parent = None
+    for level in range(8):
+        parent = call(admin, "/topics", {"name": f"{name}-{level}", "parent": parent})["id"]
+    return parent
+
+
+def vote(voter, answer):
+    return call(voter, f"/answers/{answer}/votes", {"direction": "up"})["id"]
+
+
+def join(name):
+    return call(None, "/join", {"name": name, "password": PASSWORD})
+
+
+def answer(author, question):
+    return call(author, f"/questions/{question}/answers", {"body": "答"})["id"]
+
+
+def check_ring(admin, question):
+    ring = each(join, [f"同伙{i}" for i in range(50)], workers=2)
+    answers = [(author, answer(author, question)) for author in ring for _ in range(3)]
+    ballots = [(voter, id) for author, id in answers for voter in ring if voter is not author]
+    votes = each(lambda ballot: vote(*ballot), ballots)
+    members = sorted(member["id"] for member in ring)
+    flagged = timed("finding rings", lambda: call(admin, "/rings"))["rings"]
+    assert [[member["id"] for member in it["members"]] for it in flagged] == [members]
+
+    order = {"members": members, "reason": "互赞"}
+    assert call(admin, "/strikes/ring", order, status=409)["error"] == "too_many_votes"
+    call(admin, "/strikes", {"votes": votes[5_000:], "reason": "互赞"})
+    strike = timed("striking a ring", lambda: call(admin, "/strikes/ring", order))
+    assert strike["effect"]["vote_count"] == 5_000
+
+
+def check_community():
+    """Returns an expert who still has all of their votes."""
+    admin = call(None, "/login", {"name": "admin", "password": PASSWORD})
+    people = each(join, [f"成员{i}" for i in range(53)], workers=2)
+    experts, voters = people[:3], people[3:]
+    tags = [add_branch(admin, f"话题{i}") for i in range(5)]
+
+    # JSON's longest way to write a character is the 12 bytes that this one takes.
+    longest = {"title": "𠮷" * 150, "body": "𠮷" * 20_000, "tags": tags}
+    question = call(admin, "/questions", longest)["id"]
+    authors = [expert for expert in experts for _ in range(ANSWERS)]
+    answers = each(lambda author: answer(author, question), authors)
+    ballots = [(voter, id) for id in answers for voter in voters]
+    votes = timed(f"{len(ballots)} votes", lambda: each(lambda ballot: vote(*ballot), ballots))
+    check_ring(admin, question)
+
+    closing = {"action": {"type": "close"}, "reason": "理" * 500}
+    proposal = call(experts[0], f"/questions/{question}/proposals", closing)["id"]
+    call(experts[1], f"/proposals/{proposal}/support", {})
+    decided = timed("deciding", lambda: call(experts[2], f"/proposals/{proposal}/support", {}))
+    assert decided["status"] == "decided"
+
+    merge = call(admin, "/merges", {"source": tags[0], "target": tags[1], "reason": "同义"})
+    assert timed("reviewing a merge", lambda: unsupported_after(admin, merge)) == []
+
+    received = votes[:ANSWERS * 50]
+    listed = []
+    for first in range(0, len(received), 5_000):
+        order = {"votes": received[first:first + 5_000], "reason": "理" * 500}
+        listed += unsupported_after(admin, call(admin, "/strikes", order))
+    assert listed == [proposal]
+
+    profile = timed("a profile", lambda: call(admin, f"/members/{experts[1]['id']}"))
+    assert len(profile["topics"]) == 32
+    return experts[1]
+
+
+server = start()
+try:
+    expert = check_community()
+    server.kill()
+    server.wait()
+    local.link.close()
+    server = timed("restarting", start)
+    assert len(call(expert, f"/members/{expert['id']}")["topics"][0]["privileges"]) == 3
+finally:
+    server.kill()
+    server.wait()
