@@ -134,14 +134,17 @@ pub fn support(edit state: State, id: ProposalId, member: MemberId, now: Moment)
 
   stamp = state.new_stamp(now)
   paths = topics.paths(state.topics, proposal.tags, stamp)
-  proposal.supporters.add(member)
-  qualified = proposal.supporters.filter(supporter => {
-    reputation.of(state, supporter, stamp).qualified(proposal.privilege(), paths, stamp)
-  })
+  privilege = proposal.privilege()
 
-  if not qualified.has(member) {
+  // This comes first, so that someone with no privilege can't set off the others' replays.
+  if not reputation.qualifies(state, member, privilege, paths, stamp) {
     fail error.forbidden("you don't hold that privilege in this subject", code: "not_qualified")
   }
+
+  proposal.supporters.add(member)
+  qualified = proposal.supporters.filter(supporter => {
+    supporter == member or reputation.qualifies(state, supporter, privilege, paths, stamp)
+  })
 
   if proposal.is_carried_by(qualified) {
     proposal.decision = Decision { stamp, decided_at: now, qualified }

@@ -80,16 +80,45 @@ fn replay(ballots: [Ballot], day: Int) -> Reputation {
 
 // Returns a member's reputation at a point in the history, with the corrections made by then.
 pub fn of(state: State, member: MemberId, at: Stamp) -> Reputation {
-  var ballots = List<Ballot>(), known = Map<List<TopicId>, Frozen<Map<TopicId, Weight>>>()
+  replay(ballots_for(state, member, at, _ => true), at.day)
+}
+
+// Replays only the topics on `paths`, since other writers wait while supporters are judged.
+pub fn qualifies(
+  state: State,
+  member: MemberId,
+  privilege: Privilege,
+  paths: [List<TopicId>],
+  at: Stamp,
+) -> Bool {
+  subjects = Set.of(paths.flat_map(path => path))
+  ballots = ballots_for(state, member, at, topic => subjects.has(topic))
+  replay(ballots, at.day).qualified(privilege, paths, at)
+}
+
+fn ballots_for(
+  state: State,
+  member: MemberId,
+  at: Stamp,
+  is_wanted: fn(TopicId) -> Bool,
+) -> List<Ballot> {
+  // Many votes share their tags, so each path and each set of weights is worked out once.
+  var known_paths = Map<TopicId, List<TopicId>>()
+  var known_weights = Map<List<TopicId>, Frozen<Map<TopicId, Weight>>>()
+  var ballots = List<Ballot>()
   for row in state.votes.all().under(member).through((member, at)) {
     vote = row.value()
-    weights = known.get_or_insert_by(vote.tags, () => {
-      Frozen.of(worth.weights_by_topic(topics.paths(state.topics, vote.tags, at)))
+    weights = known_weights.get_or_insert_by(vote.tags, () => {
+      paths = vote.tags.map(tag => {
+        copy known_paths.get_or_insert_by(tag, () => topics.path(state.topics, tag, at))
+      })
+
+      Frozen.of(worth.weights_by_topic(paths).filter((topic, _) => is_wanted(topic)))
     })
 
     is_struck = vote.was_struck_by(at)
     ballots.push(Ballot { stamp: row.key().1, direction: vote.direction, weights, is_struck })
   }
 
-  replay(ballots, at.day)
+  ballots
 }

@@ -12,8 +12,11 @@ import /src/topics { TopicId }
 import /src/worth
 
 pub fn add_routes(edit router: http.Router<Text>) {
-  router.read("GET /members/:id", show_member)
-  router.read("GET /members/:id/topics/:topic", show_standing)
+  // These replay every vote that the member has received.
+  router.with(http.Options { cpu: 10s }, group => {
+    group.read("GET /members/:id", show_member)
+    group.read("GET /members/:id/topics/:topic", show_standing)
+  })
 }
 
 type Points = Decimal(2)
