@@ -1,6 +1,6 @@
 import tasks
-import server/scenarios { day, move_clock, wait }
-import /src/scene { Person, created, log_in, retitle, sign_up, with_server }
+import server/scenarios { day, move_clock, set_disk_fault, wait }
+import /src/scene { Person, created, log_in, refusal, retitle, sign_up, with_server }
 
 with scenarios
 
@@ -72,6 +72,21 @@ test "when a strike races the last support, the edit is either not made or liste
     })
 
     expect admin.unsupported_after(strike).has(proposal) == (status == "decided")
+  })
+}
+
+test "a review that can't be saved yet is reported as running, and not as an empty list" {
+  with_server(() => {
+    admin = log_in("admin")
+    math = admin.add_topic("数学")
+    (an, bo) = (admin.make_expert("an", math, 5), admin.make_expert("bo", math, 5))
+    decision = edit_together(an.person, bo.person, math)
+    set_disk_fault(:slow(2s))
+    strike = admin.strike(an.votes)
+    expect an.person.score(math) == "0.00"
+    expect refusal(admin.client.get("/corrections/{strike}/unsupported-decisions"))
+      == (409, "review_running")
+    expect admin.unsupported_after(strike) == [decision]
   })
 }
 
