@@ -24,3 +24,23 @@ SPEC.md is a brief, so these are my answers until the owner gives others.
    listed, and no decision that still has them.
 7. Nobody votes for themselves or twice on one answer, and only a moderator strikes votes or changes
    the topic tree.
+
+## Other rules
+- Moderators and authors get no privileges from being so. A qualified member may support a proposal
+  about their own question.
+- A vote counts toward the tags that the question had when it was cast. An edit doesn't move it.
+- A struck vote can't be cast again, and a strike or a merge can't be undone.
+- A strike passes over votes that are already struck, and is refused if that leaves none.
+- A closed question takes no answers. It can still be edited, and its answers can be voted on.
+- A decision makes the question's other pending proposals lapse. Support can't be withdrawn.
+- A proposal's support is only counted when someone gives it, or gives it again.
+- An edit that changes tags needs supporters who are qualified under the old ones.
+- A merged topic's id and name stand for the target from then on, and its narrower topics move under
+  the target. A topic can't be merged into a narrower one.
+- Topic names are unique, ignoring case, full-width forms and spaces at either end.
+- Rings are found from all up votes that aren't struck, however old. One ring may be inside another.
+- Scores are shown rounded down to two places, and may be negative.
+- If the clock is set back, votes keep the age that they had at the latest vote, support or correction.
+- Accounts and posts can't be deleted, since the history depends on them.
+- In characters, a topic's name may have 50, a title 150, a reason 500 and a body 20,000. A member
+  may make 20,000 questions, answers and proposals in all, and cast 200,000 votes.

@@ -1,4 +1,115 @@
 # Privileges Earned by Topic
 
 An HTTP service for a Chinese question and answer community, in which members earn the right to
-edit, close or reopen questions in the subjects where their answers are valued.
+edit, close or reopen questions in the subjects where their answers are valued. When moderators
+strike votes or merge topics, it replays the history and lists the decisions that no longer had
+enough qualified supporters.
+
+## Running it
+
+    stet build
+    ADMIN_NAME=admin ADMIN_PASSWORD='a long password' tmp/main
+
+It listens on 127.0.0.1:8080 and keeps its data in data/. `HOST`, `PORT` and `DATA` change those.
+In another shell, this earns 小林 ten points in 代数 and five in 数学:
+
+    api() { curl -s "127.0.0.1:8080$2" -H "Authorization: Bearer $1" ${3:+--json "$3"}; }
+    enter() { curl -s "127.0.0.1:8080$1" --json '{"name":"'$2'","password":"a long password"}'; }
+    field() { python3 -c "import json, sys; print(json.load(sys.stdin)['$1'])"; }
+
+    admin=$(enter /login admin | field token)
+    lin_id=$(enter /join 小林 | field id)
+    lin=$(enter /login 小林 | field token)
+    math=$(api $admin /topics '{"name":"数学"}' | field id)
+    algebra=$(api $admin /topics '{"name":"代数","parent":"'$math'"}' | field id)
+    q=$(api $admin /questions '{"title":"什么是群？","body":"请举例。","tags":["'$algebra'"]}' | field id)
+    a=$(api $lin /questions/$q/answers '{"body":"比如整数加法。"}' | field id)
+    api $admin /answers/$a/votes '{"direction":"up"}'
+    api $lin /members/$lin_id
+
+## How privileges are earned
+
+An up vote on an answer gives its author 10 points in each of the question's tags, and a down vote
+takes 2. That's halved at each broader level, for up to 15 levels. Where several tags lead to one
+topic, only the nearest counts. A vote fades evenly to nothing over 730 days, at midnight in Beijing.
+
+| Privilege | Gained at | Lost below | Supporters needed |
+|-|-:|-:|-:|
+| `editing` | 50 | 30 | 2 |
+| `closing` | 100 | 60 | 3 |
+| `reopening` | 150 | 90 | 3 |
+
+A privilege in a topic covers the questions that are tagged with it or with a narrower one. One
+member proposes an action, and it takes effect once enough supporters, counting the proposer, hold
+the privilege at that moment.
+
+A *ring* is a group of 2 to 50 members whose up votes lead from each to all of the others, and in
+which each has cast at least 5 up votes, and more than half of theirs, for the others.
+
+A strike or a merge is a *correction*. Scores and privileges change at once, as if the votes had
+never been cast or the topics had always been one. The past decisions are then reviewed in the
+background, each as of the moment when it was made.
+
+## API
+
+Bodies are JSON, and an error is `{"error": code, "message": …}`. All but `/join`, `/login` and
+`/healthz` need a bearer token. A write can be retried safely under an `idempotency-key` header.
+A list marked … has `items`, takes `?limit=` up to 200, and goes on with `?from=` set to its `next`.
+
+| For members | Body or result |
+|-|-|
+| `POST /join`, `/login`, `/logout` | `{name, password}` for the first two, which return `id` and `token` |
+| `GET /topics` …, `/topics/:id`, `/topics/named/:name` | A topic, with its `broader` ones |
+| `POST /questions` | `{title, body, tags}`, with 1 to 5 topic ids |
+| `GET /questions` …, `/questions/:id` | Newest first |
+| `POST /questions/:id/answers`, and `GET` … | `{body}` |
+| `POST /answers/:id/votes` | `{direction}`, which is `"up"` or `"down"` |
+| `GET /members/:id` | Their score in each topic, and the privileges earned there |
+| `GET /members/:id/topics/:topic` | Their score, what they may do there, and each grant and withdrawal |
+| `POST /questions/:id/proposals`, and `GET` … | `{reason, action}`. The action is `{"type":"close"}`, `{"type":"reopen"}`, or `{"type":"edit"}` with any of `title`, `body` and `tags` |
+| `GET /proposals/:id`, `POST /proposals/:id/support` | Its `status` is `pending`, `decided` or `lapsed` |
+
+| For moderators | Body or result |
+|-|-|
+| `POST /topics` | `{name, parent}`, with no parent for a root |
+| `GET /members/:id/votes-cast` …, `/members/:id/votes-received` … | Votes, with their ids and voters |
+| `GET /rings` | The rings that are flagged now |
+| `POST /strikes` | `{votes, reason}`, with up to 5,000 vote ids |
+| `POST /strikes/ring` | `{members, reason}`. It strikes their up votes for each other, and is refused if there are over 5,000 |
+| `POST /merges` | `{source, target, reason}` |
+| `GET /corrections` …, `/corrections/:id` | Who corrected what, and whether it `is_reviewed` yet |
+| `GET /corrections/:id/unsupported-decisions` … | Those whose qualified supporters it changed, leaving too few. It's 409 until the review is done |
+| `GET /unsupported-decisions` … | All that are short of support, after the reviews so far |
+| `PUT /moderators/:id`, `DELETE /moderators/:id` | Appoints or dismisses one. Only the admin may |
+
+## What's proved, and what isn't
+
+Proved, for every call that returns:
+- A vote has one weight in each topic that its tags lead to, which is the largest that any one tag
+  gives it. A broader level always weighs less, until nothing is left.
+- A replayed score is exactly the sum of the votes that aren't struck, each weighted and faded, so
+  it's what it would have been without the struck ones.
+- During a replay, a privilege is held whenever the score is at or above the higher threshold, and
+  never when it's below the lower one. Between the two nothing changes. A grant and a withdrawal
+  that follow each other are more than 20 points apart, which is two up votes.
+
+Checked on every change, before it's saved:
+- A question changes only by a decision that records a quorum of different supporters, and that
+  record never changes.
+- Nobody votes for themselves, twice on one answer or in another's name. Only a moderator strikes
+  a vote or changes the topic tree.
+
+Only tested:
+- Walking and merging the tree, finding a member's votes and which of them are struck, privileges
+  after a strike, who qualifies for a decision, and what a review lists. These are compared with a
+  plain model on random histories.
+- The routes, who may call them, requests that race, and a crash or a bad disk during a strike.
+- Finding rings. The search doesn't try every group, so it can miss one whose votes for each other
+  look like everyone else's.
+
+## Size
+
+The data is held in memory, at about 700 bytes a vote, and a replay's time grows with the votes
+that a member has received. With 450,000 votes shared by three members, a profile took 0.1 s, a
+decision by all three 0.35 s, and a merge's review 0.7 s. Other writes wait for a decision, and it's
+refused after about a second, so its supporters can have about a million votes between them.
