@@ -5,7 +5,9 @@ import ./score { Score }
 import ./worth { freshness, point }
 
 pub type Standing { pub readonly score: Score, pub readonly tenures: List<Tenure> }
-  // The privileges never lag behind the score.
+  // Every privilege is followed, and none ever lags behind the score.
+  claim @tenures.size == Privilege.all.size
+  claim every i, tenure in @tenures { tenure.privilege == Privilege.all[i] }
   claim every tenure in @tenures { suits(tenure, @score.value) }
 
 spec fn suits(tenure: Tenure, score: Int) -> Bool {
