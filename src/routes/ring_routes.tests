@@ -1,6 +1,6 @@
 import json
 import server/scenarios
-import /src/scene { close, created, log_in, refusal, sign_up, with_server }
+import /src/scene { Person, close, created, log_in, refusal, sign_up, with_server }
 
 with scenarios
 
@@ -34,5 +34,136 @@ test "a ring is flagged, and striking its votes lists the question that it close
     // Down votes, and votes to and from outsiders, still count.
     expect ring.map(it => it.score(math)) == ["8.00", "0.00", "0.00"]
       and admin.score(math) == "10.00"
+  })
+}
+
+// Members go by names such as "c1". Each has one answer, which all their votes are for.
+data Community {
+  admin: Person,
+  topic: Text,
+  question: Text,
+  people: Map<Text, Person> = Map(),
+  answers: Map<Text, Text> = Map(),
+}
+
+fn names(prefix: Str, count: Size) -> List<Text> { List.filled_by(count, i => "{prefix}{i + 1}") }
+
+fn Community.admit(edit self, members: [Text]) {
+  for name in members {
+    person = sign_up(name)
+    @answers[name] = person.answer(@question)
+    @people[name] = person
+  }
+}
+
+fn Community.vote(self, voter: Str, author: Str) { _ = @people[voter].up_vote(@answers[author]) }
+
+fn Community.exchange(self, one: Str, other: Str) {
+  @vote(one, other)
+  @vote(other, one)
+}
+
+// Each member votes for those who are these steps further around the circle.
+fn Community.add_circle(edit self, members: [Text], steps: [Int]) {
+  @admit(members)
+  for i, voter in members {
+    for step in steps { @vote(voter, members[(i + step).floor_mod(members.size)]) }
+  }
+}
+
+fn Community.add_club(edit self, members: [Text]) {
+  @add_circle(members, List.filled_by(members.size - 1, i => i + 1))
+}
+
+fn town() -> Community {
+  admin = log_in("admin")
+  topic = admin.add_topic("数学")
+  var community = Community { admin, topic, question: admin.ask([topic]) }
+  community.add_circle(names("h", 60), [-3, -2, -1, 1, 2, 3])
+  community
+}
+
+// A ring's members by name, each with their up votes inside it and in all.
+type Tallies = Map<Text, (Int, Int)>
+
+fn tallies(members: [Text], inside: Int, cast: Int) -> Tallies {
+  Map.of(members, name => (name, (inside, cast)))
+}
+
+fn Community.flagged(self) -> List<Tallies> {
+  name_of = Map.of(@people.keys(), name => (@people[name].id, name))
+  json.decode<RingsView>(@admin.client.get("/rings").body).rings.map(ring => {
+    Map.of(ring.members, it => (name_of[it.id], (it.up_votes_inside, it.up_votes_cast)))
+  })
+}
+
+// A club whose first member has also voted for one outsider.
+fn club_with_contact(members: [Text]) -> Tallies {
+  var expected = tallies(members, members.size - 1, members.size - 1)
+  expected[members[0]] = (members.size - 1, members.size)
+  expected
+}
+
+test "a club stays flagged when a member exchanges votes with an outsider, until it's struck" {
+  with_server(() => {
+    var community = town()
+    expect community.flagged().is_empty()
+
+    club = names("c", 11)
+    community.add_club(club)
+    expect community.flagged() == [tallies(club, 10, 10)]
+
+    community.exchange("c1", "h1")
+    expect community.flagged() == [club_with_contact(club)]
+
+    strike = community.admin.try_ring_strike(club.map(name => community.people[name].id))
+    expect strike.int_at("effect.vote_count") == 110
+    expect community.people["c1"].score(community.topic) == "10.00"
+    expect community.people["c2"].score(community.topic) == "0.00"
+    expect community.flagged().is_empty()
+  })
+}
+
+test "a club is flagged when every member exchanges votes with five outsiders" {
+  with_server(() => {
+    var community = town()
+    community.add_club(names("c", 11))
+    for i in 1..=11 {
+      for step in 0..=44 by 11 { community.exchange("c{i}", "h{i + step}") }
+    }
+
+    expect community.flagged() == [tallies(names("c", 11), 10, 15)]
+  })
+}
+
+test "a club is flagged without the member who gives it just half of their votes" {
+  with_server(() => {
+    var community = town()
+    club = names("c", 11)
+    community.add_club(club)
+    for i in 1..=55 by 6 { community.exchange("c1", "h{i}") }
+    expect community.flagged() == [tallies(club[1..], 9, 10)]
+  })
+}
+
+test "a club of fifty with an outside contact is flagged whole" {
+  with_server(() => {
+    var community = town()
+    community.add_club(names("c", 50))
+    community.exchange("c1", "h1")
+    expect community.flagged() == [club_with_contact(names("c", 50))]
+  })
+}
+
+test "two clubs with outside contacts are two rings" {
+  with_server(() => {
+    var community = town()
+    clubs = [names("c", 11), names("d", 11)]
+    for club in clubs { community.add_club(club) }
+    community.exchange("c1", "h1")
+    community.exchange("d1", "h30")
+
+    flagged = community.flagged()
+    expect flagged.size == 2 and clubs.all(club => flagged.has(club_with_contact(club)))
   })
 }
