@@ -72,3 +72,112 @@ test "everyone in a ring does mostly vote for the others" (given: List<(Few, Few
     }
   }
 }
+
+// README.md's definitions, written plainly. They call nothing of the search's.
+
+fn count_given(ties: Ties, voter: Str, author: Str) -> Int { ties.get(voter)?.get(author) else 0 }
+
+fn leads_to_all(ties: Ties, start: Text, group: [Text]) -> Bool {
+  var reached: List<Text> = [start], next = 0
+  while next < reached.size {
+    for member in group {
+      if count_given(ties, reached[next], member) > 0 { reached.push_unique(member) }
+    }
+
+    next += 1
+  }
+
+  reached.size == group.size
+}
+
+fn is_ring(ties: Ties, group: [Text]) -> Bool {
+  2 <= group.size <= 50
+    and group.all(member => {
+      inside = group.sum(other => count_given(ties, member, other))
+      inside >= 5 and inside * 2 > ties[member].values().sum()
+    })
+    and group.all(member => leads_to_all(ties, member, group))
+}
+
+fn is_never_missed(ties: Ties, group: [Text]) -> Bool {
+  is_ring(ties, group) and group.any(hub => {
+    partners = ties[hub].keys().filter(other => count_given(ties, other, hub) > 0)
+    partners.size <= 49 and group.all(member => member == hub or partners.has(member))
+  })
+}
+
+fn is_flagged(flagged: [List<Text>], group: [Text]) -> Bool {
+  flagged.any(ring => group.all(member => ring.has(member)))
+}
+
+fn exchange(edit ties: Ties, one: Str, other: Str) {
+  give(edit ties, one, other, 1)
+  give(edit ties, other, one, 1)
+}
+
+fn names(prefix: Str, count: Size) -> List<Text> {
+  List.filled_by(count, i => "{prefix}{i.zero_pad(2)}")
+}
+
+// Sixty members in a circle, who each exchange votes with the three on either side.
+fn town() -> Ties {
+  var ties: Ties = Map()
+  members = names("m", 60)
+  for i, member in members {
+    for step in 1..=3 { exchange(edit ties, member, members[(i + step) % 60]) }
+  }
+
+  ties
+}
+
+test "of all the groups among six members, each ring of the kind that's never missed is flagged" (
+  seed: u32,
+) {
+  var ties = town(), rng = random.new(seed)
+  six = names("s", 6)
+  for voter in six {
+    for author in six {
+      if rng.chance(0.8) { give(edit ties, voter, author, rng.between(1, 3)) }
+    }
+
+    for _ in 0..rng.below(5) { exchange(edit ties, voter, names("m", 60)[rng.below(60)]) }
+  }
+
+  flagged = find(ties)
+  expect flagged.all(ring => is_ring(ties, ring))
+  for choice in 0..64 {
+    group = List.filled_by(6, i => i).filter(i => ((choice >> i) & 1) == 1).map(i => six[i])
+    if is_never_missed(ties, group) { expect is_flagged(flagged, group) }
+  }
+}
+
+// Each hub gives the others one vote, and gets several back. They also exchange as many votes with
+// the town as leaves them a ring, and the hub with no more than 49 members.
+test "a ring around a hub is flagged at any size, with all the outside contact that it can have" (
+  seed: u32,
+) {
+  var ties = town(), rng = random.new(seed), planted = List<List<Text>>()
+  for prefix in ["a", "b", "c"] {
+    ring = names(prefix, [6, 25, 26, 50, rng.between(6, 50)][rng.below(5)])
+    for member in ring[1..] {
+      returned = rng.between(5, 8)
+      give(edit ties, ring[0], member, 1)
+      give(edit ties, member, ring[0], returned)
+      for outsider in rng.sample(names("m", 60), returned - 1) {
+        exchange(edit ties, member, outsider)
+      }
+    }
+
+    for outsider in rng.sample(names("m", 60), min(ring.size - 2, 50 - ring.size)) {
+      exchange(edit ties, ring[0], outsider)
+    }
+
+    planted.push(ring)
+  }
+
+  flagged = find(ties)
+  expect flagged.all(ring => is_ring(ties, ring))
+  for ring in planted {
+    expect is_never_missed(ties, ring) and is_flagged(flagged, ring)
+  }
+}
