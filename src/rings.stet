@@ -105,20 +105,79 @@ fn rings_held_by(voters: [Voter], glue: Glue) -> List<List<Int>> {
   found
 }
 
-// Returns each ring's members in order, smallest ring first. One ring may be inside another.
-pub fn find(ties: Ties) -> List<List<MemberId>> {
-  voters = number_voters(ties)
+fn rings_by_weight(voters: [Voter]) -> List<List<Int>> {
   strongest = voters.flat_map(voter => voter.given.values()).max() else return []
-  var found = Set<List<MemberId>>(), min_votes = 1
+  var found = List<List<Int>>(), min_votes = 1
   while min_votes <= strongest {
     for is_mutual in [false, true] {
-      for ring in rings_held_by(voters, Glue { min_votes, is_mutual }) {
-        found.add(ring.map(member => voters[member].id).sorted())
-      }
+      found += rings_held_by(voters, Glue { min_votes, is_mutual })
     }
 
     min_votes *= 2
   }
 
+  found
+}
+
+fn Voter.votes_for_one(self, author: Int) -> Int { @given.get(author) else 0 }
+
+// The largest ring that a member forms with those who have exchanged votes with them. Their votes
+// all lead to each other through the hub, so it's enough to drop whoever mostly votes elsewhere.
+// That isn't left to `core_of`, which would go over all of a popular member's ties for every hub.
+fn ring_around(voters: [Voter], hub: Int) -> List<Int>? {
+  var group = voters[hub].given.keys().filter(other => voters[other].given.has(hub)) + [hub]
+  if group.size > max_ring_size { return none }
+  while group.has(hub) {
+    kept = group.filter(member => {
+      voter = voters[member]
+      is_mostly_inside(group.sum(other => voter.votes_for_one(other)), voter.votes_cast)
+    })
+
+    if kept.size == group.size { return group }
+    group = kept
+  }
+
+  none
+}
+
+// Two rings that share a member make one ring, unless that would be too large. This joins them
+// until no more can be, so that a club is flagged whole and not as many parts.
+fn join_overlapping(rings: [List<Int>]) -> List<List<Int>> {
+  var wholes = Map<Int, List<Int>>(), wholes_with = Map<Int, Set<Int>>()
+  for number, ring in rings.sorted_by(ring => -ring.size) {
+    var whole = Set.of(ring)
+    loop {
+      var shared = Map<Int, Int>()
+      for member in whole {
+        for other in wholes_with.get_or_insert(member, Set()) { shared.increment(other) }
+      }
+
+      fitting =
+        shared.filter((other, count) => whole.size + wholes[other].size - count <= max_ring_size)
+      closest = fitting.keys().max_by(other => shared[other]) else break
+      for member in wholes[closest] {
+        whole.add(member)
+        wholes_with[member].swap_remove(closest)
+      }
+
+      _ = wholes.swap_remove(closest)
+    }
+
+    for member in whole { wholes_with[member].add(number) }
+    wholes[number] = whole.keys()
+  }
+
+  wholes.values()
+}
+
+// Returns each ring's members in order, smallest ring first. One ring may be inside another.
+pub fn find(ties: Ties) -> List<List<MemberId>> {
+  voters = number_voters(ties)
+  by_weight = rings_by_weight(voters)
+  around_hubs = List.filled_by(voters.size, hub => hub).filter_map(hub => ring_around(voters, hub))
+
+  // A ring that its ties' weight sets apart is flagged by itself, even inside a larger one.
+  rings = by_weight + join_overlapping(by_weight + around_hubs)
+  found = Set.of(rings.map(ring => ring.map(member => voters[member].id).sorted()))
   found.keys().sorted().sorted_by(ring => ring.size)
 }

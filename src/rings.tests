@@ -45,9 +45,7 @@ test "rings are found when they also trade votes with a community, and the commu
   circle = List.filled_by(4, i => "circle{i}")
   for i, voter in circle { give(edit ties, voter, circle[(i + 1) % 4], 8) }
   club = List.filled_by(30, i => "club{i.zero_pad(2)}")
-  for voter in club {
-    for author in club { give(edit ties, voter, author, 1) }
-  }
+  add_club(edit ties, club)
 
   for i, member in circle + club {
     give(edit ties, member, "m{i}", 2)
@@ -180,4 +178,57 @@ test "a ring around a hub is flagged at any size, with all the outside contact t
   for ring in planted {
     expect is_never_missed(ties, ring) and is_flagged(flagged, ring)
   }
+}
+
+fn add_club(edit ties: Ties, club: [Text]) {
+  for voter in club {
+    for author in club { give(edit ties, voter, author, 1) }
+  }
+}
+
+test "a club is flagged once and whole when each hub knows only a part of it" {
+  var ties = town()
+  club = names("c", 20)
+  for i, voter in club {
+    for step in 1..20 {
+      if step != 10 { give(edit ties, voter, club[(i + step) % 20], 1) }
+    }
+  }
+
+  exchange(edit ties, "c00", "m00")
+  expect find(ties) == [club]
+}
+
+test "a pair who vote heavily for each other are flagged as well as their club" {
+  var ties = town()
+  club = names("c", 11)
+  add_club(edit ties, club)
+  give(edit ties, "c01", "c02", 20)
+  give(edit ties, "c02", "c01", 20)
+  exchange(edit ties, "c00", "m00")
+  expect find(ties) == [["c01", "c02"], club]
+}
+
+test "a club of over fifty is a community" {
+  var ties = town()
+  add_club(edit ties, names("c", 51))
+  expect find(ties).is_empty()
+}
+
+test "rings that overlap are all flagged, in as few groups of up to fifty as will hold them" {
+  var ties: Ties = Map()
+  give(edit ties, "a", "b", 500)
+  give(edit ties, "b", "a", 500)
+  hubs = names("h", 100)
+  for hub in hubs {
+    for leader in ["a", "b"] {
+      give(edit ties, hub, leader, 3)
+      give(edit ties, leader, hub, 1)
+    }
+  }
+
+  flagged = find(ties)
+  expect flagged.map(ring => ring.size) == [2, 6, 50, 50]
+  expect flagged.all(ring => is_ring(ties, ring))
+  expect hubs.all(hub => is_flagged(flagged, ["a", "b", hub]))
 }
