@@ -167,3 +167,16 @@ test "two clubs with outside contacts are two rings" {
     expect flagged.size == 2 and clubs.all(club => flagged.has(club_with_contact(club)))
   })
 }
+
+test "a circle whose votes are never returned is flagged despite an outside contact" {
+  with_server(() => {
+    var community = town()
+    circle = names("c", 21)
+    community.add_circle(circle, List.filled_by(10, i => i + 1))
+    community.exchange("c1", "h1")
+
+    var expected = tallies(circle, 10, 10)
+    expected["c1"] = (10, 11)
+    expect community.flagged() == [expected]
+  })
+}
