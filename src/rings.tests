@@ -232,3 +232,61 @@ test "rings that overlap are all flagged, in as few groups of up to fifty as wil
   expect flagged.all(ring => is_ring(ties, ring))
   expect hubs.all(hub => is_flagged(flagged, ["a", "b", hub]))
 }
+
+// Whom ordinary members vote for: anyone, or mostly the same ten.
+type Taste = even | popular
+
+fn pick_author(edit rng: random.Rng, taste: Taste, members: Size) -> Text {
+  "m{rng.below(if taste is :popular and rng.chance(0.6) { 10 } else { members })}"
+}
+
+// In a circle, each member votes for the next few, and no vote is returned.
+type Habit = everyone | most | circle
+
+fn plant(edit ties: Ties, edit rng: random.Rng, club: [Text], habit: Habit) {
+  reach = rng.between(5, (club.size - 1) / 2)
+  for i, voter in club {
+    others = club[i + 1..] + club[..i]
+    authors: List<Text> = match habit {
+      :everyone => others
+      :most => rng.sample(others, others.size * 3 / 4)
+      :circle => others[..reach]
+    }
+
+    for author in authors { give(edit ties, voter, author, 1) }
+  }
+}
+
+// The seeds are fixed, since the search doesn't promise to find every such club.
+test "clubs that give one vote apiece are each flagged once and whole, among ordinary members" {
+  var ties: Ties = Map(), rng = random.new(each(0..5)), clubs = List<List<Text>>()
+  taste = each(Taste.all)
+  for voter in 0..400 {
+    for _ in 0..rng.between(3, 35) {
+      give(edit ties, "m{voter}", pick_author(edit rng, taste, 400), 1)
+    }
+  }
+
+  for number in 0..9 {
+    club = names("club{number}-", rng.between(11, 30))
+    plant(edit ties, edit rng, club, Habit.all[number % 3])
+    for member in club {
+      for _ in 0..rng.below(ties[member].size) {
+        outsider = pick_author(edit rng, taste, 400)
+        give(edit ties, member, outsider, 1)
+        if rng.chance(0.3) { give(edit ties, outsider, member, 1) }
+      }
+
+      for _ in 0..rng.below(6) { give(edit ties, "m{rng.below(400)}", member, 1) }
+    }
+
+    clubs.push(club)
+  }
+
+  flagged = find(ties)
+  expect flagged.all(ring => is_ring(ties, ring))
+  for club in clubs {
+    expect is_ring(ties, club)
+    expect flagged.filter(ring => ring.any(member => club.has(member))) == [club]
+  }
+}
