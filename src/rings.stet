@@ -14,7 +14,15 @@ fn is_mostly_inside(votes_inside: Int, votes_cast: Int) -> Bool {
 }
 
 // Members are numbered here, since the search goes over their ties many times.
-data Voter { id: MemberId, votes_cast: Int, given: Map<Int, Int>, fans: List<Int> = [] }
+data Voter {
+  id: MemberId,
+  votes_cast: Int,
+  given: Map<Int, Int>,
+  fans: List<Int> = [],
+  backing: Map<Int, Int> = Map(),
+}
+
+fn Voter.votes_for_one(self, author: Int) -> Int { @given.get(author) else 0 }
 
 fn Voter.votes_for(self, group: Set<Int>) -> Int {
   var total = 0
@@ -23,6 +31,31 @@ fn Voter.votes_for(self, group: Set<Int>) -> Int {
   }
 
   total
+}
+
+// Either member may have voted for thousands, so this goes over the one with fewer ties.
+fn common_authors(one: Voter, other: Voter) -> List<Int> {
+  if one.given.size <= other.given.size {
+    one.given.keys().filter(author => other.given.has(author))
+  } else {
+    other.given.keys().filter(author => one.given.has(author))
+  }
+}
+
+// A tie's backing is how many of the voter's votes went to others who also vote for that author.
+// It's high inside a club, even at one vote apiece, and low when an outsider votes for a member.
+fn backing_of(voters: [Voter], voter: Voter) -> Map<Int, Int> {
+  var backing = Map.of(voter.given.keys(), author => (author, 0))
+
+  // Skip whoever spreads their votes too widely to be in any ring, since they'd take the longest.
+  most_inside = voter.given.values().sorted().last_items(max_ring_size - 1).sum()
+  if not is_mostly_inside(most_inside, voter.votes_cast) { return backing }
+
+  for backer, count in voter.given {
+    for author in common_authors(voter, voters[backer]) { backing[author] += count }
+  }
+
+  backing
 }
 
 // Someone who has never voted can't be in a ring, and so gets no number.
@@ -42,15 +75,21 @@ fn number_voters(ties: Ties) -> List<Voter> {
     }
   }
 
+  for number in 0..voters.size { voters[number].backing = backing_of(voters, voters[number]) }
   voters
 }
 
 // Which ties may hold a group together. A few stray votes are enough to join a ring to the whole
-// community, so the search is repeated with stronger ties, and with just those that are returned.
-data Glue { min_votes: Int, is_mutual: Bool }
+// community, so the search is repeated with heavier ties, with just those that are returned, and
+// with those that are backed by at least some percent of the voter's votes.
+type Glue = given(Int) | returned(Int) | backed(Int)
 
 fn Glue.holds(self, voters: [Voter], voter: Int, author: Int, count: Int) -> Bool {
-  count >= @min_votes and (not @is_mutual or (voters[author].given.get(voter) else 0) >= @min_votes)
+  match self {
+    :given(min_votes) => count >= min_votes
+    :returned(min_votes) => min(count, voters[author].votes_for_one(voter)) >= min_votes
+    :backed(percent) => voters[voter].backing[author] * 100 >= voters[voter].votes_cast * percent
+  }
 }
 
 // Splits a group into the parts in which every member's ties lead to every other.
@@ -88,29 +127,37 @@ fn core_of(voters: [Voter], group: [Int]) -> List<Int> {
   inside.keys()
 }
 
-fn rings_held_by(voters: [Voter], glue: Glue) -> List<List<Int>> {
-  var found = List<List<Int>>()
-  var pending: List<List<Int>> = [List.filled_by(voters.size, number => number)]
+// Returns the parts of these groups that are rings, and those that would be if they were smaller.
+fn held_by(
+  voters: [Voter],
+  take groups: List<List<Int>>,
+  glue: Glue,
+) -> (List<List<Int>>, List<List<Int>>) {
+  var rings = List<List<Int>>(), communities = List<List<Int>>(), pending = groups
   while pending.pop() is some(group) {
     for part in split(voters, group, glue) {
       core = core_of(voters, part)
       if core.size < part.size {
         pending.push(core)
       } else if part.size <= max_ring_size {
-        found.push(part)
+        rings.push(part)
+      } else {
+        communities.push(part)
       }
     }
   }
 
-  found
+  (rings, communities)
 }
+
+fn numbers_of(voters: [Voter]) -> List<Int> { List.filled_by(voters.size, number => number) }
 
 fn rings_by_weight(voters: [Voter]) -> List<List<Int>> {
   strongest = voters.flat_map(voter => voter.given.values()).max() else return []
   var found = List<List<Int>>(), min_votes = 1
   while min_votes <= strongest {
-    for is_mutual in [false, true] {
-      found += rings_held_by(voters, Glue { min_votes, is_mutual })
+    for glue in [Glue.given(min_votes), :returned(min_votes)] {
+      found += held_by(voters, [numbers_of(voters)], glue).0
     }
 
     min_votes *= 2
@@ -119,7 +166,17 @@ fn rings_by_weight(voters: [Voter]) -> List<List<Int>> {
   found
 }
 
-fn Voter.votes_for_one(self, author: Int) -> Int { @given.get(author) else 0 }
+// Only what's still too large is split further, so that a club comes out whole.
+fn rings_by_backing(voters: [Voter]) -> List<List<Int>> {
+  var found = List<List<Int>>(), too_large: List<List<Int>> = [numbers_of(voters)]
+  for percent in 2..100 by 2 {
+    (rings, communities) = held_by(voters, too_large, :backed(percent))
+    found += rings
+    too_large = communities
+  }
+
+  found
+}
 
 // The largest ring that a member forms with those who have exchanged votes with them. Their votes
 // all lead to each other through the hub, so it's enough to drop whoever mostly votes elsewhere.
@@ -174,10 +231,10 @@ fn join_overlapping(rings: [List<Int>]) -> List<List<Int>> {
 pub fn find(ties: Ties) -> List<List<MemberId>> {
   voters = number_voters(ties)
   by_weight = rings_by_weight(voters)
-  around_hubs = List.filled_by(voters.size, hub => hub).filter_map(hub => ring_around(voters, hub))
+  around_hubs = numbers_of(voters).filter_map(hub => ring_around(voters, hub))
 
   // A ring that its ties' weight sets apart is flagged by itself, even inside a larger one.
-  rings = by_weight + join_overlapping(by_weight + around_hubs)
+  rings = by_weight + join_overlapping(by_weight + rings_by_backing(voters) + around_hubs)
   found = Set.of(rings.map(ring => ring.map(member => voters[member].id).sorted()))
   found.keys().sorted().sorted_by(ring => ring.size)
 }
