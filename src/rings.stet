@@ -17,12 +17,12 @@ fn is_mostly_inside(votes_inside: Int, votes_cast: Int) -> Bool {
 data Voter {
   id: MemberId,
   votes_cast: Int,
-  given: Map<Int, Int>,
+  given: Map<Int, Size>,
   fans: List<Int> = [],
   backing: Map<Int, Int> = Map(),
 }
 
-fn Voter.votes_for_one(self, author: Int) -> Int { @given.get(author) else 0 }
+fn Voter.votes_for_one(self, author: Int) -> Size { @given.get(author) else 0 }
 
 fn Voter.votes_for(self, group: Set<Int>) -> Int {
   var total = 0
@@ -178,32 +178,134 @@ fn rings_by_backing(voters: [Voter]) -> List<List<Int>> {
   found
 }
 
-// The largest ring that a member forms with those who have exchanged votes with them. Their votes
-// all lead to each other through the hub, so it's enough to drop whoever mostly votes elsewhere.
-// That isn't left to `core_of`, which would go over all of a popular member's ties for every hub.
+// A member, and those who have exchanged votes with them.
+fn circle_of(voters: [Voter], hub: Int) -> List<Int> {
+  claim every other in 0..voters.size {
+    result.has(other)
+      == (other == hub or voters[hub].given.has(other) and voters[other].given.has(hub))
+  }
+
+  claim voters[hub].given.has(hub) or result.all_distinct(member => member)
+
+  voters[hub].given.keys().filter(other => voters[other].given.has(hub)) + [hub]
+}
+
+// README.md's rule for each member of a ring, where the ring is some of those in `circle`.
+spec fn keeps_to(voter: Voter, ring: Set<Int>, circle: [Int]) -> Bool {
+  inside = circle.sum(other => if ring.has(other) { voter.votes_for_one(other) } else { 0 })
+  inside >= 5 and inside * 2 > voter.votes_cast
+}
+
+// The kind of ring that's never missed, where `circle` is the hub's.
+spec fn must_be_found(voters: [Voter], ring: Set<Int>, hub: Int, circle: [Int]) -> Bool {
+  circle.size <= 50 and ring.has(hub) and every member in ring {
+    0 <= member < voters.size and circle.has(member) and keeps_to(voters[member], ring, circle)
+  }
+}
+
+// The largest ring that a member forms within their circle. Its votes all lead to each other
+// through the hub, so it's enough to drop whoever mostly votes elsewhere. That isn't left to
+// `core_of`, which would go over all of a popular member's ties for every hub.
 fn ring_around(voters: [Voter], hub: Int) -> List<Int>? {
-  var group = voters[hub].given.keys().filter(other => voters[other].given.has(hub)) + [hub]
+  claim if result is some(found) {
+    found.size <= 50 and found.has(hub) and every member in found {
+      inside = found.sum(other => voters[member].votes_for_one(other))
+      circle_of(voters, hub).has(member) and inside >= 5 and inside * 2 > voters[member].votes_cast
+    }
+  }
+
+  claim every ring: Set<Int> {
+    if must_be_found(voters, ring, hub, circle_of(voters, hub)) {
+      result is some(found) and every member in ring { found.has(member) }
+    }
+  }
+
+  var group = circle_of(voters, hub)
   if group.size > max_ring_size { return none }
+  spec circle = group
   while group.has(hub) {
+    invariant group.size <= 50 and every member in group { circle.has(member) }
+    invariant every ring: Set<Int> {
+      if every member in ring {
+        circle.has(member) and keeps_to(voters[member], ring, circle)
+      } {
+        every member in ring { group.has(member) and keeps_to(voters[member], ring, group) }
+      }
+    }
+
     kept = group.filter(member => {
       voter = voters[member]
       is_mostly_inside(group.sum(other => voter.votes_for_one(other)), voter.votes_cast)
     })
 
     if kept.size == group.size { return group }
+    prove kept == group.filter(member => kept.has(member))
+    prove every ring: Set<Int> {
+      if every member in ring { group.has(member) and keeps_to(voters[member], ring, group) } {
+        every member in ring { kept.has(member) and keeps_to(voters[member], ring, kept) }
+      }
+    } by {
+      prove every member in ring { kept.has(member) } by {
+        more_members_get_more_votes(voters[member], ring, group)
+      }
+
+      prove every member in ring { keeps_to(voters[member], ring, kept) } by {
+        outsiders_can_be_dropped(voters[member], ring, group, kept)
+      }
+    }
+
     group = kept
   }
 
   none
 }
 
+proof fn more_members_get_more_votes(voter: Voter, ring: Set<Int>, group: [Int]) {
+  claim group.sum(other => if ring.has(other) { voter.votes_for_one(other) } else { 0 })
+    <= group.sum(other => voter.votes_for_one(other))
+}
+
+proof fn outsiders_can_be_dropped(voter: Voter, ring: Set<Int>, group: [Int], kept: [Int]) {
+  require every member in ring { kept.has(member) }
+  require kept == group.filter(member => kept.has(member))
+  claim keeps_to(voter, ring, kept) == keeps_to(voter, ring, group)
+
+  filter_sum(
+    group,
+    member => kept.has(member),
+    other => if ring.has(other) { voter.votes_for_one(other) } else { 0 },
+  )
+}
+
+spec fn is_within(ring: [Int], whole: [Int]) -> Bool {
+  every member in ring { whole.has(member) }
+}
+
+spec fn is_within_any(ring: [Int], wholes: Map<Int, List<Int>>) -> Bool {
+  any _, whole in wholes { is_within(ring, whole) }
+}
+
 // Two rings that share a member make one ring, unless that would be too large. This joins them
 // until no more can be, so that a club is flagged whole and not as many parts.
 fn join_overlapping(rings: [List<Int>]) -> List<List<Int>> {
+  // No ring is lost.
+  claim every ring in rings {
+    any whole in result { is_within(ring, whole) }
+  }
+
+  largest_first = rings.sorted_by(ring => -ring.size)
   var wholes = Map<Int, List<Int>>(), wholes_with = Map<Int, Set<Int>>()
-  for number, ring in rings.sorted_by(ring => -ring.size) {
+  for number, ring in largest_first {
+    invariant every key, _ in wholes { key < number }
+    invariant every done in largest_first[..number] { is_within_any(done, wholes) }
+
     var whole = Set.of(ring)
     loop {
+      invariant every key, _ in wholes { key < number }
+      invariant every done in largest_first[..number + 1] {
+        is_within_any(done, wholes) or every member in done { whole.has(member) }
+      }
+
       var shared = Map<Int, Int>()
       for member in whole {
         for other in wholes_with.get_or_insert(member, Set()) { shared.increment(other) }
@@ -212,11 +314,8 @@ fn join_overlapping(rings: [List<Int>]) -> List<List<Int>> {
       fitting =
         shared.filter((other, count) => whole.size + wholes[other].size - count <= max_ring_size)
       closest = fitting.keys().max_by(other => shared[other]) else break
-      for member in wholes[closest] {
-        whole.add(member)
-        wholes_with[member].swap_remove(closest)
-      }
-
+      for member in wholes[closest] { wholes_with[member].swap_remove(closest) }
+      whole.extend(wholes[closest])
       _ = wholes.swap_remove(closest)
     }
 
@@ -227,14 +326,41 @@ fn join_overlapping(rings: [List<Int>]) -> List<List<Int>> {
   wholes.values()
 }
 
+fn search(voters: [Voter]) -> List<List<Int>> {
+  claim every hub in 0..voters.size {
+    every ring: Set<Int> {
+      if must_be_found(voters, ring, hub, circle_of(voters, hub)) {
+        any found in result {
+          every member in ring { found.has(member) }
+        }
+      }
+    }
+  }
+
+  by_weight = rings_by_weight(voters)
+  var parts = by_weight + rings_by_backing(voters)
+  for hub in 0..voters.size {
+    invariant every done in 0..hub {
+      every ring: Set<Int> {
+        if must_be_found(voters, ring, done, circle_of(voters, done)) {
+          any found in parts {
+            every member in ring { found.has(member) }
+          }
+        }
+      }
+    }
+
+    if ring_around(voters, hub) is some(ring) { parts.push(ring) }
+  }
+
+  // A ring that its ties' weight sets apart is flagged by itself, even inside a larger one.
+  by_weight + join_overlapping(parts)
+}
+
 // Returns each ring's members in order, smallest ring first. One ring may be inside another.
 pub fn find(ties: Ties) -> List<List<MemberId>> {
   voters = number_voters(ties)
-  by_weight = rings_by_weight(voters)
-  around_hubs = numbers_of(voters).filter_map(hub => ring_around(voters, hub))
-
-  // A ring that its ties' weight sets apart is flagged by itself, even inside a larger one.
-  rings = by_weight + join_overlapping(by_weight + rings_by_backing(voters) + around_hubs)
+  rings = search(voters)
   found = Set.of(rings.map(ring => ring.map(member => voters[member].id).sorted()))
   found.keys().sorted().sorted_by(ring => ring.size)
 }
