@@ -269,12 +269,6 @@ proof fn outsiders_can_be_dropped(voter: Voter, ring: Set<Int>, group: [Int], ke
   require every member in ring { kept.has(member) }
   require kept == group.filter(member => kept.has(member))
   claim keeps_to(voter, ring, kept) == keeps_to(voter, ring, group)
-
-  filter_sum(
-    group,
-    member => kept.has(member),
-    other => if ring.has(other) { voter.votes_for_one(other) } else { 0 },
-  )
 }
 
 spec fn is_within(ring: [Int], whole: [Int]) -> Bool {
