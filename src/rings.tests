@@ -290,3 +290,37 @@ test "clubs that give one vote apiece are each flagged once and whole, among ord
     expect flagged.filter(ring => ring.any(member => club.has(member))) == [club]
   }
 }
+
+test "whatever is flagged among clubs that overlap is a ring, and none that must be is left out" (
+  seed: u32,
+) {
+  var ties: Ties = Map(), rng = random.new(seed), clubs = List<List<Text>>()
+  members = names("m", 90)
+  for _ in 0..rng.between(2, 6) {
+    first = rng.below(80)
+    club = members[first..].first_items(rng.between(6, 45))
+    for _ in 0..rng.between(1, 3) { add_club(edit ties, club) }
+    clubs.push(club)
+  }
+
+  flagged = find(ties)
+  expect flagged.all(ring => is_ring(ties, ring))
+  expect clubs.all(club => is_flagged(flagged, club) or not is_never_missed(ties, club))
+}
+
+// This runs out of time if the search goes over a popular member's ties for each of their fans.
+test "a club is found among 20,000 members who all exchange votes with the same ten" {
+  set_time_limit(120s)
+  var ties: Ties = Map(), rng = random.new(1)
+  for voter in 10..20_000 {
+    for popular in 0..10 { exchange(edit ties, "m{voter}", "m{popular}") }
+    for _ in 0..5 {
+      give(edit ties, "m{voter}", pick_author(edit rng, :popular, 20_000), 1)
+    }
+  }
+
+  club = names("c", 11)
+  add_club(edit ties, club)
+  for member in club { exchange(edit ties, member, "m0") }
+  expect find(ties) == [club]
+}
