@@ -1,17 +1,9 @@
 # Notes
 
 ## Open questions
-SPEC.md is a brief, so these are my answers until the owner gives others.
-- **Are the numbers right?** SPEC.md gives no weights, thresholds or quorums. Mine are in README.md.
-  Reputation is always worked out from the history, so changing one also changes the past.
-- **Should a decision that lost its support be undone?** SPEC.md only says to list it, so it stands.
-- **Is a merge retroactive?** I read "replays the history" as: the two topics were always one. So a
-  merge can take privileges away, as when the old topic's parent loses its votes.
-- **May a vote be taken back?** No. Otherwise a friend could lend a vote until a privilege is gained,
-  and leave nothing for a moderator to find. Only a strike removes a vote.
-- **What is a group that mostly votes for each other?** I go by the up votes that its members cast,
-  and not those they receive. A very small, honest community fits that too, so a flag does nothing
-  until a moderator acts on it.
+- **Should a ring inside a flagged club be listed too?** A club is to be flagged once, but rings that
+  were flagged before have to stay. So a ring that's set apart by heavier or returned votes, such as
+  a pair who vote heavily for each other, is listed by itself as well as in its club.
 
 ## Rules that must always hold
 1. A vote counts at most once toward any topic, however many tags lead there.
@@ -24,8 +16,16 @@ SPEC.md is a brief, so these are my answers until the owner gives others.
    listed, and no decision that still has them.
 7. Nobody votes for themselves or twice on one answer, and only a moderator strikes votes or changes
    the topic tree.
+8. Every group that's flagged is a ring.
+9. If a member of a ring has exchanged votes with all its other members, and with at most 49 members
+   in all, that ring is flagged, by itself or inside a larger one, whatever anyone else does.
 
 ## Other rules
+- Reputation is always worked out from the history, so changing a weight or a threshold also changes
+  the past.
+- A decision that lost its support is listed, and still stands.
+- A merge can take privileges away, as when the old topic's parent loses its votes.
+- A vote can't be taken back. Only a strike removes it.
 - Moderators and authors get no privileges from being so. A qualified member may support a proposal
   about their own question.
 - A vote counts toward the tags that the question had when it was cast. An edit doesn't move it.
@@ -38,7 +38,7 @@ SPEC.md is a brief, so these are my answers until the owner gives others.
 - A merged topic's id and name stand for the target from then on, and its narrower topics move under
   the target. A topic can't be merged into a narrower one.
 - Topic names are unique, ignoring case, full-width forms and spaces at either end.
-- Rings are found from all up votes that aren't struck, however old. One ring may be inside another.
+- Rings are found from all up votes that aren't struck, however old.
 - Scores are shown rounded down to two places, and may be negative.
 - If the clock is set back, votes keep the age that they had at the latest vote, support or correction.
 - Accounts and posts can't be deleted, since the history depends on them.

@@ -43,12 +43,30 @@ A privilege in a topic covers the questions that are tagged with it or with a na
 member proposes an action, and it takes effect once enough supporters, counting the proposer, hold
 the privilege at that moment.
 
-A *ring* is a group of 2 to 50 members whose up votes lead from each to all of the others, and in
-which each has cast at least 5 up votes, and more than half of theirs, for the others.
-
 A strike or a merge is a *correction*. Scores and privileges change at once, as if the votes had
 never been cast or the topics had always been one. The past decisions are then reviewed in the
 background, each as of the moment when it was made.
+
+## Which rings are flagged
+
+A *ring* is a group of 2 to 50 members whose up votes lead from each to all of the others, and in
+which each has cast at least 5 up votes, and more than half of theirs, for the others. Every group
+that's flagged is one. A small, honest community can be one too, so a flag changes no score.
+
+Two members have *exchanged* votes when each has an up vote for the other that isn't struck.
+
+- **Certain to be flagged,** by itself or inside a larger flagged ring: a ring in which some member
+  has exchanged votes with all the others, and with at most 49 members in all.
+- **Usually flagged,** despite votes to and from outsiders: a club in which most have voted for each
+  other, even just once and one way, and a ring whose members give each other many more votes apiece
+  than they trade with outsiders.
+- **Can be missed:** any ring but the first kind. That's likely when it trades votes with outsiders
+  and is thinly tied, so that those whom a member votes for seldom vote for each other, as with two
+  teams who each vote only for the other. It's also likely inside a close group of over 50.
+
+Rings that overlap are joined, so a club is flagged once and whole. There are two exceptions. Rings
+stay apart if together they'd have over 50 members. And a ring that's set apart by heavier or
+returned votes is also listed by itself, even inside a larger one.
 
 ## API
 
@@ -92,6 +110,8 @@ Proved, for every call that returns:
 - During a replay, a privilege is held whenever the score is at or above the higher threshold, and
   never when it's below the lower one. Between the two nothing changes. A grant and a withdrawal
   that follow each other are more than 20 points apart, which is two up votes.
+- Given how many up votes each voter has cast, and for whom, the search finds every ring that's
+  certain to be flagged, by itself or inside a larger group.
 
 Checked on every change, before it's saved:
 - A question changes only by a decision that records a quorum of different supporters, and that
@@ -104,8 +124,8 @@ Only tested:
   after a strike, who qualifies for a decision, and what a review lists. These are compared with a
   plain model on random histories.
 - The routes, who may call them, requests that race, and a crash or a bad disk during a strike.
-- Finding rings. The search doesn't try every group, so it can miss one whose votes for each other
-  look like everyone else's.
+- Counting the votes for the ring search and listing what it finds, that every flagged group is a
+  ring, and that clubs are flagged once and whole. These are tried on drawn communities.
 
 ## Size
 
@@ -113,3 +133,6 @@ The data is held in memory, at about 700 bytes a vote, and a replay's time grows
 that a member has received. With 450,000 votes shared by three members, a profile took 0.1 s, a
 decision by all three 0.35 s, and a merge's review 0.7 s. Other writes wait for a decision, and it's
 refused after about a second, so its supporters can have about a million votes between them.
+
+With 20,000 members and 500,000 votes, most of them for ten members, listing the rings took 1.1 s.
+slow/rings.py measures that.
