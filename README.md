@@ -68,6 +68,9 @@ Rings that overlap are joined, so a club is flagged once and whole. There are tw
 stay apart if together they'd have over 50 members. And a ring that's set apart by heavier or
 returned votes is also listed by itself, even inside a larger one.
 
+Look at a ring's members before you strike it. It can include a follower who mostly votes for the
+club and has votes from it, or be two clubs that a few votes link.
+
 ## API
 
 Bodies are JSON, and an error is `{"error": code, "message": …}`. All but `/join`, `/login` and
