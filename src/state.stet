@@ -44,11 +44,13 @@ pub State is saved_state.Stored {
       after
 
     by_moderator = topics.all_changes(before.topics, (_, _, _) => access.is_by_moderator(tx))
-    tx.guard_rule("only a moderator changes the topic tree", by_moderator)
+    kept_by_moderator = tx.keeps_rule("only a moderator changes the topic tree", by_moderator)
+    proved require kept_by_moderator
 
     own_posts = questions.all_new_values(before.questions, it => it.author, id => id == tx.user_id)
       and answers.all_new_values(before.answers, it => it.author, id => id == tx.user_id)
-    tx.guard_rule("nobody posts in another member's name", own_posts)
+    kept_own_posts = tx.keeps_rule("nobody posts in another member's name", own_posts)
+    proved require kept_own_posts
 
     post_count = questions.count_by(it => it.author, tx.user_id)
       + answers.count_by(it => it.author, tx.user_id)
@@ -64,7 +66,9 @@ pub State is saved_state.Stored {
         or new_vote is some(vote) and vote.voter == tx.user_id and vote.voter != author
     })
 
-    tx.guard_rule("a vote is the voter's own, and is for someone else", fair_votes)
+    kept_fair_votes =
+      tx.keeps_rule("a vote is the voter's own, and is for someone else", fair_votes)
+    proved require kept_fair_votes
 
     only_struck = votes.all_changes(before.votes, (_, old_vote, new_vote) => {
       standing = old_vote else return true
@@ -73,7 +77,9 @@ pub State is saved_state.Stored {
         and Vote { ..vote, strike: none } == standing
     })
 
-    tx.guard_rule("a vote changes only once, when a moderator strikes it", only_struck)
+    kept_only_struck =
+      tx.keeps_rule("a vote changes only once, when a moderator strikes it", only_struck)
+    proved require kept_only_struck
 
     tx.guard_rule(
       "a member's votes are within the quota",
@@ -89,9 +95,12 @@ pub State is saved_state.Stored {
         and proposal.is_carried_by(decision.qualified)
     })
 
-    tx.guard_rule("a question changes only by a decision that has its quorum", by_decision)
+    kept_by_decision =
+      tx.keeps_rule("a question changes only by a decision that has its quorum", by_decision)
+    proved require kept_by_decision
 
     decisions_stand = proposals.all_old_rows(before.proposals, it => it.decision is none)
-    tx.guard_rule("the record of a decision never changes", decisions_stand)
+    kept_decisions_stand = tx.keeps_rule("the record of a decision never changes", decisions_stand)
+    proved require kept_decisions_stand
   }
 }
