@@ -6,7 +6,7 @@ import ./history { Stamp }
 import ./proposals { Reason }
 import ./state { State }
 import ./topics { TopicId }
-import ./votes { Strike, VoteId, VoteKey }
+import ./votes { Strike, Vote, VoteId, VoteKey }
 
 // Other writers wait while the votes are marked.
 pub const max_votes_per_strike = 5_000
@@ -75,7 +75,15 @@ fn strike(edit state: State, order: Order, keys: [VoteKey]) {
   }
 
   stamp = state.new_stamp(order.now)
-  for key in keys {
+  for done, key in keys {
+    invariant every other: VoteKey {
+      if (old state).votes.row(other) is some(vote) and keys[..done].has(other) {
+        state.votes.row(other) == Vote { ..vote, strike: Strike { correction: order.id, stamp } }
+      } else {
+        state.votes.row(other) == (old state).votes.row(other)
+      }
+    }
+
     was_found =
       state.votes.update(key, vote => { vote.strike = Strike { correction: order.id, stamp } })
 

@@ -61,6 +61,14 @@ pub State is saved_state.Stored {
       message: "You have posted too much.",
     )
 
+    answers_stay = answers.all_changes(before.answers, (_, old_answer, new_answer) => {
+      posted = old_answer else return true
+      new_answer?.author == posted.author and new_answer?.question == posted.question
+    })
+
+    kept_answers_stay = tx.keeps_rule("an answer keeps its author and its question", answers_stay)
+    proved require kept_answers_stay
+
     fair_votes = votes.all_changes(before.votes, ((author, _), old_vote, new_vote) => {
       old_vote is not none
         or new_vote is some(vote) and vote.voter == tx.user_id and vote.voter != author
@@ -69,6 +77,26 @@ pub State is saved_state.Stored {
     kept_fair_votes =
       tx.keeps_rule("a vote is the voter's own, and is for someone else", fair_votes)
     proved require kept_fair_votes
+
+    true_to_answer = votes.all_changes(before.votes, ((author, _), old_vote, new_vote) => {
+      if old_vote is not none { return true }
+      vote = new_vote else return true
+      answer = answers.get(vote.answer) else return false
+      answer.author == author and questions.get(answer.question)?.tags == vote.tags
+    })
+
+    kept_true_to_answer =
+      tx.keeps_rule("a vote goes to the answer's author, in the question's tags", true_to_answer)
+    proved require kept_true_to_answer
+
+    voted_once = votes.all_changes(before.votes, (_, old_vote, new_vote) => {
+      if old_vote is not none { return true }
+      vote = new_vote else return true
+      votes.count_by(it => it.ballot, (vote.voter, vote.answer)) == 1
+    })
+
+    kept_voted_once = tx.keeps_rule("nobody votes twice on one answer", voted_once)
+    proved require kept_voted_once
 
     only_struck = votes.all_changes(before.votes, (_, old_vote, new_vote) => {
       standing = old_vote else return true

@@ -6,7 +6,12 @@ import ./votes { Strike }
 
 const start = Moment.epoch()
 const stamp = Stamp { day: 0, sequence: 1 }
+const next = Stamp { day: 0, sequence: 2 }
 const question = Question { author: "an", title: "题", body: "文", tags: ["math"], asked_at: start }
+
+fn answer_by(author: Str) -> Answer {
+  Answer { question: "question", author, body: "答", answered_at: start }
+}
 
 fn vote_by(voter: Str, answer: Str = "answer") -> Vote {
   Vote { id: "{voter} {answer}", voter, answer, direction: :up, tags: ["math"], cast_at: start }
@@ -25,16 +30,31 @@ fn closing(question_id: Str, qualified: [Text]) -> Proposal {
   }
 }
 
-// Returns whether the rules let someone make this edit, after An has had a vote from Bo.
-fn is_allowed(member: Str, make_edit: fn(edit State), role: Int = access.member_role) -> Bool {
-  var before = State {}
-  before.questions.put("question", question)
-  before.votes.put(("an", stamp), vote_by("bo"))
-  before.proposals.put("past", closing("other", ["an", "bo", "chen"]))
+// An has asked a question and answered it, and has had a vote from Bo.
+fn community() -> State {
+  var state = State {}
+  state.questions.put("question", question)
+  state.answers.put("answer", answer_by("an"))
+  state.votes.put(("an", stamp), vote_by("bo"))
+  state.proposals.put("past", closing("other", ["an", "bo", "chen"]))
+  state
+}
+
+// Returns whether the rules let someone make this edit.
+fn is_allowed_from(
+  before: State,
+  member: Str,
+  make_edit: fn(edit State),
+  role: Int = access.member_role,
+) -> Bool {
   var after = copy before, tx = saved_state.fake_tx(member, start, role)
   make_edit(edit after)
   saved_state.run_rules(before, after, edit tx)
   tx.broken_rule is none
+}
+
+fn is_allowed(member: Str, make_edit: fn(edit State), role: Int = access.member_role) -> Bool {
+  is_allowed_from(community(), member, make_edit, role)
 }
 
 test "only a moderator changes the topic tree" {
@@ -48,15 +68,42 @@ test "only a moderator changes the topic tree" {
 
 test "nobody posts in another member's name" {
   member = each("an", "bo")
-  answer = Answer { question: "question", author: "an", body: "答", answered_at: start }
+  answer = answer_by("an")
   expect is_allowed(member, state => state.questions.put("new", question)) == (member == "an")
   expect is_allowed(member, state => state.answers.put("new", answer)) == (member == "an")
 }
 
+test "an answer keeps its author and its question" {
+  answer = answer_by("an")
+  expect is_allowed("an", state => state.answers.put("answer", Answer { ..answer, body: "新" }))
+  expect not is_allowed("bo", state => state.answers.put("answer", answer_by("bo")))
+  expect not is_allowed("an", state => state.answers.put("answer", Answer {
+    ..answer,
+    question: "other",
+  }))
+
+  expect not is_allowed("an", state => state.answers.remove("answer"))
+}
+
+fn may_cast(member: Str, vote: Vote, author: Str = "an") -> Bool {
+  is_allowed(member, state => state.votes.put((author, next), vote))
+}
+
 test "a vote is the voter's own, and is for someone else" {
-  expect is_allowed("chen", state => state.votes.put(("du", stamp), vote_by("chen")))
-  expect not is_allowed("an", state => state.votes.put(("du", stamp), vote_by("chen")))
-  expect not is_allowed("du", state => state.votes.put(("du", stamp), vote_by("du")))
+  expect may_cast("chen", vote_by("chen"))
+  expect not may_cast("du", vote_by("chen"))
+  expect not may_cast("an", vote_by("an"))
+}
+
+test "a vote goes to the answer's author, in the question's tags" {
+  expect not may_cast("an", vote_by("an"), author: "du")
+  expect not may_cast("chen", vote_by("chen"), author: "du")
+  expect not may_cast("chen", vote_by("chen", answer: "nothing"))
+  expect not may_cast("chen", Vote { ..vote_by("chen"), tags: ["math", "physics"] })
+}
+
+test "nobody votes twice on one answer" {
+  expect not may_cast("bo", Vote { ..vote_by("bo"), id: "again", direction: :down })
 }
 
 test "a vote changes only when a moderator strikes it" {
@@ -94,14 +141,16 @@ test "a member has quotas of 20,000 posts and 200,000 votes" {
   set_time_limit(120s)
   extra = each(0, 1)
 
-  // An already has a question and a proposal, and Bo has a vote.
+  // An already has a question, an answer and a proposal, and Bo has a vote.
   may_post = is_allowed("an", state => {
-    for i in 2..20_000 + extra { state.questions.put("{i}", question) }
+    for i in 3..20_000 + extra { state.questions.put("{i}", question) }
   })
 
-  may_vote = is_allowed("bo", state => {
-    for i in 1..200_000 + extra { state.votes.put(("{i}", stamp), vote_by("bo", "{i}")) }
-  })
+  var voted = community()
+  for i in 2..200_000 + extra { voted.votes.put(("{i}", stamp), vote_by("bo", "{i}")) }
+  voted.answers.put("last", answer_by("an"))
+  may_vote =
+    is_allowed_from(voted, "bo", state => state.votes.put(("an", next), vote_by("bo", "last")))
 
   expect may_post == (extra == 0) and may_vote == (extra == 0)
 }

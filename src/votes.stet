@@ -57,6 +57,18 @@ pub fn cast(
   direction: Direction,
   now: Moment,
 ) {
+  // No fair vote is refused, and one that's accepted is saved as it was cast.
+  claim succeeds
+    == ((old state).answers.row(answer_id) is some(answer)
+      and answer.author != voter
+      and (old state).votes.rows_with(it => it.ballot, (voter, answer_id)).size() == 0)
+  claim if succeeds {
+    state.answers.row(answer_id) is some(answer)
+      and state.votes.row((answer.author, state.latest)) is some(vote)
+      and (vote.voter, vote.answer, vote.direction) == (voter, answer_id, direction)
+      and vote.strike is none
+  }
+
   answer = error.found(state.answers.get(answer_id))
   if answer.author == voter {
     fail error.forbidden("you can't vote on your own answer", code: "own_answer")
