@@ -1,12 +1,13 @@
 // These break each rule in `State.rules` on purpose. The routes never do, so nothing else would
-// notice if a rule were weakened.
+// notice if a rule were weakened. Each names the rule, since another might refuse the edit too.
+import ./access { moderator_role }
 import ./proposals { Decision }
 import ./topics { Topic }
 import ./votes { Strike }
 
 const start = Moment.epoch()
-const stamp = Stamp { day: 0, sequence: 1 }
-const next = Stamp { day: 0, sequence: 2 }
+const earlier = Stamp { day: 0, sequence: 1 }
+const now = Stamp { day: 0, sequence: 2 }
 const question = Question { author: "an", title: "题", body: "文", tags: ["math"], asked_at: start }
 
 fn answer_by(author: Str) -> Answer {
@@ -26,98 +27,106 @@ fn closing(question_id: Str, qualified: [Text]) -> Proposal {
     action: :close,
     reason: "理由",
     supporters: Set.of(["an", "bo", "chen"]),
-    decision: Decision { stamp, decided_at: start, qualified: Set.of(qualified) },
+    decision: Decision { stamp: now, decided_at: start, qualified: Set.of(qualified) },
   }
 }
 
 // An has asked a question and answered it, and has had a vote from Bo.
 fn community() -> State {
-  var state = State {}
+  var state = State { latest: earlier }
   state.questions.put("question", question)
   state.answers.put("answer", answer_by("an"))
-  state.votes.put(("an", stamp), vote_by("bo"))
+  state.votes.put(("an", earlier), vote_by("bo"))
   state.proposals.put("past", closing("other", ["an", "bo", "chen"]))
   state
 }
 
-// Returns whether the rules let someone make this edit.
-fn is_allowed_from(
-  before: State,
-  member: Str,
-  make_edit: fn(edit State),
-  role: Int = access.member_role,
-) -> Bool {
+// Returns the first rule that someone would break by making this edit, at the stamp `now`.
+fn broken_from(before: State, member: Str, role: Int, make_edit: fn(edit State)) -> Text? {
   var after = copy before, tx = saved_state.fake_tx(member, start, role)
+  after.latest = now
   make_edit(edit after)
   saved_state.run_rules(before, after, edit tx)
-  tx.broken_rule is none
+  tx.broken_rule.map(rule => "{rule.text()}")
 }
 
-fn is_allowed(member: Str, make_edit: fn(edit State), role: Int = access.member_role) -> Bool {
-  is_allowed_from(community(), member, make_edit, role)
+fn broken_by(member: Str, make_edit: fn(edit State)) -> Text? {
+  broken_from(community(), member, access.member_role, make_edit)
+}
+
+fn broken_by_moderator(make_edit: fn(edit State)) -> Text? {
+  broken_from(community(), "du", moderator_role, make_edit)
 }
 
 test "only a moderator changes the topic tree" {
-  role = each(access.member_role, access.moderator_role)
-  expect is_allowed(
-    "an",
-    state => state.topics.put("math", Topic { name: "数学", parent: none }),
-    role,
-  ) == (role == access.moderator_role)
+  topic = Topic { name: "物理", parent: none }
+  expect broken_by_moderator(state => state.topics.put("physics", topic)) is none
+  expect broken_by("an", state => state.topics.put("physics", topic))
+    == "only a moderator changes the topic tree"
 }
 
 test "nobody posts in another member's name" {
-  member = each("an", "bo")
-  answer = answer_by("an")
-  expect is_allowed(member, state => state.questions.put("new", question)) == (member == "an")
-  expect is_allowed(member, state => state.answers.put("new", answer)) == (member == "an")
+  (member, rule) = each(("an", none), ("bo", some("nobody posts in another member's name")))
+  expect broken_by(member, state => state.questions.put("new", question)) == rule
+  expect broken_by(member, state => state.answers.put("new", answer_by("an"))) == rule
+}
+
+fn rewriting(member: Str, answer: Answer) -> Text? {
+  broken_by(member, state => state.answers.put("answer", answer))
 }
 
 test "an answer keeps its author and its question" {
-  answer = answer_by("an")
-  expect is_allowed("an", state => state.answers.put("answer", Answer { ..answer, body: "新" }))
-  expect not is_allowed("bo", state => state.answers.put("answer", answer_by("bo")))
-  expect not is_allowed("an", state => state.answers.put("answer", Answer {
-    ..answer,
-    question: "other",
-  }))
-
-  expect not is_allowed("an", state => state.answers.remove("answer"))
+  rule = "an answer keeps its author and its question"
+  expect rewriting("an", Answer { ..answer_by("an"), body: "新" }) is none
+  expect rewriting("an", Answer { ..answer_by("an"), question: "other" }) == rule
+  expect rewriting("bo", answer_by("bo")) == rule
+  expect broken_by("an", state => state.answers.remove("answer")) == rule
 }
 
-fn may_cast(member: Str, vote: Vote, author: Str = "an") -> Bool {
-  is_allowed(member, state => state.votes.put((author, next), vote))
+fn casting(member: Str, vote: Vote, author: Str = "an") -> Text? {
+  broken_by(member, state => state.votes.put((author, now), vote))
 }
 
 test "a vote is the voter's own, and is for someone else" {
-  expect may_cast("chen", vote_by("chen"))
-  expect not may_cast("du", vote_by("chen"))
-  expect not may_cast("an", vote_by("an"))
+  rule = "a vote is the voter's own, and is for someone else"
+  expect casting("chen", vote_by("chen")) is none
+  expect casting("du", vote_by("chen")) == rule
+  expect casting("an", vote_by("an")) == rule
 }
 
 test "a vote goes to the answer's author, in the question's tags" {
-  expect not may_cast("an", vote_by("an"), author: "du")
-  expect not may_cast("chen", vote_by("chen"), author: "du")
-  expect not may_cast("chen", vote_by("chen", answer: "nothing"))
-  expect not may_cast("chen", Vote { ..vote_by("chen"), tags: ["math", "physics"] })
+  rule = "a vote goes to the answer's author, in the question's tags"
+  expect casting("an", vote_by("an"), author: "du") == rule
+  expect casting("chen", vote_by("chen"), author: "du") == rule
+  expect casting("chen", vote_by("chen", answer: "nothing")) == rule
+  expect casting("chen", Vote { ..vote_by("chen"), tags: ["math", "physics"] }) == rule
 }
 
 test "nobody votes twice on one answer" {
-  expect not may_cast("bo", Vote { ..vote_by("bo"), id: "again", direction: :down })
+  expect casting("bo", Vote { ..vote_by("bo"), id: "again", direction: :down })
+    == "nobody votes twice on one answer"
 }
 
+const struck = Vote { ..vote_by("bo"), strike: Strike { correction: "strike", stamp: now } }
+
+fn strike_as(edit state: State, vote: Vote) { state.votes.put(("an", earlier), vote) }
+
 test "a vote changes only when a moderator strikes it" {
-  key: VoteKey = ("an", stamp)
-  moderator = access.moderator_role
-  struck = Vote { ..vote_by("bo"), strike: Strike { correction: "strike", stamp } }
-  expect is_allowed("du", state => state.votes.put(key, struck), moderator)
-  expect not is_allowed("bo", state => state.votes.put(key, struck))
-  expect not is_allowed("du", state => state.votes.remove(key), moderator)
-  expect not is_allowed(
+  rule = "a vote changes only once, when a moderator strikes it"
+  expect broken_by_moderator(state => strike_as(edit state, struck)) is none
+  expect broken_by("bo", state => strike_as(edit state, struck)) == rule
+  expect broken_by_moderator(state => state.votes.remove(("an", earlier))) == rule
+  expect broken_by_moderator(state => strike_as(edit state, Vote { ..struck, direction: :down }))
+    == rule
+
+  var after_strike = community()
+  strike_as(edit after_strike, struck)
+  expect broken_from(
+    after_strike,
     "du",
-    state => state.votes.put(key, Vote { ..struck, direction: :down }),
-    moderator,
-  )
+    moderator_role,
+    state => strike_as(edit state, vote_by("bo")),
+  ) == rule
 }
 
 fn close_with(edit state: State, qualified: [Text]?) {
@@ -126,15 +135,17 @@ fn close_with(edit state: State, qualified: [Text]?) {
 }
 
 test "a question changes only by a decision that has its quorum" {
-  expect is_allowed("an", state => close_with(edit state, ["an", "bo", "chen"]))
-  expect not is_allowed("an", state => close_with(edit state, ["an", "bo", "bo"]))
-  expect not is_allowed("an", state => close_with(edit state, ["an", "bo", "stranger"]))
-  expect not is_allowed("an", state => close_with(edit state, none), access.admin_role)
-  expect not is_allowed("an", state => state.questions.remove("question"))
+  rule = "a question changes only by a decision that has its quorum"
+  expect broken_by("an", state => close_with(edit state, ["an", "bo", "chen"])) is none
+  expect broken_by("an", state => close_with(edit state, ["an", "bo", "bo"])) == rule
+  expect broken_by("an", state => close_with(edit state, ["an", "bo", "stranger"])) == rule
+  expect broken_by_moderator(state => close_with(edit state, none)) == rule
+  expect broken_by("an", state => state.questions.remove("question")) == rule
 }
 
 test "the record of a decision never changes" {
-  expect not is_allowed("an", state => state.proposals.remove("past"), access.admin_role)
+  expect broken_by_moderator(state => state.proposals.remove("past"))
+    == "the record of a decision never changes"
 }
 
 test "a member has quotas of 20,000 posts and 200,000 votes" {
@@ -142,15 +153,20 @@ test "a member has quotas of 20,000 posts and 200,000 votes" {
   extra = each(0, 1)
 
   // An already has a question, an answer and a proposal, and Bo has a vote.
-  may_post = is_allowed("an", state => {
+  by_posting = broken_by("an", state => {
     for i in 3..20_000 + extra { state.questions.put("{i}", question) }
   })
 
   var voted = community()
-  for i in 2..200_000 + extra { voted.votes.put(("{i}", stamp), vote_by("bo", "{i}")) }
+  for i in 2..200_000 + extra { voted.votes.put(("{i}", earlier), vote_by("bo", "{i}")) }
   voted.answers.put("last", answer_by("an"))
-  may_vote =
-    is_allowed_from(voted, "bo", state => state.votes.put(("an", next), vote_by("bo", "last")))
+  by_voting = broken_from(voted, "bo", access.member_role, state => {
+    state.votes.put(("an", now), vote_by("bo", "last"))
+  })
 
-  expect may_post == (extra == 0) and may_vote == (extra == 0)
+  if extra == 0 {
+    expect by_posting is none and by_voting is none
+  } else {
+    expect by_posting == "You have posted too much." and by_voting == "You have voted too much."
+  }
 }
