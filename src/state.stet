@@ -40,8 +40,7 @@ pub State is saved_state.Stored {
 
   fn rules(before: State, after: State, edit tx: Tx) {
     // A new table won't compile until it's listed here.
-    State { topics, questions, answers, votes, proposals, corrections: _, findings: _, latest: _ } =
-      after
+    State { topics, questions, answers, votes, proposals, corrections, findings: _, latest } = after
 
     by_moderator = topics.all_changes(before.topics, (_, _, _) => access.is_by_moderator(tx))
     kept_by_moderator = tx.keeps_rule("only a moderator changes the topic tree", by_moderator)
@@ -130,5 +129,50 @@ pub State is saved_state.Stored {
     decisions_stand = proposals.all_old_rows(before.proposals, it => it.decision is none)
     kept_decisions_stand = tx.keeps_rule("the record of a decision never changes", decisions_stand)
     proved require kept_decisions_stand
+
+    // A review replays the history as it was at a stamp, so nothing may be added to the past.
+    in_order = before.latest <= latest
+      and votes.all_changes(before.votes, ((_, cast), old_vote, new_vote) => {
+        (old_vote is not none or is_new(cast, before, after))
+          and (new_vote?.strike is not some(strike) or is_new(strike.stamp, before, after))
+      })
+      and proposals.all_changes(before.proposals, (_, _, proposal) => {
+        proposal?.decision is not some(decision) or is_new(decision.stamp, before, after)
+      })
+      and corrections.all_new_values(
+        before.corrections,
+        it => it.stamp,
+        stamp => is_new(stamp, before, after),
+      )
+
+    kept_in_order = tx.keeps_rule("nothing is backdated", in_order)
+    proved require kept_in_order
+
+    // A review learns from the record which decisions to look at.
+    recorded = votes.all_changes(before.votes, ((author, _), _, vote) => {
+      strike = vote?.strike else return true
+      corrections.read(strike.correction, it => {
+        it.stamp == strike.stamp and it.effect is :strike(struck) and struck.authors.has(author)
+      }) == true
+    })
+
+    kept_recorded = tx.keeps_rule("a strike's record names everyone who lost a vote", recorded)
+    proved require kept_recorded
+
+    corrections_stand = corrections.all_changes(before.corrections, (_, old_record, new_record) => {
+      record = old_record else return access.is_by_moderator(tx)
+      new_record == Correction { ..record, is_reviewed: true }
+    })
+
+    kept_corrections_stand = tx.keeps_rule(
+      "a correction is a moderator's, and is only ever marked as reviewed",
+      corrections_stand,
+    )
+    proved require kept_corrections_stand
   }
+}
+
+// Whether a stamp was given out by the change from `before` to `after`.
+fn is_new(stamp: Stamp, before: State, after: State) -> Bool {
+  before.latest < stamp <= after.latest
 }

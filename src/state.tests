@@ -1,6 +1,7 @@
 // These break each rule in `State.rules` on purpose. The routes never do, so nothing else would
 // notice if a rule were weakened. Each names the rule, since another might refuse the edit too.
 import ./access { moderator_role }
+import ./corrections { StruckVotes }
 import ./proposals { Decision }
 import ./topics { Topic }
 import ./votes { Strike }
@@ -109,7 +110,15 @@ test "nobody votes twice on one answer" {
 
 const struck = Vote { ..vote_by("bo"), strike: Strike { correction: "strike", stamp: now } }
 
-fn strike_as(edit state: State, vote: Vote) { state.votes.put(("an", earlier), vote) }
+fn strike_record(author: Text, stamp: Stamp = now) -> Correction {
+  effect = StruckVotes { count: 1, authors: Set.of([author]) }
+  Correction { stamp, moderator: "du", reason: "刷票", made_at: start, effect: :strike(effect) }
+}
+
+fn strike_as(edit state: State, vote: Vote, record: Correction = strike_record("an")) {
+  state.votes.put(("an", earlier), vote)
+  state.corrections.put("strike", record)
+}
 
 test "a vote changes only when a moderator strikes it" {
   rule = "a vote changes only once, when a moderator strikes it"
@@ -146,6 +155,70 @@ test "a question changes only by a decision that has its quorum" {
 test "the record of a decision never changes" {
   expect broken_by_moderator(state => state.proposals.remove("past"))
     == "the record of a decision never changes"
+}
+
+test "nothing is backdated, or dated ahead" {
+  rule = "nothing is backdated"
+  wrong = each(earlier, Stamp { day: 0, sequence: 3 })
+  expect broken_by("an", state => state.latest = Stamp { day: 0, sequence: 0 }) == rule
+  expect broken_by_moderator(state => state.corrections.put("new", strike_record("an", wrong)))
+    == rule
+
+  misdated = Vote { ..struck, strike: Strike { correction: "strike", stamp: wrong } }
+  expect broken_by_moderator(state => state.votes.put(("an", earlier), misdated)) == rule
+
+  var unvoted = community()
+  unvoted.votes.remove(("an", earlier))
+  expect broken_from(
+    unvoted,
+    "bo",
+    access.member_role,
+    state => state.votes.put(("an", wrong), vote_by("bo")),
+  ) == rule
+
+  var decided = closing("question", ["an", "bo", "chen"])
+  if edit decided.decision is some(decision) { decision.stamp = wrong }
+  expect broken_by("an", state => {
+    close_with(edit state, none)
+    state.proposals.put("new", decided)
+  }) == rule
+}
+
+test "a strike's record names everyone who lost a vote" {
+  rule = "a strike's record names everyone who lost a vote"
+  expect broken_by_moderator(state => strike_as(edit state, struck, strike_record("chen"))) == rule
+  expect broken_by_moderator(state => state.votes.put(("an", earlier), struck)) == rule
+
+  var recorded = community()
+  recorded.corrections.put("strike", strike_record("an", earlier))
+  expect broken_from(
+    recorded,
+    "du",
+    moderator_role,
+    state => state.votes.put(("an", earlier), struck),
+  ) == rule
+}
+
+test "a correction is a moderator's, and is only ever marked as reviewed" {
+  rule = "a correction is a moderator's, and is only ever marked as reviewed"
+  expect broken_by("an", state => state.corrections.put("new", strike_record("an"))) == rule
+
+  var before = community()
+  record = strike_record("an", earlier)
+  before.corrections.put("strike", record)
+  (changed, broken) = each<(Correction?, Str?)>(
+    (some(Correction { ..record, is_reviewed: true }), none),
+    (some(Correction { ..strike_record("bo", earlier), is_reviewed: true }), some(rule)),
+    (none, some(rule)),
+  )
+
+  expect broken_from(before, "", access.member_role, state => {
+    if changed is some(row) {
+      state.corrections.put("strike", row)
+    } else {
+      state.corrections.remove("strike")
+    }
+  }) == broken
 }
 
 test "a member has quotas of 20,000 posts and 200,000 votes" {
