@@ -34,6 +34,10 @@ pub fn State.new_stamp(edit self, now: Moment) -> Stamp {
   @latest
 }
 
+spec fn State.has_no_cycle(self) -> Bool { topics.is_tree(@topics, @latest) }
+
+pub proof fn starts_with_no_cycle() { claim State {}.has_no_cycle() }
+
 pub State is saved_state.Stored {
   keeps_members = true
   keeps_jobs = true
@@ -45,6 +49,19 @@ pub State is saved_state.Stored {
     by_moderator = topics.all_changes(before.topics, (_, _, _) => access.is_by_moderator(tx))
     kept_by_moderator = tx.keeps_rule("only a moderator changes the topic tree", by_moderator)
     proved require kept_by_moderator
+
+    topics_stay = topics.all_changes(before.topics, (_, old_topic, new_topic) => {
+      topic = new_topic else return false
+      was = old_topic else return topic.merge is none
+      topic.parent == was.parent
+        and (topic.merge == was.merge
+          or was.merge is none
+            and topic.merge is some(merge)
+            and is_new(merge.stamp, before, after))
+    })
+
+    kept_topics_stay = tx.keeps_rule("a topic moves only by a merge, which is final", topics_stay)
+    proved require kept_topics_stay
 
     own_posts = questions.all_new_values(before.questions, it => it.author, id => id == tx.user_id)
       and answers.all_new_values(before.answers, it => it.author, id => id == tx.user_id)
@@ -169,6 +186,11 @@ pub State is saved_state.Stored {
       corrections_stand,
     )
     proved require kept_corrections_stand
+
+    // This would take too long to check at each change, so it's only proved.
+    if not tx.skips_proof {
+      proved require if before.has_no_cycle() { after.has_no_cycle() }
+    }
   }
 }
 

@@ -3,7 +3,7 @@
 import ./access { moderator_role }
 import ./corrections { StruckVotes }
 import ./proposals { Decision }
-import ./topics { Topic }
+import ./topics { Merge, Topic }
 import ./votes { Strike }
 
 const start = Moment.epoch()
@@ -64,6 +64,29 @@ test "only a moderator changes the topic tree" {
   expect broken_by_moderator(state => state.topics.put("physics", topic)) is none
   expect broken_by("an", state => state.topics.put("physics", topic))
     == "only a moderator changes the topic tree"
+}
+
+test "a topic moves only by a merge, which is final" {
+  rule = "a topic moves only by a merge, which is final"
+  root = Topic { name: "题", parent: none }
+  merged = Topic { ..root, merge: Merge { into: "math", stamp: now } }
+  (was, topic, is_fair) = each<(Topic?, Topic?, Bool)>(
+    (root, merged, true),
+    (root, Topic { ..root, parent: "math" }, false),
+    (root, Topic { ..root, merge: Merge { into: "math", stamp: earlier } }, false),
+    (root, none, false),
+    (none, merged, false),
+    (merged, root, false),
+    (merged, Topic { ..root, merge: Merge { into: "physics", stamp: now } }, false),
+  )
+
+  var before = community()
+  if was is some(row) { before.topics.put("topic", row) }
+  broken = broken_from(before, "du", moderator_role, state => {
+    if topic is some(row) { state.topics.put("topic", row) } else { state.topics.remove("topic") }
+  })
+
+  expect if is_fair { broken is none } else { broken == rule }
 }
 
 test "nobody posts in another member's name" {
