@@ -10,6 +10,11 @@ const china_offset = 8h
 
 fn day_of(moment: Moment) -> Int { time.date(moment + china_offset).day_number() }
 
+pub fn Stamp.midnight(day: Int) -> Stamp { Stamp { day, sequence: 0 } }
+
+// No day has a moment before its midnight.
+pub spec fn Stamp.is_real(self) -> Bool { @sequence >= 0 }
+
 pub fn Stamp.date(self) -> time.Date { time.Date.from_day_number(@day) }
 
 // Returns the stamp for the event after this one. It's later even if the clock has been set back.

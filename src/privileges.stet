@@ -23,18 +23,37 @@ pub type Tenure { pub readonly privilege: Privilege, pub readonly changes: List<
         change.score < @privilege.kept_at * point
       }
   }
+  claim every j in 0..@changes.size {
+    every i in 0..j { @changes[i].stamp <= @changes[j].stamp }
+  }
+
+pub spec fn Tenure.held_at(self, at: Stamp) -> Bool {
+  @changes.count(change => change.stamp <= at) % 2 == 1
+}
+
+pub spec fn Tenure.ends_by(self, at: Stamp) -> Bool {
+  every change in @changes { change.stamp <= at }
+}
 
 pub fn Tenure.new(privilege: Privilege) -> Tenure { Tenure { privilege, changes: [] } }
 
 pub fn Tenure.is_held(self) -> Bool { @changes.size % 2 == 1 }
 
 pub fn Tenure.was_held(self, at: Stamp) -> Bool {
+  claim result == @held_at(at)
+
   @changes.partition_point(change => change.stamp <= at) % 2 == 1
 }
 
 // Call this whenever the score has moved.
 pub fn Tenure.follow(edit self, stamp: Stamp, score: Int) {
-  claim @privilege == old @privilege
+  proved require @ends_by(stamp)
+
+  claim @privilege == old @privilege and @ends_by(stamp)
+  claim every at: Stamp {
+    @held_at(at) == if at < stamp { (old self).held_at(at) } else { @is_held() }
+  }
+
   claim if score >= @privilege.gained_at * point { @is_held() }
   claim if score < @privilege.kept_at * point { not @is_held() }
   claim if @privilege.kept_at * point <= score < @privilege.gained_at * point {
