@@ -12,6 +12,8 @@ fn day_of(moment: Moment) -> Int { time.date(moment + china_offset).day_number()
 
 pub fn Stamp.midnight(day: Int) -> Stamp { Stamp { day, sequence: 0 } }
 
+pub spec fn Stamp.end_of(day: Int) -> Stamp { Stamp { day, sequence: Int.max_value() } }
+
 // No day has a moment before its midnight.
 pub spec fn Stamp.is_real(self) -> Bool { @sequence >= 0 }
 

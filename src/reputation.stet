@@ -3,7 +3,7 @@
 import ./access { MemberId }
 import ./history { Stamp }
 import ./privileges { Privilege }
-import ./standing { Standing }
+import ./standing { Gain, Standing, is_earned, total_at }
 import ./state { State }
 import ./topics { TopicId }
 import ./worth { Direction, Weight, freshness }
@@ -16,66 +16,89 @@ data Ballot {
   is_struck: Bool,
 }
 
-spec fn Ballot.worth(self, topic: TopicId, day: Int) -> Int {
-  @direction.points * (@weights.get(topic) else 0) * freshness(day - @stamp.day)
+spec fn Ballot.gain(self, topic: TopicId) -> Gain {
+  Gain { stamp: @stamp, amount: @direction.points * (@weights.get(topic) else 0) }
 }
 
 spec fn unstruck(ballots: [Ballot]) -> [Ballot] { ballots.filter(ballot => not ballot.is_struck) }
 
-pub type Reputation { pub readonly standings: Map<TopicId, Standing> }
+pub type Reputation { pub readonly standings: Map<TopicId, Standing>, pub readonly day: Int }
+  claim every _, standing in @standings { standing.score.day == @day }
 
-spec fn Reputation.score_on(self, topic: TopicId, day: Int) -> Int {
-  if @standings.get(topic) is some(standing) { standing.score.on(day) } else { 0 }
+spec fn gains_in(standings: Map<TopicId, Standing>, topic: TopicId) -> [Gain] {
+  if standings.get(topic) is some(standing) { standing.gains } else { [] }
 }
 
-pub fn Reputation.score(self, topic: TopicId) -> Int { @standings.get(topic)?.score.value else 0 }
+// The votes that were played in a topic.
+pub spec fn Reputation.gains(self, topic: TopicId) -> [Gain] { gains_in(@standings, topic) }
+
+pub fn Reputation.score(self, topic: TopicId) -> Int {
+  claim result == total_at(@gains(topic), Stamp.end_of(@day))
+
+  @standings.get(topic)?.score.value else 0
+}
 
 // A privilege in a topic also covers every narrower one. `paths` are those of a question's tags.
 pub fn Reputation.qualified(self, privilege: Privilege, paths: [List<TopicId>], at: Stamp) -> Bool {
+  require at.sequence >= 0, at.day <= @day
+
+  claim result == any path in paths {
+    any topic in path { is_earned(@gains(topic), privilege, at) }
+  }
+
   paths.any(path => path.any(topic => {
     @standings.get(topic) is some(standing) and standing.held(privilege, at)
   }))
 }
 
-fn Reputation.count(edit self, ballot: Ballot, last_day: Int) {
-  require ballot.stamp.day <= last_day
-
+fn count(edit standings: Map<TopicId, Standing>, ballot: Ballot) {
   claim every topic: TopicId {
-    @score_on(topic, last_day)
-      == (old self).score_on(topic, last_day) + ballot.worth(topic, last_day)
+    gains_in(standings, topic)
+      == gains_in(old standings, topic)
+        + if ballot.weights.has(topic) { [ballot.gain(topic)] } else { [] }
   }
 
   for topic, weight in ballot.weights {
     invariant every other: TopicId {
-      @score_on(other, last_day)
-        == (old self).score_on(other, last_day)
-          + if _rest.has(other) { 0 } else { ballot.worth(other, last_day) }
+      gains_in(standings, other)
+        == gains_in(old standings, other)
+          + if ballot.weights.has(other) and not _rest.has(other) {
+            [ballot.gain(other)]
+          } else {
+            []
+          }
     }
 
-    edit standing = @standings.get_or_insert_by(topic, () => Standing(ballot.stamp.day))
+    edit standing = standings.get_or_insert_by(topic, () => Standing(ballot.stamp.day))
     standing.add_vote(ballot.stamp, ballot.direction.points * weight)
   }
 }
 
 // The ballots have to be in order, and none may be later than `day`.
 fn replay(ballots: [Ballot], day: Int) -> Reputation {
-  // Every score is just what the other votes add up to, as if the struck ones had never been cast.
+  // Every score, at every moment, is as if the struck votes had never been cast.
+  claim result.day == day
   claim every topic: TopicId {
-    result.score(topic) == unstruck(ballots).sum(ballot => ballot.worth(topic, day))
+    every at: Stamp {
+      total_at(result.gains(topic), at)
+        == total_at(unstruck(ballots).map(ballot => ballot.gain(topic)), at)
+    }
   }
 
-  var reputation = Reputation { standings: Map() }
+  var standings = Map<TopicId, Standing>()
   for done, ballot in ballots {
     invariant every topic: TopicId {
-      reputation.score_on(topic, day)
-        == unstruck(ballots[..done]).sum(each => each.worth(topic, day))
+      every at: Stamp {
+        total_at(gains_in(standings, topic), at)
+          == total_at(unstruck(ballots[..done]).map(each => each.gain(topic)), at)
+      }
     }
 
-    if not ballot.is_struck { reputation.count(ballot, day) }
+    if not ballot.is_struck { count(edit standings, ballot) }
   }
 
-  for _, edit standing in reputation.standings { standing.fade_to(day) }
-  reputation
+  for _, edit standing in standings { standing.fade_to(day) }
+  Reputation { standings, day }
 }
 
 // Returns a member's reputation at a point in the history, with the corrections made by then.
