@@ -49,6 +49,8 @@ pub VoteIndexes is store.Indexes<VoteKey, Vote> {
   }
 }
 
+pub type Votes = store.Table<VoteKey, Vote, store.InMemory, VoteIndexes>
+
 pub fn cast(
   edit state: State,
   id: VoteId,
