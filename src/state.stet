@@ -4,7 +4,7 @@ import server/store
 import ./access
 import ./corrections { Correction, CorrectionId }
 import ./history { Stamp }
-import ./proposals { Proposal, ProposalId, ProposalIndexes }
+import ./proposals { Action, Proposal, ProposalId, ProposalIndexes }
 import ./questions { Answer, AnswerId, AnswerIndexes, Question, QuestionId, QuestionIndexes }
 import ./review { Finding, FindingIndexes, FindingKey }
 import ./topics { Topics }
@@ -131,6 +131,27 @@ pub State is saved_state.Stored {
       message: "You have voted too much.",
     )
 
+    decisions_stand = proposals.all_old_rows(before.proposals, it => it.decision is none)
+    kept_decisions_stand = tx.keeps_rule("the record of a decision never changes", decisions_stand)
+    proved require kept_decisions_stand
+
+    fair_proposals = proposals.all_changes(before.proposals, (_, old_proposal, new_proposal) => {
+      proposal = new_proposal else return false
+      if old_proposal is some(was) {
+        Proposal { ..proposal, supporters: was.supporters, decision: was.decision } == was
+          and proposal.supporters.all(id => id == tx.user_id or was.supporters.has(id))
+      } else {
+        question = before.questions.get(proposal.question) else return false
+        (proposal.revision, proposal.tags) == (question.revision, question.tags)
+          and proposal.proposer == tx.user_id
+          and proposal.supporters.all(id => id == tx.user_id)
+      }
+    })
+
+    kept_fair_proposals =
+      tx.keeps_rule("a proposal stays as it was made, and support is one's own", fair_proposals)
+    proved require kept_fair_proposals
+
     by_decision = questions.all_changes(before.questions, (id, old_question, new_question) => {
       revision = old_question?.revision else return true
       (_, proposal) = proposals.find(it => it.decided, (id, revision)) else return false
@@ -143,9 +164,17 @@ pub State is saved_state.Stored {
       tx.keeps_rule("a question changes only by a decision that has its quorum", by_decision)
     proved require kept_by_decision
 
-    decisions_stand = proposals.all_old_rows(before.proposals, it => it.decision is none)
-    kept_decisions_stand = tx.keeps_rule("the record of a decision never changes", decisions_stand)
-    proved require kept_decisions_stand
+    as_proposed = proposals.all_changes(before.proposals, (_, _, new_proposal) => {
+      proposal = new_proposal else return true
+      proposal.decision is none
+        or before.questions.get(proposal.question) is some(was)
+          and was.revision == proposal.revision
+          and questions.get(proposal.question) is some(question)
+          and is_outcome(question, was, proposal.action)
+    })
+
+    kept_as_proposed = tx.keeps_rule("a decision does just what was proposed", as_proposed)
+    proved require kept_as_proposed
 
     // A review replays the history as it was at a stamp, so nothing may be added to the past.
     in_order = before.latest <= latest
@@ -197,4 +226,21 @@ pub State is saved_state.Stored {
 // Whether a stamp was given out by the change from `before` to `after`.
 fn is_new(stamp: Stamp, before: State, after: State) -> Bool {
   before.latest < stamp <= after.latest
+}
+
+// This says again what `proposals.carry_out` does, so that a slip there can't pass the rule.
+fn is_outcome(question: Question, was: Question, action: Action) -> Bool {
+  expected = match action {
+    :revise(change) => Question {
+      ..was,
+      title: change.title else was.title,
+      body: change.body else was.body,
+      tags: change.tags else was.tags,
+    }
+    :close => Question { ..was, is_closed: true }
+    :reopen => Question { ..was, is_closed: false }
+  }
+
+  question.revision - 1 == was.revision
+    and Question { ..question, revision: was.revision } == expected
 }

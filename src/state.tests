@@ -2,7 +2,7 @@
 // notice if a rule were weakened. Each names the rule, since another might refuse the edit too.
 import ./access { moderator_role }
 import ./corrections { StruckVotes }
-import ./proposals { Decision }
+import ./proposals { Decision, Edit }
 import ./topics { Merge, Topic }
 import ./votes { Strike }
 
@@ -19,26 +19,35 @@ fn vote_by(voter: Str, answer: Str = "answer") -> Vote {
   Vote { id: "{voter} {answer}", voter, answer, direction: :up, tags: ["math"], cast_at: start }
 }
 
-fn closing(question_id: Str, qualified: [Text]) -> Proposal {
-  Proposal {
-    question: question_id,
-    revision: 0,
-    tags: ["math"],
-    proposer: "an",
-    action: :close,
-    reason: "理由",
-    supporters: Set.of(["an", "bo", "chen"]),
-    decision: Decision { stamp: now, decided_at: start, qualified: Set.of(qualified) },
-  }
+const closing = Proposal {
+  question: "question",
+  revision: 0,
+  tags: ["math"],
+  proposer: "an",
+  action: :close,
+  reason: "理由",
+  supporters: Set.of(["an", "bo"]),
+  decision: none,
 }
 
-// An has asked a question and answered it, and has had a vote from Bo.
+// The proposal once Chen has supported it too.
+fn decided(
+  take proposal: Proposal,
+  qualified: [Text] = ["an", "bo", "chen"],
+  stamp: Stamp = now,
+) -> Proposal {
+  proposal.supporters.add("chen")
+  proposal.decision = Decision { stamp, decided_at: start, qualified: Set.of(qualified) }
+  proposal
+}
+
+// An has asked a question, answered it and proposed to close it. Bo has voted for An, and agrees.
 fn community() -> State {
   var state = State { latest: earlier }
   state.questions.put("question", question)
   state.answers.put("answer", answer_by("an"))
   state.votes.put(("an", earlier), vote_by("bo"))
-  state.proposals.put("past", closing("other", ["an", "bo", "chen"]))
+  state.proposals.put("proposal", closing)
   state
 }
 
@@ -161,22 +170,68 @@ test "a vote changes only when a moderator strikes it" {
   ) == rule
 }
 
-fn close_with(edit state: State, qualified: [Text]?) {
-  state.questions.put("question", Question { ..question, is_closed: true, revision: 1 })
-  if qualified is some(members) { state.proposals.put("new", closing("question", members)) }
+fn proposing(member: Str, id: Str, proposal: Proposal) -> Text? {
+  broken_by(member, state => state.proposals.put(id, proposal))
+}
+
+test "a proposal stays as it was made, and support is one's own" {
+  rule = "a proposal stays as it was made, and support is one's own"
+  new = Proposal { ..closing, supporters: Set.of(["an"]) }
+  expect proposing("an", "new", new) is none
+  expect proposing("an", "new", closing) == rule
+  expect proposing("an", "new", Proposal { ..new, proposer: "bo" }) == rule
+  expect proposing("an", "new", Proposal { ..new, tags: ["physics"] }) == rule
+  expect proposing("an", "new", Proposal { ..new, revision: 1 }) == rule
+  expect proposing("an", "new", Proposal { ..new, question: "nothing" }) == rule
+
+  supported = Proposal { ..closing, supporters: Set.of(["an", "bo", "chen"]) }
+  expect proposing("chen", "proposal", supported) is none
+  expect proposing("an", "proposal", supported) == rule
+  expect proposing("an", "proposal", Proposal { ..closing, action: :reopen }) == rule
+  expect proposing("an", "proposal", Proposal { ..closing, tags: ["physics"] }) == rule
+  expect broken_by("an", state => state.proposals.remove("proposal")) == rule
+}
+
+const closed = Question { ..question, is_closed: true, revision: 1 }
+
+// Chen gives the last support, and saves these.
+fn deciding(proposal: Proposal, outcome: Question) -> Text? {
+  var before = community()
+  before.proposals.put("proposal", Proposal { ..closing, action: proposal.action })
+  broken_from(before, "chen", access.member_role, state => {
+    state.proposals.put("proposal", proposal)
+    state.questions.put("question", outcome)
+  })
 }
 
 test "a question changes only by a decision that has its quorum" {
   rule = "a question changes only by a decision that has its quorum"
-  expect broken_by("an", state => close_with(edit state, ["an", "bo", "chen"])) is none
-  expect broken_by("an", state => close_with(edit state, ["an", "bo", "bo"])) == rule
-  expect broken_by("an", state => close_with(edit state, ["an", "bo", "stranger"])) == rule
-  expect broken_by_moderator(state => close_with(edit state, none)) == rule
+  expect deciding(decided(closing), closed) is none
+  expect deciding(decided(closing, ["an", "bo", "bo"]), closed) == rule
+  expect deciding(decided(closing, ["an", "bo", "stranger"]), closed) == rule
+  expect broken_by_moderator(state => state.questions.put("question", closed)) == rule
   expect broken_by("an", state => state.questions.remove("question")) == rule
 }
 
+test "a decision does just what was proposed" {
+  rule = "a decision does just what was proposed"
+  expect deciding(decided(closing), question) == rule
+  expect deciding(decided(closing), Question { ..closed, is_closed: false }) == rule
+  expect deciding(decided(closing), Question { ..closed, body: "新" }) == rule
+
+  retitling =
+    decided(Proposal { ..closing, action: :revise(Edit { title: "新", body: none, tags: none }) })
+  retitled = Question { ..question, title: "新", revision: 1 }
+  expect deciding(retitling, retitled) is none
+  expect deciding(retitling, Question { ..retitled, title: "别的" }) == rule
+  expect deciding(retitling, Question { ..retitled, tags: ["physics"] }) == rule
+  expect deciding(retitling, Question { ..retitled, is_closed: true }) == rule
+}
+
 test "the record of a decision never changes" {
-  expect broken_by_moderator(state => state.proposals.remove("past"))
+  var before = community()
+  before.proposals.put("proposal", decided(closing, stamp: earlier))
+  expect broken_from(before, "du", moderator_role, state => state.proposals.remove("proposal"))
     == "the record of a decision never changes"
 }
 
@@ -199,12 +254,7 @@ test "nothing is backdated, or dated ahead" {
     state => state.votes.put(("an", wrong), vote_by("bo")),
   ) == rule
 
-  var decided = closing("question", ["an", "bo", "chen"])
-  if edit decided.decision is some(decision) { decision.stamp = wrong }
-  expect broken_by("an", state => {
-    close_with(edit state, none)
-    state.proposals.put("new", decided)
-  }) == rule
+  expect deciding(decided(closing, stamp: wrong), closed) == rule
 }
 
 test "a strike's record names everyone who lost a vote" {
