@@ -5,6 +5,7 @@
 import ./access { MemberId }
 import ./history { Stamp }
 import ./privileges { Privilege }
+import ./proposals { Proposal }
 import ./standing { Gain, is_earned, total_at }
 import ./state { State }
 import ./topics { TopicId, Topics, lineage }
@@ -76,4 +77,46 @@ pub spec fn held(
   hindsight: Stamp,
 ) -> Bool {
   is_earned(gains_of(state.votes, state.topics, member, topic, hindsight), privilege, at)
+}
+
+// A privilege in a topic covers the questions that are tagged with it, or with a narrower one.
+pub spec fn is_qualified(
+  all: Votes,
+  tree: Topics,
+  member: MemberId,
+  privilege: Privilege,
+  tags: [TopicId],
+  at: Stamp,
+  hindsight: Stamp,
+) -> Bool {
+  opaque
+
+  any tag in tags {
+    any topic in lineage(tree, tag, hindsight) {
+      is_earned(gains_of(all, tree, member, topic, hindsight), privilege, at)
+    }
+  }
+}
+
+// Whether these are just the supporters who held the privilege that the proposal needs.
+pub spec fn are_the_qualified(
+  members: Set<MemberId>,
+  state: State,
+  proposal: Proposal,
+  at: Stamp,
+  hindsight: Stamp,
+) -> Bool {
+  every member: MemberId {
+    members.has(member)
+      == (proposal.supporters.has(member)
+        and is_qualified(
+          state.votes,
+          state.topics,
+          member,
+          proposal.privilege(),
+          proposal.tags,
+          at,
+          hindsight,
+        ))
+  }
 }

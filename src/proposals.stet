@@ -6,6 +6,7 @@ import unicode
 import server/store
 import ./access { MemberId }
 import ./history { Stamp }
+import ./merit { are_the_qualified, is_qualified }
 import ./privileges { Privilege }
 import ./questions { Body, Question, QuestionId, Tags, Title }
 import ./reputation
@@ -64,6 +65,11 @@ pub ProposalIndexes is store.Indexes<ProposalId, Proposal> {
 pub fn Proposal.privilege(self) -> Privilege { privilege_for(@action) }
 
 pub fn Proposal.is_carried_by(self, qualified: Set<MemberId>) -> Bool {
+  // The rules and the reviews call this too, so they wouldn't notice a mistake in it.
+  claim result
+    == (qualified.size >= (if @action is :revise(_) { 2 } else { 3 })
+      and every member in qualified { @supporters.has(member) })
+
   qualified.size >= @privilege().quorum and @supporters.has_all(qualified)
 }
 
@@ -127,31 +133,96 @@ fn revised(take question: Question, change: Edit) -> Question {
 
 // Every supporter is judged afresh, since an earlier one may have lost the privilege meanwhile.
 pub fn support(edit state: State, id: ProposalId, member: MemberId, now: Moment) {
+  // Every qualified member can support a pending proposal, and nobody else can.
+  claim succeeds
+    == ((old state).proposals.row(id) is some(was)
+      and was.decision is none
+      and (old state).questions.row(was.question)?.revision == was.revision
+      and is_qualified(
+        state.votes,
+        state.topics,
+        member,
+        was.privilege(),
+        was.tags,
+        state.latest,
+        state.latest,
+      ))
+
+  // It's decided just when enough of its supporters are qualified.
+  claim if succeeds {
+    state.proposals.row(id) is some(saved)
+      and saved.supporters.has(member)
+      and any qualified: Set<MemberId> {
+        are_the_qualified(qualified, state, saved, state.latest, state.latest)
+          and (saved.decision is not none) == saved.is_carried_by(qualified)
+      }
+  }
+
   var proposal = error.found(state.proposals.get(id))
   if status(state, proposal) is not :pending {
     fail error.conflict("the proposal has been decided or has lapsed", code: "not_pending")
   }
 
   stamp = state.new_stamp(now)
-  paths = topics.paths(state.topics, proposal.tags, stamp)
-  privilege = proposal.privilege()
 
   // This comes first, so that someone with no privilege can't set off the others' replays.
-  if not reputation.qualifies(state, member, privilege, paths, stamp) {
+  if not reputation.qualifies(state, member, proposal.privilege(), proposal.tags, stamp) {
     fail error.forbidden("you don't hold that privilege in this subject", code: "not_qualified")
   }
 
   proposal.supporters.add(member)
-  qualified = proposal.supporters.filter(supporter => {
-    supporter == member or reputation.qualifies(state, supporter, privilege, paths, stamp)
-  })
-
+  qualified = qualified_supporters(state, proposal, member, stamp)
   if proposal.is_carried_by(qualified) {
     proposal.decision = Decision { stamp, decided_at: now, qualified }
     carry_out(edit state, proposal)
   }
 
   state.proposals.put(id, proposal)
+}
+
+// `newest` has just been judged, and isn't replayed again.
+fn qualified_supporters(
+  state: State,
+  proposal: Proposal,
+  newest: MemberId,
+  at: Stamp,
+) -> Set<MemberId> {
+  proved require is_qualified(
+    state.votes,
+    state.topics,
+    newest,
+    proposal.privilege(),
+    proposal.tags,
+    at,
+    at,
+  )
+
+  claim are_the_qualified(result, state, proposal, at, at)
+
+  var qualified = Set<MemberId>()
+  for supporter in proposal.supporters {
+    invariant every member: MemberId {
+      qualified.has(member)
+        == (proposal.supporters.has(member)
+          and not _rest.has(member)
+          and is_qualified(
+            state.votes,
+            state.topics,
+            member,
+            proposal.privilege(),
+            proposal.tags,
+            at,
+            at,
+          ))
+    }
+
+    if supporter == newest
+        or reputation.qualifies(state, supporter, proposal.privilege(), proposal.tags, at) {
+      qualified.add(supporter)
+    }
+  }
+
+  qualified
 }
 
 fn carry_out(edit state: State, proposal: Proposal) {

@@ -4,7 +4,9 @@ part proofs/ballots
 
 import ./access { MemberId }
 import ./history { Stamp }
-import ./merit { counts_for, gain_of, gains_of, held, received, score_of, weight_at, weight_in }
+import ./merit {
+  counts_for, gain_of, gains_of, held, is_qualified, received, score_of, weight_at, weight_in,
+}
 import ./privileges { Privilege }
 import ./standing { Gain, Standing, is_earned, total_at }
 import ./state { State }
@@ -129,18 +131,18 @@ pub fn of(state: State, member: MemberId, at: Stamp) -> Reputation {
   earned
 }
 
-// Replays only the topics on `paths`, since other writers wait while supporters are judged.
+// Replays only the topics that the tags lead to, since other writers wait while supporters are
+// judged.
 pub fn qualifies(
   state: State,
   member: MemberId,
   privilege: Privilege,
-  paths: [List<TopicId>],
+  tags: [TopicId],
   at: Stamp,
 ) -> Bool {
-  claim result == any path in paths {
-    any topic in path { held(state, member, topic, privilege, at, at) }
-  }
+  claim result == is_qualified(state.votes, state.topics, member, privilege, tags, at, at)
 
+  paths = topics.paths(state.topics, tags, at)
   subjects = Set.of(paths.flat_map(path => path))
   earned = replay(ballots_for(state, member, at, topic => subjects.has(topic)), at.day)
   prove every path in paths {
@@ -150,6 +152,7 @@ pub fn qualifies(
     replayed_in_full(earned, state, member, topic, at)
   }
 
+  proof judged_by_paths(earned, state, member, privilege, tags, paths, at, at)
   earned.qualified(privilege, paths, at)
 }
 

@@ -4,6 +4,7 @@ import server/store
 import ./access
 import ./corrections { Correction, CorrectionId }
 import ./history { Stamp }
+import ./merit
 import ./proposals { Action, Proposal, ProposalId, ProposalIndexes }
 import ./questions { Answer, AnswerId, AnswerIndexes, Question, QuestionId, QuestionIndexes }
 import ./review { Finding, FindingIndexes, FindingKey }
@@ -36,7 +37,31 @@ pub fn State.new_stamp(edit self, now: Moment) -> Stamp {
 
 spec fn State.has_no_cycle(self) -> Bool { topics.is_tree(@topics, @latest) }
 
-pub proof fn starts_with_no_cycle() { claim State {}.has_no_cycle() }
+// A proposal that could still take effect has the tags that its question has now.
+spec fn State.has_true_subjects(self) -> Bool {
+  every id: ProposalId {
+    if @proposals.row(id) is some(proposal) {
+      @questions.row(proposal.question) is some(question)
+        and proposal.revision <= question.revision
+        and (proposal.revision < question.revision or proposal.tags == question.tags)
+    }
+  }
+}
+
+pub proof fn starts_out_sound() {
+  claim State {}.has_no_cycle() and State {}.has_true_subjects()
+}
+
+// Each new decision records just the supporters who hold its privilege at that moment.
+spec fn has_qualified_decisions(before: State, after: State) -> Bool {
+  every id: ProposalId {
+    if after.proposals.row(id) is some(proposal)
+        and proposal.decision is some(decision)
+        and before.proposals.row(id)?.decision is none {
+      merit.are_the_qualified(decision.qualified, after, proposal, decision.stamp, decision.stamp)
+    }
+  }
+}
 
 pub State is saved_state.Stored {
   keeps_members = true
@@ -216,9 +241,11 @@ pub State is saved_state.Stored {
     )
     proved require kept_corrections_stand
 
-    // This would take too long to check at each change, so it's only proved.
+    // These would take too long to check at each change, so they're only proved.
     if not tx.skips_proof {
       proved require if before.has_no_cycle() { after.has_no_cycle() }
+      proved require if before.has_true_subjects() { after.has_true_subjects() }
+      proved require has_qualified_decisions(before, after)
     }
   }
 }

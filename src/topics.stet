@@ -123,6 +123,8 @@ pub fn path(topics: Topics, id: TopicId, at: Stamp) -> List<TopicId> {
 }
 
 pub fn paths(topics: Topics, tags: [TopicId], at: Stamp) -> List<List<TopicId>> {
+  claim result.size == tags.size and every i, tag in tags { result[i] == lineage(topics, tag, at) }
+
   tags.map(tag => path(topics, tag, at))
 }
 

@@ -105,6 +105,35 @@ proof fn replayed_in_full(
   }
 }
 
+pub proof fn judged_by_paths(
+  earned: Reputation,
+  state: State,
+  member: MemberId,
+  privilege: Privilege,
+  tags: [TopicId],
+  paths: [List<TopicId>],
+  at: Stamp,
+  hindsight: Stamp,
+) {
+  require paths.size == tags.size
+    and every i, tag in tags { paths[i] == lineage(state.topics, tag, hindsight) }
+  require every path in paths {
+    every topic in path { earned.has_privileges_of(state, member, topic, hindsight) }
+  }
+
+  claim is_qualified(state.votes, state.topics, member, privilege, tags, at, hindsight)
+    == any path in paths {
+      any topic in path { is_earned(earned.gains(topic), privilege, at) }
+    }
+
+  prove every i, tag in tags {
+    (any topic in paths[i] { is_earned(earned.gains(topic), privilege, at) })
+      == any topic in lineage(state.topics, tag, hindsight) {
+        held(state, member, topic, privilege, at, hindsight)
+      }
+  }
+}
+
 // The harm to rule out is a struck vote that leaves any trace. `never_cast` is the table that there
 // would have been without those votes, and scores and privileges depend only on these gains.
 pub proof fn struck_votes_leave_no_trace(
