@@ -27,4 +27,8 @@ pub fn Stamp.next(self, now: Moment) -> Stamp {
 }
 
 // Returns a stamp that's earlier than this event's, and no earlier than any event before it.
-pub fn Stamp.just_before(self) -> Stamp { Stamp { day: @day, sequence: @sequence - 1 } }
+pub fn Stamp.just_before(self) -> Stamp {
+  claim every other: Stamp { (other <= result) == (other < self) }
+
+  Stamp { day: @day, sequence: @sequence - 1 }
+}

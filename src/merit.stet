@@ -98,7 +98,25 @@ pub spec fn is_qualified(
   }
 }
 
-// Whether these are just the supporters who held the privilege that the proposal needs.
+pub spec fn is_qualified_supporter(
+  state: State,
+  member: MemberId,
+  proposal: Proposal,
+  at: Stamp,
+  hindsight: Stamp,
+) -> Bool {
+  proposal.supporters.has(member)
+    and is_qualified(
+      state.votes,
+      state.topics,
+      member,
+      proposal.privilege(),
+      proposal.tags,
+      at,
+      hindsight,
+    )
+}
+
 pub spec fn are_the_qualified(
   members: Set<MemberId>,
   state: State,
@@ -107,16 +125,6 @@ pub spec fn are_the_qualified(
   hindsight: Stamp,
 ) -> Bool {
   every member: MemberId {
-    members.has(member)
-      == (proposal.supporters.has(member)
-        and is_qualified(
-          state.votes,
-          state.topics,
-          member,
-          proposal.privilege(),
-          proposal.tags,
-          at,
-          hindsight,
-        ))
+    members.has(member) == is_qualified_supporter(state, member, proposal, at, hindsight)
   }
 }

@@ -6,7 +6,7 @@ import unicode
 import server/store
 import ./access { MemberId }
 import ./history { Stamp }
-import ./merit { are_the_qualified, is_qualified }
+import ./merit { are_the_qualified, is_qualified, is_qualified_supporter }
 import ./privileges { Privilege }
 import ./questions { Body, Question, QuestionId, Tags, Title }
 import ./reputation
@@ -203,17 +203,7 @@ fn qualified_supporters(
   for supporter in proposal.supporters {
     invariant every member: MemberId {
       qualified.has(member)
-        == (proposal.supporters.has(member)
-          and not _rest.has(member)
-          and is_qualified(
-            state.votes,
-            state.topics,
-            member,
-            proposal.privilege(),
-            proposal.tags,
-            at,
-            at,
-          ))
+        == (not _rest.has(member) and is_qualified_supporter(state, member, proposal, at, at))
     }
 
     if supporter == newest

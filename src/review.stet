@@ -1,10 +1,13 @@
 // Reconsiders past decisions after a correction, by replaying their supporters' histories with and
 // without it. That only reads what came before the correction, so the answer is the same however
 // late it runs, and whatever has been corrected since.
+part proofs/cases
+
 import server/store
 import ./access { MemberId }
 import ./corrections { Correction, CorrectionId }
 import ./history { Stamp }
+import ./merit { are_the_qualified, is_qualified_supporter }
 import ./proposals { Proposal, ProposalId }
 import ./reputation
 import ./state { State }
@@ -33,9 +36,52 @@ data Case { id: ProposalId, proposal: Proposal, decided: Stamp }
 // `last` is where the next batch resumes, and is none if this one ends the review.
 pub data Batch { findings: List<(FindingKey, Finding)>, last: ProposalId? }
 
+// Whether the proposal was decided before a correction, which changed who was qualified for that.
+spec fn is_changed(state: State, proposal: Proposal, without: Stamp, with_it: Stamp) -> Bool {
+  proposal.decision is some(decision) and decision.stamp < with_it and any member: MemberId {
+    is_qualified_supporter(state, member, proposal, decision.stamp, without)
+      != is_qualified_supporter(state, member, proposal, decision.stamp, with_it)
+  }
+}
+
+spec fn is_true_finding(state: State, key: FindingKey, finding: Finding) -> Bool {
+  state.proposals.row(key.0) is some(proposal)
+    and proposal.decision is some(decision)
+    and are_the_qualified(finding.qualified, state, proposal, decision.stamp, key.1)
+    and finding.has_quorum == proposal.is_carried_by(finding.qualified)
+}
+
+spec fn is_between(id: ProposalId, after: ProposalId?, last: ProposalId?) -> Bool {
+  (after is not some(first) or id > first) and (last is not some(end) or id <= end)
+}
+
 // Looks at up to `limit` of the decisions that the correction could have affected.
 pub fn examine(state: State, id: CorrectionId, after: ProposalId?, limit: Size) -> Batch {
   require limit > 0
+
+  spec record = corrections.stored(state, id)
+  spec before = record.stamp.just_before()
+
+  // Each finding is about a decision that the correction changed, and says who's left.
+  claim every (key, finding) in result.findings {
+    (key.1, finding.correction) == (record.stamp, id)
+      and is_true_finding(state, key, finding)
+      and state.proposals.row(key.0) is some(proposal)
+      and is_changed(state, proposal, before, record.stamp)
+  }
+
+  // None is missed.
+  claim every key: ProposalId {
+    if state.proposals.row(key) is some(proposal)
+        and is_between(key, after, result.last)
+        and could_affect(record, proposal)
+        and is_changed(state, proposal, before, record.stamp) {
+      result.findings.any(((found, _)) => found.0 == key)
+    }
+  }
+
+  // The next batch gets further.
+  claim result.last is not some(last) or is_between(last, after, none)
 
   correction = corrections.stored(state, id)
   cases = cases_for(state, correction, after, limit)
@@ -44,6 +90,20 @@ pub fn examine(state: State, id: CorrectionId, after: ProposalId?, limit: Size) 
 
   var findings = List<(FindingKey, Finding)>()
   for i, case in cases {
+    invariant every (key, finding) in findings {
+      (key.1, finding.correction) == (record.stamp, id)
+        and is_true_finding(state, key, finding)
+        and state.proposals.row(key.0) is some(proposal)
+        and is_changed(state, proposal, before, record.stamp)
+    }
+
+    invariant every done in cases[..i] {
+      if is_changed(state, done.proposal, before, record.stamp) {
+        findings.any(((found, _)) => found.0 == done.id)
+      }
+    }
+
+    prove (with_it[i] != without[i]) == is_changed(state, case.proposal, before, record.stamp)
     qualified = with_it[i]
     if qualified == without[i] { continue }
     has_quorum = case.proposal.is_carried_by(qualified)
@@ -54,8 +114,37 @@ pub fn examine(state: State, id: CorrectionId, after: ProposalId?, limit: Size) 
 }
 
 fn cases_for(state: State, correction: Correction, after: ProposalId?, limit: Size) -> List<Case> {
+  require limit > 0
+
+  claim result.size <= limit
+  claim every case in result {
+    is_case(state, correction, case) and is_between(case.id, after, none)
+  }
+
+  claim every id: ProposalId {
+    if needs_a_look(state, correction, id)
+        and is_between(id, after, if result.size == limit { result[limit - 1].id } else { none }) {
+      result.any(case => case.id == id)
+    }
+  }
+
   var cases = List<Case>()
   for row in state.proposals.all().after(after) {
+    invariant cases.size <= limit
+    invariant every case in cases {
+      is_case(state, correction, case) and is_between(case.id, after, none)
+    }
+
+    invariant every id: ProposalId {
+      if _rest.rows_left().has(id) {
+        is_between(id, after, none) and every case in cases { case.id < id }
+      } else if needs_a_look(state, correction, id) and is_between(id, after, none) {
+        cases.any(case => case.id == id)
+      } else {
+        true
+      }
+    }
+
     if cases.size == limit { break }
     proposal = row.value()
     decided = proposal.decision?.stamp else continue
@@ -77,22 +166,83 @@ fn could_affect(correction: Correction, proposal: Proposal) -> Bool {
 // Returns who was qualified at each case's decision, given the corrections made by `hindsight`.
 // It goes member by member, so that each one's votes are replayed just once.
 fn qualified_supporters(state: State, cases: [Case], hindsight: Stamp) -> List<Set<MemberId>> {
-  var cases_by_member = Map<MemberId, List<Int>>()
-  for i, case in cases {
-    for member in case.proposal.supporters { cases_by_member.get_or_insert(member, []).push(i) }
+  claim result.size == cases.size
+  claim every i, case in cases {
+    are_the_qualified(result[i], state, case.proposal, case.decided, hindsight)
   }
 
   var qualified = List.filled(cases.size, Set<MemberId>())
-  for member, supported in cases_by_member {
+  by_member = cases_by_member(cases)
+  for member, supported in by_member {
+    invariant qualified.size == cases.size
+    invariant every i, case in cases {
+      every other: MemberId {
+        qualified[i].has(other)
+          == (not _rest.has(other)
+            and is_qualified_supporter(state, other, case.proposal, case.decided, hindsight))
+      }
+    }
+
+    spec without_member = qualified
     earned = reputation.of(state, member, hindsight)
-    for i in supported {
+    for done, i in supported {
+      invariant qualified.size == cases.size
+      invariant every j, case in cases {
+        every other: MemberId {
+          qualified[j].has(other)
+            == if other == member and supported[..done].has(j) {
+              is_qualified_supporter(state, member, case.proposal, case.decided, hindsight)
+            } else {
+              without_member[j].has(other)
+            }
+        }
+      }
+
       Case { proposal, decided, .. } = cases[i]
       paths = topics.paths(state.topics, proposal.tags, hindsight)
+      proof reputation.judged_by_paths(
+        earned,
+        state,
+        member,
+        proposal.privilege(),
+        proposal.tags,
+        paths,
+        decided,
+        hindsight,
+      )
       if earned.qualified(proposal.privilege(), paths, decided) { qualified[i].add(member) }
     }
   }
 
   qualified
+}
+
+fn cases_by_member(cases: [Case]) -> Map<MemberId, List<Int>> {
+  claim every member: MemberId {
+    every i: Int { lists(result, member, i) == supports(member, cases, i) }
+  }
+
+  var found = Map<MemberId, List<Int>>()
+  for i, case in cases {
+    invariant every other: MemberId {
+      every j: Int {
+        lists(found, other, j) == (j < i and supports(other, cases, j))
+      }
+    }
+
+    for member in case.proposal.supporters {
+      invariant every other: MemberId {
+        every j: Int {
+          lists(found, other, j)
+            == ((j < i or j == i and not _rest.has(other)) and supports(other, cases, j))
+        }
+      }
+
+      found.get_or_insert(member, []).push(i)
+    }
+  }
+
+  found
 }
 
 pub fn save(edit state: State, id: CorrectionId, batch: Batch) {
