@@ -30,6 +30,16 @@ pub data Correction {
   is_reviewed: Bool = false,
 }
 
+// All that happened at a strike's stamp is that the members whom it names lost votes.
+pub spec fn Correction.is_complete(self, state: State) -> Bool {
+  @effect is not :strike(struck)
+    or (every id: TopicId { state.topics.row(id)?.merge?.stamp != @stamp }) and every key: VoteKey {
+      if state.votes.row(key) is some(vote) {
+        key.1 != @stamp and (vote.strike?.stamp != @stamp or struck.authors.has(key.0))
+      }
+    }
+}
+
 // This is for an id that came from a stored row or job, and not from a client.
 pub fn stored(state: State, id: CorrectionId) -> Correction {
   state.corrections.get(id) else panic("a correction is never removed")

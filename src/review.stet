@@ -7,11 +7,11 @@ import server/store
 import ./access { MemberId }
 import ./corrections { Correction, CorrectionId }
 import ./history { Stamp }
-import ./merit { are_the_qualified, is_qualified_supporter }
+import ./merit { are_the_qualified, gains_of, is_qualified_supporter, received, weight_in }
 import ./proposals { Proposal, ProposalId }
 import ./reputation
 import ./state { State }
-import ./topics
+import ./topics { TopicId, Topics, lineage }
 
 // A correction changed which supporters were qualified when a proposal was decided.
 pub data Finding { correction: CorrectionId, qualified: Set<MemberId>, has_quorum: Bool }
@@ -70,11 +70,11 @@ pub fn examine(state: State, id: CorrectionId, after: ProposalId?, limit: Size) 
       and is_changed(state, proposal, before, record.stamp)
   }
 
-  // None is missed.
+  // None is missed. src/state.stet proves that every record is complete.
   claim every key: ProposalId {
     if state.proposals.row(key) is some(proposal)
         and is_between(key, after, result.last)
-        and could_affect(record, proposal)
+        and record.is_complete(state)
         and is_changed(state, proposal, before, record.stamp) {
       result.findings.any(((found, _)) => found.0 == key)
     }
@@ -108,6 +108,18 @@ pub fn examine(state: State, id: CorrectionId, after: ProposalId?, limit: Size) 
     if qualified == without[i] { continue }
     has_quorum = case.proposal.is_carried_by(qualified)
     findings.push(((case.id, correction.stamp), Finding { correction: id, qualified, has_quorum }))
+  }
+
+  prove every key: ProposalId {
+    if state.proposals.row(key) is some(proposal)
+        and record.is_complete(state)
+        and not could_affect(record, proposal) {
+      not is_changed(state, proposal, before, record.stamp)
+    }
+  } by {
+    if state.proposals.row(key) is some(skipped) {
+      others_are_unchanged(state, record, skipped, before)
+    }
   }
 
   Batch { findings, last: if cases.size == limit { cases[limit - 1].id } else { none } }

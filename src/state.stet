@@ -8,7 +8,7 @@ import ./merit
 import ./proposals { Action, Proposal, ProposalId, ProposalIndexes }
 import ./questions { Answer, AnswerId, AnswerIndexes, Question, QuestionId, QuestionIndexes }
 import ./review { Finding, FindingIndexes, FindingKey }
-import ./topics { Topics }
+import ./topics { TopicId, Topics }
 import ./votes { Vote, VoteIndexes, VoteKey }
 
 const max_posts_per_member = 20_000
@@ -48,8 +48,23 @@ spec fn State.has_true_subjects(self) -> Bool {
   }
 }
 
+// A review relies on this to skip the decisions that a strike can't have changed.
+spec fn State.has_complete_records(self) -> Bool {
+  (every id: TopicId {
+    @topics.row(id)?.merge is not some(merge) or merge.stamp <= @latest
+  })
+    and (every key: VoteKey {
+      @votes.row(key) is not some(vote)
+        or key.1 <= @latest and (vote.strike is not some(strike) or strike.stamp <= @latest)
+    })
+    and every id: CorrectionId {
+      @corrections.row(id) is not some(record)
+        or record.stamp <= @latest and record.is_complete(self)
+    }
+}
+
 pub proof fn starts_out_sound() {
-  claim State {}.has_no_cycle() and State {}.has_true_subjects()
+  claim State {}.has_no_cycle() and State {}.has_true_subjects() and State {}.has_complete_records()
 }
 
 // Each new decision records just the supporters who hold its privilege at that moment.
@@ -245,6 +260,7 @@ pub State is saved_state.Stored {
     if not tx.skips_proof {
       proved require if before.has_no_cycle() { after.has_no_cycle() }
       proved require if before.has_true_subjects() { after.has_true_subjects() }
+      proved require if before.has_complete_records() { after.has_complete_records() }
       proved require has_qualified_decisions(before, after)
     }
   }

@@ -146,3 +146,28 @@ proof fn merging_keeps_roots(
     }
   }
 }
+
+pub spec fn has_no_merge_between(topics: Topics, one: Stamp, other: Stamp) -> Bool {
+  every id: TopicId { is_merged(topics, id, one) == is_merged(topics, id, other) }
+}
+
+pub proof fn only_merges_change_lineages(topics: Topics, id: TopicId, one: Stamp, other: Stamp) {
+  require has_no_merge_between(topics, one, other)
+
+  claim lineage(topics, id, one) == lineage(topics, id, other)
+
+  same_trail(topics, id, one, other, topics.size())
+}
+
+proof fn same_trail(topics: Topics, id: TopicId, one: Stamp, other: Stamp, steps: Int) {
+  require has_no_merge_between(topics, one, other)
+  decreases steps
+
+  claim trail(topics, id, one, steps) == trail(topics, id, other, steps)
+
+  prove is_merged(topics, id, one) == is_merged(topics, id, other)
+
+  if steps > 0 and link(topics, id, one) is some(next) {
+    same_trail(topics, next, one, other, steps - 1)
+  }
+}
