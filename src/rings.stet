@@ -1,6 +1,7 @@
 // Finds rings, which are groups whose members mostly vote for each other.
 import graph { Graph }
 import ./access { MemberId }
+import ./ring_check
 
 // A larger group that keeps to itself is a community.
 pub const max_ring_size = 50
@@ -353,8 +354,15 @@ fn search(voters: [Voter]) -> List<List<Int>> {
 
 // Returns each ring's members in order, smallest ring first. One ring may be inside another.
 pub fn find(ties: Ties) -> List<List<MemberId>> {
+  // This holds because each group is checked, and not because the search is proved.
+  claim every ring in result { ring_check.is_ring(ties, ring) }
+
   voters = number_voters(ties)
   rings = search(voters)
   found = Set.of(rings.map(ring => ring.map(member => voters[member].id).sorted()))
+  for ring in found {
+    if not ring_check.confirms(ties, ring) { panic("the search found a group that isn't a ring") }
+  }
+
   found.keys().sorted().sorted_by(ring => ring.size)
 }

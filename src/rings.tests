@@ -97,6 +97,35 @@ fn is_ring(ties: Ties, group: [Text]) -> Bool {
     and group.all(member => leads_to_all(ties, member, group))
 }
 
+// The check is only proved to refuse what isn't a ring. Refusing one that is would fail the list.
+test "of all the groups among six members, the check confirms just the rings" (seed: u32) {
+  var ties: Ties = Map(), rng = random.new(seed)
+  six = names("s", 6)
+  for voter in six {
+    for _ in 0..rng.between(1, 3) {
+      give(edit ties, voter, rng.sample(six.filter(it => it != voter), 1)[0], rng.between(1, 9))
+    }
+  }
+
+  for choice in 0..64 {
+    group = List.filled_by(6, i => i).filter(i => ((choice >> i) & 1) == 1).map(i => six[i])
+    expect ring_check.confirms(ties, group) == is_ring(ties, group)
+  }
+}
+
+test "the check refuses two rings as one, a member who's listed twice, and 51 members" {
+  var ties: Ties = Map()
+  (one, other, crowd) = (names("a", 6), names("b", 6), names("c", 51))
+  for club in [one, other, crowd] { add_club(edit ties, club) }
+  expect ring_check.confirms(ties, one) and ring_check.confirms(ties, crowd[1..])
+  expect not ring_check.confirms(ties, one + one) and not ring_check.confirms(ties, crowd)
+
+  give(edit ties, "a03", "b04", 1)
+  expect not ring_check.confirms(ties, one + other) and not ring_check.confirms(ties, other + one)
+  give(edit ties, "b02", "a01", 1)
+  expect ring_check.confirms(ties, one + other)
+}
+
 fn is_never_missed(ties: Ties, group: [Text]) -> Bool {
   is_ring(ties, group) and group.any(hub => {
     partners = ties[hub].keys().filter(other => count_given(ties, other, hub) > 0)

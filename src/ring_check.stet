@@ -1,0 +1,97 @@
+// What a ring is, and a check of each group that the search is about to flag. It reads the counted
+// votes itself, and calls nothing of the search's.
+import ./access { MemberId }
+import ./rings { Ties }
+
+pub spec fn votes_between(ties: Ties, voter: MemberId, author: MemberId) -> Int {
+  ties.get(voter)?.get(author) else 0
+}
+
+pub spec fn mostly_votes_for(ties: Ties, voter: MemberId, group: [MemberId]) -> Bool {
+  inside = group.sum(author => votes_between(ties, voter, author))
+  ties.get(voter) is some(given) and inside >= 5 and inside * 2 > given.values().sum()
+}
+
+// Votes lead from each member to all the others if, however the group is cut in two, someone in the
+// first part has voted for someone in the second.
+spec fn hangs_together(ties: Ties, group: [MemberId]) -> Bool {
+  every part: Set<MemberId> {
+    if group.any(member => part.has(member)) and group.any(member => not part.has(member)) {
+      any voter in group {
+        any author in group {
+          part.has(voter) and not part.has(author) and votes_between(ties, voter, author) > 0
+        }
+      }
+    }
+  }
+}
+
+pub spec fn is_ring(ties: Ties, group: [MemberId]) -> Bool {
+  2 <= group.size <= 50
+    and group.all_distinct(member => member)
+    and (every member in group { mostly_votes_for(ties, member, group) })
+    and hangs_together(ties, group)
+}
+
+pub fn confirms(ties: Ties, group: [MemberId]) -> Bool {
+  claim if result { is_ring(ties, group) }
+
+  if not (2 <= group.size <= 50) { return false }
+  for i, voter in group {
+    if group[..i].has(voter) { return false }
+    given = ties.get(voter) else return false
+    inside = group.sum(author => given.get(author) else 0)
+    if inside < 5 or inside <= given.values().sum() - inside { return false }
+  }
+
+  first_leads_to_all(group, (voter, author) => has_voted(ties, voter, author))
+    and first_leads_to_all(group, (author, voter) => has_voted(ties, voter, author))
+}
+
+fn has_voted(ties: Ties, voter: MemberId, author: MemberId) -> Bool {
+  (ties.get(voter)?.get(author) else 0) > 0
+}
+
+// No link leaves the side of the cut that the first member is on.
+spec fn is_shut_in(
+  group: [MemberId],
+  part: Set<MemberId>,
+  is_linked: fn(MemberId, MemberId) -> Bool,
+) -> Bool {
+  require group.size > 0
+
+  side = part.has(group[0])
+  every one in group {
+    every other in group {
+      if part.has(one) == side and is_linked(one, other) { part.has(other) == side }
+    }
+  }
+}
+
+fn first_leads_to_all(group: [MemberId], is_linked: fn(MemberId, MemberId) -> Bool) -> Bool {
+  require group.size > 0
+
+  claim every part: Set<MemberId> {
+    if result and is_shut_in(group, part, is_linked) {
+      every member in group { part.has(member) == part.has(group[0]) }
+    }
+  }
+
+  var to_visit: List<MemberId> = [group[0]], unreached: List<MemberId> = group[1..]
+  while to_visit.pop() is some(visited) {
+    invariant every member in to_visit + unreached { group.has(member) }
+    invariant every part: Set<MemberId> {
+      if is_shut_in(group, part, is_linked) {
+        (every member in to_visit { part.has(member) == part.has(group[0]) })
+          and every member in group {
+            unreached.has(member) or part.has(member) == part.has(group[0])
+          }
+      }
+    }
+
+    to_visit += unreached.filter(other => is_linked(visited, other))
+    unreached.retain(other => not is_linked(visited, other))
+  }
+
+  unreached.is_empty()
+}
