@@ -27,10 +27,41 @@ spec fn hangs_together(ties: Ties, group: [MemberId]) -> Bool {
 }
 
 pub spec fn is_ring(ties: Ties, group: [MemberId]) -> Bool {
+  opaque
+
   2 <= group.size <= 50
     and group.all_distinct(member => member)
     and (every member in group { mostly_votes_for(ties, member, group) })
     and hangs_together(ties, group)
+}
+
+pub spec fn have_exchanged(ties: Ties, one: MemberId, other: MemberId) -> Bool {
+  ties.get(one)?.get(other) is not none and ties.get(other)?.get(one) is not none
+}
+
+// The kind of ring that's never missed. Its votes lead from each member to all through the hub.
+pub spec fn is_certain(ties: Ties, ring: [MemberId], hub: MemberId) -> Bool {
+  opaque
+
+  ring.has(hub)
+    and ring.all_distinct(member => member)
+    and ties.keys().count(other => have_exchanged(ties, hub, other)) <= 49
+    and every member in ring {
+      mostly_votes_for(ties, member, ring) and (member == hub or have_exchanged(ties, hub, member))
+    }
+}
+
+// Each is there by itself, or inside a larger group.
+pub spec fn has_every_certain_ring(flagged: [List<MemberId>], ties: Ties) -> Bool {
+  every ring: List<MemberId> {
+    every hub: MemberId {
+      if is_certain(ties, ring, hub) {
+        any group in flagged {
+          every member in ring { group.has(member) }
+        }
+      }
+    }
+  }
 }
 
 pub fn confirms(ties: Ties, group: [MemberId]) -> Bool {

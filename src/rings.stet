@@ -1,7 +1,9 @@
 // Finds rings, which are groups whose members mostly vote for each other.
+part proofs/numbering
+
 import graph { Graph }
 import ./access { MemberId }
-import ./ring_check
+import ./ring_check { has_every_certain_ring, have_exchanged, is_certain, votes_between }
 
 // A larger group that keeps to itself is a community.
 pub const max_ring_size = 50
@@ -59,24 +61,63 @@ fn backing_of(voters: [Voter], voter: Voter) -> Map<Int, Int> {
   backing
 }
 
+fn renumbered(
+  given: Map<MemberId, Int>,
+  numbers: Map<MemberId, Int>,
+  ids: [MemberId],
+) -> Map<Int, Size> {
+  proved require are_places_in(numbers, ids)
+
+  claim is_renumbering(result, given, ids)
+
+  var by_number = Map<Int, Size>()
+  for id, count in given {
+    invariant every author, _ in by_number { 0 <= author < ids.size }
+    invariant every author, other in ids {
+      by_number.get(author) == if _rest.has(other) { none } else { given.get(other) }
+    }
+
+    if numbers.get(id) is some(author) { by_number[author] = count }
+  }
+
+  by_number
+}
+
 // Someone who has never voted can't be in a ring, and so gets no number.
 fn number_voters(ties: Ties) -> List<Voter> {
+  claim is_numbering(result, ties)
+
+  ids = ties.keys()
   var numbers = Map<MemberId, Int>(), voters = List<Voter>()
-  for id, given in ties {
-    numbers[id] = voters.size
-    voters.push(Voter { id, votes_cast: given.values().sum(), given: Map() })
+  for number, id in ids {
+    invariant are_places_in(numbers, ids[..number])
+
+    numbers[id] = number
   }
 
-  for id, given in ties {
-    number = numbers[id]
-    for author_id, count in given {
-      author = numbers.get(author_id) else continue
-      voters[number].given[author] = count
-      voters[author].fans.push(number)
+  for number, id in ids {
+    invariant voters.size == number and every i, voter in voters { is_voter(voter, ties, i) }
+
+    given = ties[id]
+    voters.push(Voter {
+      id,
+      votes_cast: given.values().sum(),
+      given: renumbered(given, numbers, ids),
+    })
+  }
+
+  for fan in 0..voters.size {
+    invariant is_numbering(voters, ties)
+
+    for author in voters[fan].given.keys() {
+      invariant is_numbering(voters, ties)
+
+      voters[author].fans.push(fan)
     }
+
+    voters[fan].backing = backing_of(voters, voters[fan])
   }
 
-  for number in 0..voters.size { voters[number].backing = backing_of(voters, voters[number]) }
   voters
 }
 
@@ -180,7 +221,13 @@ fn rings_by_backing(voters: [Voter]) -> List<List<Int>> {
 }
 
 // A member, and those who have exchanged votes with them.
+spec fn circle_around(voters: [Voter], hub: Int) -> [Int] {
+  voter = voters.get(hub) else return []
+  voter.given.keys().filter(other => voters.get(other)?.given.get(hub) is not none) + [hub]
+}
+
 fn circle_of(voters: [Voter], hub: Int) -> List<Int> {
+  claim result == circle_around(voters, hub)
   claim every other in 0..voters.size {
     result.has(other)
       == (other == hub or voters[hub].given.has(other) and voters[other].given.has(hub))
@@ -191,14 +238,16 @@ fn circle_of(voters: [Voter], hub: Int) -> List<Int> {
   voters[hub].given.keys().filter(other => voters[other].given.has(hub)) + [hub]
 }
 
+spec fn Voter.gave(self, author: Int) -> Int { @given.get(author) else 0 }
+
 // README.md's rule for each member of a ring, where the ring is some of those in `circle`.
-spec fn keeps_to(voter: Voter, ring: Set<Int>, circle: [Int]) -> Bool {
-  inside = circle.sum(other => if ring.has(other) { voter.votes_for_one(other) } else { 0 })
+spec fn keeps_to(voter: Voter, ring: [Int], circle: [Int]) -> Bool {
+  inside = circle.sum(other => if ring.has(other) { voter.gave(other) } else { 0 })
   inside >= 5 and inside * 2 > voter.votes_cast
 }
 
 // The kind of ring that's never missed, where `circle` is the hub's.
-spec fn must_be_found(voters: [Voter], ring: Set<Int>, hub: Int, circle: [Int]) -> Bool {
+spec fn must_be_found(voters: [Voter], ring: [Int], hub: Int, circle: [Int]) -> Bool {
   circle.size <= 50 and ring.has(hub) and every member in ring {
     0 <= member < voters.size and circle.has(member) and keeps_to(voters[member], ring, circle)
   }
@@ -211,12 +260,14 @@ fn ring_around(voters: [Voter], hub: Int) -> List<Int>? {
   claim if result is some(found) {
     found.size <= 50 and found.has(hub) and every member in found {
       inside = found.sum(other => voters[member].votes_for_one(other))
-      circle_of(voters, hub).has(member) and inside >= 5 and inside * 2 > voters[member].votes_cast
+      circle_around(voters, hub).has(member)
+        and inside >= 5
+        and inside * 2 > voters[member].votes_cast
     }
   }
 
-  claim every ring: Set<Int> {
-    if must_be_found(voters, ring, hub, circle_of(voters, hub)) {
+  claim every ring: List<Int> {
+    if must_be_found(voters, ring, hub, circle_around(voters, hub)) {
       result is some(found) and every member in ring { found.has(member) }
     }
   }
@@ -226,7 +277,7 @@ fn ring_around(voters: [Voter], hub: Int) -> List<Int>? {
   spec circle = group
   while group.has(hub) {
     invariant group.size <= 50 and every member in group { circle.has(member) }
-    invariant every ring: Set<Int> {
+    invariant every ring: List<Int> {
       if every member in ring {
         circle.has(member) and keeps_to(voters[member], ring, circle)
       } {
@@ -241,13 +292,18 @@ fn ring_around(voters: [Voter], hub: Int) -> List<Int>? {
 
     if kept.size == group.size { return group }
     prove kept == group.filter(member => kept.has(member))
-    prove every ring: Set<Int> {
+    prove every ring: List<Int> {
       if every member in ring { group.has(member) and keeps_to(voters[member], ring, group) } {
         every member in ring { kept.has(member) and keeps_to(voters[member], ring, kept) }
       }
     } by {
       prove every member in ring { kept.has(member) } by {
         more_members_get_more_votes(voters[member], ring, group)
+        sum_same(
+          group,
+          other => voters[member].votes_for_one(other),
+          other => voters[member].gave(other),
+        )
       }
 
       prove every member in ring { keeps_to(voters[member], ring, kept) } by {
@@ -261,12 +317,12 @@ fn ring_around(voters: [Voter], hub: Int) -> List<Int>? {
   none
 }
 
-proof fn more_members_get_more_votes(voter: Voter, ring: Set<Int>, group: [Int]) {
-  claim group.sum(other => if ring.has(other) { voter.votes_for_one(other) } else { 0 })
-    <= group.sum(other => voter.votes_for_one(other))
+proof fn more_members_get_more_votes(voter: Voter, ring: [Int], group: [Int]) {
+  claim group.sum(other => if ring.has(other) { voter.gave(other) } else { 0 })
+    <= group.sum(other => voter.gave(other))
 }
 
-proof fn outsiders_can_be_dropped(voter: Voter, ring: Set<Int>, group: [Int], kept: [Int]) {
+proof fn outsiders_can_be_dropped(voter: Voter, ring: [Int], group: [Int], kept: [Int]) {
   require every member in ring { kept.has(member) }
   require kept == group.filter(member => kept.has(member))
   claim keeps_to(voter, ring, kept) == keeps_to(voter, ring, group)
@@ -321,23 +377,36 @@ fn join_overlapping(rings: [List<Int>]) -> List<List<Int>> {
   wholes.values()
 }
 
-fn search(voters: [Voter]) -> List<List<Int>> {
-  claim every hub in 0..voters.size {
-    every ring: Set<Int> {
-      if must_be_found(voters, ring, hub, circle_of(voters, hub)) {
-        any found in result {
+spec fn misses_none(rings: [List<Int>], voters: [Voter]) -> Bool {
+  every hub in 0..voters.size {
+    every ring: List<Int> {
+      if must_be_found(voters, ring, hub, circle_around(voters, hub)) {
+        any found in rings {
           every member in ring { found.has(member) }
         }
       }
     }
   }
+}
+
+proof fn larger_rings_miss_none(parts: [List<Int>], wholes: [List<Int>], voters: [Voter]) {
+  require misses_none(parts, voters)
+  require every ring in parts {
+    any whole in wholes { is_within(ring, whole) }
+  }
+
+  claim misses_none(wholes, voters)
+}
+
+fn search(voters: [Voter]) -> List<List<Int>> {
+  claim misses_none(result, voters)
 
   by_weight = rings_by_weight(voters)
   var parts = by_weight + rings_by_backing(voters)
   for hub in 0..voters.size {
     invariant every done in 0..hub {
-      every ring: Set<Int> {
-        if must_be_found(voters, ring, done, circle_of(voters, done)) {
+      every ring: List<Int> {
+        if must_be_found(voters, ring, done, circle_around(voters, done)) {
           any found in parts {
             every member in ring { found.has(member) }
           }
@@ -349,7 +418,13 @@ fn search(voters: [Voter]) -> List<List<Int>> {
   }
 
   // A ring that its ties' weight sets apart is flagged by itself, even inside a larger one.
-  by_weight + join_overlapping(parts)
+  flagged = by_weight + join_overlapping(parts)
+  prove every ring in parts {
+    any whole in flagged { is_within(ring, whole) }
+  }
+
+  proof larger_rings_miss_none(parts, flagged, voters)
+  flagged
 }
 
 // Returns each ring's members in order, smallest ring first. One ring may be inside another.
@@ -357,12 +432,23 @@ pub fn find(ties: Ties) -> List<List<MemberId>> {
   // This holds because each group is checked, and not because the search is proved.
   claim every ring in result { ring_check.is_ring(ties, ring) }
 
+  claim has_every_certain_ring(result, ties)
+
   voters = number_voters(ties)
   rings = search(voters)
-  found = Set.of(rings.map(ring => ring.map(member => voters[member].id).sorted()))
-  for ring in found {
+  named = rings.map(ring => names_of(voters, ring))
+  proof certain_rings_are_named(ties, voters, rings, named)
+  flagged = Set.of(named).keys().sorted().sorted_by(ring => ring.size)
+  prove every ring in named { flagged.has(ring) }
+  for ring in flagged {
     if not ring_check.confirms(ties, ring) { panic("the search found a group that isn't a ring") }
   }
 
-  found.keys().sorted().sorted_by(ring => ring.size)
+  flagged
+}
+
+fn names_of(voters: [Voter], ring: [Int]) -> List<MemberId> {
+  claim every member in ring { 0 <= member < voters.size and result.has(voters[member].id) }
+
+  ring.map(member => voters[member].id).sorted()
 }

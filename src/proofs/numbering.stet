@@ -1,0 +1,179 @@
+// Why what's proved of the search, which knows members by number, is true of the counted votes.
+part of rings
+
+spec fn are_places_in(numbers: Map<MemberId, Int>, ids: [MemberId]) -> Bool {
+  (every number, id in ids { numbers.get(id) == number })
+    and every id, number in numbers { 0 <= number < ids.size and ids[number] == id }
+}
+
+spec fn is_renumbering(
+  by_number: Map<Int, Size>,
+  given: Map<MemberId, Int>,
+  ids: [MemberId],
+) -> Bool {
+  (every author, _ in by_number { 0 <= author < ids.size })
+    and every author, id in ids { by_number.get(author) == given.get(id) }
+}
+
+spec fn is_voter(voter: Voter, ties: Ties, number: Int) -> Bool {
+  ties.keys().get(number) == voter.id
+    and ties.get(voter.id) is some(given)
+    and voter.votes_cast == given.values().sum()
+    and is_renumbering(voter.given, given, ties.keys())
+}
+
+spec fn is_numbering(voters: [Voter], ties: Ties) -> Bool {
+  voters.size == ties.size and every number, voter in voters { is_voter(voter, ties, number) }
+}
+
+spec fn number_of(ties: Ties, id: MemberId) -> Int { ties.keys().find(id) else -1 }
+
+proof fn circle_fits(voters: [Voter], ties: Ties, hub: Int) {
+  require is_numbering(voters, ties), 0 <= hub < voters.size
+
+  spec ids = ties.keys()
+  spec partners = ids.filter(other => have_exchanged(ties, ids[hub], other))
+  claim circle_around(voters, hub).size <= partners.size + 1
+
+  numbers = voters[hub].given.keys().filter(other => voters.get(other)?.given.get(hub) is not none)
+  prove every other in numbers { partners.has(ids[other]) }
+  pigeonhole(numbers, other => ids[other], partners)
+}
+
+// Adding up a ring's share of the circle leaves none of its members out.
+proof fn circle_has_the_votes(voter: Voter, ring: [Int], circle: [Int]) {
+  require ring.all_distinct(member => member), every member in ring { circle.has(member) }
+
+  claim ring.sum(member => voter.gave(member))
+    <= circle.sum(other => if ring.has(other) { voter.gave(other) } else { 0 })
+
+  if ring.last() is some(last) {
+    rest = ring[..ring.size - 1]
+    circle_has_the_votes(voter, rest, circle)
+    prove circle.sum(other => if ring.has(other) { voter.gave(other) } else { 0 })
+      == circle.sum(other => if rest.has(other) { voter.gave(other) } else { 0 })
+        + circle.sum(other => if other == last { voter.gave(other) } else { 0 })
+    prove circle.sum(other => if other == last { voter.gave(other) } else { 0 }) >= voter.gave(last)
+  }
+}
+
+spec fn are_numbers_for(numbers: [Int], ring: [MemberId], voters: [Voter]) -> Bool {
+  numbers.size == ring.size and every i, number in numbers { voters.get(number)?.id == ring[i] }
+}
+
+proof fn same_votes(voters: [Voter], ties: Ties, voter: Int, author: Int) {
+  require is_numbering(voters, ties), 0 <= voter < voters.size, 0 <= author < voters.size
+
+  claim voters[voter].given.get(author) == ties.get(voters[voter].id)?.get(voters[author].id)
+
+  prove is_voter(voters[voter], ties, voter) and is_voter(voters[author], ties, author)
+}
+
+proof fn keeps_to_its_numbers(
+  voters: [Voter],
+  ties: Ties,
+  ring: [MemberId],
+  numbers: [Int],
+  circle: [Int],
+  member: Int,
+) {
+  require is_numbering(voters, ties), are_numbers_for(numbers, ring, voters)
+  require numbers.all_distinct(number => number), every number in numbers { circle.has(number) }
+  require 0 <= member < voters.size, ring_check.mostly_votes_for(ties, voters[member].id, ring)
+
+  claim keeps_to(voters[member], numbers, circle)
+
+  voter = voters[member]
+  prove is_voter(voter, ties, member)
+  prove every i in 0..ring.size {
+    votes_between(ties, voter.id, ring[i]) == voter.gave(numbers[i])
+  } by {
+    same_votes(voters, ties, member, numbers[i])
+  }
+
+  prove ring.sum(other => votes_between(ties, voter.id, other))
+    == numbers.sum(other => voter.gave(other))
+  circle_has_the_votes(voter, numbers, circle)
+}
+
+proof fn is_certain_in_numbers(
+  voters: [Voter],
+  ties: Ties,
+  ring: [MemberId],
+  numbers: [Int],
+  hub: Int,
+) {
+  require is_numbering(voters, ties), are_numbers_for(numbers, ring, voters)
+  require numbers.has(hub), 0 <= hub < voters.size, is_certain(ties, ring, voters[hub].id)
+
+  claim must_be_found(voters, numbers, hub, circle_around(voters, hub))
+
+  circle = circle_around(voters, hub)
+  prove ties.keys()[hub] == voters[hub].id
+  circle_fits(voters, ties, hub)
+  prove circle.size <= 50
+  prove every i, number in numbers { circle.has(number) } by {
+    same_votes(voters, ties, hub, number)
+    same_votes(voters, ties, number, hub)
+    prove is_voter(voters[number], ties, number)
+    prove number == hub or have_exchanged(ties, voters[hub].id, ring[i])
+  }
+
+  prove numbers.all_distinct(number => number)
+  prove every i, number in numbers { keeps_to(voters[number], numbers, circle) } by {
+    prove ring_check.mostly_votes_for(ties, ring[i], ring)
+    keeps_to_its_numbers(voters, ties, ring, numbers, circle, number)
+  }
+}
+
+proof fn certain_ring_is_found(
+  ties: Ties,
+  voters: [Voter],
+  rings: [List<Int>],
+  ring: List<MemberId>,
+  hub: MemberId,
+) {
+  require is_numbering(voters, ties), misses_none(rings, voters), is_certain(ties, ring, hub)
+
+  claim any found in rings {
+    every member in ring { found.has(number_of(ties, member)) }
+  }
+
+  claim every member in ring { voters.get(number_of(ties, member))?.id == member }
+
+  prove every member in ring { ties.has(member) }
+  prove every member in ring { voters.get(number_of(ties, member))?.id == member }
+
+  numbers = ring.map(member => number_of(ties, member))
+  prove ring.has(hub)
+  is_certain_in_numbers(voters, ties, ring, numbers, number_of(ties, hub))
+  prove any found in rings {
+    every number in numbers { found.has(number) }
+  }
+}
+
+proof fn certain_rings_are_named(
+  ties: Ties,
+  voters: [Voter],
+  rings: [List<Int>],
+  named: [List<MemberId>],
+) {
+  require is_numbering(voters, ties), misses_none(rings, voters), named.size == rings.size
+  require every i, ring in rings {
+    every member in ring { voters.get(member) is some(voter) and named[i].has(voter.id) }
+  }
+
+  claim has_every_certain_ring(named, ties) by {
+    prove every ring: List<MemberId> {
+      every hub: MemberId {
+        if is_certain(ties, ring, hub) {
+          any group in named {
+            every member in ring { group.has(member) }
+          }
+        }
+      }
+    } by {
+      if is_certain(ties, ring, hub) { certain_ring_is_found(ties, voters, rings, ring, hub) }
+    }
+  }
+}
