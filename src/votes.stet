@@ -5,6 +5,7 @@ import ./access { MemberId }
 import ./corrections { CorrectionId }
 import ./history { Stamp }
 import ./questions { AnswerId, Tags }
+import ./ring_check { votes_between }
 import ./rings { Ties }
 import ./state { State }
 import ./worth { Direction }
@@ -90,13 +91,63 @@ pub fn tally(state: State, answer: AnswerId, direction: Direction) -> Int {
   state.votes.count_by(it => it.tally, (answer, direction.name))
 }
 
-pub fn ties(state: State) -> Ties {
-  var given: Ties = Map()
-  for row in state.votes.all() {
-    vote = row.value()
-    if vote.is_standing_up_vote() {
-      given.get_or_insert(vote.voter, Map()).increment(row.key().0)
+spec fn is_up_vote_by(vote: Vote, voter: MemberId) -> Bool {
+  vote.voter == voter and vote.direction is :up and vote.strike is none
+}
+
+spec fn total_given(given: Ties, voter: MemberId) -> Int {
+  if given.get(voter) is some(counts) { counts.values().sum() } else { 0 }
+}
+
+// Whether these are the counts of the up votes that aren't struck, with no entry for a count of 0.
+spec fn are_counts_of(given: Ties, rows: [(VoteKey, Vote)]) -> Bool {
+  (every voter: MemberId {
+    total_given(given, voter) == rows.count(((_, vote)) => is_up_vote_by(vote, voter))
+  })
+    and every voter: MemberId {
+      every author: MemberId {
+        given.get(voter)?.get(author) != 0
+          and votes_between(given, voter, author)
+            == rows.count(((key, vote)) => key.0 == author and is_up_vote_by(vote, voter))
+      }
     }
+}
+
+fn count_vote(edit given: Ties, by: MemberId, to: MemberId) {
+  claim every voter: MemberId {
+    total_given(given, voter) == total_given(old given, voter) + if voter == by { 1 } else { 0 }
+  }
+
+  claim every voter: MemberId {
+    every author: MemberId {
+      given.get(voter)?.get(author)
+        == if voter == by and author == to {
+          some(votes_between(old given, by, to) + 1)
+        } else {
+          (old given).get(voter)?.get(author)
+        }
+    }
+  }
+
+  given.get_or_insert(by, Map()).get_or_insert(to, 0) += 1
+}
+
+pub fn ties(state: State) -> Ties {
+  claim are_counts_of(result, state.votes.entries())
+
+  var given: Ties = Map()
+  spec rows = state.votes.entries()
+  spec var done = 0
+  for row in state.votes.all() {
+    invariant 0 <= done <= rows.size and are_counts_of(given, rows[..done])
+    invariant every i, (key, _) in rows { _rest.rows_left().has(key) == (i >= done) }
+
+    prove done < rows.size and rows[done].0 == row.key()
+    vote = row.value()
+    prove identical(rows[done].1, vote)
+    if vote.is_standing_up_vote() { count_vote(edit given, vote.voter, row.key().0) }
+    prove rows[..done + 1] == rows[..done] + [rows[done]]
+    spec done += 1
   }
 
   given
