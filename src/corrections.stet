@@ -50,10 +50,36 @@ fn record(edit state: State, order: Order, stamp: Stamp, effect: Effect) {
   state.corrections.insert(id, Correction { stamp, moderator, reason, made_at: now, effect })
 }
 
+// Whether the chosen votes, and no others, were struck by this order.
+spec fn has_struck(
+  before: State,
+  after: State,
+  order: Order,
+  is_chosen: fn(VoteKey, Vote) -> Bool,
+) -> Bool {
+  every key: VoteKey {
+    if before.votes.row(key) is some(vote) and is_chosen(key, vote) {
+      after.votes.row(key)
+        == Vote { ..vote, strike: Strike { correction: order.id, stamp: after.latest } }
+    } else {
+      after.votes.row(key) == before.votes.row(key)
+    }
+  }
+}
+
 // A vote that's already struck is passed over, since two moderators' lists may overlap.
 pub fn strike_votes(edit state: State, order: Order, ids: [VoteId]) {
+  claim if succeeds {
+    has_struck(old state, state, order, (_, vote) => vote.strike is none and ids.has(vote.id))
+  }
+
   var keys = Set<VoteKey>()
-  for id in ids {
+  for done, id in ids {
+    invariant every key: VoteKey {
+      keys.has(key)
+        == (state.votes.row(key) is some(vote) and vote.strike is none and ids[..done].has(vote.id))
+    }
+
     (key, vote) = state.votes.find(it => it.id, id)
       else fail error.bad_request("there is no such vote", code: "unknown_vote")
     if vote.strike is none { keys.add(key) }
@@ -64,15 +90,56 @@ pub fn strike_votes(edit state: State, order: Order, ids: [VoteId]) {
 
 // Strikes the up votes that these members have given each other.
 pub fn strike_ring(edit state: State, order: Order, members: Set<MemberId>) {
+  claim if succeeds {
+    has_struck(
+      old state,
+      state,
+      order,
+      ((author, _), vote) => members.has(author) and is_up_vote_from(vote, members),
+    )
+  }
+
   var keys = List<VoteKey>()
   for author in members {
-    for row in state.votes.all().under(author) {
-      vote = row.value()
-      if vote.is_standing_up_vote() and members.has(vote.voter) { keys.push(row.key()) }
+    invariant every key: VoteKey {
+      keys.has(key)
+        == (members.has(key.0)
+          and not _rest.has(key.0)
+          and state.votes.row(key) is some(vote)
+          and is_up_vote_from(vote, members))
     }
+
+    keys += up_votes_from(state, members, author)
   }
 
   strike(edit state, order, keys)
+}
+
+spec fn is_up_vote_from(vote: Vote, voters: Set<MemberId>) -> Bool {
+  vote.direction is :up and vote.strike is none and voters.has(vote.voter)
+}
+
+fn up_votes_from(state: State, voters: Set<MemberId>, author: MemberId) -> List<VoteKey> {
+  claim every key: VoteKey {
+    result.has(key)
+      == (key.0 == author and state.votes.row(key) is some(vote) and is_up_vote_from(vote, voters))
+  }
+
+  var keys = List<VoteKey>()
+  for row in state.votes.all().under(author) {
+    invariant every key: VoteKey {
+      keys.has(key)
+        == (key.0 == author
+          and not _rest.rows_left().has(key)
+          and state.votes.row(key) is some(vote)
+          and is_up_vote_from(vote, voters))
+    }
+
+    vote = row.value()
+    if vote.is_standing_up_vote() and voters.has(vote.voter) { keys.push(row.key()) }
+  }
+
+  keys
 }
 
 fn strike(edit state: State, order: Order, keys: [VoteKey]) {
