@@ -201,11 +201,6 @@ fn qualified_supporters(
 
   var qualified = Set<MemberId>()
   for supporter in proposal.supporters {
-    invariant every member: MemberId {
-      qualified.has(member)
-        == (not _rest.has(member) and is_qualified_supporter(state, member, proposal, at, at))
-    }
-
     if supporter == newest
         or reputation.qualifies(state, supporter, proposal.privilege(), proposal.tags, at) {
       qualified.add(supporter)

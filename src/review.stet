@@ -142,11 +142,6 @@ fn cases_for(state: State, correction: Correction, after: ProposalId?, limit: Si
 
   var cases = List<Case>()
   for row in state.proposals.all().after(after) {
-    invariant cases.size <= limit
-    invariant every case in cases {
-      is_case(state, correction, case) and is_between(case.id, after, none)
-    }
-
     invariant every id: ProposalId {
       if _rest.rows_left().has(id) {
         is_between(id, after, none) and every case in cases { case.id < id }
@@ -186,7 +181,6 @@ fn qualified_supporters(state: State, cases: [Case], hindsight: Stamp) -> List<S
   var qualified = List.filled(cases.size, Set<MemberId>())
   by_member = cases_by_member(cases)
   for member, supported in by_member {
-    invariant qualified.size == cases.size
     invariant every i, case in cases {
       every other: MemberId {
         qualified[i].has(other)
@@ -198,7 +192,6 @@ fn qualified_supporters(state: State, cases: [Case], hindsight: Stamp) -> List<S
     spec without_member = qualified
     earned = reputation.of(state, member, hindsight)
     for done, i in supported {
-      invariant qualified.size == cases.size
       invariant every j, case in cases {
         every other: MemberId {
           qualified[j].has(other)

@@ -72,7 +72,6 @@ fn renumbered(
 
   var by_number = Map<Int, Size>()
   for id, count in given {
-    invariant every author, _ in by_number { 0 <= author < ids.size }
     invariant every author, other in ids {
       by_number.get(author) == if _rest.has(other) { none } else { given.get(other) }
     }
@@ -89,11 +88,7 @@ fn number_voters(ties: Ties) -> List<Voter> {
 
   ids = ties.keys()
   var numbers = Map<MemberId, Int>(), voters = List<Voter>()
-  for number, id in ids {
-    invariant are_places_in(numbers, ids[..number])
-
-    numbers[id] = number
-  }
+  for number, id in ids { numbers[id] = number }
 
   for number, id in ids {
     invariant voters.size == number and every i, voter in voters { is_voter(voter, ties, i) }
@@ -107,13 +102,7 @@ fn number_voters(ties: Ties) -> List<Voter> {
   }
 
   for fan in 0..voters.size {
-    invariant is_numbering(voters, ties)
-
-    for author in voters[fan].given.keys() {
-      invariant is_numbering(voters, ties)
-
-      voters[author].fans.push(fan)
-    }
+    for author in voters[fan].given.keys() { voters[author].fans.push(fan) }
 
     voters[fan].backing = backing_of(voters, voters[fan])
   }
@@ -404,6 +393,7 @@ fn search(voters: [Voter]) -> List<List<Int>> {
   by_weight = rings_by_weight(voters)
   var parts = by_weight + rings_by_backing(voters)
   for hub in 0..voters.size {
+    // These are what keep a ring from being missed. The other two searches only add to them.
     invariant every done in 0..hub {
       every ring: List<Int> {
         if must_be_found(voters, ring, done, circle_around(voters, done)) {
@@ -419,9 +409,6 @@ fn search(voters: [Voter]) -> List<List<Int>> {
 
   // A ring that its ties' weight sets apart is flagged by itself, even inside a larger one.
   flagged = by_weight + join_overlapping(parts)
-  prove every ring in parts {
-    any whole in flagged { is_within(ring, whole) }
-  }
 
   proof larger_rings_miss_none(parts, flagged, voters)
   flagged

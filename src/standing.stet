@@ -97,7 +97,6 @@ pub fn Standing.fade_to(edit self, day: Int) {
 
   while @score.day < day {
     if @score.is_spent() {
-      proof nothing_more_is_earned(self, day)
       (@score, @latest) = (Score(day), Stamp.midnight(day))
       return
     }

@@ -146,7 +146,6 @@ pub fn ties(state: State) -> Ties {
     vote = row.value()
     prove identical(rows[done].1, vote)
     if vote.is_standing_up_vote() { count_vote(edit given, vote.voter, row.key().0) }
-    prove rows[..done + 1] == rows[..done] + [rows[done]]
     spec done += 1
   }
 

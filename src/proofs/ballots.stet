@@ -64,18 +64,6 @@ proof fn are_those_received(seen: [(VoteKey, Vote)], all: Votes, member: MemberI
 
   wanted = received(all, member, at)
   prove all.entries().strictly_sorted((a, b) => a.0 < b.0)
-  prove wanted.strictly_sorted((a, b) => a.0 < b.0)
-  prove every row in seen {
-    any entry in all.entries() { identical(entry, row) }
-  }
-
-  prove every row in seen {
-    any entry in wanted { identical(entry, row) }
-  }
-
-  prove every entry in wanted {
-    any row in seen { identical(entry, row) }
-  }
 
   same_members_sorted(seen, wanted, (a, b) => a.0 < b.0)
 }
@@ -100,8 +88,6 @@ proof fn replayed_in_full(
     every moment: Stamp {
       is_earned(earned.gains(topic), privilege, moment) == is_earned(gains, privilege, moment)
     }
-  } by {
-    standing.same_scores_earn_the_same(earned.gains(topic), gains, privilege, moment)
   }
 }
 
@@ -125,13 +111,6 @@ pub proof fn judged_by_paths(
     == any path in paths {
       any topic in path { is_earned(earned.gains(topic), privilege, at) }
     }
-
-  prove every i, tag in tags {
-    (any topic in paths[i] { is_earned(earned.gains(topic), privilege, at) })
-      == any topic in lineage(state.topics, tag, hindsight) {
-        held(state, member, topic, privilege, at, hindsight)
-      }
-  }
 }
 
 // The harm to rule out is a struck vote that leaves any trace. `never_cast` is the table that there
@@ -154,6 +133,5 @@ pub proof fn struck_votes_leave_no_trace(
 
   left = received(all, member, at)
   prove all.entries().strictly_sorted((a, b) => a.0 < b.0)
-  prove left.strictly_sorted((a, b) => a.0 < b.0)
   are_those_received(left, never_cast, member, at)
 }

@@ -50,10 +50,6 @@ proof fn circle_has_the_votes(voter: Voter, ring: [Int], circle: [Int]) {
   if ring.last() is some(last) {
     rest = ring[..ring.size - 1]
     circle_has_the_votes(voter, rest, circle)
-    prove circle.sum(other => if ring.has(other) { voter.gave(other) } else { 0 })
-      == circle.sum(other => if rest.has(other) { voter.gave(other) } else { 0 })
-        + circle.sum(other => if other == last { voter.gave(other) } else { 0 })
-    prove circle.sum(other => if other == last { voter.gave(other) } else { 0 }) >= voter.gave(last)
   }
 }
 
@@ -65,8 +61,6 @@ proof fn same_votes(voters: [Voter], ties: Ties, voter: Int, author: Int) {
   require is_numbering(voters, ties), 0 <= voter < voters.size, 0 <= author < voters.size
 
   claim voters[voter].given.get(author) == ties.get(voters[voter].id)?.get(voters[author].id)
-
-  prove is_voter(voters[voter], ties, voter) and is_voter(voters[author], ties, author)
 }
 
 proof fn keeps_to_its_numbers(
@@ -85,14 +79,7 @@ proof fn keeps_to_its_numbers(
 
   voter = voters[member]
   prove is_voter(voter, ties, member)
-  prove every i in 0..ring.size {
-    votes_between(ties, voter.id, ring[i]) == voter.gave(numbers[i])
-  } by {
-    same_votes(voters, ties, member, numbers[i])
-  }
 
-  prove ring.sum(other => votes_between(ties, voter.id, other))
-    == numbers.sum(other => voter.gave(other))
   circle_has_the_votes(voter, numbers, circle)
 }
 
@@ -114,12 +101,9 @@ proof fn is_certain_in_numbers(
   prove circle.size <= 50
   prove every i, number in numbers { circle.has(number) } by {
     same_votes(voters, ties, hub, number)
-    same_votes(voters, ties, number, hub)
-    prove is_voter(voters[number], ties, number)
     prove number == hub or have_exchanged(ties, voters[hub].id, ring[i])
   }
 
-  prove numbers.all_distinct(number => number)
   prove every i, number in numbers { keeps_to(voters[number], numbers, circle) } by {
     prove ring_check.mostly_votes_for(ties, ring[i], ring)
     keeps_to_its_numbers(voters, ties, ring, numbers, circle, number)
@@ -145,11 +129,7 @@ proof fn certain_ring_is_found(
   prove every member in ring { voters.get(number_of(ties, member))?.id == member }
 
   numbers = ring.map(member => number_of(ties, member))
-  prove ring.has(hub)
   is_certain_in_numbers(voters, ties, ring, numbers, number_of(ties, hub))
-  prove any found in rings {
-    every number in numbers { found.has(number) }
-  }
 }
 
 proof fn certain_rings_are_named(

@@ -15,21 +15,12 @@ spec fn has_followed(before: Tenure, after: Tenure, stamp: Stamp, score: Int) ->
 }
 
 // A privilege depends only on the scores up to then.
-pub proof fn same_scores_earn_the_same(
-  one: [Gain],
-  other: [Gain],
-  privilege: Privilege,
-  at: Stamp,
-) {
+proof fn same_scores_earn_the_same(one: [Gain], other: [Gain], privilege: Privilege, at: Stamp) {
   require every moment: Stamp {
     if moment <= at { total_at(one, moment) == total_at(other, moment) }
   }
 
   claim is_earned(one, privilege, at) == is_earned(other, privilege, at)
-
-  prove every since: Stamp {
-    is_earned_since(one, privilege, since, at) == is_earned_since(other, privilege, since, at)
-  }
 }
 
 // Between `last` and `at`, the score moves just once, at `next`.
@@ -51,20 +42,6 @@ proof fn earned_after_a_move(
   claim is_earned(gains, privilege, at)
     == (score >= privilege.gained_at * point
       or is_earned(gains, privilege, last) and score >= privilege.kept_at * point)
-
-  prove if score >= privilege.gained_at * point { is_earned_since(gains, privilege, next, at) }
-  prove every since: Stamp {
-    if is_earned_since(gains, privilege, since, last) and score >= privilege.kept_at * point {
-      is_earned_since(gains, privilege, since, at)
-    }
-  }
-
-  prove every since: Stamp {
-    if is_earned_since(gains, privilege, since, at) and since < next {
-      score >= privilege.kept_at * point
-        and is_earned_since(gains, privilege, if since < last { since } else { last }, last)
-    }
-  }
 }
 
 proof fn one_step_on(
@@ -103,27 +80,6 @@ proof fn one_step_on(
   prove every at: Stamp {
     if at.is_real() and at.day <= next.day { after.held_at(at) == is_earned(gains, privilege, at) }
   } by {
-    if at < next {
-      same_scores_earn_the_same(gains, earlier, privilege, at)
-    } else {
-      earned_after_a_move(gains, privilege, last, next, at)
-    }
-  }
-}
-
-proof fn nothing_more_is_earned(standing: Standing, day: Int) {
-  require standing.score.is_spent(), day > standing.score.day
-
-  claim every tenure in standing.tenures { is_true_to(tenure, standing.gains, Stamp.midnight(day)) }
-
-  prove every tenure in standing.tenures {
-    every at: Stamp {
-      if at.is_real() and at.day > standing.latest.day {
-        not tenure.held_at(at) and not is_earned(standing.gains, tenure.privilege, at)
-      }
-    }
-  } by {
-    prove total_at(standing.gains, at) == 0
-    prove tenure.held_at(at) == tenure.is_held()
+    if at >= next { earned_after_a_move(gains, privilege, last, next, at) }
   }
 }

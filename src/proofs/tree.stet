@@ -130,7 +130,6 @@ proof fn merging_keeps_roots(
 
   if is_tree(before, stamp) {
     size = before.size()
-    prove not trail(before, into, stamp, size).has(source)
     prove every id: TopicId {
       every at: Stamp {
         if before.row(id) is not none { reaches_root(after, id, at, after.size()) }
@@ -164,8 +163,6 @@ proof fn same_trail(topics: Topics, id: TopicId, one: Stamp, other: Stamp, steps
   decreases steps
 
   claim trail(topics, id, one, steps) == trail(topics, id, other, steps)
-
-  prove is_merged(topics, id, one) == is_merged(topics, id, other)
 
   if steps > 0 and link(topics, id, one) is some(next) {
     same_trail(topics, next, one, other, steps - 1)
