@@ -234,6 +234,11 @@ pub State is saved_state.Stored {
     kept_in_order = tx.keeps_rule("nothing is backdated", in_order)
     proved require kept_in_order
 
+    // Otherwise supporters would be judged by votes that have since faded.
+    is_today = latest == before.latest or latest.day == before.latest.next(tx.now).day
+    kept_is_today = tx.keeps_rule("an event is dated by the clock", is_today)
+    proved require kept_is_today
+
     // A review learns from the record which decisions to look at.
     recorded = votes.all_changes(before.votes, ((author, _), _, vote) => {
       strike = vote?.strike else return true

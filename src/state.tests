@@ -257,6 +257,17 @@ test "nothing is backdated, or dated ahead" {
   expect deciding(decided(closing, stamp: wrong), closed) == rule
 }
 
+test "an event is dated by the clock, unless that has been set back" {
+  rule = "an event is dated by the clock"
+  (last_day, day, broken) =
+    each<(Int, Int, Str?)>((-5, 0, none), (-5, -1, rule), (0, 1, rule), (5, 5, none))
+  before = State { latest: Stamp { day: last_day, sequence: 1 } }
+  expect broken_from(before, "an", access.member_role, state => state.latest = Stamp {
+    day,
+    sequence: 2,
+  }) == broken
+}
+
 test "a strike's record names everyone who lost a vote" {
   rule = "a strike's record names everyone who lost a vote"
   expect broken_by_moderator(state => strike_as(edit state, struck, strike_record("chen"))) == rule

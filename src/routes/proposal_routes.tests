@@ -67,6 +67,20 @@ test "a supporter whose privilege has faded no longer counts" {
   })
 }
 
+test "a privilege fades even if nothing else happens in the community" {
+  with_server(() => {
+    math = log_in("admin").add_topic("数学")
+    [an, _] = experts(log_in("admin"), math, "an bo", 5) else panic("there are two")
+    question = an.ask([math])
+    proposal = an.propose(question, retitle("新"))
+
+    move_clock(day * 293)
+    bo = log_in("bo")
+    expect refusal(bo.try_support(proposal)) == (403, "not_qualified")
+    expect refusal(bo.try_proposal(question, retitle("新"))) == (403, "not_qualified")
+  })
+}
+
 test "a new tag gets the votes that are cast after the edit, and not the earlier ones" {
   with_server(() => {
     admin = log_in("admin")
