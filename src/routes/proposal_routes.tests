@@ -81,6 +81,21 @@ test "a privilege fades even if nothing else happens in the community" {
   })
 }
 
+test "an edit changes just what it names, and is refused if that's no change" {
+  with_server(() => {
+    admin = log_in("admin")
+    math = admin.add_topic("数学")
+    [an, bo] = experts(admin, math, "an bo", 5) else panic("there are two")
+    question = admin.ask([math])
+    rewrite = `{"type":"edit","body":"请举例。"}`
+    expect bo.support(an.propose(question, rewrite)) == "decided"
+
+    shown = an.client.get("/questions/{question}")
+    expect shown.text_at("body") == "请举例。" and shown.text_at("title") == "为什么？"
+    expect refusal(an.try_proposal(question, rewrite)) == (400, "no_change")
+  })
+}
+
 test "a new tag gets the votes that are cast after the edit, and not the earlier ones" {
   with_server(() => {
     admin = log_in("admin")

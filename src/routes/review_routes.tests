@@ -1,6 +1,6 @@
 import tasks
 import server/scenarios { day, move_clock, set_disk_fault, wait }
-import /src/scene { Person, created, log_in, refusal, retitle, sign_up, with_server }
+import /src/scene { Person, close, created, log_in, refusal, retitle, sign_up, with_server }
 
 with scenarios
 
@@ -45,6 +45,26 @@ test "striking a down vote can give a decision its support back" {
     expect admin.unsupported_after(first) == [decision] and admin.unsupported_now() == [decision]
     expect admin.unsupported_after(admin.strike([down])).is_empty()
     expect admin.unsupported_after(first) == [decision] and admin.unsupported_now().is_empty()
+  })
+}
+
+test "a decision that loses support twice is listed under each strike, and once in all" {
+  with_server(() => {
+    admin = log_in("admin")
+    math = admin.add_topic("数学")
+    (an, bo) = (admin.make_expert("an", math, 10), admin.make_expert("bo", math, 10))
+    chen = admin.make_expert("chen", math, 10).person
+    decision = an.person.propose(an.person.ask([math]), close)
+    expect bo.person.support(decision) == "pending" and chen.support(decision) == "decided"
+
+    expect admin.unsupported_after(admin.strike([an.votes[0]])) == [decision]
+    second = admin.strike([bo.votes[0]])
+    expect admin.unsupported_after(second) == [decision] and admin.unsupported_now() == [decision]
+
+    listed = admin.client.get("/unsupported-decisions")
+    expect listed.text_at("items.0.correction") == second
+    expect listed.text_at("items.0.privilege") == "closing" and listed.int_at("items.0.quorum") == 3
+    expect listed.json_at("items.0.qualified") == json.encode([chen.id])
   })
 }
 
