@@ -251,6 +251,17 @@ fn cases_by_member(cases: [Case]) -> Map<MemberId, List<Int>> {
 }
 
 pub fn save(edit state: State, id: CorrectionId, batch: Batch) {
+  // No finding is dropped or made up, and other reviews' findings stay as they are.
+  claim every key: FindingKey {
+    if batch.findings.any(((found, _)) => found == key) {
+      batch.findings.any(
+        ((found, finding)) => found == key and identical(state.findings.row(key), some(finding))
+      )
+    } else {
+      identical(state.findings.row(key), (old state).findings.row(key))
+    }
+  }
+
   for (key, finding) in batch.findings { state.findings.put(key, finding) }
   if batch.last is none {
     state.corrections.put(id, Correction { ..corrections.stored(state, id), is_reviewed: true })

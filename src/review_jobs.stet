@@ -29,6 +29,11 @@ pub fn schedule(edit tx: Tx, correction: CorrectionId, after: ProposalId? = none
 }
 
 fn examine(job: jobs.Job<Position>) -> Batch {
+  // No scene has enough decisions for a second batch, so only this would notice a wrong start.
+  claim before review.examine(_, correction, after, _) {
+    correction == job.value.correction and after == job.value.after
+  }
+
   state = database.state()
   cores.compute(() => review.examine(state, job.value.correction, job.value.after, batch_size))
     else fail error.unavailable("the review was interrupted")

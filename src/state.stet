@@ -78,6 +78,19 @@ spec fn has_qualified_decisions(before: State, after: State) -> Bool {
   }
 }
 
+// Each new merge has a record, without which it would never be reviewed.
+spec fn has_recorded_merges(before: State, after: State) -> Bool {
+  every source: TopicId {
+    if after.topics.row(source)?.merge is some(merge) and before.topics.row(source)?.merge is none {
+      any id: CorrectionId {
+        after.corrections.row(id) is some(record)
+          and record.stamp == merge.stamp
+          and record.effect is :merge(_)
+      }
+    }
+  }
+}
+
 pub State is saved_state.Stored {
   keeps_members = true
   keeps_jobs = true
@@ -267,6 +280,7 @@ pub State is saved_state.Stored {
       proved require if before.has_true_subjects() { after.has_true_subjects() }
       proved require if before.has_complete_records() { after.has_complete_records() }
       proved require has_qualified_decisions(before, after)
+      proved require has_recorded_merges(before, after)
     }
   }
 }
