@@ -19,6 +19,8 @@
 8. Every group that's flagged is a ring.
 9. If a member of a ring has exchanged votes with all its other members, and with at most 49 members
    in all, that ring is flagged, by itself or inside a larger one, whatever anyone else does.
+10. No topic is ever its own broader topic.
+11. No reply tells anyone but a moderator who cast someone else's vote.
 
 ## Other rules
 - Reputation is always worked out from the history, so changing a weight or a threshold also changes

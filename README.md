@@ -105,30 +105,58 @@ A list marked … has `items`, takes `?limit=` up to 200, and goes on with `?fro
 
 ## What's proved, and what isn't
 
-Proved, for every call that returns:
-- A vote has one weight in each topic that its tags lead to, which is the largest that any one tag
-  gives it. A broader level always weighs less, until nothing is left.
-- A replayed score is exactly the sum of the votes that aren't struck, each weighted and faded, so
-  it's what it would have been without the struck ones.
-- During a replay, a privilege is held whenever the score is at or above the higher threshold, and
-  never when it's below the lower one. Between the two nothing changes. A grant and a withdrawal
-  that follow each other are more than 20 points apart, which is two up votes.
-- Given how many up votes each voter has cast, and for whom, the search finds every ring that's
-  certain to be flagged, by itself or inside a larger group.
+The proofs are about calls that return, and take the store's word for how its tables behave.
 
-Checked on every change, before it's saved:
-- A question changes only by a decision that records a quorum of different supporters, and that
-  record never changes.
-- Nobody votes for themselves, twice on one answer or in another's name. Only a moderator strikes
-  a vote or changes the topic tree.
+**Proved of the calculations,** starting from the saved votes and topics (src/merit.stet):
+- A score is exactly the sum of the member's votes that aren't struck. Each counts once in a topic,
+  at the weight of its nearest tag, and fades by the day. A broader level always weighs less, until
+  nothing is left.
+- A privilege is held, now or at any moment of the past, just when that score has reached the higher
+  threshold and hasn't been below the lower one since. A grant and a withdrawal that follow each
+  other are more than 20 points apart, which is two up votes.
+- A strike marks just the chosen votes. Scores and privileges are then what they would be if those
+  had never been saved.
+- A vote is accepted unless the answer is missing, is the voter's own or already has their vote.
+  Support for a pending proposal is accepted just when the member is qualified, and decides it just
+  when a quorum of its supporters are. A quota can still refuse a vote.
+- Each batch of a review finds just the decisions whose qualified supporters the correction changed,
+  with who is left and whether that's a quorum. All that it finds is saved.
+- Every ring that's certain to be flagged is found, by itself or inside a larger group. That covers
+  counting the votes, the search and making the list.
 
-Only tested:
-- Walking and merging the tree, finding a member's votes and which of them are struck, privileges
-  after a strike, who qualifies for a decision, and what a review lists. These are compared with a
-  plain model on random histories.
-- The routes, who may call them, requests that race, and a crash or a bad disk during a strike.
-- Counting the votes for the ring search and listing what it finds, that every flagged group is a
-  ring, and that clubs are flagged once and whole. These are tried on drawn communities.
+**Proved of every route and job, and also checked before each change is saved** (src/state.stet):
+- Nobody votes for themselves, twice on one answer or in another's name. A vote goes to the answer's
+  author, in the tags that the question has then.
+- Only a moderator strikes a vote or changes the topic tree, and neither can be undone.
+- A question changes only by a decision that records a quorum of different supporters, who each gave
+  their own support. It changes just as was proposed, and the record never changes.
+- No vote, decision or correction is backdated. Each is dated by the clock, unless that has been
+  set back.
+
+**Proved of every route and job, and not checked as it runs:**
+- The qualified supporters that a decision records are just those who held its privilege at that
+  moment, in the question's subject.
+- The topic tree has no cycle, now or as it was at any time. A walk up it ends even on damaged data.
+- Every strike and merge is recorded, with all that its review needs.
+
+A new server starts out with those facts. Nothing checks them of data that was saved before they
+were proved, or was changed by hand.
+
+**Only checked as it runs:**
+- Every flagged group is a ring. Each is put to a check that's proved to pass nothing else, and
+  `GET /rings` fails if one doesn't pass. That it never does is only tested.
+- The quotas.
+
+**Only tested:**
+- The numbers above, and which privilege each action needs, since the claims and the code share
+  them. A plain model with its own is compared with the service on random histories.
+- That every correction gets a review, which runs through all its batches and gives the same answer
+  however late it runs, and that the lists show what it saved.
+- That a reply shows what was worked out, and for today. Who may call each route, requests that
+  race, and a crash or a bad disk during a strike.
+- That no reply or refusal to a member or a guest depends on who else cast a vote. A scene is played
+  with two different voters, and all that the others can read or try is compared, except for timing.
+- That clubs are flagged once and whole. That's tried on drawn communities.
 
 ## Size
 

@@ -1,5 +1,5 @@
 // README.md's rules for scores and privileges, in terms of the saved votes and topics. Only claims
-// use these, and they call none of the code that they judge.
+// use these. With the code that they judge, they share only its tables of numbers and privileges.
 //
 // `hindsight` is when one looks back: the strikes and merges made by then apply to the whole past.
 import ./access { MemberId }
