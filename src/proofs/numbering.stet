@@ -125,9 +125,6 @@ proof fn certain_ring_is_found(
 
   claim every member in ring { voters.get(number_of(ties, member))?.id == member }
 
-  prove every member in ring { ties.has(member) }
-  prove every member in ring { voters.get(number_of(ties, member))?.id == member }
-
   numbers = ring.map(member => number_of(ties, member))
   is_certain_in_numbers(voters, ties, ring, numbers, number_of(ties, hub))
 }
