@@ -2,6 +2,7 @@
 // privilege, decision and review.
 import error
 import random
+import tasks
 import ./corrections { Order }
 import ./model { Model, Need }
 import ./privileges { Privilege }
@@ -246,4 +247,53 @@ test "the random histories have both supported and unsupported decisions" {
   }
 
   expect unsupported >= 10 and made - unsupported >= 10
+}
+
+// An and Bo have five votes each in "数学", which are called "an0" and so on, and make these edits.
+fn community_with(edits: [Edit], reason: Text) -> State {
+  var state = State {}
+  now = Moment.epoch()
+  for name in ["数学", "代数", "物理"] {
+    parent: Text? = if name == "代数" { "数学" } else { none }
+    topics.add(edit state.topics, name, Topic { name, parent })
+  }
+
+  question = Question { author: "asker", title: "t", body: "b", tags: ["数学"], asked_at: now }
+  questions.ask(edit state, "q", question)
+  for author in ["an", "bo"] {
+    for i in 0..5 {
+      id = "{author}{i}"
+      questions.add_answer(edit state, id, Answer {
+        question: "q",
+        author,
+        body: "b",
+        answered_at: now,
+      })
+
+      votes.cast(edit state, id, "voter", id, :up, now)
+    }
+  }
+
+  for i, change in edits {
+    id = id_at(i)
+    questions.ask(edit state, id, Question { ..question, tags: ["代数"] })
+    proposals.propose(edit state, id, "an", id, :revise(change), reason, now)
+    proposals.support(edit state, id, "bo", now)
+  }
+
+  state
+}
+
+fn findings_within(memory: Int, state: State, correction: Text) -> Int {
+  tasks.isolated(limits: tasks.Limits { memory }, () => {
+    examine(state, correction, none, 10_000).findings.count(((_, it)) => not it.has_quorum)
+  })
+}
+
+test "a strike's review of 18 MB of edits fits in 4 MB" {
+  rewrite = Edit { title: none, body: "文".repeat(20_000), tags: none }
+  var state = community_with(List.filled(300, rewrite), "why")
+  order = Order { id: "strike", moderator: "m", reason: "why", now: Moment.epoch() }
+  corrections.strike_votes(edit state, order, ["an0"])
+  expect findings_within(4 << 20, state, "strike") == 300
 }
