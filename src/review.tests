@@ -297,3 +297,26 @@ test "a strike's review of 18 MB of edits fits in 4 MB" {
   corrections.strike_votes(edit state, order, ["an0"])
   expect findings_within(4 << 20, state, "strike") == 300
 }
+
+// Any text of up to `most` characters. This character takes the most bytes.
+fn some_text(edit rng: random.Rng, most: Size) -> Text {
+  "𠮷".repeat([1, rng.between(1, most), most][rng.below(3)])
+}
+
+// Members choose what they write, so a review's memory mustn't depend on it.
+test "whatever the edits say, a review needs under 2 KB for each" (seed: u32, is_merge: Bool) {
+  var rng = random.new(seed)
+  title = some_text(edit rng, 150)
+  body = some_text(edit rng, 20_000)
+  reason = some_text(edit rng, 500)
+  var state = community_with(List.filled(200, Edit { title, body, tags: none }), reason)
+  order = Order { id: "correction", moderator: "m", reason, now: Moment.epoch() }
+  if is_merge {
+    corrections.merge_topics(edit state, order, "代数", "物理")
+  } else {
+    corrections.strike_votes(edit state, order, ["an0"])
+  }
+
+  // The rest is for the one proposal that's being read, and the replays.
+  expect findings_within(200 * 2_000 + 200_000, state, "correction") == 200
+}
