@@ -65,7 +65,7 @@ pub ProposalIndexes is store.Indexes<ProposalId, Proposal> {
 pub fn Proposal.privilege(self) -> Privilege { privilege_for(@action) }
 
 pub fn Proposal.is_carried_by(self, qualified: Set<MemberId>) -> Bool {
-  // The rules and the reviews call this too, so they wouldn't notice a mistake in it.
+  // The rules and the reviews' claims call this too, so they wouldn't notice a mistake in it.
   claim result
     == (qualified.size >= (if @action is :revise(_) { 2 } else { 3 })
       and every member in qualified { @supporters.has(member) })

@@ -7,8 +7,12 @@ import server/store
 import ./access { MemberId }
 import ./corrections { Correction, CorrectionId }
 import ./history { Stamp }
-import ./merit { are_the_qualified, gains_of, is_qualified_supporter, received, weight_in }
+import ./merit {
+  are_the_qualified, gains_of, is_qualified, is_qualified_supporter, received, weight_in,
+}
+import ./privileges { Privilege }
 import ./proposals { Proposal, ProposalId }
+import ./questions { Tags }
 import ./reputation
 import ./state { State }
 import ./topics { TopicId, Topics, lineage }
@@ -31,7 +35,14 @@ pub fn latest_finding(state: State, id: ProposalId) -> (FindingKey, Finding)? {
   state.findings.all().under(id).reversed().limit(1).to_list().first()
 }
 
-data Case { id: ProposalId, proposal: Proposal, decided: Stamp }
+// What a review needs to know of a decision. A batch holds thousands, so it has none of the text.
+data Case {
+  id: ProposalId,
+  decided: Stamp,
+  privilege: Privilege,
+  tags: Tags,
+  supporters: Set<MemberId>,
+}
 
 // `last` is where the next batch resumes, and is none if this one ends the review.
 pub data Batch { findings: List<(FindingKey, Finding)>, last: ProposalId? }
@@ -98,15 +109,17 @@ pub fn examine(state: State, id: CorrectionId, after: ProposalId?, limit: Size) 
     }
 
     invariant every done in cases[..i] {
-      if is_changed(state, done.proposal, before, record.stamp) {
+      if state.proposals.row(done.id) is some(proposal)
+          and is_changed(state, proposal, before, record.stamp) {
         findings.any(((found, _)) => found.0 == done.id)
       }
     }
 
-    prove (with_it[i] != without[i]) == is_changed(state, case.proposal, before, record.stamp)
+    prove state.proposals.row(case.id) is some(proposal)
+      and (with_it[i] != without[i]) == is_changed(state, proposal, before, record.stamp)
     qualified = with_it[i]
     if qualified == without[i] { continue }
-    has_quorum = case.proposal.is_carried_by(qualified)
+    has_quorum = qualified.size >= case.privilege.quorum
     findings.push(((case.id, correction.stamp), Finding { correction: id, qualified, has_quorum }))
   }
 
@@ -153,14 +166,24 @@ fn cases_for(state: State, correction: Correction, after: ProposalId?, limit: Si
     }
 
     if cases.size == limit { break }
-    proposal = row.value()
-    decided = proposal.decision?.stamp else continue
-    if decided < correction.stamp and could_affect(correction, proposal) {
-      cases.push(Case { id: row.key(), proposal, decided })
+    if row.read(proposal => case_for(correction, row.key(), proposal)) is some(case) {
+      cases.push(case)
     }
   }
 
   cases
+}
+
+fn case_for(correction: Correction, id: ProposalId, proposal: Proposal) -> Case? {
+  decided = try proposal.decision?.stamp
+  if decided >= correction.stamp or not could_affect(correction, proposal) { return none }
+  Case {
+    id,
+    decided,
+    privilege: proposal.privilege(),
+    tags: proposal.tags,
+    supporters: proposal.supporters,
+  }
 }
 
 fn could_affect(correction: Correction, proposal: Proposal) -> Bool {
@@ -175,7 +198,9 @@ fn could_affect(correction: Correction, proposal: Proposal) -> Bool {
 fn qualified_supporters(state: State, cases: [Case], hindsight: Stamp) -> List<Set<MemberId>> {
   claim result.size == cases.size
   claim every i, case in cases {
-    are_the_qualified(result[i], state, case.proposal, case.decided, hindsight)
+    every member: MemberId {
+      result[i].has(member) == case.counts(state, member, hindsight)
+    }
   }
 
   var qualified = List.filled(cases.size, Set<MemberId>())
@@ -183,9 +208,7 @@ fn qualified_supporters(state: State, cases: [Case], hindsight: Stamp) -> List<S
   for member, supported in by_member {
     invariant every i, case in cases {
       every other: MemberId {
-        qualified[i].has(other)
-          == (not _rest.has(other)
-            and is_qualified_supporter(state, other, case.proposal, case.decided, hindsight))
+        qualified[i].has(other) == (not _rest.has(other) and case.counts(state, other, hindsight))
       }
     }
 
@@ -196,26 +219,19 @@ fn qualified_supporters(state: State, cases: [Case], hindsight: Stamp) -> List<S
         every other: MemberId {
           qualified[j].has(other)
             == if other == member and supported[..done].has(j) {
-              is_qualified_supporter(state, member, case.proposal, case.decided, hindsight)
+              case.counts(state, member, hindsight)
             } else {
               without_member[j].has(other)
             }
         }
       }
 
-      Case { proposal, decided, .. } = cases[i]
-      paths = topics.paths(state.topics, proposal.tags, hindsight)
+      Case { decided, privilege, tags, .. } = cases[i]
+      paths = topics.paths(state.topics, tags, hindsight)
       proof reputation.judged_by_paths(
-        earned,
-        state,
-        member,
-        proposal.privilege(),
-        proposal.tags,
-        paths,
-        decided,
-        hindsight,
+        earned, state, member, privilege, tags, paths, decided, hindsight,
       )
-      if earned.qualified(proposal.privilege(), paths, decided) { qualified[i].add(member) }
+      if earned.qualified(privilege, paths, decided) { qualified[i].add(member) }
     }
   }
 
@@ -235,7 +251,7 @@ fn cases_by_member(cases: [Case]) -> Map<MemberId, List<Int>> {
       }
     }
 
-    for member in case.proposal.supporters {
+    for member in case.supporters {
       invariant every other: MemberId {
         every j: Int {
           lists(found, other, j)

@@ -2,9 +2,17 @@
 part of review
 
 spec fn is_case(state: State, correction: Correction, case: Case) -> Bool {
-  identical(state.proposals.row(case.id), some(case.proposal))
-    and case.proposal.decision?.stamp == case.decided
+  state.proposals.row(case.id) is some(proposal)
+    and proposal.decision?.stamp == case.decided
     and case.decided < correction.stamp
+    and case.privilege == proposal.privilege()
+    and identical(case.tags, proposal.tags)
+    and identical(case.supporters, proposal.supporters)
+}
+
+spec fn Case.counts(self, state: State, member: MemberId, hindsight: Stamp) -> Bool {
+  @supporters.has(member)
+    and is_qualified(state.votes, state.topics, member, @privilege, @tags, @decided, hindsight)
 }
 
 spec fn needs_a_look(state: State, correction: Correction, id: ProposalId) -> Bool {
@@ -19,7 +27,7 @@ spec fn lists(by_member: Map<MemberId, List<Int>>, member: MemberId, i: Int) -> 
 }
 
 spec fn supports(member: MemberId, cases: [Case], i: Int) -> Bool {
-  0 <= i < cases.size and cases[i].proposal.supporters.has(member)
+  0 <= i < cases.size and cases[i].supporters.has(member)
 }
 
 proof fn same_weight(tree: Topics, tags: [TopicId], topic: TopicId, one: Stamp, other: Stamp) {
