@@ -1,4 +1,5 @@
 import random
+import tasks
 
 fn give(edit ties: Ties, voter: Str, author: Str, count: Int) {
   if voter != author {
@@ -352,4 +353,49 @@ test "a club is found among 20,000 members who all exchange votes with the same 
   add_club(edit ties, club)
   for member in club { exchange(edit ties, member, "m0") }
   expect find(ties) == [club]
+}
+
+// A rung is a club and a link. The link mostly votes for the club below, and is its own club's only
+// way back to the hub. So the rungs come away from the hub's community one at a time.
+data Ladder { rungs: Size, club_size: Size, votes_apiece: Int }
+
+fn add_ladder(edit ties: Ties, ladder: Ladder, hub: Text) {
+  Ladder { rungs, club_size, votes_apiece } = ladder
+  for rung in 0..rungs {
+    (club, link) = (names("r{rung}-", club_size), "link{rung}")
+    for i, voter in club {
+      give(edit ties, voter, club[(i + 1) % club_size], 5 * votes_apiece)
+    }
+
+    give(edit ties, club[0], link, votes_apiece)
+    give(edit ties, link, "r{rung - 1}-00", 5 * votes_apiece)
+    give(edit ties, link, hub, votes_apiece)
+    give(edit ties, hub, link, votes_apiece)
+    give(edit ties, hub, "m{rung}", 2 * votes_apiece)
+  }
+
+  give(edit ties, "m0", hub, votes_apiece)
+}
+
+// Each member gives this many votes apiece to others at random.
+fn crowd(members: Size, authors: Size, votes_apiece: Int) -> Ties {
+  var ties: Ties = Map(), rng = random.new(1)
+  for voter in 0..members {
+    for _ in 0..authors {
+      give(edit ties, "m{voter}", "m{rng.below(members)}", votes_apiece)
+    }
+  }
+
+  ties
+}
+
+fn find_in_ten_seconds(ties: Ties) -> List<List<Text>> {
+  tasks.isolated(limits: tasks.Limits { cpu: :total(10s) }, () => find(ties))
+}
+
+test "the rings are found in time when 2,000 pairs hang from a community in a chain" {
+  set_time_limit(120s)
+  var ties = crowd(14_000, 33, 1)
+  add_ladder(edit ties, Ladder { rungs: 2_000, club_size: 2, votes_apiece: 1 }, "hub")
+  expect Set.of(find_in_ten_seconds(ties)) == Set.of(List.filled_by(2_000, i => names("r{i}-", 2)))
 }
