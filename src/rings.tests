@@ -399,3 +399,33 @@ test "the rings are found in time when 2,000 pairs hang from a community in a ch
   add_ladder(edit ties, Ladder { rungs: 2_000, club_size: 2, votes_apiece: 1 }, "hub")
   expect Set.of(find_in_ten_seconds(ties)) == Set.of(List.filled_by(2_000, i => names("r{i}-", 2)))
 }
+
+// Each of `hubs` makes a ring with the same core, and a large core leaves no room to join them.
+fn add_satellites(edit ties: Ties, core: [Text], hubs: [Text]) {
+  for i, member in core {
+    give(edit ties, member, core[(i + 1) % core.size], hubs.size + 5)
+    for hub in hubs { exchange(edit ties, member, hub) }
+  }
+}
+
+// Members choose whom they vote for, so the time mustn't depend on the shape of their votes.
+test "the rings among 20,000 members and 500,000 votes are found in time, in hostile shapes" (
+  seed: u32,
+) {
+  set_time_limit(120s)
+  var rng = random.new(seed)
+  votes_apiece = rng.between(1, 3)
+  members = [400, 3_000, 12_000][rng.below(3)]
+  var ties = crowd(members, 250_000 / members / votes_apiece, votes_apiece)
+
+  club_size = [2, 3, 20, 51][rng.below(4)]
+  add_ladder(edit ties, Ladder { rungs: 5_000 / (club_size + 1), club_size, votes_apiece }, "hub")
+
+  core = names("core", rng.between(5, 49))
+  hubs = names("satellite", 900)
+  add_satellites(edit ties, core, hubs)
+  expect ties.size <= 20_000 and ties.values().sum(given => given.values().sum()) <= 500_000
+
+  flagged = find_in_ten_seconds(ties)
+  expect is_flagged(flagged, core + [hubs[rng.below(900)]])
+}
