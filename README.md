@@ -62,7 +62,8 @@ Two members have *exchanged* votes when each has an up vote for the other that i
   than they trade with outsiders.
 - **Can be missed:** any ring but the first kind. That's likely when it trades votes with outsiders
   and is thinly tied, so that those whom a member votes for seldom vote for each other, as with two
-  teams who each vote only for the other. It's also likely inside a close group of over 50.
+  teams who each vote only for the other. It's also likely inside a close group of over 50, or far
+  along a chain of rings that each hang from the last.
 
 Rings that overlap are joined, so a club is flagged once and whole. There are two exceptions. Rings
 stay apart if together they'd have over 50 members. And a ring that's set apart by heavier or

@@ -9,6 +9,10 @@ import ./ring_check { has_every_certain_ring, have_exchanged, is_certain, votes_
 pub const max_ring_size = 50
 const min_votes_inside = 5
 
+// How many times over a community is split and trimmed. Ordinary votes settle within ten rounds,
+// but a chain of accounts can be made to come away one at a time, at a whole round for each.
+const max_rounds = 20
+
 // How many up votes each member has given each other member.
 pub type Ties = Map<MemberId, Map<MemberId, Int>>
 
@@ -158,22 +162,20 @@ fn core_of(voters: [Voter], group: [Int]) -> List<Int> {
   inside.keys()
 }
 
-// Returns the parts of these groups that are rings, and those that would be if they were smaller.
-fn held_by(
-  voters: [Voter],
-  take groups: List<List<Int>>,
-  glue: Glue,
-) -> (List<List<Int>>, List<List<Int>>) {
-  var rings = List<List<Int>>(), communities = List<List<Int>>(), pending = groups
-  while pending.pop() is some(group) {
+// Returns the parts of these groups that are rings, and those that are still too large to be.
+fn held_by(voters: [Voter], groups: [List<Int>], glue: Glue) -> (List<List<Int>>, List<List<Int>>) {
+  var rings = List<List<Int>>(), communities = List<List<Int>>()
+  var pending = groups.map(group => (group, 1))
+  while pending.pop() is some((group, round)) {
     for part in split(voters, group, glue) {
       core = core_of(voters, part)
-      if core.size < part.size {
-        pending.push(core)
-      } else if part.size <= max_ring_size {
-        rings.push(part)
+      is_settled = core.size == part.size
+      if core.size > max_ring_size and (is_settled or round >= max_rounds) {
+        communities.push(core)
+      } else if is_settled {
+        rings.push(core)
       } else {
-        communities.push(part)
+        pending.push((core, round + 1))
       }
     }
   }
