@@ -128,3 +128,17 @@ test "when two edits get their last support at once, one takes effect and the ot
     expect an.client.get("/proposals/{edits[1 - winner]}").text_at("status") == "lapsed"
   })
 }
+
+fn retag(tags: [Text]) -> Text { json.object().put("type", "edit").put("tags", tags).finish() }
+
+test "sending back the tags that a question shows is no change, even after a merge" {
+  with_server(() => {
+    admin = log_in("admin")
+    (source, target) = (admin.add_topic("电脑"), admin.add_topic("计算机"))
+    an = admin.make_expert("an", target, 5).person
+    question = admin.ask([source])
+    _ = admin.merge(source, target)
+    expect an.client.get("/questions/{question}").json_at("tags") == json.encode([target])
+    expect an.try_proposal(question, retag([target])).status() == 400
+  })
+}
