@@ -142,3 +142,30 @@ test "sending back the tags that a question shows is no change, even after a mer
     expect an.try_proposal(question, retag([target])).status() == 400
   })
 }
+
+type Pick = Int where 0 <= it <= 2
+type Picks = List<Pick> where 1 <= it.size <= 3
+
+test "however tags are written, an edit is accepted just when it changes what's shown" (
+  asked: Picks,
+  wanted: Picks,
+  merge: (Pick, Pick),
+) {
+  with_server(() => {
+    admin = log_in("admin")
+    root = admin.add_topic("科学")
+    an = admin.make_expert("an", root, 5).person
+    ids = ["甲", "乙", "丙"].map(name => admin.add_topic(name, root))
+    tags = wanted.map(pick => ids[pick])
+    (question, outcome) = (admin.ask(asked.map(pick => ids[pick])), admin.ask(tags))
+    if merge.0 != merge.1 { _ = admin.merge(ids[merge.0], ids[merge.1]) }
+
+    shown = [question, outcome].map(id => an.client.get("/questions/{id}").json_at("tags"))
+    reply = an.try_proposal(question, retag(tags))
+    if shown[0] == shown[1] {
+      expect reply.status() == 400 and reply.text_at("error") == "no_change"
+    } else {
+      expect reply.status() == 201
+    }
+  })
+}
