@@ -36,6 +36,7 @@
 - A closed question takes no answers. It can still be edited, and its answers can be voted on.
 - A decision makes the question's other pending proposals lapse. Support can't be withdrawn.
 - A proposal's support is only counted when someone gives it, or gives it again.
+- An edit is refused if, when it's proposed, it would change nothing that the question shows.
 - An edit that changes tags needs supporters who are qualified under the old ones.
 - A merged topic's id and name stand for the target from then on, and its narrower topics move under
   the target. A topic can't be merged into a narrower one.

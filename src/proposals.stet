@@ -111,17 +111,24 @@ pub fn propose(
 fn require_possible(state: State, question: Question, action: Action) {
   match action {
     :revise(change) => {
-      if revised(question, change) == question {
+      if change.tags is some(tags) { topics.require_all_known(state.topics, tags) }
+      if changes_nothing(state, question, change) {
         fail error.bad_request("the edit changes nothing", code: "no_change")
       }
-
-      if change.tags is some(tags) { topics.require_all_known(state.topics, tags) }
     }
     :close => questions.require_open(question)
     :reopen => if not question.is_closed {
       fail error.conflict("the question is open", code: "question_open")
     }
   }
+}
+
+// Tags are compared as they're shown, since different ids can stand for one topic.
+fn changes_nothing(state: State, question: Question, change: Edit) -> Bool {
+  (change.title is none or change.title == question.title)
+    and (change.body is none or change.body == question.body)
+    and topics.resolve_all(state.topics, change.tags else question.tags, state.latest)
+      == topics.resolve_all(state.topics, question.tags, state.latest)
 }
 
 fn revised(take question: Question, change: Edit) -> Question {

@@ -99,6 +99,11 @@ pub fn resolve(topics: Topics, id: TopicId, at: Stamp) -> TopicId {
   panic("the topics have no cycle")
 }
 
+// Returns the topics that some tags stand for, each just once.
+pub fn resolve_all(topics: Topics, tags: [TopicId], at: Stamp) -> List<TopicId> {
+  Set.of(tags.map(tag => resolve(topics, tag, at))).keys()
+}
+
 // Returns the topic and then each broader one, up to its root.
 pub fn path(topics: Topics, id: TopicId, at: Stamp) -> List<TopicId> {
   claim terminates

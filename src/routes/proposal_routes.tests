@@ -93,6 +93,7 @@ test "an edit changes just what it names, and is refused if that's no change" {
     shown = an.client.get("/questions/{question}")
     expect shown.text_at("body") == "请举例。" and shown.text_at("title") == "为什么？"
     expect refusal(an.try_proposal(question, rewrite)) == (400, "no_change")
+    expect refusal(an.try_proposal(question, retitle("为什么？"))) == (400, "no_change")
   })
 }
 
@@ -104,8 +105,7 @@ test "a new tag gets the votes that are cast after the edit, and not the earlier
     question = admin.ask([math])
     answer = admin.answer(question)
     _ = an.up_vote(answer)
-    retag = `{"type":"edit","tags":["ID"]}`.replace("ID", physics)
-    expect bo.support(an.propose(question, retag)) == "decided"
+    expect bo.support(an.propose(question, retag([physics]))) == "decided"
     _ = bo.up_vote(answer)
     expect admin.score(math) == "10.00" and admin.score(physics) == "10.00"
   })

@@ -30,7 +30,7 @@ data QuestionView is Json {
 
 fn view(state: State, id: QuestionId, question: Question) -> QuestionView {
   Question { author, title, body, asked_at, is_closed, .. } = question
-  tags = Set.of(question.tags.map(tag => topics.resolve(state.topics, tag, state.latest))).keys()
+  tags = topics.resolve_all(state.topics, question.tags, state.latest)
   QuestionView { id, author, title, body, tags, asked_at, is_closed }
 }
 
