@@ -73,3 +73,12 @@ test "nothing that a member can read or try tells them who cast a vote" {
     for person in [asker, stranger, an] { worlds.also_get(["/members/{person.id}/topics/{math}"]) }
   })
 }
+
+test "a moderator who asks by a member's name isn't told that they have no votes" {
+  with_server(() => {
+    (admin, lin, bo) = (log_in("admin"), sign_up("lin"), sign_up("bo"))
+    _ = bo.praise(lin, [admin.add_topic("数学")], 1)
+    expect admin.client.get(each("/members/bo/votes-cast", "/members/lin/votes-received")).status()
+      == 404
+  })
+}
