@@ -40,3 +40,27 @@ test "members can't use the moderators' routes, and guests can't use the members
 test "no sequence of requests breaks a rule, panics or gets a 500" (seed: request_search.Seed) {
   request_search.run(with_server, seed, set_up_customer)
 }
+
+test "no read takes an id that doesn't exist for one with nothing to show" {
+  with_server(() => {
+    admin = log_in("admin")
+    topic = admin.add_topic("数学")
+    for path in [
+      "/topics/nothing",
+      "/topics/named/nothing",
+      "/questions/nothing",
+      "/questions/nothing/answers",
+      "/questions/nothing/proposals",
+      "/proposals/nothing",
+      "/members/nothing",
+      "/members/nothing/topics/{topic}",
+      "/members/{admin.id}/topics/nothing",
+      "/members/nothing/votes-cast",
+      "/members/nothing/votes-received",
+      "/corrections/nothing",
+      "/corrections/nothing/unsupported-decisions",
+    ] {
+      expect (path, admin.client.get(path).status()) == (path, 404)
+    }
+  })
+}
