@@ -1,4 +1,5 @@
 // The routes for votes.
+import error
 import json { Json }
 import server/http { Created, Reply, Request, Response, SignedIn, Staff }
 import server/verbs { Verbs }
@@ -52,6 +53,7 @@ fn view(key: VoteKey, vote: Vote) -> VoteView {
 }
 
 fn list_cast(_: Staff<Text>, request: Request, id: Str, wanted: Wanted) -> Listing<VoteView> {
+  _ = error.found(database.members().get(id))
   database.read(request, state => {
     rows = state.votes.all_with_key(it => it.voter, id)
     paging.listing(rows.page(wanted.from, wanted.limit, (key, vote) => view(key, vote)))
@@ -59,6 +61,7 @@ fn list_cast(_: Staff<Text>, request: Request, id: Str, wanted: Wanted) -> Listi
 }
 
 fn list_received(_: Staff<Text>, request: Request, id: Str, wanted: Wanted) -> Listing<VoteView> {
+  _ = error.found(database.members().get(id))
   database.read(request, state => {
     rows = state.votes.all().under(id)
     paging.listing(rows.page(wanted.from, wanted.limit, (key, vote) => view(key, vote)))
