@@ -53,8 +53,12 @@ def unsupported_after(admin, correction):
     while not call(admin, f"/corrections/{correction['id']}")["is_reviewed"]:
         assert time.monotonic() < deadline, "the review didn't finish"
         time.sleep(0.01)
-    listing = call(admin, f"/corrections/{correction['id']}/unsupported-decisions")
-    return [item["proposal"] for item in listing["items"]]
+    path, listed, cursor = f"/corrections/{correction['id']}/unsupported-decisions", [], ""
+    while cursor is not None:
+        page = call(admin, f"{path}?limit=200&from={cursor}")
+        listed += [item["proposal"] for item in page["items"]]
+        cursor = page.get("next")
+    return listed
 
 
 def add_branch(admin, name):
@@ -92,6 +96,25 @@ def check_ring(admin, question):
     assert strike["effect"]["vote_count"] == 5_000
 
 
+def check_long_review(admin, tags):
+    """A review takes 10,000 decisions at a time, so this one needs a second batch."""
+    editors = each(join, ["编辑甲", "编辑乙"], workers=2)
+    asking = {"title": "问", "body": "问", "tags": tags}
+    questions = [call(admin, "/questions", asking)["id"] for _ in range(20)]
+    votes = [vote(admin, answer(editor, questions[0])) for editor in editors for _ in range(6)]
+
+    def edit(question, number):
+        change = {"action": {"type": "edit", "title": str(number)}, "reason": "改"}
+        proposal = call(editors[0], f"/questions/{question}/proposals", change)["id"]
+        assert call(editors[1], f"/proposals/{proposal}/support", {})["status"] == "decided"
+        return proposal
+
+    made = each(lambda question: [edit(question, number) for number in range(501)], questions)
+    strike = call(admin, "/strikes", {"votes": votes, "reason": "刷票"})
+    listed = timed("reviewing 10,020 edits", lambda: unsupported_after(admin, strike))
+    assert sorted(listed) == sorted(sum(made, []))
+
+
 def check_community():
     """Returns an expert who still has all of their votes."""
     admin = call(None, "/login", {"name": "admin", "password": PASSWORD})
@@ -123,6 +146,7 @@ def check_community():
         order = {"votes": received[first:first + 5_000], "reason": "理" * 500}
         listed += unsupported_after(admin, call(admin, "/strikes", order))
     assert listed == [proposal]
+    check_long_review(admin, tags)
 
     profile = timed("a profile", lambda: call(admin, f"/members/{experts[1]['id']}"))
     assert len(profile["topics"]) == 32
