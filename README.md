@@ -119,7 +119,8 @@ The proofs are about calls that return, and take the store's word for how its ta
   had never been saved.
 - A vote is accepted unless the answer is missing, is the voter's own or already has their vote.
   Support for a pending proposal is accepted just when the member is qualified, and decides it just
-  when a quorum of its supporters are. A quota can still refuse a vote.
+  when a quorum of its supporters are. A quota can still refuse a vote, and the time limit under
+  Size can refuse support.
 - Each batch of a review finds just the decisions whose qualified supporters the correction changed,
   with who is left and whether that's a quorum. All that it finds is saved.
 - Every ring that's certain to be flagged is found, by itself or inside a larger group. That covers
@@ -151,8 +152,13 @@ were proved, or was changed by hand.
 **Only tested:**
 - The numbers above, and which privilege each action needs, since the claims and the code share
   them. A plain model with its own is compared with the service on random histories.
+- That a merge joins the two topics that were named, that a valid strike, merge or proposal is
+  accepted, and that an edit which changes nothing is refused.
+- That a review's memory doesn't depend on what the edits say, and that the rings are found in time.
+  The second is tried on drawn votes in hostile shapes.
 - That every correction gets a review, which runs through all its batches and gives the same answer
-  however late it runs, and that the lists show what it saved.
+  however late it runs, and that the lists show what it saved. No rule keeps other code from
+  changing what it saved.
 - That a reply shows what was worked out, and for today. Who may call each route, requests that
   race, and a crash or a bad disk during a strike.
 - That no reply or refusal to a member or a guest depends on who else cast a vote. A scene is played
@@ -167,4 +173,5 @@ decision by all three 0.35 s, and a merge's review 0.7 s. Other writes wait for 
 refused after about a second, so its supporters can have about a million votes between them.
 
 With 20,000 members and 500,000 votes, most of them for ten members, listing the rings took 1.1 s.
-slow/rings.py measures that.
+slow/rings.py measures that. As many votes that were arranged to be slow took 5 s. The time for
+those grows faster than the votes do, and the list fails after 30 s.
