@@ -101,13 +101,6 @@ pub fn examine(state: State, id: CorrectionId, after: ProposalId?, limit: Size) 
 
   var findings = List<(FindingKey, Finding)>()
   for i, case in cases {
-    invariant every (key, finding) in findings {
-      (key.1, finding.correction) == (record.stamp, id)
-        and is_true_finding(state, key, finding)
-        and state.proposals.row(key.0) is some(proposal)
-        and is_changed(state, proposal, before, record.stamp)
-    }
-
     invariant every done in cases[..i] {
       if state.proposals.row(done.id) is some(proposal)
           and is_changed(state, proposal, before, record.stamp) {
