@@ -1,23 +1,7 @@
 # Notes
 
 ## Open questions
-- **Should a ring inside a flagged club be listed too?** A club is to be flagged once, but rings that
-  were flagged before have to stay. So a ring that's set apart by heavier or returned votes, such as
-  a pair who vote heavily for each other, is listed by itself as well as in its club.
-- **Should a retag that lost its support take later events with it?** Two members with fake votes in
-  数学 can move a question to 园艺, where they and a friend may close it. A strike lists the edit but
-  not the closing, and the votes that were cast since stay in 园艺. The alternative is to list the
-  question's later decisions too.
-- **Should an admin be able to undo a wrong clock?** One vote while the clock is ten years ahead
-  fades every score to nothing. Setting the clock back or striking that vote restores nothing, and
-  new votes don't fade for ten years. Only a backup helps. The alternative is to refuse writes after
-  a long gap, until an admin confirms the date.
-- **Should a member's quota count bytes, and may a moderator remove spam?** One account may store
-  1.6 GB, and nothing can be deleted. Once the memory is full, members can't write and reviews don't
-  finish, until the server is given more.
-- **Should two teams who vote only for each other be certain to be flagged?** With 25 on each side,
-  one exchange with an outsider hides all 1,250 votes, in a community whose votes are often returned.
-  Finding them would take another search, two steps out from each member.
+- **Should a member's quota count bytes?** One account may store 1.6 GB.
 - **May a moderator strike votes on their own answers?** They can, including down votes, and can see
   who cast them. The strike is recorded. The alternative is to require another moderator.
 - **Should names that look alike be refused?** A member may be called "ａｄｍｉｎ", and a topic's name
@@ -44,7 +28,8 @@
 ## Other rules
 - Reputation is always worked out from the history, so changing a weight or a threshold also changes
   the past.
-- A decision that lost its support is listed, and still stands.
+- A decision that lost its support is listed, and still stands. If it changed a question's tags, the
+  later decisions and votes stay under the new ones.
 - A merge can take privileges away, as when the old topic's parent loses its votes.
 - A vote can't be taken back. Only a strike removes it.
 - Moderators and authors get no privileges from being so. A qualified member may support a proposal

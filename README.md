@@ -27,6 +27,10 @@ In another shell, this earns 小林 ten points in 代数 and five in 数学:
     api $admin /answers/$a/votes '{"direction":"up"}'
     api $lin /members/$lin_id
 
+**Keep the machine's clock right, and keep backups.** One vote, support or correction that's made
+while the clock is far ahead fades every score to that date. Setting the clock back or striking the
+vote restores nothing. Only a backup from before it does.
+
 ## How privileges are earned
 
 An up vote on an answer gives its author 10 points in each of the question's tags, and a down vote
