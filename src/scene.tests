@@ -43,8 +43,8 @@ pub fn Person.ask(self, tags: [Text]) -> Text {
   created(@try_question("为什么？", "请解释。", tags))
 }
 
-pub fn Person.try_answer(self, question: Str) -> Reply {
-  @client.post("/questions/{question}/answers", `{"body":"因为……"}`)
+pub fn Person.try_answer(self, question: Str, body: Str = "因为……") -> Reply {
+  @client.post("/questions/{question}/answers", json.object().put("body", body).finish())
 }
 
 pub fn Person.answer(self, question: Str) -> Text { created(@try_answer(question)) }
