@@ -1,7 +1,6 @@
 # Notes
 
 ## Open questions
-- **Should a member's quota count bytes?** One account may store 1.6 GB.
 - **May a moderator strike votes on their own answers?** They can, including down votes, and can see
   who cast them. The strike is recorded. The alternative is to require another moderator.
 - **Should names that look alike be refused?** A member may be called "ａｄｍｉｎ", and a topic's name
@@ -24,6 +23,7 @@
    in all, that ring is flagged, by itself or inside a larger one, whatever anyone else does.
 10. No topic is ever its own broader topic.
 11. No reply tells anyone but a moderator who cast someone else's vote.
+12. No post takes a member past their limit of text.
 
 ## Other rules
 - Reputation is always worked out from the history, so changing a weight or a threshold also changes
@@ -51,3 +51,6 @@
 - Accounts and posts can't be deleted, since the history depends on them.
 - In characters, a topic's name may have 50, a title 150, a reason 500 and a body 20,000. A member
   may make 20,000 questions, answers and proposals in all, and cast 200,000 votes.
+- A question counts toward its author's bytes as they asked it, and an edit toward its proposer's,
+  whether or not it's decided. A question that was edited before there was a limit counts as it
+  stood then, since its first text is gone. A moderator's reasons for corrections don't count.

@@ -151,7 +151,7 @@ were proved, or was changed by hand.
 **Only checked as it runs:**
 - Every flagged group is a ring. Each is put to a check that's proved to pass nothing else, and
   `GET /rings` fails if one doesn't pass. That it never does is only tested.
-- The quotas.
+- The quotas of posts, bytes and votes. Which bytes count is only tested.
 
 **Only tested:**
 - The numbers above, and which privilege each action needs, since the claims and the code share
@@ -170,6 +170,11 @@ were proved, or was changed by hand.
 - That clubs are flagged once and whole. That's tried on drawn communities.
 
 ## Size
+
+The titles, bodies and reasons in one member's questions, answers and proposals may come to
+20,000,000 bytes of UTF-8. A post that would pass that gets 409, and the member can still vote,
+support and moderate. Posts can't be removed, so many accounts together can still fill a server.
+Members then can't write and reviews don't finish, until it's given more memory.
 
 The data is held in memory, at about 700 bytes a vote, and a replay's time grows with the votes
 that a member has received. With 450,000 votes shared by three members, a profile took 0.1 s, a

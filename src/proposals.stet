@@ -57,9 +57,15 @@ pub data ProposalIndexes {
 pub ProposalIndexes is store.Indexes<ProposalId, Proposal> {
   fn add_keys(edit self, _id: ProposalId, proposal: Proposal) {
     @question.add(proposal.question)
-    @proposer.add(proposal.proposer)
+    @proposer.add_amount(proposal.proposer, proposal.posted_size())
     if proposal.decision is not none { @decided.add_unique((proposal.question, proposal.revision)) }
   }
+}
+
+// The bytes that count toward the proposer's quota.
+fn Proposal.posted_size(self) -> Size {
+  :revise(change) = @action else return @reason.size
+  @reason.size + (change.title?.size else 0) + (change.body?.size else 0)
 }
 
 pub fn Proposal.privilege(self) -> Privilege { privilege_for(@action) }
@@ -132,6 +138,7 @@ fn changes_nothing(state: State, question: Question, change: Edit) -> Bool {
 }
 
 fn revised(take question: Question, change: Edit) -> Question {
+  question.size_before_edits = question.posted_size()
   if change.title is some(title) { question.title = title }
   if change.body is some(body) { question.body = body }
   if change.tags is some(tags) { question.tags = tags }

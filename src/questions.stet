@@ -20,12 +20,18 @@ pub data Question {
   asked_at: Moment,
   is_closed: Bool = false,
   revision: Int = 0,  // how many decisions have changed it
+  size_before_edits: Size? = none,
 }
+
+// The bytes that count toward the author's quota. An edit's text counts toward its proposer's.
+pub fn Question.posted_size(self) -> Size { @size_before_edits else (@title.size + @body.size) }
 
 pub data QuestionIndexes { author: store.Index<MemberId> }
 
 pub QuestionIndexes is store.Indexes<QuestionId, Question> {
-  fn add_keys(edit self, _id: QuestionId, question: Question) { @author.add(question.author) }
+  fn add_keys(edit self, _id: QuestionId, question: Question) {
+    @author.add_amount(question.author, question.posted_size())
+  }
 }
 
 pub data Answer { question: QuestionId, author: MemberId, body: Body, answered_at: Moment }
@@ -34,7 +40,7 @@ pub data AnswerIndexes { question: store.Index<QuestionId>, author: store.Index<
 pub AnswerIndexes is store.Indexes<AnswerId, Answer> {
   fn add_keys(edit self, _id: AnswerId, answer: Answer) {
     @question.add(answer.question)
-    @author.add(answer.author)
+    @author.add_amount(answer.author, answer.body.size)
   }
 }
 

@@ -12,6 +12,7 @@ import ./topics { TopicId, Topics }
 import ./votes { Vote, VoteIndexes, VoteKey }
 
 const max_posts_per_member = 20_000
+const max_bytes_per_member = 20_000_000
 const max_votes_per_member = 200_000
 
 pub data State {
@@ -33,6 +34,12 @@ pub const database = saved_state.Database<State>.new()
 pub fn State.new_stamp(edit self, now: Moment) -> Stamp {
   @latest = @latest.next(now)
   @latest
+}
+
+fn State.bytes_posted_by(self, member: Str) -> Int {
+  @questions.sum_by(it => it.author, member)
+    + @answers.sum_by(it => it.author, member)
+    + @proposals.sum_by(it => it.proposer, member)
 }
 
 spec fn State.has_no_cycle(self) -> Bool { topics.is_tree(@topics, @latest) }
@@ -127,6 +134,14 @@ pub State is saved_state.Stored {
     tx.guard_rule(
       "a member's posts are within the quota",
       post_count <= max_posts_per_member,
+      message: "You have posted too much.",
+    )
+
+    // Saved data may have a member who's already over, and who can still do all but post.
+    bytes = after.bytes_posted_by(tx.user_id)
+    tx.guard_rule(
+      "a member's text is within the quota",
+      bytes <= max_bytes_per_member or bytes <= before.bytes_posted_by(tx.user_id),
       message: "You have posted too much.",
     )
 
@@ -298,6 +313,7 @@ fn is_outcome(question: Question, was: Question, action: Action) -> Bool {
       title: change.title else was.title,
       body: change.body else was.body,
       tags: change.tags else was.tags,
+      size_before_edits: was.posted_size(),
     }
     :close => Question { ..was, is_closed: true }
     :reopen => Question { ..was, is_closed: false }

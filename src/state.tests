@@ -221,11 +221,12 @@ test "a decision does just what was proposed" {
 
   retitling =
     decided(Proposal { ..closing, action: :revise(Edit { title: "新", body: none, tags: none }) })
-  retitled = Question { ..question, title: "新", revision: 1 }
+  retitled = Question { ..question, title: "新", revision: 1, size_before_edits: 6 }
   expect deciding(retitling, retitled) is none
   expect deciding(retitling, Question { ..retitled, title: "别的" }) == rule
   expect deciding(retitling, Question { ..retitled, tags: ["physics"] }) == rule
   expect deciding(retitling, Question { ..retitled, is_closed: true }) == rule
+  expect deciding(retitling, Question { ..retitled, size_before_edits: none }) == rule
 }
 
 test "the record of a decision never changes" {
