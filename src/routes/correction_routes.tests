@@ -1,6 +1,6 @@
 import tasks
 import server/scenarios { day, move_clock }
-import /src/scene { log_in, refusal, sign_up, with_server }
+import /src/scene { created, log_in, refusal, sign_up, with_server }
 
 with scenarios
 
@@ -37,6 +37,36 @@ test "a vote is struck once, by a moderator, and can't be cast again" {
     expect admin.try_strike([vote, other]).int_at("effect.vote_count") == 1
     expect admin.client.get("/members/{bo.id}/votes-cast").text_at("items.0.struck_by") == strike
     expect admin.client.get("/corrections").text_at("items.1.id") == strike
+  })
+}
+
+test "a moderator can't strike a down vote on their own answer, but another moderator can" {
+  with_server(() => {
+    (admin, mo, bo) = (log_in("admin"), sign_up("mo"), sign_up("bo"))
+    expect admin.client.put("/moderators/{mo.id}", "").status() == 204
+    math = admin.add_topic("数学")
+    question = admin.ask([math])
+    answer = mo.answer(question)
+    down = created(bo.try_vote(answer, "down"))
+    ups = ["u1", "u2", "u3", "u4", "u5"].map(name => sign_up(name).up_vote(answer))
+    for_bo = admin.up_vote(bo.answer(question))
+    expect (mo.score(math), mo.privileges(math)) == ("48.00", "[]")
+
+    expect mo.try_strike([down]).status() == 403
+    expect refusal(mo.try_strike([for_bo, down])) == (403, "own_answer")
+    expect mo.score(math) == "48.00" and bo.score(math) == "10.00"
+    expect admin.client.get("/corrections").int_at("items.size") == 0
+
+    _ = admin.strike([down])
+    expect (mo.score(math), mo.privileges(math)) == ("50.00", `["editing"]`)
+
+    again = mo.try_strike([down, ups[0]])
+    expect again.status() == 201 and again.int_at("effect.vote_count") == 1
+    expect (mo.score(math), mo.privileges(math)) == ("40.00", "[]")
+
+    on_admin = created(bo.try_vote(admin.answer(question), "down"))
+    expect refusal(admin.try_strike([on_admin])) == (403, "own_answer")
+    _ = mo.strike([on_admin])
   })
 }
 
