@@ -193,6 +193,13 @@ pub State is saved_state.Stored {
       tx.keeps_rule("a vote changes only once, when a moderator strikes it", only_struck)
     proved require kept_only_struck
 
+    impartial = votes.all_changes(before.votes, ((author, _), old_vote, _) => {
+      author != tx.user_id or old_vote?.direction != :down
+    })
+
+    kept_impartial = tx.keeps_rule("nobody strikes a down vote on their own answer", impartial)
+    proved require kept_impartial
+
     tx.guard_rule(
       "a member's votes are within the quota",
       votes.count_by(it => it.voter, tx.user_id) <= max_votes_per_member,

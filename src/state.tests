@@ -5,6 +5,7 @@ import ./corrections { StruckVotes }
 import ./proposals { Decision, Edit }
 import ./topics { Merge, Topic }
 import ./votes { Strike }
+import ./worth { Direction }
 
 const start = Moment.epoch()
 const earlier = Stamp { day: 0, sequence: 1 }
@@ -168,6 +169,18 @@ test "a vote changes only when a moderator strikes it" {
     moderator_role,
     state => strike_as(edit state, vote_by("bo")),
   ) == rule
+}
+
+test "nobody strikes a down vote on their own answer" {
+  rule = "nobody strikes a down vote on their own answer"
+  (moderator, direction, broken) =
+    each<(Str, Direction, Str?)>(("an", :down, rule), ("an", :up, none), ("du", :down, none))
+  role = each(moderator_role, access.admin_role)
+  var before = community()
+  before.votes.put(("an", earlier), Vote { ..vote_by("bo"), direction })
+  expect broken_from(before, moderator, role, state => {
+    strike_as(edit state, Vote { ..struck, direction })
+  }) == broken
 }
 
 fn proposing(member: Str, id: Str, proposal: Proposal) -> Text? {
