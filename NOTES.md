@@ -1,8 +1,6 @@
 # Notes
 
 ## Open questions
-- **May a moderator strike votes on their own answers?** They can, including down votes, and can see
-  who cast them. The strike is recorded. The alternative is to require another moderator.
 - **Should names that look alike be refused?** A member may be called "ａｄｍｉｎ", and a topic's name
   may differ from another's by an invisible character. A topic that's called "..", or has a line break
   in its name, can't be looked up by name.
@@ -24,6 +22,7 @@
 10. No topic is ever its own broader topic.
 11. No reply tells anyone but a moderator who cast someone else's vote.
 12. No post takes a member past their limit of text.
+13. No moderator strikes a down vote on their own answer.
 
 ## Other rules
 - Reputation is always worked out from the history, so changing a weight or a threshold also changes
@@ -36,7 +35,8 @@
   about their own question.
 - A vote counts toward the tags that the question had when it was cast. An edit doesn't move it.
 - A struck vote can't be cast again, and a strike or a merge can't be undone.
-- A strike passes over votes that are already struck, and is refused if that leaves none.
+- A strike passes over votes that are already struck, even a down vote on the moderator's own answer,
+  and is refused if that leaves none.
 - A closed question takes no answers. It can still be edited, and its answers can be voted on.
 - A decision makes the question's other pending proposals lapse. Support can't be withdrawn.
 - A proposal's support is only counted when someone gives it, or gives it again.

@@ -100,7 +100,7 @@ A list marked … has `items`, takes `?limit=` up to 200, and goes on with `?fro
 | `POST /topics` | `{name, parent}`, with no parent for a root |
 | `GET /members/:id/votes-cast` …, `/members/:id/votes-received` … | Votes, with their ids and voters |
 | `GET /rings` | The rings that are flagged now |
-| `POST /strikes` | `{votes, reason}`, with up to 5,000 vote ids |
+| `POST /strikes` | `{votes, reason}`, with up to 5,000 vote ids. It's refused whole, with 403 `own_answer`, if it would strike a down vote on the caller's own answer |
 | `POST /strikes/ring` | `{members, reason}`. It strikes their up votes for each other, and is refused if there are over 5,000 |
 | `POST /merges` | `{source, target, reason}` |
 | `GET /corrections` …, `/corrections/:id` | Who corrected what, and whether it `is_reviewed` yet |
@@ -134,6 +134,7 @@ The proofs are about calls that return, and take the store's word for how its ta
 - Nobody votes for themselves, twice on one answer or in another's name. A vote goes to the answer's
   author, in the tags that the question has then.
 - Only a moderator strikes a vote or changes the topic tree, and neither can be undone.
+- Nobody strikes a down vote on their own answer, not even the admin.
 - A question changes only by a decision that records a quorum of different supporters, who each gave
   their own support. It changes just as was proposed, and the record never changes.
 - No vote, decision or correction is backdated. Each is dated by the clock, unless that has been

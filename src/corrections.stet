@@ -151,6 +151,10 @@ fn strike(edit state: State, order: Order, keys: [VoteKey]) {
     fail error.conflict("strike fewer members' votes, or strike by id", code: "too_many_votes")
   }
 
+  if keys.any(key => key.0 == order.moderator and state.votes.get(key)?.direction == :down) {
+    fail error.forbidden("you can't strike a down vote on your own answer", code: "own_answer")
+  }
+
   stamp = state.new_stamp(order.now)
   for done, key in keys {
     invariant every other: VoteKey {
