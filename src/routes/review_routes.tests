@@ -33,6 +33,28 @@ test "a strike lists just the decisions that were short of support when they wer
   })
 }
 
+test "what a review listed stays as it is when a topic is made" {
+  with_server(() => {
+    admin = log_in("admin")
+    math = admin.add_topic("数学")
+    (an, bo) = (admin.make_expert("an", math, 5), admin.make_expert("bo", math, 5).person)
+    decision = an.person.propose(admin.ask([math]), retitle("新"))
+    expect bo.support(decision) == "decided"
+    strike = admin.strike([an.votes[0]])
+    expect admin.unsupported_after(strike) == [decision] and admin.unsupported_now() == [decision]
+
+    paths = ["/corrections/{strike}/unsupported-decisions", "/unsupported-decisions"]
+    lists = paths.map(path => admin.client.get(path))
+    for listed in lists {
+      expect listed.json_at("items.0.qualified") == json.encode([bo.id])
+      expect listed.json_at("items.0.unqualified") == json.encode([an.person.id])
+    }
+
+    _ = admin.add_topic("园艺")
+    for i, path in paths { expect admin.client.get(path).body == lists[i].body }
+  })
+}
+
 test "striking a down vote can give a decision its support back" {
   with_server(() => {
     (admin, an) = (log_in("admin"), sign_up("an"))
