@@ -23,6 +23,7 @@
 11. No reply tells anyone but a moderator who cast someone else's vote.
 12. No post takes a member past their limit of text.
 13. No moderator strikes a down vote on their own answer.
+14. Once a review has saved what it found, nothing removes or changes that.
 
 ## Other rules
 - Reputation is always worked out from the history, so changing a weight or a threshold also changes

@@ -139,6 +139,7 @@ The proofs are about calls that return, and take the store's word for how its ta
   their own support. It changes just as was proposed, and the record never changes.
 - No vote, decision or correction is backdated. Each is dated by the clock, unless that has been
   set back.
+- What a review has saved is never removed or changed, and nothing is added to it once it's done.
 
 **Proved of every route and job, and not checked as it runs:**
 - The qualified supporters that a decision records are just those who held its privilege at that
@@ -162,8 +163,7 @@ were proved, or was changed by hand.
 - That a review's memory doesn't depend on what the edits say, and that the rings are found in time.
   The second is tried on drawn votes in hostile shapes.
 - That every correction gets a review, which runs through all its batches and gives the same answer
-  however late it runs, and that the lists show what it saved. No rule keeps other code from
-  changing what it saved.
+  however late it runs, and that the lists show what it saved.
 - That a reply shows what was worked out, and for today. Who may call each route, requests that
   race, and a crash or a bad disk during a strike.
 - That no reply or refusal to a member or a guest depends on who else cast a vote. A scene is played

@@ -260,6 +260,12 @@ fn cases_by_member(cases: [Case]) -> Map<MemberId, List<Int>> {
 }
 
 pub fn save(edit state: State, id: CorrectionId, batch: Batch) {
+  require state.corrections.get(id) is some(record)
+    and not record.is_reviewed
+    and every (key, finding) in batch.findings {
+      key.1 == record.stamp and finding.correction == id
+    }
+
   // No finding is dropped or made up, and other reviews' findings stay as they are.
   claim every key: FindingKey {
     if batch.findings.any(((found, _)) => found == key) {
@@ -271,7 +277,7 @@ pub fn save(edit state: State, id: CorrectionId, batch: Batch) {
     }
   }
 
-  for (key, finding) in batch.findings { state.findings.put(key, finding) }
+  for (key, finding) in batch.findings { state.findings.insert(key, finding) }
   if batch.last is none {
     state.corrections.put(id, Correction { ..corrections.stored(state, id), is_reviewed: true })
   }

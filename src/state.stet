@@ -104,7 +104,7 @@ pub State is saved_state.Stored {
 
   fn rules(before: State, after: State, edit tx: Tx) {
     // A new table won't compile until it's listed here.
-    State { topics, questions, answers, votes, proposals, corrections, findings: _, latest } = after
+    State { topics, questions, answers, votes, proposals, corrections, findings, latest } = after
 
     by_moderator = topics.all_changes(before.topics, (_, _, _) => access.is_by_moderator(tx))
     kept_by_moderator = tx.keeps_rule("only a moderator changes the topic tree", by_moderator)
@@ -295,6 +295,21 @@ pub State is saved_state.Stored {
       corrections_stand,
     )
     proved require kept_corrections_stand
+
+    findings_stand = findings.all_old_rows(before.findings, _ => false)
+    kept_findings_stand = tx.keeps_rule("a finding is never removed or changed", findings_stand)
+    proved require kept_findings_stand
+
+    // A decision's last finding is the one that's listed, so a stray one could hide a true one.
+    under_review = findings.all_changes(before.findings, ((_, stamp), _, new_finding) => {
+      finding = new_finding else return true
+      before.corrections.read(finding.correction, it => it.stamp == stamp and not it.is_reviewed)
+        == true
+    })
+
+    kept_under_review =
+      tx.keeps_rule("a finding is added only while its correction is under review", under_review)
+    proved require kept_under_review
 
     // These would take too long to check at each change, so they're only proved.
     if not tx.skips_proof {

@@ -319,6 +319,45 @@ test "a correction is a moderator's, and is only ever marked as reviewed" {
   }) == broken
 }
 
+const finding = Finding { correction: "strike", qualified: Set.of(["bo"]), has_quorum: false }
+
+// A review has saved one finding.
+fn broken_during_review(is_reviewed: Bool, make_edit: fn(edit State)) -> Text? {
+  var before = community()
+  before.corrections.put("strike", Correction { ..strike_record("an", earlier), is_reviewed })
+  before.findings.put(("proposal", earlier), finding)
+  broken_from(before, "du", moderator_role, make_edit)
+}
+
+test "a finding is never removed or changed" {
+  rule = "a finding is never removed or changed"
+  key: FindingKey = ("proposal", earlier)
+  is_reviewed = each(false, true)
+  expect broken_during_review(is_reviewed, state => state.findings.clear()) == rule
+  expect broken_during_review(is_reviewed, state => state.findings = store.Table()) == rule
+  expect broken_during_review(is_reviewed, state => state.findings.remove(key)) == rule
+  for changed in [
+    Finding { ..finding, has_quorum: true },
+    Finding { ..finding, qualified: Set() },
+  ] {
+    expect broken_during_review(is_reviewed, state => state.findings.put(key, changed)) == rule
+  }
+}
+
+test "a finding is added only while its correction is under review" {
+  rule = "a finding is added only while its correction is under review"
+  (correction, stamp, is_reviewed, broken) = each<(Str, Stamp, Bool, Str?)>(
+    ("strike", earlier, false, none),
+    ("strike", earlier, true, rule),
+    ("strike", now, false, rule),
+    ("nothing", earlier, false, rule),
+  )
+
+  expect broken_during_review(is_reviewed, state => {
+    state.findings.put(("other", stamp), Finding { ..finding, correction })
+  }) == broken
+}
+
 test "a member has quotas of 20,000 posts and 200,000 votes" {
   set_time_limit(120s)
   extra = each(0, 1)
