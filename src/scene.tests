@@ -9,12 +9,17 @@ pub fn with_server(scene: fn()) {
 
 pub data Person { id: Text, client: TestClient }
 
+fn try_enter(path: Str, name: Str) -> Reply {
+  anonymous()
+    .post(path, json.object().put("name", name).put("password", "{name} password").finish())
+}
+
 fn enter(path: Str, name: Str) -> Person {
-  login = json.object().put("name", name).put("password", "{name} password").finish()
-  reply = anonymous().post(path, login)
+  reply = try_enter(path, name)
   Person { id: reply.text_at("id"), client: as_user(name).with_login(reply) }
 }
 
+pub fn try_sign_up(name: Str) -> Reply { try_enter("/join", name) }
 pub fn sign_up(name: Str) -> Person { enter("/join", name) }
 pub fn log_in(name: Str) -> Person { enter("/login", name) }
 
