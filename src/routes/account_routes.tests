@@ -1,4 +1,6 @@
-import server/scenarios
+import random
+import tasks
+import server/scenarios { kill, start }
 import /src/scene { refusal, sign_up, try_sign_up, with_server }
 
 with scenarios
@@ -12,5 +14,54 @@ test "nobody joins under a member's name in full-width forms, or the other way a
     expect scene.log_in("ｌｉｎ").id == lin.id
     expect lin.client.get("/members/{lin.id}").text_at("name") == "ｌｉｎ"
     expect refusal(try_sign_up("Lin")) == (409, "taken")
+  })
+}
+
+// Each row has the ways to write one letter. Those of different rows may look alike, but they
+// differ in more than case and width.
+const spellings: List<List<Text>> = [
+  ["a", "A", "ａ", "Ａ"],
+  ["а", "А"],  // Cyrillic
+  ["𝐚"],
+  ["é", "É", "e\u{301}", "Ｅ\u{301}"],
+  ["2", "２"],
+  ["²"],
+  ["_", "＿"],
+  ["¥", "￥"],
+  ["¯", "￣"],
+  ["ガ", "ｶﾞ"],
+  ["क्ष", "क्\u{200d}ष"],
+  ["林"],
+]
+
+test "a name is taken just when it differs from a member's only in case or width" (seed: u32) {
+  set_time_limit(120s)
+  with_server(() => {
+    var rng = random.new(seed), taken = Set<List<Int>>()
+    first = rng.below(spellings.size - 1)
+    for _ in 0..8 {
+      letters: List<Int> = [rng.below(2) + first, rng.below(2) * 4]
+      var name = ""
+      for letter in letters { name += rng.sample(spellings[letter], 1)[0] }
+      if taken.add(letters) {
+        expect sign_up(name).id == scene.log_in(name).id
+      } else {
+        reply = try_sign_up(name)
+        expect reply.status() == 409 and reply.text_at("error") == "taken"
+      }
+
+      if rng.chance(0.1) {
+        kill()
+        start([])
+      }
+    }
+  })
+}
+
+test "of several who join at once under forms of one name, just one gets it" {
+  with_server(() => {
+    names = ["lin", "ｌｉｎ", "Ｌin"]
+    statuses = simulate(only: [], () => tasks.map_index(3, i => try_sign_up(names[i]).status()))
+    expect statuses.sorted() == [200, 409, 409]
   })
 }
