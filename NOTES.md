@@ -1,9 +1,9 @@
 # Notes
 
 ## Open questions
-- **Should names that look alike be refused?** A member may be called "ａｄｍｉｎ", and a topic's name
-  may differ from another's by an invisible character. A topic that's called "..", or has a line break
-  in its name, can't be looked up by name.
+- **Should names that look alike be refused?** A topic's name may differ from another's by an
+  invisible character. A topic that's called "..", or has a line break in its name, can't be looked
+  up by name.
 
 ## Rules that must always hold
 1. A vote counts at most once toward any topic, however many tags lead there.
@@ -45,6 +45,8 @@
 - An edit that changes tags needs supporters who are qualified under the old ones.
 - A merged topic's id and name stand for the target from then on, and its narrower topics move under
   the target. A topic can't be merged into a narrower one.
+- For members' names, "ｶﾞ" is a form of "ガ", but "x²" isn't one of "x2". A member logs in under the
+  width that they joined with. An admin who's added by `ADMIN_NAME` is only compared by case.
 - Topic names are unique, ignoring case, full-width forms and spaces at either end.
 - Rings are found from all up votes that aren't struck, however old.
 - Scores are shown rounded down to two places, and may be negative.

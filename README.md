@@ -108,6 +108,10 @@ A list marked … has `items`, takes `?limit=` up to 200, and goes on with `?fro
 | `GET /unsupported-decisions` … | All that are short of support, after the reviews so far |
 | `PUT /moderators/:id`, `DELETE /moderators/:id` | Appoints or dismisses one. Only the admin may |
 
+Joining under a name that differs from a member's only in case or full-width forms gives 409 `taken`.
+Members who had such names before that rule keep their own accounts. Look-alikes from other
+alphabets are allowed, such as "admin" with a Cyrillic "а", so go by a member's id.
+
 ## What's proved, and what isn't
 
 The proofs are about calls that return, and take the store's word for how its tables behave.
@@ -168,6 +172,7 @@ were proved, or was changed by hand.
   race, and a crash or a bad disk during a strike.
 - That no reply or refusal to a member or a guest depends on who else cast a vote. A scene is played
   with two different voters, and all that the others can read or try is compared, except for timing.
+- Which names are refused.
 - That clubs are flagged once and whole. That's tried on drawn communities.
 
 ## Size

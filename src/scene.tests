@@ -20,6 +20,7 @@ fn enter(path: Str, name: Str) -> Person {
 }
 
 pub fn try_sign_up(name: Str) -> Reply { try_enter("/join", name) }
+pub fn try_log_in(name: Str) -> Reply { try_enter("/login", name) }
 pub fn sign_up(name: Str) -> Person { enter("/join", name) }
 pub fn log_in(name: Str) -> Person { enter("/login", name) }
 

@@ -4,6 +4,7 @@ import server/store
 import ./access
 import ./corrections { Correction, CorrectionId }
 import ./history { Stamp }
+import ./member_names { NewNames }
 import ./merit
 import ./proposals { Action, Proposal, ProposalId, ProposalIndexes }
 import ./questions { Answer, AnswerId, AnswerIndexes, Question, QuestionId, QuestionIndexes }
@@ -24,6 +25,7 @@ pub data State {
   corrections: store.Table<CorrectionId, Correction> = store.Table(),
   findings: store.Table<FindingKey, Finding, store.InMemory, FindingIndexes> = store.Table(),
   latest: Stamp = Stamp { day: 0, sequence: 0 },
+  new_names: NewNames = store.Table(),
 }
 
 pub State is store.Tables
@@ -104,7 +106,17 @@ pub State is saved_state.Stored {
 
   fn rules(before: State, after: State, edit tx: Tx) {
     // A new table won't compile until it's listed here.
-    State { topics, questions, answers, votes, proposals, corrections, findings, latest } = after
+    State {
+      topics,
+      questions,
+      answers,
+      votes,
+      proposals,
+      corrections,
+      findings,
+      latest,
+      new_names: _,
+    } = after
 
     by_moderator = topics.all_changes(before.topics, (_, _, _) => access.is_by_moderator(tx))
     kept_by_moderator = tx.keeps_rule("only a moderator changes the topic tree", by_moderator)

@@ -1,9 +1,11 @@
 // Signing up, logging in and appointing moderators.
 import error
+import settings
 import server/http { Anyone, NoLimit, Request, Response, SignedIn, Staff }
 import server/members
 import server/verbs { Verbs }
 import /src/access
+import /src/member_names { EarlierNames }
 import /src/state { database }
 
 pub fn add_routes(edit router: http.Router<Text>) {
@@ -20,7 +22,12 @@ pub fn add_routes(edit router: http.Router<Text>) {
 
 // server/members limits the rate of these two itself.
 fn join(_: Anyone<NoLimit>, request: Request) -> Response {
-  members.sign_up_by_name(request, database)
+  login = members.login_in(request, "name")
+  members.sign_up_and_log_in(request, login, database, (draft, member) => {
+    earlier = settings.Given<EarlierNames>.get()
+    member_names.add(edit draft.state.new_names, earlier, member.id, member.name)
+    member.to_member().to_response()
+  })
 }
 
 fn log_in(_: Anyone<NoLimit>, request: Request) -> Response {

@@ -1,6 +1,6 @@
 import random
 import tasks
-import server/scenarios { kill, start }
+import server/scenarios { kill, start, wait }
 import /src/scene { refusal, sign_up, try_sign_up, with_server }
 
 with scenarios
@@ -25,6 +25,8 @@ const spellings: List<List<Text>> = [
   ["𝐚"],
   ["é", "É", "e\u{301}", "Ｅ\u{301}"],
   ["2", "２"],
+  ["ß", "ẞ"],
+  ["ss", "Ｓｓ"],
   ["²"],
   ["_", "＿"],
   ["¥", "￥"],
@@ -63,5 +65,28 @@ test "of several who join at once under forms of one name, just one gets it" {
     names = ["lin", "ｌｉｎ", "Ｌin"]
     statuses = simulate(only: [], () => tasks.map_index(3, i => try_sign_up(names[i]).status()))
     expect statuses.sorted() == [200, 409, 409]
+  })
+}
+
+// An admin is added without the check, as every member used to be.
+test "members who already have forms of one name each log in to their own account" {
+  with_server(() => {
+    admin = scene.log_in("admin")
+    kill()
+    start(["ADMIN_NAME=ａｄｍｉｎ", "ADMIN_PASSWORD=ａｄｍｉｎ password"])
+    expect scene.log_in("admin").id == admin.id and scene.log_in("ａｄｍｉｎ").id != admin.id
+    expect refusal(try_sign_up("ａdmin")) == (409, "taken")
+  })
+}
+
+test "whatever fails during a sign-up, its name is taken just when its account was saved" {
+  set_time_limit(120s)
+  with_server(() => {
+    _ = sign_up("ｂｏ")
+    _ = simulate(() => try_sign_up("ｌｉｎ"))
+    wait(1m)
+    expect refusal(try_sign_up("bo")) == (409, "taken")
+    is_saved = scene.try_log_in("ｌｉｎ").status() == 200
+    expect try_sign_up("lin").status() == if is_saved { 409 } else { 200 }
   })
 }
