@@ -1,5 +1,5 @@
 import server/scenarios
-import /src/scene { log_in, refusal, sign_up, with_server }
+import /src/scene { Person, log_in, refusal, sign_up, with_server }
 
 with scenarios
 
@@ -44,5 +44,32 @@ test "a topic is found by its id, by its name and in the list, with its broader 
     first = lin.get("/topics?limit=2")
     expect first.int_at("items.size") == 2
     expect lin.get("/topics?from={first.text_at("next")}").text_at("items.0.id") == tcp
+  })
+}
+
+fn look_up(member: Person, name: Str) -> scenarios.Reply {
+  member.client.get("/topics/named/{name.percent_encode()}")
+}
+
+test "a topic's name can't have an invisible character, or be one that can't be looked up" {
+  with_server(() => {
+    admin = log_in("admin")
+    for name in ["Ja\u{200b}va", "\u{200b}", "a\nb", "a\u{0}b", ".", "..", "a/../b"] {
+      expect (name, admin.try_topic(name).status()) == (name, 400)
+    }
+
+    for name in ["C/C++", ".NET", "Java"] {
+      id = admin.add_topic(name)
+      expect look_up(admin, name).text_at("id") == id
+    }
+  })
+}
+
+test "a topic is found by a name that spaces pad past fifty characters" {
+  with_server(() => {
+    admin = log_in("admin")
+    java = admin.add_topic("Java")
+    found = look_up(admin, "Java" + " ".repeat(50))
+    expect found.status() == 200 and found.text_at("id") == java
   })
 }
