@@ -1,3 +1,4 @@
+import random
 import server/scenarios
 import /src/scene { Person, log_in, refusal, sign_up, with_server }
 
@@ -71,5 +72,67 @@ test "a topic is found by a name that spaces pad past fifty characters" {
     java = admin.add_topic("Java")
     found = look_up(admin, "Java" + " ".repeat(50))
     expect found.status() == 200 and found.text_at("id") == java
+  })
+}
+
+const visible: List<Text> = [
+  ".",
+  ".",
+  "..",
+  "/",
+  "\\",
+  ";",
+  " ",
+  "%2e",
+  "?",
+  "#",
+  "．",
+  "a",
+  "数",
+  "\u{fffd}",
+  "\u{2028}",
+]
+
+const invisible: List<Text> = [
+  "\u{0}",
+  "\t",
+  "\u{7f}",
+  "\u{85}",
+  "\u{ad}",
+  "\u{200d}",
+  "\u{202e}",
+  "\u{feff}",
+  "\u{e0041}",
+]
+
+fn padding(edit rng: random.Rng) -> Text { [" ", "\u{3000}"][rng.below(2)].repeat(rng.below(60)) }
+
+// The server itself says which names can be looked up, so this notices if its library refuses more.
+test "a name that's free is accepted just when it's visible and can be looked up" (seed: u32) {
+  set_time_limit(120s)
+  with_server(() => {
+    admin = log_in("admin")
+    not_found = look_up(admin, "nothing").body
+    var rng = random.new(seed)
+    for _ in 0..30 {
+      var pieces = List<Text>()
+      for _ in 0..rng.between(1, 4) {
+        pieces += rng.sample(if rng.chance(0.1) { invisible } else { visible }, 1)
+      }
+
+      name = pieces.join("")
+      before = look_up(admin, name)
+      if before.status() == 200 { continue }
+      is_blank = pieces.all(piece => piece == " " or piece == "\u{2028}")
+      is_fair =
+        before.body == not_found and not is_blank and not pieces.any(it => invisible.has(it))
+      reply = admin.try_topic(name)
+      expect (name, reply.status()) == (name, if is_fair { 201 } else { 400 })
+      if is_fair {
+        for typed in [name, padding(edit rng) + name + padding(edit rng)] {
+          expect look_up(admin, typed).body == reply.body
+        }
+      }
+    }
   })
 }
