@@ -1,9 +1,7 @@
 # Notes
 
 ## Open questions
-- **Should names that look alike be refused?** A topic's name may differ from another's by an
-  invisible character. A topic that's called "..", or has a line break in its name, can't be looked
-  up by name.
+None.
 
 ## Rules that must always hold
 1. A vote counts at most once toward any topic, however many tags lead there.

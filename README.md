@@ -112,6 +112,11 @@ Joining under a name that differs from a member's only in case or full-width for
 Members who had such names before that rule keep their own accounts. Look-alikes from other
 alphabets are allowed, such as "admin" with a Cyrillic "а", so go by a member's id.
 
+A new topic's name gets 400 if it has a control or format character (Unicode's Cc or Cf), or if it
+couldn't be looked up. That's when `.` or `..` is all of it, or all of a part between `/`, `\` or `;`,
+or when it's just U+FFFD. Older topics keep their names, and look-alikes from other alphabets are
+allowed here too. A lookup ignores spaces at either end.
+
 ## What's proved, and what isn't
 
 The proofs are about calls that return, and take the store's word for how its tables behave.

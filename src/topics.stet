@@ -29,7 +29,7 @@ pub type Topics = store.Table<TopicId, Topic, store.InMemory, TopicIndexes>
 fn name_key(name: Str) -> Text { unicode.name_key(unicode.nfkc(name)) }
 
 pub fn find_by_name(topics: Topics, name: Str) -> TopicId? {
-  if name.char_count() > max_name_chars { return none }
+  if unicode.trim(name).char_count() > max_name_chars { return none }
   (id, _) = try topics.find(it => it.name, name_key(name))
   id
 }

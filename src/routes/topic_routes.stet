@@ -1,6 +1,7 @@
 // The routes for the topic tree.
 import error
 import json { Json }
+import unicode
 import server/http { Created, Reply, Request, Response, SignedIn, Staff }
 import server/verbs { Verbs }
 import ./paging { Listing, Wanted }
@@ -45,7 +46,24 @@ fn show_by_name(_: SignedIn<Text>, request: Request, name: http.WithSlashes) -> 
   })
 }
 
-data NewTopic is Json { name: topics.Name, parent: TopicId? }
+// Saved topics may have names from before these rules, so they aren't part of `topics.Name`.
+type NewName = topics.Name
+  where is_visible(it) and fits_in_path(it),
+    "can't have a control or format character, or be one that a path can't carry, such as .."
+
+fn is_visible(name: Str) -> Bool {
+  name.chars.all(c => unicode.category(c) is not :control | :format)
+}
+
+const path_separators = ascii_set(`/\;`)
+
+// server/http refuses a path that a proxy might take for another, even if it's percent-encoded. It
+// also matches no parameter that's just the replacement character.
+fn fits_in_path(name: Str) -> Bool {
+  name != "\u{fffd}" and not name.split_in(path_separators).any(part => part == "." or part == "..")
+}
+
+data NewTopic is Json { name: NewName, parent: TopicId? }
 
 fn create(caller: Staff<Text>, request: Request, new: NewTopic) -> Response {
   database.write(request, caller, (state, tx) => {

@@ -59,6 +59,10 @@ test "a topic's name can't have an invisible character, or be one that can't be 
       expect (name, admin.try_topic(name).status()) == (name, 400)
     }
 
+    for name in [`a\..`, "a;.", "\u{fffd}"] {
+      expect (name, admin.try_topic(name).status()) == (name, 400)
+    }
+
     for name in ["C/C++", ".NET", "Java"] {
       id = admin.add_topic(name)
       expect look_up(admin, name).text_at("id") == id
