@@ -180,3 +180,37 @@ test "a circle whose votes are never returned is flagged despite an outside cont
     expect community.flagged() == [expected]
   })
 }
+
+test "all 25 rings are flagged when each hangs from the one before" {
+  set_time_limit(120s)
+  with_server(() => {
+    var community = town(), expected = List<Tallies>()
+    community.admit(["z"] + names("k", 25))
+    for i in 1..=25 {
+      teams = ["A", "B", "C"].map(team => names("{team}{i}-", 5))
+      members = teams[0] + teams[1] + teams[2]
+      community.admit(members)
+      for n, team in teams {
+        for voter in team {
+          for author in teams[(n + 1) % 3] { community.vote(voter, author) }
+        }
+      }
+
+      community.vote(members[0], "k{i}")
+      community.exchange("k{i}", "z")
+      if i > 1 {
+        for author in names("A{i - 1}-", 5) { community.vote("k{i}", author) }
+      }
+
+      var ring = tallies(members, 5, 5)
+      ring[members[0]] = (5, 6)
+      expected.push(ring)
+    }
+
+    for author in names("h", 50) { community.vote("z", author) }
+    community.vote("h1", "z")
+
+    flagged = community.flagged()
+    expect flagged.size == 25 and expected.all(ring => flagged.has(ring))
+  })
+}
