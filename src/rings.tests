@@ -1,3 +1,4 @@
+import graph
 import random
 import tasks
 
@@ -400,12 +401,130 @@ test "the rings are found in time when 2,000 pairs hang from a community in a ch
   expect Set.of(find_in_ten_seconds(ties)) == Set.of(List.filled_by(2_000, i => names("r{i}-", 2)))
 }
 
+// Three teams, who each give one vote to all of the next. No vote is heavy, returned or backed, so
+// only splitting and trimming can find them.
+fn add_teams(edit ties: Ties, name: Str, team_size: Size) -> List<Text> {
+  members = names("{name}-", 3 * team_size)
+  for i, voter in members {
+    next_team = (i / team_size + 1) % 3
+    for author in members[next_team * team_size..][..team_size] {
+      give(edit ties, voter, author, 1)
+    }
+  }
+
+  members
+}
+
+// The link is one ring's way back to the hub, and mostly votes for the ring below.
+fn add_link(edit ties: Ties, ring: Str, below: Str, hub: Str) {
+  give(edit ties, "{ring}-00", "{ring} link", 1)
+  exchange(edit ties, "{ring} link", hub)
+  for author in names("{below}-", 5) { give(edit ties, "{ring} link", author, 1) }
+}
+
+// Hangs rings from the members called "m0" and so on, and returns them.
+fn add_chain(edit ties: Ties, hub: Str, length: Size) -> List<List<Text>> {
+  var rings = List<List<Text>>()
+  for i in 0..length {
+    rings.push(add_teams(edit ties, "{hub}{i}", 5))
+    add_link(edit ties, "{hub}{i}", "{hub}{i - 1}", hub)
+    give(edit ties, hub, "m{i}", 2)
+  }
+
+  give(edit ties, "m0", hub, 1)
+  rings
+}
+
+test "all of 350 rings that hang in a chain from 460,000 votes are found in time" {
+  set_time_limit(120s)
+  var ties = crowd(14_000, 33, 1)
+  chain = add_chain(edit ties, "z", 350)
+  expect Set.of(find_in_ten_seconds(ties)) == Set.of(chain)
+}
+
+// Splits and trims for as long as that changes anything, and returns the groups that are left.
+fn settled_groups(ties: Ties) -> List<List<Text>> {
+  var settled = List<List<Text>>(), pending: List<List<Text>> = [ties.keys()]
+  while pending.pop() is some(group) {
+    present = Set.of(group)
+    links = group.flat_map(voter => {
+      ties[voter].keys().filter(author => present.has(author)).map(author => (voter, author))
+    })
+
+    for part in graph.strongly_connected_components(group, links) {
+      members = Set.of(part)
+      kept = part.filter(member => {
+        inside = ties[member].map((author, count) => if members.has(author) { count } else { 0 })
+        inside.sum() >= 5 and inside.sum() * 2 > ties[member].values().sum()
+      })
+
+      if kept.size == part.size { settled.push(part.sorted()) } else { pending.push(kept) }
+    }
+  }
+
+  settled
+}
+
+// A chain in which a link may hang from any of the last few rings, and a few votes go astray. It
+// has several hubs, each in a club of its own, so large parts come away as well as small ones.
+fn tangle(edit rng: random.Rng) -> Ties {
+  var ties: Ties = Map()
+  hubs = names("hub", rng.between(1, 3))
+  length = rng.between(1, 70)
+  straying = rng.float() / 5
+  for i in 0..length {
+    _ = add_teams(edit ties, "r{i}", if rng.chance(0.03) { 17 } else { 5 })
+    below = i - if rng.chance(straying) { rng.between(1, 4) } else { 1 }
+    add_link(edit ties, "r{i}", "r{below}", hubs[i * hubs.size / length])
+    if rng.chance(straying) { give(edit ties, "r{i} link", "r{rng.below(length)}-07", 1) }
+  }
+
+  for hub in hubs {
+    for member in add_teams(edit ties, hub, 25) { give(edit ties, hub, member, 1) }
+    give(edit ties, "{hub}-00", hub, 1)
+    give(edit ties, hub, "r{rng.below(length)} link", 1)
+  }
+
+  ties
+}
+
+test "a ring that splitting and trimming would set apart is flagged, however many rounds it takes" (
+  seed: u32,
+) {
+  var rng = random.new(seed)
+  ties = tangle(edit rng)
+  flagged = find(ties)
+  for group in settled_groups(ties) { expect flagged.has(group) == (group.size <= 50) }
+}
+
 // Each of `hubs` makes a ring with the same core, and a large core leaves no room to join them.
 fn add_satellites(edit ties: Ties, core: [Text], hubs: [Text]) {
   for i, member in core {
     give(edit ties, member, core[(i + 1) % core.size], hubs.size + 5)
     for hub in hubs { exchange(edit ties, member, hub) }
   }
+}
+
+// Every tie here is well backed, so the chain holds through many of the searches by backing.
+test "the rings are found in time when 1,400 clubs hang from a close community in a chain" {
+  set_time_limit(120s)
+  var ties: Ties = Map()
+  members = names("m", 10_000)
+  for i, member in members {
+    for step in 1..=20 {
+      exchange(edit ties, member, members[(i + step) % members.size])
+    }
+  }
+
+  for rung in 0..1_400 {
+    (club, link) = (names("r{rung}-", 6), "link{rung}")
+    neighbors = members[rung * 7..].first_items(20)
+    add_club(edit ties, club)
+    for voter in club + neighbors { give(edit ties, voter, link, 1) }
+    for author in names("r{rung - 1}-", 6) + neighbors[..5] { give(edit ties, link, author, 1) }
+  }
+
+  expect Set.of(find_in_ten_seconds(ties)) == Set.of(List.filled_by(1_400, i => names("r{i}-", 6)))
 }
 
 // Members choose whom they vote for, so the time mustn't depend on the shape of their votes.
