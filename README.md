@@ -66,8 +66,11 @@ Two members have *exchanged* votes when each has an up vote for the other that i
   than they trade with outsiders.
 - **Can be missed:** any ring but the first kind. That's likely when it trades votes with outsiders
   and is thinly tied, so that those whom a member votes for seldom vote for each other, as with two
-  teams who each vote only for the other. It's also likely inside a close group of over 50, or far
-  along a chain of rings that each hang from the last.
+  teams who each vote only for the other. It's also likely inside a close group of over 50.
+
+A chain of rings that each hang from the last is followed to its end, unless the votes make that so
+costly that the search's ten seconds are in danger. That's judged by counting its work, and not by
+the clock, so the same saved votes always give the same list.
 
 Rings that overlap are joined, so a club is flagged once and whole. There are two exceptions. Rings
 stay apart if together they'd have over 50 members. And a ring that's set apart by heavier or
@@ -178,7 +181,8 @@ were proved, or was changed by hand.
 - That no reply or refusal to a member or a guest depends on who else cast a vote. A scene is played
   with two different voters, and all that the others can read or try is compared, except for timing.
 - Which names are refused.
-- That clubs are flagged once and whole. That's tried on drawn communities.
+- That clubs are flagged once and whole, and that chains of rings are followed to their ends. Those
+  are tried on drawn communities.
 
 ## Size
 

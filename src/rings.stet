@@ -2,16 +2,26 @@
 part proofs/numbering
 
 import graph { Graph }
+import random
 import ./access { MemberId }
+import ./reach { Reach }
 import ./ring_check { has_every_certain_ring, have_exchanged, is_certain, votes_between }
 
 // A larger group that keeps to itself is a community.
 pub const max_ring_size = 50
 const min_votes_inside = 5
 
-// How many times over a community is split and trimmed. Ordinary votes settle within ten rounds,
-// but a chain of accounts can be made to come away one at a time, at a whole round for each.
-const max_rounds = 20
+// A chain of rings comes away from a community one at a time, at a round of splitting and trimming
+// for each, and hostile votes can make every round costly. This is how much work the whole search
+// may give to that, which takes 3 to 5 of its ten seconds. It's counted in ties and not by the
+// clock, so that the same votes always give the same list.
+const max_spare_work = 1_500_000_000
+
+// Starting on a community takes about as long as this many looks at each of its ties.
+const work_to_start = 30
+
+// A community gets this many rounds even when there's no work to spare. Ordinary votes need fewer.
+const min_rounds = 20
 
 // How many up votes each member has given each other member.
 pub type Ties = Map<MemberId, Map<MemberId, Int>>
@@ -127,55 +137,124 @@ fn Glue.holds(self, voters: [Voter], voter: Int, author: Int, count: Int) -> Boo
   }
 }
 
-// Splits a group into the parts in which every member's ties lead to every other.
-fn split(voters: [Voter], group: [Int], glue: Glue) -> List<List<Int>> {
+fn places_in(group: [Int]) -> Map<Int, Int> {
   var places = Map<Int, Int>()
   for place, member in group { places[member] = place }
+  places
+}
 
-  glued = Graph.of(group, (edges, member) => {
+// The graph's nodes are the members' places.
+fn glued_ties(voters: [Voter], places: Map<Int, Int>, glue: Glue) -> Graph {
+  Graph.of(places.keys(), (edges, member) => {
     for author, count in voters[member].given {
       place = places.get(author) else continue
       if glue.holds(voters, member, author, count) { edges.add(place) }
     }
   })
-
-  parts = glued.strongly_connected_components().to_lists().filter(part => part.size >= 2)
-  parts.map(part => part.map(place => group[place]))
 }
 
-// Drops members until everyone who's left votes mostly for the others who are left.
-fn core_of(voters: [Voter], group: [Int]) -> List<Int> {
+// Splits a group into the parts in which every member's ties lead to every other.
+fn split(voters: [Voter], group: [Int], glue: Glue) -> List<List<Int>> {
+  parts = glued_ties(voters, places_in(group), glue).strongly_connected_components().to_lists()
+  parts.filter(part => part.size >= 2).map(part => part.map(place => group[place]))
+}
+
+// What's left of a group once everyone in it votes mostly for the others. `inside` has those votes.
+type Core { inside: Map<Int, Int> }
+
+fn Core.new(voters: [Voter], group: [Int]) -> Core {
   everyone = Set.of(group)
-  var inside = Map.of(group, member => (member, voters[member].votes_for(everyone)))
-  var to_check: List<Int> = group
-  while to_check.pop() is some(member) {
-    votes_inside = inside.get(member) else continue
-    if is_mostly_inside(votes_inside, voters[member].votes_cast) { continue }
-    _ = inside.swap_remove(member)
+  var core = Core { inside: Map.of(group, member => (member, voters[member].votes_for(everyone))) }
+  _ = core.drop(voters, group.filter(member => not core.holds(voters, member)))
+  core
+}
+
+fn Core.holds(self, voters: [Voter], member: Int) -> Bool {
+  is_mostly_inside(@inside[member], voters[member].votes_cast)
+}
+
+// Drops these members, and whoever then votes mostly elsewhere. Returns all who were dropped.
+fn Core.drop(edit self, voters: [Voter], take leaving: List<Int>) -> List<Int> {
+  var dropped = List<Int>()
+  while leaving.pop() is some(member) {
+    if @inside.swap_remove(member) is none { continue }
+    dropped.push(member)
     for fan in voters[member].fans {
-      edit left = inside.get(fan) else continue
+      edit left = @inside.get(fan) else continue
       left -= voters[fan].given[member]
-      to_check.push(fan)
+      if not @holds(voters, fan) { leaving.push(fan) }
     }
   }
 
-  inside.keys()
+  dropped
+}
+
+// A group, and how many rounds of splitting and trimming have led to it.
+data Piece { members: List<Int>, rounds: Int }
+
+// Goes on splitting and trimming a community, by dropping whoever's ties no longer lead to and from
+// one member. That seldom has to look at the rest, however many rounds it takes. Returns the pieces
+// that came away, and what's left, which has settled unless there was no more work to spare.
+fn wear_down(
+  voters: [Voter],
+  take core: Core,
+  take rounds: Int,
+  glue: Glue,
+  edit spare_work: Int,
+) -> (List<Piece>, List<Int>) {
+  group = core.inside.keys()
+  if rounds >= min_rounds and spare_work <= 0 { return ([], group) }
+
+  // A root that soon comes away wastes this work, so it isn't simply the first or the last member.
+  var rng = random.new(u64(group.size))
+  root = rng.below(group.size)
+  places = places_in(group)
+  glued = glued_ties(voters, places, glue)
+  var from_root = Reach(glued, root), to_root = Reach(glued.reversed(), root)
+  spare_work -= group.sum(member => 1 + voters[member].given.size) * work_to_start
+
+  // Some is kept back, so that one costly chain doesn't leave the others none.
+  max_work = spare_work * 3 / 4
+  var pieces = List<Piece>()
+  var cut_off = places.values().filter(place => not from_root.has(place) or not to_root.has(place))
+  while not cut_off.is_empty()
+      and (rounds < min_rounds or from_root.work + to_root.work < max_work) {
+    members = cut_off.map(place => group[place])
+    pieces.push(Piece { members, rounds })
+    dropped = core.drop(voters, members).map(member => places[member])
+    cut_off = Set.of(from_root.remove(dropped) + to_root.remove(dropped)).keys()
+    rounds += 1
+  }
+
+  spare_work -= from_root.work + to_root.work
+  (pieces, core.inside.keys())
 }
 
 // Returns the parts of these groups that are rings, and those that are still too large to be.
-fn held_by(voters: [Voter], groups: [List<Int>], glue: Glue) -> (List<List<Int>>, List<List<Int>>) {
+fn held_by(
+  voters: [Voter],
+  groups: [List<Int>],
+  glue: Glue,
+  edit spare_work: Int,
+) -> (List<List<Int>>, List<List<Int>>) {
   var rings = List<List<Int>>(), communities = List<List<Int>>()
-  var pending = groups.map(group => (group, 1))
-  while pending.pop() is some((group, round)) {
-    for part in split(voters, group, glue) {
-      core = core_of(voters, part)
-      is_settled = core.size == part.size
-      if core.size > max_ring_size and (is_settled or round >= max_rounds) {
-        communities.push(core)
-      } else if is_settled {
-        rings.push(core)
+  var pending = groups.map(members => Piece { members, rounds: 0 })
+  while pending.pop() is some(piece) {
+    rounds = piece.rounds + 1
+    for part in split(voters, piece.members, glue) {
+      core = Core(voters, part)
+      if core.inside.size == part.size {
+        if part.size <= max_ring_size { rings.push(part) } else { communities.push(part) }
+      } else if core.inside.size <= max_ring_size {
+        pending.push(Piece { members: core.inside.keys(), rounds })
       } else {
-        pending.push((core, round + 1))
+        (pieces, rest) = wear_down(voters, core, rounds, glue, edit spare_work)
+        pending += pieces
+        if rest.size > max_ring_size {
+          communities.push(rest)
+        } else {
+          pending.push(Piece { members: rest, rounds })
+        }
       }
     }
   }
@@ -185,12 +264,12 @@ fn held_by(voters: [Voter], groups: [List<Int>], glue: Glue) -> (List<List<Int>>
 
 fn numbers_of(voters: [Voter]) -> List<Int> { List.filled_by(voters.size, number => number) }
 
-fn rings_by_weight(voters: [Voter]) -> List<List<Int>> {
+fn rings_by_weight(voters: [Voter], edit spare_work: Int) -> List<List<Int>> {
   strongest = voters.flat_map(voter => voter.given.values()).max() else return []
   var found = List<List<Int>>(), min_votes = 1
   while min_votes <= strongest {
     for glue in [Glue.given(min_votes), :returned(min_votes)] {
-      found += held_by(voters, [numbers_of(voters)], glue).0
+      found += held_by(voters, [numbers_of(voters)], glue, edit spare_work).0
     }
 
     min_votes *= 2
@@ -200,10 +279,10 @@ fn rings_by_weight(voters: [Voter]) -> List<List<Int>> {
 }
 
 // Only what's still too large is split further, so that a club comes out whole.
-fn rings_by_backing(voters: [Voter]) -> List<List<Int>> {
+fn rings_by_backing(voters: [Voter], edit spare_work: Int) -> List<List<Int>> {
   var found = List<List<Int>>(), too_large: List<List<Int>> = [numbers_of(voters)]
   for percent in 2..100 by 2 {
-    (rings, communities) = held_by(voters, too_large, :backed(percent))
+    (rings, communities) = held_by(voters, too_large, :backed(percent), edit spare_work)
     found += rings
     too_large = communities
   }
@@ -246,7 +325,7 @@ spec fn must_be_found(voters: [Voter], ring: [Int], hub: Int, circle: [Int]) -> 
 
 // The largest ring that a member forms within their circle. Its votes all lead to each other
 // through the hub, so it's enough to drop whoever mostly votes elsewhere. That isn't left to
-// `core_of`, which would go over all of a popular member's ties for every hub.
+// `Core`, which would go over all of a popular member's ties for every hub.
 fn ring_around(voters: [Voter], hub: Int) -> List<Int>? {
   claim if result is some(found) {
     found.size <= 50 and found.has(hub) and every member in found {
@@ -389,11 +468,11 @@ proof fn larger_rings_miss_none(parts: [List<Int>], wholes: [List<Int>], voters:
   claim misses_none(wholes, voters)
 }
 
-fn search(voters: [Voter]) -> List<List<Int>> {
+fn search(voters: [Voter], take spare_work: Int) -> List<List<Int>> {
   claim misses_none(result, voters)
 
-  by_weight = rings_by_weight(voters)
-  var parts = by_weight + rings_by_backing(voters)
+  by_weight = rings_by_weight(voters, edit spare_work)
+  var parts = by_weight + rings_by_backing(voters, edit spare_work)
   for hub in 0..voters.size {
     // These are what keep a ring from being missed. The other two searches only add to them.
     invariant every done in 0..hub {
@@ -417,14 +496,14 @@ fn search(voters: [Voter]) -> List<List<Int>> {
 }
 
 // Returns each ring's members in order, smallest ring first. One ring may be inside another.
-pub fn find(ties: Ties) -> List<List<MemberId>> {
+pub fn find(ties: Ties, spare_work: Int = max_spare_work) -> List<List<MemberId>> {
   // This holds because each group is checked, and not because the search is proved.
   claim every ring in result { ring_check.is_ring(ties, ring) }
 
   claim has_every_certain_ring(result, ties)
 
   voters = number_voters(ties)
-  rings = search(voters)
+  rings = search(voters, spare_work)
   named = rings.map(ring => names_of(voters, ring))
   proof certain_rings_are_named(ties, voters, rings, named)
   flagged = Set.of(named).keys().sorted().sorted_by(ring => ring.size)

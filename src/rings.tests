@@ -505,6 +505,59 @@ fn add_satellites(edit ties: Ties, core: [Text], hubs: [Text]) {
   }
 }
 
+// Adds two crowds, whose only ways from the first to the second are the links of a chain. If the
+// search keeps choosing the link that comes away next, each round looks at a whole crowd again.
+fn add_bridged_crowds(edit ties: Ties, members: Size, length: Size, is_reversed: Bool) {
+  for side in ["near", "far"] {
+    for voter, given in crowd(members, 30, 1) {
+      for author, count in given { give(edit ties, "{side} {voter}", "{side} {author}", count) }
+    }
+  }
+
+  for n in 0..length {
+    i = if is_reversed { length - 1 - n } else { n }
+    (pair, link) = (names("r{i}-", 2), "link{i}")
+    give(edit ties, pair[0], pair[1], 5)
+    give(edit ties, pair[1], pair[0], 5)
+    give(edit ties, pair[0], link, 1)
+    give(edit ties, link, "r{i - 1}-00", 5)
+    give(edit ties, link, "far m0", 1)
+    give(edit ties, "hub", link, 1)
+    give(edit ties, "hub", "near m{i}", 2)
+  }
+
+  give(edit ties, "near m0", "hub", 1)
+  give(edit ties, "far m1", "near m1", 1)
+}
+
+test "the rings are found in time when a chain of 2,500 is all that joins two crowds" {
+  set_time_limit(120s)
+  var ties: Ties = Map()
+  add_bridged_crowds(edit ties, 6_200, 2_500, is_reversed: each(false, true))
+  expect Set.of(find_in_ten_seconds(ties)) == Set.of(List.filled_by(2_500, i => names("r{i}-", 2)))
+}
+
+test "with no work to spare, the search stops after twenty rounds, and always at the same place" {
+  var ties = crowd(100, 20, 1)
+  chain = add_chain(edit ties, "z", 25)
+  flagged = find(ties, spare_work: 0)
+
+  // No link leads to the last ring, so it comes away at once.
+  expect Set.of(flagged) == Set.of(chain[..19] + chain[24..])
+  expect find(ties, spare_work: 0) == flagged
+}
+
+test "a costly chain leaves enough work for a cheap one, whichever comes first" {
+  (members, is_reversed, is_first) = (each(500..504), each(false, true), each(false, true))
+  var ties: Ties = Map()
+  if is_first { add_bridged_crowds(edit ties, members, 400, is_reversed) }
+  for voter, given in crowd(100, 20, 1) { ties[voter] = given }
+  chain = add_chain(edit ties, "z", 25)
+  if not is_first { add_bridged_crowds(edit ties, members, 400, is_reversed) }
+  flagged = find(ties, spare_work: 4_000_000)
+  expect chain.all(ring => flagged.has(ring))
+}
+
 // Every tie here is well backed, so the chain holds through many of the searches by backing.
 test "the rings are found in time when 1,400 clubs hang from a close community in a chain" {
   set_time_limit(120s)
