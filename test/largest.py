@@ -19,7 +19,7 @@ def start():
     return server
 
 
-def call(who, path, body=None, status=None):
+def call(who, path, body=None, statuses=(200, 201)):
     if not hasattr(local, "link"):
         local.link = http.client.HTTPConnection("127.0.0.1", int(os.environ["PORT"]), timeout=120)
     headers = {"content-type": "application/json"}
@@ -31,7 +31,7 @@ def call(who, path, body=None, status=None):
         local.link.request("POST", path, json.dumps(body).encode(), headers)
     reply = local.link.getresponse()
     text = reply.read()
-    assert reply.status in ([status] if status else [200, 201]), (path, reply.status, text[:300])
+    assert reply.status in statuses, (path, reply.status, text[:300])
     return json.loads(text)
 
 
@@ -90,7 +90,7 @@ def check_ring(admin, question):
     assert [[member["id"] for member in it["members"]] for it in flagged] == [members]
 
     order = {"members": members, "reason": "互赞"}
-    assert call(admin, "/strikes/ring", order, status=409)["error"] == "too_many_votes"
+    assert call(admin, "/strikes/ring", order, statuses=[409])["error"] == "too_many_votes"
     call(admin, "/strikes", {"votes": votes[5_000:], "reason": "互赞"})
     strike = timed("striking a ring", lambda: call(admin, "/strikes/ring", order))
     assert strike["effect"]["vote_count"] == 5_000
@@ -115,6 +115,14 @@ def check_long_review(admin, tags):
     assert sorted(listed) == sorted(sum(made, []))
 
 
+def check_text_quota(question):
+    """Sixteen callers post for one member at once, and just 20,000,000 bytes get through."""
+    author, path = join("话痨"), f"/questions/{question}/answers"
+    post = lambda _: call(author, path, {"body": "𠮷" * 20_000}, statuses=[201, 409])
+    replies = timed("posting 24 MB", lambda: each(post, range(300)))
+    assert sum("id" in reply for reply in replies) == 250
+
+
 def check_community():
     """Returns an expert who still has all of their votes."""
     admin = call(None, "/login", {"name": "admin", "password": PASSWORD})
@@ -130,6 +138,7 @@ def check_community():
     ballots = [(voter, id) for id in answers for voter in voters]
     votes = timed(f"{len(ballots)} votes", lambda: each(lambda ballot: vote(*ballot), ballots))
     check_ring(admin, question)
+    check_text_quota(question)
 
     closing = {"action": {"type": "close"}, "reason": "理" * 500}
     proposal = call(experts[0], f"/questions/{question}/proposals", closing)["id"]
