@@ -19,14 +19,9 @@ fn community(posted_by_an: Size) -> State {
     }
   }
 
-  var left = posted_by_an - 11
-  longest = answer_by("an", "😀".repeat(20_000))
-  while left > 0 {
-    answer = if left >= 80_000 { longest } else { answer_by("an", "a".repeat(min(left, 20_000))) }
-    add_answer(edit state, "{left}", answer)
-    left -= answer.body.size
-  }
-
+  // This stands in for the rest, which would be slow to post in every run.
+  long_ago = Question { ..question_by("an", "t", "b"), size_before_edits: posted_by_an - 11 }
+  ask(edit state, "long ago", long_ago)
   state
 }
 
@@ -70,7 +65,6 @@ fn some_action(edit rng: random.Rng, mark: Int) -> (Action, Int) {
 
 // An may start over the limit, as in data that was saved before there was one.
 test "a post is accepted just when it keeps its author within 20,000,000 bytes" (seed: u32) {
-  set_time_limit(120s)
   var rng = random.new(seed), room = rng.between(-50, 400)
   var state = community(20_000_000 - room), asked: List<Text> = ["question"]
   for step in 0..40 {
