@@ -196,6 +196,6 @@ that a member has received. With 450,000 votes shared by three members, a profil
 decision by all three 0.35 s, and a merge's review 0.7 s. Other writes wait for a decision, and it's
 refused after about a second, so its supporters can have about a million votes between them.
 
-With 20,000 members and 500,000 votes, most of them for ten members, listing the rings took 1.1 s.
-slow/rings.py measures that. As many votes that were arranged to be slow took 5 s. The time for
+With 20,000 members and 500,000 votes, most of them for ten members, listing the rings took 0.6 s.
+slow/rings.py measures that. As many votes that were arranged to be slow took up to 5 s. The time for
 those grows faster than the votes do, and the list fails after 30 s.
