@@ -9,9 +9,10 @@ None.
 3. I gain a privilege at one score and lose it only below a lower one, so it doesn't flicker.
 4. After votes are struck, my scores and privileges are what they would have been without them.
 5. No question is edited, closed or reopened unless enough different members who hold that privilege
-   in its subject support it.
+   in its subject support it, or a moderator undoes one of its decisions.
 6. After a strike or a merge, every decision that it left without enough qualified supporters is
-   listed, and no decision that still has them.
+   listed, and no decision that still has them. Once a decision is ruled on, only the corrections'
+   own lists have it.
 7. Nobody votes for themselves or twice on one answer, and only a moderator strikes votes or changes
    the topic tree.
 8. Every group that's flagged is a ring.
@@ -22,12 +23,21 @@ None.
 12. No post takes a member past their limit of text.
 13. No moderator strikes a down vote on their own answer.
 14. Once a review has saved what it found, nothing removes or changes that.
+15. A question is always as it was asked, changed by just those of its decisions that aren't undone.
+16. A decision is ruled on at most once, only while it lacks support, and only by a moderator who
+    neither supported it nor asked the question.
+17. No ruling changes a score, a privilege or what a review saved.
 
 ## Other rules
 - Reputation is always worked out from the history, so changing a weight or a threshold also changes
   the past.
-- A decision that lost its support is listed, and still stands. If it changed a question's tags, the
-  later decisions and votes stay under the new ones.
+- A decision that lost its support is listed, and stands unless it's undone. If it changed a
+  question's tags, the decisions and votes that were made under those stay there, even after an undo.
+- A ruling's limit of 200 ids is on the list as it's sent, repeats included. Its `decisions` are in
+  the order in which they were first named.
+- `if-undone` gives `not_listed`, as a ruling does, even for an id that's no proposal's.
+- Anyone who gave a decision their support counts as its supporter, qualified or not.
+- An edit overwrites each part that it names, even with the same text.
 - A merge can take privileges away, as when the old topic's parent loses its votes.
 - A vote can't be taken back. Only a strike removes it.
 - Moderators and authors get no privileges from being so. A qualified member may support a proposal
@@ -37,7 +47,7 @@ None.
 - A strike passes over votes that are already struck, even a down vote on the moderator's own answer,
   and is refused if that leaves none.
 - A closed question takes no answers. It can still be edited, and its answers can be voted on.
-- A decision makes the question's other pending proposals lapse. Support can't be withdrawn.
+- A decision or an undo makes the question's pending proposals lapse. Support can't be withdrawn.
 - A proposal's support is only counted when someone gives it, or gives it again.
 - An edit is refused if, when it's proposed, it would change nothing that the question shows.
 - An edit that changes tags needs supporters who are qualified under the old ones.
@@ -54,4 +64,5 @@ None.
   may make 20,000 questions, answers and proposals in all, and cast 200,000 votes.
 - A question counts toward its author's bytes as they asked it, and an edit toward its proposer's,
   whether or not it's decided. A question that was edited before there was a limit counts as it
-  stood then, since its first text is gone. A moderator's reasons for corrections don't count.
+  stood then, since its first text is gone. An undo changes nobody's count, and a moderator's
+  reasons for corrections and rulings don't count.
