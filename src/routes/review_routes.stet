@@ -7,7 +7,7 @@ import ./paging { Listing, Wanted }
 import /src/access { MemberId }
 import /src/corrections { CorrectionId }
 import /src/privileges { Privilege }
-import /src/proposals { ProposalId }
+import /src/proposals { Action, ProposalId }
 import /src/questions { QuestionId }
 import /src/review { Finding }
 import /src/state { database, State }
@@ -17,9 +17,18 @@ pub fn add_routes(edit router: http.Router<Text>) {
   router.read("GET /unsupported-decisions", list_current)
 }
 
-data FindingView is Json {
+table type_of(action: Action) -> Str {
+  :revise(_) => "edit"
+  :close     => "close"
+  :reopen    => "reopen"
+}
+
+data FindingView {
   proposal: ProposalId,
   question: QuestionId,
+  title: Text,
+  action_type: Text,
+  decided_at: Moment,
   privilege: Privilege,
   correction: CorrectionId,
   quorum: Int,
@@ -27,11 +36,17 @@ data FindingView is Json {
   unqualified: List<MemberId>,
 }
 
+FindingView is Json { action_type as "type" }
+
 fn view(state: State, id: ProposalId, finding: Finding) -> FindingView {
   proposal = state.proposals.get(id) else panic("a proposal is never removed")
+  decision = proposal.decision else panic("a finding is about a decision")
   FindingView {
     proposal: id,
     question: proposal.question,
+    title: questions.stored(state, proposal.question).title,
+    action_type: type_of(proposal.action),
+    decided_at: decision.decided_at,
     privilege: proposal.privilege(),
     correction: finding.correction,
     quorum: proposal.privilege().quorum,

@@ -1,6 +1,6 @@
 import tasks
 import server/scenarios { day, move_clock, set_disk_fault, wait }
-import /src/scene { Person, close, created, log_in, refusal, retitle, sign_up, with_server }
+import /src/scene { Person, close, created, log_in, refusal, reopen, retitle, sign_up, with_server }
 
 with scenarios
 
@@ -30,6 +30,33 @@ test "a strike lists just the decisions that were short of support when they wer
     expect listed.json_at("items.0.unqualified") == json.encode([an.person.id])
     question = listed.text_at("items.0.question")
     expect later.client.get("/questions/{question}").text_at("title") == "新"
+  })
+}
+
+test "both lists show the question's present title, what was decided and when" {
+  with_server(() => {
+    admin = log_in("admin")
+    math = admin.add_topic("数学")
+    [an, bo, cy] = ["an", "bo", "cy"].map(name => admin.make_expert(name, math, 15))
+      else panic("there are three")
+    question = admin.ask([math])
+    for action in [close, reopen, retitle("新")] {
+      proposal = an.person.propose(question, action)
+      move_clock(1m)
+      if bo.person.support(proposal) == "pending" { _ = cy.person.support(proposal) }
+    }
+
+    strike = admin.strike(an.votes)
+    expect admin.unsupported_after(strike).size == 3
+    for path in ["/corrections/{strike}/unsupported-decisions", "/unsupported-decisions"] {
+      listed = admin.client.get(path)
+      for i in 0..3 {
+        proposal = admin.client.get("/proposals/{listed.text_at("items.{i}.proposal")}")
+        expect listed.text_at("items.{i}.title") == "新"
+        expect listed.text_at("items.{i}.type") == proposal.text_at("action.type")
+        expect listed.text_at("items.{i}.decided_at") == proposal.text_at("decision.decided_at")
+      }
+    }
   })
 }
 
