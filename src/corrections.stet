@@ -1,6 +1,7 @@
 // The ways in which moderators correct the history. Nothing is erased: a correction has a stamp,
 // and applies to the whole past for anyone who looks back from that stamp or a later one.
 import error
+import server/store
 import ./access { MemberId }
 import ./history { Stamp }
 import ./proposals { Reason }
@@ -28,6 +29,14 @@ pub data Correction {
   made_at: Moment,
   effect: Effect,
   is_reviewed: Bool = false,
+}
+
+pub data CorrectionIndexes { is_reviewed: store.Index<Bool> }
+
+pub CorrectionIndexes is store.Indexes<CorrectionId, Correction> {
+  fn add_keys(edit self, _id: CorrectionId, correction: Correction) {
+    @is_reviewed.add(correction.is_reviewed)
+  }
 }
 
 // All that happened at a strike's stamp is that the members whom it names lost votes.

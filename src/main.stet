@@ -19,6 +19,7 @@ import ./routes/question_routes
 import ./routes/reputation_routes
 import ./routes/review_routes
 import ./routes/ring_routes
+import ./routes/ruling_routes
 import ./routes/topic_routes
 import ./routes/vote_routes
 import ./state { database }
@@ -33,6 +34,7 @@ fn add_routes(edit router: http.Router<Text>) {
   correction_routes.add_routes(edit router)
   review_routes.add_routes(edit router)
   router.background(() => review_jobs.run())
+  ruling_routes.add_routes(edit router)
   ring_routes.add_routes(edit router)
   router.health("/healthz", () => true)
 }

@@ -17,9 +17,12 @@ fn set_up_customer(name: Str) -> Customer {
   _ = helper.up_vote(member.answer(question))
   _ = member.client.get("/members/{member.id}/topics/{topic}")
   (_, votes) = (admin.praise(member, [topic], 5), admin.praise(helper, [topic], 5))
-  _ = helper.support(member.propose(question, retitle("{name} title")))
+  for version in 1..=2 {
+    _ = helper.support(member.propose(question, retitle("{name} title {version}")))
+  }
+
   _ = member.propose(question, retitle("{name} other title"))
-  _ = admin.unsupported_after(admin.strike(votes))
+  _ = admin.uphold(admin.unsupported_after(admin.strike(votes))[..1])
   _ = admin.merge(admin.add_topic("{name} spare"), topic)
   _ = admin.try_ring_strike([member.id, helper.id])
   Customer {
@@ -28,6 +31,7 @@ fn set_up_customer(name: Str) -> Customer {
     staff_only: [
       "/moderators/*", "POST /topics", "/strikes/*", "/merges", "/rings", "/corrections/*",
       "/unsupported-decisions", "/members/:id/votes-cast", "/members/:id/votes-received",
+      "/rulings",
     ],
   }
 }

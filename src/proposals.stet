@@ -79,6 +79,11 @@ pub fn Proposal.is_carried_by(self, qualified: Set<MemberId>) -> Bool {
   qualified.size >= @privilege().quorum and @supporters.has_all(qualified)
 }
 
+// This is for an id that came from a stored row, and not from a client.
+pub fn stored(state: State, id: ProposalId) -> Proposal {
+  state.proposals.get(id) else panic("a proposal is never removed")
+}
+
 // A proposal lapses when another changes the question, since its supporters never saw that version.
 pub type Status = pending | decided | lapsed
 

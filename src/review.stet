@@ -35,6 +35,11 @@ pub fn latest_finding(state: State, id: ProposalId) -> (FindingKey, Finding)? {
   state.findings.all().under(id).reversed().limit(1).to_list().first()
 }
 
+// This goes by the reviews so far.
+pub fn lacks_support(state: State, id: ProposalId) -> Bool {
+  latest_finding(state, id) is some((_, finding)) and not finding.has_quorum
+}
+
 // What a review needs to know of a decision. A batch holds thousands, so it has none of the text.
 data Case {
   id: ProposalId,

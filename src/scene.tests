@@ -138,3 +138,10 @@ pub fn Person.unsupported_after(self, correction: Str) -> List<Text> {
 pub fn Person.unsupported_now(self) -> List<Text> {
   proposals_in(@client.get("/unsupported-decisions"))
 }
+
+pub fn Person.try_ruling(self, verdict: Str, decisions: [Text]) -> Reply {
+  ruling = json.object().put("decisions", decisions).put("verdict", verdict).put("reason", "裁定")
+  @client.post("/rulings", ruling.finish())
+}
+
+pub fn Person.uphold(self, decisions: [Text]) -> Text { created(@try_ruling("uphold", decisions)) }

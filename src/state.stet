@@ -2,13 +2,14 @@
 import server/saved_state { Tx }
 import server/store
 import ./access
-import ./corrections { Correction, CorrectionId }
+import ./corrections { Correction, CorrectionId, CorrectionIndexes }
 import ./history { Stamp }
 import ./member_names { NewNames }
 import ./merit
 import ./proposals { Action, Proposal, ProposalId, ProposalIndexes }
 import ./questions { Answer, AnswerId, AnswerIndexes, Question, QuestionId, QuestionIndexes }
 import ./review { Finding, FindingIndexes, FindingKey }
+import ./rulings { Judgments, Ruling, RulingId }
 import ./topics { TopicId, Topics }
 import ./votes { Vote, VoteIndexes, VoteKey }
 
@@ -22,8 +23,11 @@ pub data State {
   answers: store.Table<AnswerId, Answer, store.InMemory, AnswerIndexes> = store.Table(),
   votes: store.Table<VoteKey, Vote, store.InMemory, VoteIndexes> = store.Table(),
   proposals: store.Table<ProposalId, Proposal, store.InMemory, ProposalIndexes> = store.Table(),
-  corrections: store.Table<CorrectionId, Correction> = store.Table(),
+  corrections: store.Table<CorrectionId, Correction, store.InMemory, CorrectionIndexes> =
+    store.Table(),
   findings: store.Table<FindingKey, Finding, store.InMemory, FindingIndexes> = store.Table(),
+  rulings: store.Table<RulingId, Ruling> = store.Table(),
+  judgments: Judgments = store.Table(),
   latest: Stamp = Stamp { day: 0, sequence: 0 },
   new_names: NewNames = store.Table(),
 }
@@ -114,6 +118,8 @@ pub State is saved_state.Stored {
       proposals,
       corrections,
       findings,
+      rulings: _,
+      judgments: _,
       latest,
       new_names: _,
     } = after

@@ -4,6 +4,7 @@ import json { Json }
 import server/http { Created, Reply, Request, Response, SignedIn }
 import server/verbs { Verbs }
 import ./paging { Listing, Wanted }
+import ./ruling_routes { RulingView }
 import /src/access { MemberId }
 import /src/proposals { Action, Proposal, ProposalId, Reason, Status }
 import /src/questions { QuestionId }
@@ -31,6 +32,7 @@ data ProposalView is Json {
   quorum: Int,
   supporters: List<MemberId>,
   decision: DecisionView?,
+  ruling: RulingView??,
 }
 
 fn view(state: State, id: ProposalId, proposal: Proposal) -> ProposalView {
@@ -46,6 +48,7 @@ fn view(state: State, id: ProposalId, proposal: Proposal) -> ProposalView {
       decided_at: it.decided_at,
       qualified: it.qualified.keys(),
     }),
+    ruling: ruling_routes.view_for(state, id),
   }
 }
 

@@ -4,6 +4,7 @@ import json { Json }
 import server/http { Request, Staff }
 import server/verbs { Verbs }
 import ./paging { Listing, Wanted }
+import ./ruling_routes { RulingView }
 import /src/access { MemberId }
 import /src/corrections { CorrectionId }
 import /src/privileges { Privilege }
@@ -34,12 +35,13 @@ data FindingView {
   quorum: Int,
   qualified: List<MemberId>,
   unqualified: List<MemberId>,
+  ruling: RulingView??,
 }
 
 FindingView is Json { action_type as "type" }
 
 fn view(state: State, id: ProposalId, finding: Finding) -> FindingView {
-  proposal = state.proposals.get(id) else panic("a proposal is never removed")
+  proposal = proposals.stored(state, id)
   decision = proposal.decision else panic("a finding is about a decision")
   FindingView {
     proposal: id,
@@ -52,6 +54,7 @@ fn view(state: State, id: ProposalId, finding: Finding) -> FindingView {
     quorum: proposal.privilege().quorum,
     qualified: finding.qualified.keys(),
     unqualified: proposal.supporters.difference(finding.qualified).keys(),
+    ruling: ruling_routes.view_for(state, id),
   }
 }
 
@@ -77,6 +80,7 @@ fn list_current(_: Staff<Text>, request: Request, wanted: Wanted) -> Listing<Fin
   database.read(request, state => {
     rows = state.findings.all_by(it => it.unsupported_after).reversed()
     paging.listing(rows.page(wanted.from, wanted.limit, (key, row) => {
+      if state.judgments.has(key.0) { return none }
       (latest, _) = try review.latest_finding(state, key.0)
       if latest == key { view(state, key.0, row) } else { none }
     }))

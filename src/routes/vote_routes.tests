@@ -50,8 +50,8 @@ test "nothing that a member can read or try tells them who cast a vote" {
       () => stranger.try_vote(answer, direction),
     )
 
-    expect an.try_support(bo.propose(question, retitle("新"))).status()
-      == if direction == "up" { 200 } else { 403 }
+    proposal = bo.propose(question, retitle("新"))
+    expect an.try_support(proposal).status() == if direction == "up" { 200 } else { 403 }
     if is_struck {
       _ = admin.unsupported_after(admin.strike([vote.text_at("id")]))
     }
@@ -68,6 +68,7 @@ test "nothing that a member can read or try tells them who cast a vote" {
     ] {
       expect outsider.try_ring_strike([an.id, asker.id]).status() == status
       expect outsider.try_merge(math, synonym).status() == status
+      expect outsider.try_ruling("uphold", [proposal]).status() == status
     }
 
     for person in [asker, stranger, an] { worlds.also_get(["/members/{person.id}/topics/{math}"]) }
