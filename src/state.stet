@@ -9,7 +9,7 @@ import ./merit
 import ./proposals { Action, Proposal, ProposalId, ProposalIndexes }
 import ./questions { Answer, AnswerId, AnswerIndexes, Question, QuestionId, QuestionIndexes }
 import ./review { Finding, FindingIndexes, FindingKey }
-import ./rulings { Judgments, Ruling, RulingId }
+import ./rulings { Judgment, Judgments, Ruling, RulingId }
 import ./topics { TopicId, Topics }
 import ./votes { Vote, VoteIndexes, VoteKey }
 
@@ -118,8 +118,8 @@ pub State is saved_state.Stored {
       proposals,
       corrections,
       findings,
-      rulings: _,
-      judgments: _,
+      rulings,
+      judgments,
       latest,
       new_names: _,
     } = after
@@ -328,6 +328,57 @@ pub State is saved_state.Stored {
     kept_under_review =
       tx.keeps_rule("a finding is added only while its correction is under review", under_review)
     proved require kept_under_review
+
+    rulings_stand = rulings.all_old_rows(before.rulings, _ => false)
+      and judgments.all_old_rows(before.judgments, _ => false)
+    kept_rulings_stand = tx.keeps_rule("a ruling is final", rulings_stand)
+    proved require kept_rulings_stand
+
+    as_ruled = rulings.all_changes(before.rulings, (id, _, new_ruling) => {
+      ruling = new_ruling else return true
+      judgment = Judgment { ruling: id, verdict: ruling.verdict }
+      ruling.decisions.all(decision => judgments.get(decision) == judgment)
+    })
+      and judgments.all_changes(before.judgments, (decision, _, new_judgment) => {
+        id = new_judgment?.ruling else return true
+        not before.rulings.has(id) and rulings.read(id, it => it.decisions.has(decision)) == true
+      })
+
+    kept_as_ruled = tx.keeps_rule("a ruling judges just the decisions that it names", as_ruled)
+    proved require kept_as_ruled
+
+    while_unsupported = judgments.all_changes(before.judgments, (decision, _, _) => {
+      before.corrections.count_by(it => it.is_reviewed, false) == 0
+        and review.lacks_support(before, decision)
+    })
+
+    kept_while_unsupported =
+      tx.keeps_rule("a decision is ruled on only while it lacks support", while_unsupported)
+    proved require kept_while_unsupported
+
+    by_outsider = rulings.all_new_values(before.rulings, it => it.moderator, id => id == tx.user_id)
+      and judgments.all_changes(before.judgments, (decision, _, _) => {
+        proposal = before.proposals.get(decision) else return false
+        access.is_by_moderator(tx)
+          and not proposal.supporters.has(tx.user_id)
+          and before.questions.read(proposal.question, it => it.author != tx.user_id) == true
+      })
+
+    kept_by_outsider =
+      tx.keeps_rule("a ruling is by a moderator who had no part in its decisions", by_outsider)
+    proved require kept_by_outsider
+
+    // Scores and privileges are worked out from the votes, the topics and the latest stamp.
+    history_stays = rulings.all_changes(before.rulings, (_, _, _) => {
+      latest == before.latest
+        and votes.all_changes(before.votes, (_, _, _) => false)
+        and topics.all_changes(before.topics, (_, _, _) => false)
+        and findings.all_changes(before.findings, (_, _, _) => false)
+    })
+
+    kept_history_stays =
+      tx.keeps_rule("a ruling changes no score, privilege or finding", history_stays)
+    proved require kept_history_stays
 
     // These would take too long to check at each change, so they're only proved.
     if not tx.skips_proof {

@@ -358,6 +358,92 @@ test "a finding is added only while its correction is under review" {
   }) == broken
 }
 
+const upholding = Ruling {
+  moderator: "du",
+  verdict: :uphold,
+  reason: "裁定",
+  made_at: start,
+  decisions: Set.of(["proposal"]),
+}
+
+// Wu's question was closed, and a review has found that decision short of support.
+fn reviewed() -> State {
+  var state = community()
+  state.latest = now
+  state.questions.put("question", Question { ..closed, author: "wu" })
+  state.proposals.put("proposal", decided(closing, stamp: earlier))
+  state.corrections.put("strike", Correction { ..strike_record("an", earlier), is_reviewed: true })
+  state.findings.put(("proposal", earlier), finding)
+  state
+}
+
+fn save_ruling(edit state: State, ruling: Ruling = upholding, id: Text = "ruling") {
+  state.rulings.put(id, ruling)
+  state.judgments.put("proposal", Judgment { ruling: id, verdict: ruling.verdict })
+}
+
+fn broken_after_review(make_edit: fn(edit State)) -> Text? {
+  broken_from(reviewed(), "du", moderator_role, make_edit)
+}
+
+test "a ruling is final" {
+  rule = "a ruling is final"
+  var before = reviewed()
+  save_ruling(edit before)
+  expect broken_from(before, "du", moderator_role, state => state.rulings.clear()) == rule
+  expect broken_from(before, "du", moderator_role, state => state.judgments.clear()) == rule
+  expect broken_from(before, "du", moderator_role, state => save_ruling(edit state, id: "again"))
+    == rule
+}
+
+test "a ruling judges just the decisions that it names" {
+  rule = "a ruling judges just the decisions that it names"
+  judgment = Judgment { ruling: "ruling", verdict: :uphold }
+  expect broken_after_review(state => save_ruling(edit state)) is none
+  expect broken_after_review(state => state.rulings.put("ruling", upholding)) == rule
+  expect broken_after_review(state => state.judgments.put("proposal", judgment)) == rule
+  expect broken_after_review(state => {
+    save_ruling(edit state, Ruling { ..upholding, decisions: Set() })
+  }) == rule
+}
+
+test "a decision is ruled on only while it lacks support" {
+  var before = reviewed()
+  match each(0..3) {
+    0 => before.findings.clear()
+    1 => before.findings.put(("proposal", now), Finding { ..finding, has_quorum: true })
+    else => before.corrections.put("unreviewed", strike_record("an"))
+  }
+
+  expect broken_from(before, "du", moderator_role, state => save_ruling(edit state))
+    == "a decision is ruled on only while it lacks support"
+}
+
+test "a ruling is by a moderator who had no part in its decisions" {
+  (member, role, named) = each<(Str, Int, Str)>(
+    ("du", access.member_role, "du"),
+    ("du", moderator_role, "en"),
+    ("an", access.admin_role, "an"),
+    ("chen", moderator_role, "chen"),
+    ("wu", moderator_role, "wu"),
+  )
+
+  expect broken_from(reviewed(), member, role, state => {
+    save_ruling(edit state, Ruling { ..upholding, moderator: named })
+  }) == "a ruling is by a moderator who had no part in its decisions"
+}
+
+test "a ruling changes no score, privilege or finding" {
+  expect broken_after_review(state => {
+    save_ruling(edit state)
+    if each(false, true) {
+      _ = state.new_stamp(start)
+    } else {
+      state.topics.put("physics", Topic { name: "物理", parent: none })
+    }
+  }) == "a ruling changes no score, privilege or finding"
+}
+
 test "a member has quotas of 20,000 posts and 200,000 votes" {
   set_time_limit(120s)
   extra = each(0, 1)
