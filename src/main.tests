@@ -22,7 +22,9 @@ fn set_up_customer(name: Str) -> Customer {
   }
 
   _ = member.propose(question, retitle("{name} other title"))
-  _ = admin.uphold(admin.unsupported_after(admin.strike(votes))[..1])
+  listed = admin.unsupported_after(admin.strike(votes))
+  _ = admin.uphold(listed[..1])
+  _ = admin.if_undone(listed[1])
   _ = admin.merge(admin.add_topic("{name} spare"), topic)
   _ = admin.try_ring_strike([member.id, helper.id])
   Customer {
@@ -31,7 +33,7 @@ fn set_up_customer(name: Str) -> Customer {
     staff_only: [
       "/moderators/*", "POST /topics", "/strikes/*", "/merges", "/rings", "/corrections/*",
       "/unsupported-decisions", "/members/:id/votes-cast", "/members/:id/votes-received",
-      "/rulings",
+      "/rulings", "/proposals/:id/if-undone",
     ],
   }
 }

@@ -32,8 +32,28 @@ pub table privilege_for(action: Action) -> Privilege {
   :reopen    => :reopening
 }
 
-// `qualified` has the supporters who held the privilege at the moment of the decision.
-pub data Decision { stamp: Stamp, decided_at: Moment, qualified: Set<MemberId> }
+// The parts of a question that a decision can set.
+pub type Part = title | body | tags | is_closed
+
+pub fn Action.sets(self, part: Part) -> Bool {
+  :revise(change) = self else return part is :is_closed
+  match part {
+    :title => change.title is not none
+    :body => change.body is not none
+    :tags => change.tags is not none
+    :is_closed => false
+  }
+}
+
+// `qualified` has the supporters who held the privilege at the moment of the decision. The first
+// edit of a title or a body keeps the text that was asked, unless it predates these fields.
+pub data Decision {
+  stamp: Stamp,
+  decided_at: Moment,
+  qualified: Set<MemberId>,
+  asked_title: Title? = none,
+  asked_body: Body? = none,
+}
 
 // `revision` and `tags` are the question's, from when this was proposed. The tags say whose subject
 // it is, so an edit can't bring in its own supporters by changing them.
@@ -52,14 +72,27 @@ pub data ProposalIndexes {
   question: store.Index<QuestionId>,
   proposer: store.Index<MemberId>,
   decided: store.Index<(QuestionId, Int)>,
+  setting: store.Index<(QuestionId, Text, Int)>,
 }
 
 pub ProposalIndexes is store.Indexes<ProposalId, Proposal> {
   fn add_keys(edit self, _id: ProposalId, proposal: Proposal) {
     @question.add(proposal.question)
     @proposer.add_amount(proposal.proposer, proposal.posted_size())
-    if proposal.decision is not none { @decided.add_unique((proposal.question, proposal.revision)) }
+    if proposal.decision is none { return }
+
+    Proposal { question, revision, action, .. } = proposal
+    @decided.add_unique((question, revision))
+    if action.sets(:title) { @setting.add((question, Part.title.name, revision)) }
+    if action.sets(:body) { @setting.add((question, Part.body.name, revision)) }
+    if action.sets(:tags) { @setting.add((question, Part.tags.name, revision)) }
+    if action.sets(:is_closed) { @setting.add((question, Part.is_closed.name, revision)) }
   }
+}
+
+// Returns the earliest decision that set this part of a question.
+pub fn first_to_set(state: State, question: QuestionId, part: Part) -> Proposal? {
+  state.proposals.all_by(it => it.setting).under((question, part.name)).limit(1).values().first()
 }
 
 // The bytes that count toward the proposer's quota.
@@ -192,7 +225,7 @@ pub fn support(edit state: State, id: ProposalId, member: MemberId, now: Moment)
   proposal.supporters.add(member)
   qualified = qualified_supporters(state, proposal, member, stamp)
   if proposal.is_carried_by(qualified) {
-    proposal.decision = Decision { stamp, decided_at: now, qualified }
+    proposal.decision = new_decision(state, proposal, stamp, now, qualified)
     carry_out(edit state, proposal)
   }
 
@@ -227,6 +260,24 @@ fn qualified_supporters(
   }
 
   qualified
+}
+
+fn new_decision(
+  state: State,
+  proposal: Proposal,
+  stamp: Stamp,
+  now: Moment,
+  qualified: Set<MemberId>,
+) -> Decision {
+  question = questions.stored(state, proposal.question)
+  var decision = Decision { stamp, decided_at: now, qualified }
+  if is_first_to_set(state, proposal, :title) { decision.asked_title = question.title }
+  if is_first_to_set(state, proposal, :body) { decision.asked_body = question.body }
+  decision
+}
+
+fn is_first_to_set(state: State, proposal: Proposal, part: Part) -> Bool {
+  proposal.action.sets(part) and first_to_set(state, proposal.question, part) is none
 }
 
 fn carry_out(edit state: State, proposal: Proposal) {

@@ -80,6 +80,8 @@ pub fn retitle(title: Str) -> Text {
   json.object().put("type", "edit").put("title", title).finish()
 }
 
+pub fn retag(tags: [Text]) -> Text { json.object().put("type", "edit").put("tags", tags).finish() }
+
 pub fn Person.try_proposal(self, question: Str, action: Str) -> Reply {
   @client.post("/questions/{question}/proposals", "\{\"reason\":\"理由\",\"action\":{action}}")
 }
@@ -145,3 +147,7 @@ pub fn Person.try_ruling(self, verdict: Str, decisions: [Text]) -> Reply {
 }
 
 pub fn Person.uphold(self, decisions: [Text]) -> Text { created(@try_ruling("uphold", decisions)) }
+
+pub fn Person.if_undone(self, proposal: Str) -> Reply {
+  @client.get("/proposals/{proposal}/if-undone")
+}

@@ -1,6 +1,6 @@
 import tasks
 import server/scenarios { day, move_clock }
-import /src/scene { Person, close, log_in, refusal, reopen, retitle, with_server }
+import /src/scene { Person, close, log_in, refusal, reopen, retag, retitle, with_server }
 
 with scenarios
 
@@ -128,8 +128,6 @@ test "when two edits get their last support at once, one takes effect and the ot
     expect an.client.get("/proposals/{edits[1 - winner]}").text_at("status") == "lapsed"
   })
 }
-
-fn retag(tags: [Text]) -> Text { json.object().put("type", "edit").put("tags", tags).finish() }
 
 test "sending back the tags that a question shows is no change, even after a merge" {
   with_server(() => {

@@ -18,7 +18,7 @@ pub fn add_routes(edit router: http.Router<Text>) {
   router.write("POST /questions/:id/answers", add_answer)
 }
 
-data QuestionView is Json {
+pub data QuestionView is Json {
   id: QuestionId,
   author: MemberId,
   title: Text,
@@ -28,7 +28,7 @@ data QuestionView is Json {
   is_closed: Bool,
 }
 
-fn view(state: State, id: QuestionId, question: Question) -> QuestionView {
+pub fn view(state: State, id: QuestionId, question: Question) -> QuestionView {
   Question { author, title, body, asked_at, is_closed, .. } = question
   tags = topics.resolve_all(state.topics, question.tags, state.latest)
   QuestionView { id, author, title, body, tags, asked_at, is_closed }

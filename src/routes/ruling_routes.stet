@@ -3,13 +3,16 @@ import json { Json }
 import server/http { Created, Reply, Request, Response, Staff }
 import server/verbs { Verbs }
 import ./paging { Listing, Wanted }
+import ./question_routes { QuestionView }
 import /src/access { MemberId }
 import /src/proposals { ProposalId, Reason }
 import /src/rulings { Ruling, RulingId, Verdict }
 import /src/state { database, State }
+import /src/undoing
 
 pub fn add_routes(edit router: http.Router<Text>) {
   router.read("GET /rulings", list)
+  router.read("GET /proposals/:id/if-undone", show_if_undone)
   router.with(http.Options { cpu: 1s }, group => group.write("POST /rulings", make))
 }
 
@@ -42,6 +45,14 @@ fn list(_: Staff<Text>, request: Request, wanted: Wanted) -> Listing<RulingView>
   database.read(request, state => {
     newest_first = state.rulings.all().reversed()
     paging.listing(newest_first.page(wanted.from, wanted.limit, (id, row) => view(id, row)))
+  })
+}
+
+fn show_if_undone(_: Staff<Text>, request: Request, id: Str) -> QuestionView {
+  database.read(request, state => {
+    rulings.require_listed(state, id)
+    question = proposals.stored(state, id).question
+    question_routes.view(state, question, undoing.without(state, question, Set.of([id])))
   })
 }
 

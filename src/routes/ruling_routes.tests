@@ -1,6 +1,6 @@
 import tasks
 import server/scenarios { set_disk_fault, wait }
-import /src/scene { Person, close, created, log_in, refusal, retitle, sign_up, with_server }
+import /src/scene { Person, close, created, log_in, refusal, retag, retitle, sign_up, with_server }
 
 with scenarios
 
@@ -55,6 +55,10 @@ fn Community.status(self, proposal: Str) -> Text {
 }
 
 fn Community.shown(self) -> scenarios.Reply { @wu.client.get("/questions/{@question}") }
+
+fn wording(question: scenarios.Reply) -> (Text, Text) {
+  (question.text_at("title"), question.text_at("body"))
+}
 
 fn rewrite(body: Str) -> Text { json.object().put("type", "edit").put("body", body).finish() }
 
@@ -130,5 +134,36 @@ test "a ruling is refused whole, for the first reason that applies to any of its
     expect refusal(early) == (409, "review_running")
     _ = admin.unsupported_after(merge)
     expect bo.try_ruling("uphold", [other]).status() == 201
+  })
+}
+
+test "if-undone shows the question without one decision, and changes nothing" {
+  with_community(it => {
+    Community { admin, wu, .. } = it
+    action = each(retitle("加微信"), rewrite("广告"), retag([it.garden]), close)
+    supported = it.decide("di en", `{"type":"edit","title":"原题","body":"新文"}`)
+    before = it.shown().body
+    decision = it.decide("an bo" + if action == close { " cy" } else { "" }, action)
+    _ = it.strike("an")
+    after = it.shown().body
+
+    // Whoever asked the question can't rule on it, but may look.
+    it.appoint(wu)
+    expect wu.if_undone(decision).body == before and after != before
+    expect it.shown().body == after and admin.unsupported_now() == [decision]
+
+    _ = admin.uphold([decision])
+    for id in [decision, supported, "x"] {
+      expect refusal(admin.if_undone(id)) == (409, "not_listed")
+    }
+  })
+}
+
+test "if-undone brings back the title and the body that were asked, whichever was edited first" {
+  with_community(it => {
+    edits = [it.decide("an bo", retitle("加微信")), it.decide("an bo", rewrite("广告"))]
+    _ = it.strike("an")
+    expect edits.map(id => wording(it.admin.if_undone(id)))
+      == [("原题", "广告"), ("加微信", "原文")]
   })
 }
