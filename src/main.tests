@@ -23,7 +23,7 @@ fn set_up_customer(name: Str) -> Customer {
 
   _ = member.propose(question, retitle("{name} other title"))
   listed = admin.unsupported_after(admin.strike(votes))
-  _ = admin.uphold(listed[..1])
+  _ = admin.undo(listed[..1])
   _ = admin.if_undone(listed[1])
   _ = admin.merge(admin.add_topic("{name} spare"), topic)
   _ = admin.try_ring_strike([member.id, helper.id])

@@ -117,7 +117,8 @@ pub fn stored(state: State, id: ProposalId) -> Proposal {
   state.proposals.get(id) else panic("a proposal is never removed")
 }
 
-// A proposal lapses when another changes the question, since its supporters never saw that version.
+// A proposal lapses when a decision or an undo changes the question, since its supporters never saw
+// that version.
 pub type Status = pending | decided | lapsed
 
 pub fn status(state: State, proposal: Proposal) -> Status {

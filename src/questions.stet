@@ -19,7 +19,7 @@ pub data Question {
   tags: Tags,
   asked_at: Moment,
   is_closed: Bool = false,
-  revision: Int = 0,  // how many decisions have changed it
+  revision: Int = 0,  // how many decisions and undos have changed it
   size_before_edits: Size? = none,
 }
 

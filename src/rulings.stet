@@ -7,9 +7,10 @@ import ./proposals { ProposalId, Reason }
 import ./questions
 import ./review
 import ./state { State }
+import ./undoing
 
 pub type RulingId = Text
-pub type Verdict = uphold
+pub type Verdict = uphold | undo
 
 pub data Ruling {
   moderator: MemberId,
@@ -23,6 +24,8 @@ pub data Ruling {
 pub data Judgment { ruling: RulingId, verdict: Verdict }
 
 pub type Judgments = store.Table<ProposalId, Judgment>
+
+pub fn is_undone(state: State, id: ProposalId) -> Bool { state.judgments.get(id)?.verdict == :undo }
 
 // Until every review is done, a decision that's listed may have its support back.
 fn require_reviews_done(state: State) {
@@ -50,6 +53,7 @@ pub fn make(edit state: State, id: RulingId, ruling: Ruling) {
   for decision in ruling.decisions { require_listed(state, decision) }
   for decision in ruling.decisions { require_impartial(state, ruling.moderator, decision) }
 
+  if ruling.verdict is :undo { undoing.carry_out(edit state, ruling.decisions) }
   for decision in ruling.decisions {
     state.judgments.insert(decision, Judgment { ruling: id, verdict: ruling.verdict })
   }

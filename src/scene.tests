@@ -147,6 +147,7 @@ pub fn Person.try_ruling(self, verdict: Str, decisions: [Text]) -> Reply {
 }
 
 pub fn Person.uphold(self, decisions: [Text]) -> Text { created(@try_ruling("uphold", decisions)) }
+pub fn Person.undo(self, decisions: [Text]) -> Text { created(@try_ruling("undo", decisions)) }
 
 pub fn Person.if_undone(self, proposal: Str) -> Reply {
   @client.get("/proposals/{proposal}/if-undone")

@@ -247,14 +247,17 @@ pub State is saved_state.Stored {
 
     by_decision = questions.all_changes(before.questions, (id, old_question, new_question) => {
       revision = old_question?.revision else return true
+      if has_new_undo(before, after, id) { return true }
       (_, proposal) = proposals.find(it => it.decided, (id, revision)) else return false
       new_question?.revision == revision + 1
         and proposal.decision is some(decision)
         and proposal.is_carried_by(decision.qualified)
     })
 
-    kept_by_decision =
-      tx.keeps_rule("a question changes only by a decision that has its quorum", by_decision)
+    kept_by_decision = tx.keeps_rule(
+      "a question changes only by a decision that has its quorum, or an undo",
+      by_decision,
+    )
     proved require kept_by_decision
 
     as_proposed = proposals.all_changes(before.proposals, (_, _, new_proposal) => {
@@ -368,6 +371,20 @@ pub State is saved_state.Stored {
       tx.keeps_rule("a ruling is by a moderator who had no part in its decisions", by_outsider)
     proved require kept_by_outsider
 
+    fair_undos = judgments.all_changes(before.judgments, (decision, _, judgment) => {
+      if judgment?.verdict != :undo { return true }
+      id = before.proposals.read(decision, it => it.question) else return false
+      was = before.questions.get(id) else return false
+      question = questions.get(id) else return false
+      question.revision - 1 == was.revision
+        and (question.author, question.asked_at) == (was.author, was.asked_at)
+        and question.posted_size() == was.posted_size()
+    })
+
+    kept_fair_undos =
+      tx.keeps_rule("an undo makes proposals lapse, and changes nobody's quota", fair_undos)
+    proved require kept_fair_undos
+
     // Scores and privileges are worked out from the votes, the topics and the latest stamp.
     history_stays = rulings.all_changes(before.rulings, (_, _, _) => {
       latest == before.latest
@@ -394,6 +411,13 @@ pub State is saved_state.Stored {
 // Whether a stamp was given out by the change from `before` to `after`.
 fn is_new(stamp: Stamp, before: State, after: State) -> Bool {
   before.latest < stamp <= after.latest
+}
+
+// Whether the change from `before` to `after` undid one of this question's decisions.
+fn has_new_undo(before: State, after: State, question: QuestionId) -> Bool {
+  not after.judgments.all_changes(before.judgments, (decision, _, judgment) => {
+    judgment?.verdict != :undo or before.proposals.read(decision, it => it.question) != question
+  })
 }
 
 // This says again what `proposals.carry_out` does, so that a slip there can't pass the rule.

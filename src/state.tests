@@ -3,6 +3,7 @@
 import ./access { moderator_role }
 import ./corrections { StruckVotes }
 import ./proposals { Decision, Edit }
+import ./rulings { Verdict }
 import ./topics { Merge, Topic }
 import ./votes { Strike }
 import ./worth { Direction }
@@ -217,8 +218,8 @@ fn deciding(proposal: Proposal, outcome: Question) -> Text? {
   })
 }
 
-test "a question changes only by a decision that has its quorum" {
-  rule = "a question changes only by a decision that has its quorum"
+test "a question changes only by a decision that has its quorum, or an undo" {
+  rule = "a question changes only by a decision that has its quorum, or an undo"
   expect deciding(decided(closing), closed) is none
   expect deciding(decided(closing, ["an", "bo", "bo"]), closed) == rule
   expect deciding(decided(closing, ["an", "bo", "stranger"]), closed) == rule
@@ -431,6 +432,38 @@ test "a ruling is by a moderator who had no part in its decisions" {
   expect broken_from(reviewed(), member, role, state => {
     save_ruling(edit state, Ruling { ..upholding, moderator: named })
   }) == "a ruling is by a moderator who had no part in its decisions"
+}
+
+const reopened = Question { ..question, author: "wu", revision: 2 }
+
+fn undoing(make_edit: fn(edit State)) -> Text? {
+  broken_after_review(state => {
+    save_ruling(edit state, Ruling { ..upholding, verdict: :undo })
+    state.questions.put("question", reopened)
+    make_edit(edit state)
+  })
+}
+
+test "an undo makes proposals lapse, and changes nobody's quota" {
+  wrong = each(
+    Question { ..reopened, revision: 1 },
+    Question { ..reopened, title: "很长的题" },
+    Question { ..reopened, author: "du" },
+  )
+
+  expect undoing(_ => {}) is none
+  expect undoing(state => state.questions.put("question", wrong))
+    == "an undo makes proposals lapse, and changes nobody's quota"
+}
+
+test "only an undo of one of its own decisions lets a ruling change a question" {
+  (verdict, id) = each<(Verdict, Str)>((:uphold, "question"), (:undo, "other"))
+  var before = reviewed()
+  before.questions.put("other", Question { ..closed, author: "wu" })
+  expect broken_from(before, "du", moderator_role, state => {
+    save_ruling(edit state, Ruling { ..upholding, verdict })
+    state.questions.put(id, reopened)
+  }) == "a question changes only by a decision that has its quorum, or an undo"
 }
 
 test "a ruling changes no score, privilege or finding" {

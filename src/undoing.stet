@@ -3,10 +3,22 @@
 import error
 import ./proposals { Action, Edit, Part, Proposal, ProposalId }
 import ./questions { Question, QuestionId }
+import ./rulings
 import ./state { State }
 
+pub fn carry_out(edit state: State, undone: Set<ProposalId>) {
+  for id in Set.of(undone.map(decision => proposals.stored(state, decision).question)) {
+    var question = without(state, id, undone)
+    question.revision += 1
+    state.questions.put(id, question)
+  }
+}
+
+// This leaves out the decisions that earlier rulings undid too.
 pub fn without(state: State, id: QuestionId, undone: Set<ProposalId>) -> Question {
   var question = questions.stored(state, id)
+
+  // One that was edited before there was a quota would otherwise count by its new text.
   question.size_before_edits = question.posted_size()
   if source(state, id, :title, undone) is some(:revise(change)) {
     question.title = change.title else fail text_lost()
@@ -35,7 +47,8 @@ fn source(state: State, id: QuestionId, part: Part, undone: Set<ProposalId>) -> 
 
 fn last_standing(state: State, id: QuestionId, part: Part, undone: Set<ProposalId>) -> Action? {
   for row in state.proposals.all_by(it => it.setting).under((id, part.name)).reversed() {
-    if not undone.has(row.key()) { return row.value().action }
+    if undone.has(row.key()) or rulings.is_undone(state, row.key()) { continue }
+    return row.value().action
   }
 
   none

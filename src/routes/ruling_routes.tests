@@ -1,6 +1,8 @@
 import tasks
-import server/scenarios { set_disk_fault, wait }
-import /src/scene { Person, close, created, log_in, refusal, retag, retitle, sign_up, with_server }
+import server/scenarios { kill, set_disk_fault, start, wait }
+import /src/scene {
+  Person, close, created, log_in, refusal, reopen, retag, retitle, sign_up, with_server,
+}
 
 with scenarios
 
@@ -45,6 +47,8 @@ fn Community.strike(self, name: Str) -> Text {
   _ = @admin.unsupported_after(strike)
   strike
 }
+
+fn Community.title(self) -> Text { @shown().text_at("title") }
 
 fn Community.appoint(self, person: Person) {
   expect @admin.client.put("/moderators/{person.id}", "").status() == 204
@@ -165,5 +169,182 @@ test "if-undone brings back the title and the body that were asked, whichever wa
     _ = it.strike("an")
     expect edits.map(id => wording(it.admin.if_undone(id)))
       == [("原题", "广告"), ("加微信", "原文")]
+  })
+}
+
+test "an undone edit gives back just what later work hasn't replaced" {
+  with_community(it => {
+    Community { admin, wu, .. } = it
+    spam = it.decide("an bo", `{"type":"edit","title":"加微信","body":"广告"}`)
+    later = it.decide("di en", rewrite("新文"))
+    strikes_list = "/corrections/{it.strike("an")}/unsupported-decisions"
+    for path in [strikes_list, "/unsupported-decisions"] {
+      listed = admin.client.get(path)
+      expect listed.int_at("items.size") == 1 and listed.text_at("items.0.proposal") == spam
+      expect listed.text_at("items.0.title") == "加微信"
+        and listed.text_at("items.0.type") == "edit"
+      expect listed.json_at("items.0.ruling") == "null"
+    }
+
+    expect wording(admin.if_undone(spam)) == ("原题", "新文")
+    expect wording(it.shown()) == ("加微信", "新文")
+
+    ruling = admin.undo([spam])
+    if each(false, true) {
+      kill()
+      start([])
+    }
+
+    expect wording(it.shown()) == ("原题", "新文") and admin.unsupported_now().is_empty()
+    listed = admin.client.get(strikes_list)
+    expect listed.text_at("items.0.proposal") == spam and listed.text_at("items.0.title") == "原题"
+    expect listed.text_at("items.0.ruling.verdict") == "undo"
+    expect wu.client.get("/proposals/{spam}").text_at("ruling.id") == ruling
+    expect it.status(spam) == "decided"
+    made = admin.client.get("/rulings")
+    expect made.int_at("items.size") == 1 and made.text_at("items.0.id") == ruling
+    for verdict in ["uphold", "undo"] {
+      for id in [spam, later, "x"] {
+        expect refusal(admin.try_ruling(verdict, [id])) == (409, "not_listed")
+      }
+    }
+  })
+}
+
+test "two edits of one title can be ruled on in any order, or together" {
+  with_community(it => {
+    (first, second) = (it.decide("an bo", retitle("甲")), it.decide("an bo", retitle("乙")))
+    _ = it.strike("an")
+
+    // Each step has a verdict, its decisions and the title that it leaves.
+    steps = each<List<(Str, List<Text>, Str)>>(
+      [("undo", [second], "甲"), ("undo", [first], "原题")],
+      [("undo", [first], "乙"), ("undo", [second], "原题")],
+      [("uphold", [first], "乙"), ("undo", [second], "甲")],
+      [("undo", [first, second, first], "原题")],
+    )
+
+    for (verdict, decisions, title) in steps {
+      expect it.admin.try_ruling(verdict, decisions).int_at("decisions.size")
+        == Set.of(decisions).size
+      expect it.title() == title
+    }
+  })
+}
+
+test "an undo makes pending proposals lapse, even if the question looks the same" {
+  with_community(it => {
+    closing = it.decide("an bo cy", close)
+    for action in [reopen, close] { _ = it.decide("di en fu", action) }
+    proposal = it.experts["di"].propose(it.question, reopen)
+    _ = it.strike("an")
+    (verdict, status) = each(("undo", "lapsed"), ("uphold", "pending"))
+    _ = created(it.admin.try_ruling(verdict, [closing]))
+    expect it.shown().json_at("is_closed") == "true" and it.status(proposal) == status
+  })
+}
+
+test "a proposal that an edit made lapse stays lapsed when the edit is undone" {
+  with_community(it => {
+    proposal = it.experts["di"].propose(it.question, rewrite("新文"))
+    spam = it.decide("an bo", retitle("加微信"))
+    _ = it.strike("an")
+    _ = it.admin.undo([spam])
+    expect refusal(it.experts["en"].try_support(proposal)) == (409, "not_pending")
+  })
+}
+
+test "undoing a reopening closes the question again, and keeps its answers" {
+  with_community(it => {
+    _ = it.decide("di en fu", close)
+    reopening = it.decide("an bo cy", reopen)
+    gu = sign_up("gu")
+    answer = gu.answer(it.question)
+    _ = it.strike("an")
+    _ = it.admin.undo([reopening])
+    expect it.shown().json_at("is_closed") == "true"
+    expect gu.client.get("/questions/{it.question}/answers").text_at("items.0.id") == answer
+    expect refusal(gu.try_answer(it.question)) == (409, "question_closed")
+
+    _ = it.decide("di en fu", reopen)
+    expect it.shown().json_at("is_closed") == "false"
+  })
+}
+
+test "restored tags follow merges, and only new votes and proposals go by them" {
+  with_community(it => {
+    Community { admin, wu, garden, .. } = it
+    moving = it.decide("an bo", retag([garden]))
+    gu = sign_up("gu")
+    answer = gu.answer(it.question)
+    _ = admin.up_vote(answer)
+    science = admin.add_topic("理科")
+    _ = admin.unsupported_after(admin.merge(it.math, science))
+    _ = it.strike("an")
+    expect refusal(it.experts["di"].try_proposal(it.question, close)) == (403, "not_qualified")
+
+    _ = admin.undo([moving])
+    expect it.shown().json_at("tags") == json.encode([science])
+    expect gu.score(garden) == "10.00" and gu.score(science) == "0.00"
+    _ = wu.up_vote(answer)
+    expect gu.score(garden) == "10.00" and gu.score(science) == "10.00"
+    _ = it.decide("di en fu", close)
+  })
+}
+
+test "only a moderator who had no part in a decision rules on it" {
+  with_community(it => {
+    Community { admin, wu, .. } = it
+    (bo, di) = (it.experts["bo"], it.experts["di"])
+    for person in [bo, wu] { it.appoint(person) }
+    (title, body) = (it.decide("an bo", retitle("加微信")), it.decide("an cy", rewrite("广告")))
+    _ = it.strike("an")
+    expect refusal(bo.try_ruling("undo", [title, body])) == (403, "own_decision")
+    expect refusal(wu.try_ruling("undo", [body])) == (403, "own_decision")
+    expect admin.unsupported_now() == [body, title]
+
+    for reply in [di.try_ruling("undo", [body]), di.client.get("/rulings"), di.if_undone(body)] {
+      expect reply.status() == 403
+    }
+
+    expect admin.try_ruling("undo", []).status() == 400
+    expect admin.try_ruling("undo", List.filled_by(201, i => "{i}")).status() == 400
+    expect admin.try_ruling("keep", [body]).status() == 400
+
+    _ = bo.undo([body])
+    expect wording(it.shown()) == ("加微信", "原文")
+  })
+}
+
+test "a ruling needs a decision that lacks support now, and is final whatever is struck later" {
+  with_community(it => {
+    Community { admin, math, .. } = it
+    hu = sign_up("hu")
+    down = created(admin.try_vote(hu.answer(it.question), "down"))
+    ups = admin.praise(hu, [math], 6)
+    expect hu.score(math) == "58.00"
+    decision = hu.propose(it.question, retitle("甲"))
+    expect it.experts["bo"].support(decision) == "decided"
+    expect admin.unsupported_after(admin.strike([ups[0]])) == [decision]
+
+    match each(0..3) {
+      0 => {
+        _ = admin.unsupported_after(admin.strike([down]))
+        expect refusal(admin.try_ruling("undo", [decision])) == (409, "not_listed")
+      }
+      1 => {
+        _ = admin.undo([decision])
+        _ = admin.unsupported_after(admin.strike([down]))
+        expect it.title() == "原题"
+      }
+      else => {
+        _ = admin.uphold([decision])
+        listed = admin.client.get("/corrections/{it.strike("bo")}/unsupported-decisions")
+        expect listed.text_at("items.0.proposal") == decision
+        expect listed.text_at("items.0.ruling.verdict") == "uphold"
+      }
+    }
+
+    expect admin.unsupported_now().is_empty()
   })
 }
