@@ -80,3 +80,26 @@ pub fn Model.merge(edit self, source: Int, target: Int) {
 fn renamed(tags: [Int], source: Int, target: Int) -> List<Int> {
   tags.map(tag => if tag == source { target } else { tag })
 }
+
+// A question as it's shown. A title or a body is none if its text has been lost.
+pub data Wording { title: Text?, body: Text?, tags: List<Text>, is_closed: Bool }
+
+// What a decision names.
+pub data Change {
+  title: Text? = none,
+  body: Text? = none,
+  tags: List<Text>? = none,
+  is_closed: Bool? = none,
+}
+
+pub fn replay(asked: Wording, changes: [Change]) -> Wording {
+  var wording = copy asked
+  for change in changes {
+    if change.title is some(title) { wording.title = title }
+    if change.body is some(body) { wording.body = body }
+    if change.tags is some(tags) { wording.tags = tags }
+    if change.is_closed is some(is_closed) { wording.is_closed = is_closed }
+  }
+
+  wording
+}
