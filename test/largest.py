@@ -100,7 +100,7 @@ def check_long_review(admin, tags):
     """A review takes 10,000 decisions at a time, so this one needs a second batch."""
     editors = each(join, ["编辑甲", "编辑乙"], workers=2)
     asking = {"title": "问", "body": "问", "tags": tags}
-    questions = [call(admin, "/questions", asking)["id"] for _ in range(20)]
+    questions = [call(editors[1], "/questions", asking)["id"] for _ in range(20)]
     votes = [vote(admin, answer(editor, questions[0])) for editor in editors for _ in range(6)]
 
     def edit(question, number):
@@ -113,6 +113,42 @@ def check_long_review(admin, tags):
     strike = call(admin, "/strikes", {"votes": votes, "reason": "刷票"})
     listed = timed("reviewing 10,020 edits", lambda: unsupported_after(admin, strike))
     assert sorted(listed) == sorted(sum(made, []))
+
+    # Newest first, so that each undo has to look past all the earlier ones.
+    listed.sort(reverse=True)
+    batches = [listed[first:first + 200] for first in range(0, len(listed), 200)]
+    timed("undoing them in 51 rulings", lambda: [undo(admin, batch) for batch in batches])
+    assert all(call(admin, f"/questions/{id}")["title"] == "问" for id in questions)
+    timed("listing what's left", lambda: call(admin, "/unsupported-decisions?limit=200"))
+    assert len(timed("listing the rulings", lambda: call(admin, "/rulings?limit=200"))["items"]) == 51
+
+
+def undo(admin, decisions):
+    call(admin, "/rulings", {"decisions": decisions, "verdict": "undo", "reason": "𠮷" * 500})
+
+
+def check_largest_undo(admin, tags):
+    """One ruling brings back 200 questions, which are as long as they can be before and after."""
+    asker, editor = each(join, ["提问者", "广告商"], workers=2)
+    asked = {"title": "𠮷" * 150, "body": "𠮷" * 20_000, "tags": tags}
+    questions = each(lambda _: call(asker, "/questions", asked)["id"], range(200))
+    votes = [vote(admin, answer(who, questions[0])) for who in [asker, editor] for _ in range(6)]
+
+    def edit(question):
+        action = {"type": "edit", "title": "😀" * 150, "body": "😀" * 20_000, "tags": tags[::-1]}
+        change = {"action": action, "reason": "改"}
+        proposal = call(editor, f"/questions/{question}/proposals", change)["id"]
+        assert call(asker, f"/proposals/{proposal}/support", {})["status"] == "decided"
+        return proposal
+
+    made = each(edit, questions)
+    strike = call(admin, "/strikes", {"votes": votes, "reason": "刷票"})
+    assert sorted(unsupported_after(admin, strike)) == sorted(made)
+    timed("listing 200 long edits", lambda: call(admin, "/unsupported-decisions?limit=200"))
+    preview = timed("a preview", lambda: call(admin, f"/proposals/{made[0]}/if-undone"))
+    timed("undoing 200 long edits", lambda: undo(admin, made))
+    shown = each(lambda question: call(admin, f"/questions/{question}"), questions)
+    assert shown[0] == preview and all(question["body"] == asked["body"] for question in shown)
 
 
 def check_text_quota(question):
@@ -156,6 +192,7 @@ def check_community():
         listed += unsupported_after(admin, call(admin, "/strikes", order))
     assert listed == [proposal]
     check_long_review(admin, tags)
+    check_largest_undo(admin, tags)
 
     profile = timed("a profile", lambda: call(admin, f"/members/{experts[1]['id']}"))
     assert len(profile["topics"]) == 32

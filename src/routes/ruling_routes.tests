@@ -348,3 +348,68 @@ test "a ruling needs a decision that lacks support now, and is final whatever is
     expect admin.unsupported_now().is_empty()
   })
 }
+
+// This is quicker to set up than a Community, for scenes that run many times.
+data Spam { admin: Person, math: Text, question: Text, bo: Person, decision: Text }
+
+// An and Bo have changed the title, and that decision is listed.
+fn with_spam(play: fn(Spam)) {
+  with_server(() => {
+    admin = log_in("admin")
+    math = admin.add_topic("数学")
+    (an, bo) = (admin.make_expert("an", math, 5), admin.make_expert("bo", math, 5).person)
+    question = created(bo.try_question("原题", "原文", [math]))
+    decision = an.person.propose(question, retitle("加微信"))
+    expect bo.support(decision) == "decided"
+    expect admin.unsupported_after(admin.strike(an.votes)) == [decision]
+    play(Spam { admin, math, question, bo, decision })
+  })
+}
+
+fn Spam.wording(self) -> (Text, Text) { wording(@bo.client.get("/questions/{@question}")) }
+
+test "when two moderators rule on one decision at once, just one ruling is made" {
+  with_spam(it => {
+    (moderators, verdicts) = ([it.admin, sign_up("du")], ["undo", "uphold"])
+    _ = it.admin.client.put("/moderators/{moderators[1].id}", "")
+    statuses = simulate(only: [], () => {
+      tasks.map_index(2, i => moderators[i].try_ruling(verdicts[i], [it.decision]).status())
+    })
+
+    expect statuses.sorted() == [201, 409]
+    expect it.wording().0 == if statuses[0] == 201 { "原题" } else { "加微信" }
+  })
+}
+
+test "when an undo races the last support for an edit, that edit either lapses or survives" {
+  with_spam(it => {
+    cy = it.admin.make_expert("cy", it.math, 5).person
+    proposal = it.bo.propose(it.question, rewrite("新文"))
+    (reply, _) = simulate(only: [], () => {
+      tasks.all(() => cy.try_support(proposal), () => it.admin.undo([it.decision]))
+    })
+
+    if reply.status() == 200 {
+      expect it.wording() == ("原题", "新文")
+    } else {
+      expect refusal(reply) == (409, "not_pending") and it.wording() == ("原题", "原文")
+    }
+  })
+}
+
+test "whatever fails, an undo is saved whole or not at all, and is made once when it's retried" {
+  set_time_limit(120s)
+  with_spam(it => {
+    Spam { admin, decision, .. } = it
+    retrying = Person { id: admin.id, client: admin.client.with_header("idempotency-key", "k") }
+    reply = simulate(() => retrying.try_ruling("undo", [decision]))
+    wait(1m)
+
+    is_saved = admin.client.get("/rulings").int_at("items.size") == 1
+    if reply.end is :status(201) { expect is_saved }
+    expect (it.wording().0 == "原题") == is_saved and admin.unsupported_now().is_empty() == is_saved
+
+    _ = retrying.undo([decision])
+    expect it.wording().0 == "原题" and admin.client.get("/rulings").int_at("items.size") == 1
+  })
+}
