@@ -9,6 +9,7 @@ import ./history { Stamp }
 import ./merit { are_the_qualified, is_qualified, is_qualified_supporter }
 import ./privileges { Privilege }
 import ./questions { Body, Question, QuestionId, Tags, Title }
+import ./replay { revision_of }
 import ./reputation
 import ./state { State }
 import ./topics
@@ -35,16 +36,6 @@ pub table privilege_for(action: Action) -> Privilege {
 // The parts of a question that a decision can set.
 pub type Part = title | body | tags | is_closed
 
-pub fn Action.sets(self, part: Part) -> Bool {
-  :revise(change) = self else return part is :is_closed
-  match part {
-    :title => change.title is not none
-    :body => change.body is not none
-    :tags => change.tags is not none
-    :is_closed => false
-  }
-}
-
 // `qualified` has the supporters who held the privilege at the moment of the decision. The first
 // edit of a title or a body keeps the text that was asked, unless it predates these fields.
 pub data Decision {
@@ -68,11 +59,18 @@ pub data Proposal {
   decision: Decision?,
 }
 
+// A question, and one of its revisions.
+type Version = (QuestionId, Int)
+
+// The last four have the decisions that set each part.
 pub data ProposalIndexes {
   question: store.Index<QuestionId>,
   proposer: store.Index<MemberId>,
-  decided: store.Index<(QuestionId, Int)>,
-  setting: store.Index<(QuestionId, Text, Int)>,
+  decided: store.Index<Version>,
+  titles: store.Index<Version>,
+  bodies: store.Index<Version>,
+  tags: store.Index<Version>,
+  closings: store.Index<Version>,
 }
 
 pub ProposalIndexes is store.Indexes<ProposalId, Proposal> {
@@ -81,18 +79,46 @@ pub ProposalIndexes is store.Indexes<ProposalId, Proposal> {
     @proposer.add_amount(proposal.proposer, proposal.posted_size())
     if proposal.decision is none { return }
 
-    Proposal { question, revision, action, .. } = proposal
-    @decided.add_unique((question, revision))
-    if action.sets(:title) { @setting.add((question, Part.title.name, revision)) }
-    if action.sets(:body) { @setting.add((question, Part.body.name, revision)) }
-    if action.sets(:tags) { @setting.add((question, Part.tags.name, revision)) }
-    if action.sets(:is_closed) { @setting.add((question, Part.is_closed.name, revision)) }
+    version = (proposal.question, proposal.revision)
+    @decided.add_unique(version)
+    :revise(change) = proposal.action else return @closings.add(version)
+    if change.title is not none { @titles.add(version) }
+    if change.body is not none { @bodies.add(version) }
+    if change.tags is not none { @tags.add(version) }
   }
 }
 
-// Returns the earliest decision that set this part of a question.
-pub fn first_to_set(state: State, question: QuestionId, part: Part) -> Proposal? {
-  state.proposals.all_by(it => it.setting).under((question, part.name)).limit(1).values().first()
+type Walk = store.Iter<ProposalId, Proposal, store.InMemory, store.ByIndex<Version>>
+
+inline fn walk_setting(state: State, question: QuestionId, part: Part) -> Walk {
+  match part {
+    :title => state.proposals.all_by(it => it.titles).under(question)
+    :body => state.proposals.all_by(it => it.bodies).under(question)
+    :tags => state.proposals.all_by(it => it.tags).under(question)
+    :is_closed => state.proposals.all_by(it => it.closings).under(question)
+  }
+}
+
+// Returns the decisions that set this part of a question, in the order in which they were decided.
+pub fn all_setting(state: State, question: QuestionId, part: Part) -> List<ProposalId> {
+  claim every id: ProposalId { result.has(id) == replay.sets(state, id, question, part) }
+  claim every j in 0..result.size {
+    every i in 0..j {
+      revision_of(state, result[i]) <= revision_of(state, result[j])
+    }
+  }
+
+  walk_setting(state, question, part).keys()
+}
+
+fn first_to_set(state: State, question: QuestionId, part: Part) -> ProposalId? {
+  claim if result is some(id) {
+    replay.sets(state, id, question, part)
+  } else {
+    every id: ProposalId { not replay.sets(state, id, question, part) }
+  }
+
+  walk_setting(state, question, part).limit(1).keys().first()
 }
 
 // The bytes that count toward the proposer's quota.
@@ -272,13 +298,16 @@ fn new_decision(
 ) -> Decision {
   question = questions.stored(state, proposal.question)
   var decision = Decision { stamp, decided_at: now, qualified }
-  if is_first_to_set(state, proposal, :title) { decision.asked_title = question.title }
-  if is_first_to_set(state, proposal, :body) { decision.asked_body = question.body }
-  decision
-}
+  :revise(change) = proposal.action else return decision
+  if change.title is not none and first_to_set(state, proposal.question, :title) is none {
+    decision.asked_title = question.title
+  }
 
-fn is_first_to_set(state: State, proposal: Proposal, part: Part) -> Bool {
-  proposal.action.sets(part) and first_to_set(state, proposal.question, part) is none
+  if change.body is not none and first_to_set(state, proposal.question, :body) is none {
+    decision.asked_body = question.body
+  }
+
+  decision
 }
 
 fn carry_out(edit state: State, proposal: Proposal) {

@@ -37,6 +37,12 @@ pub fn latest_finding(state: State, id: ProposalId) -> (FindingKey, Finding)? {
 
 // This goes by the reviews so far.
 pub fn lacks_support(state: State, id: ProposalId) -> Bool {
+  claim result == any stamp: Stamp {
+    state.findings.row((id, stamp)) is some(finding)
+      and not finding.has_quorum
+      and every later: Stamp { later <= stamp or state.findings.row((id, later)) is none }
+  }
+
   latest_finding(state, id) is some((_, finding)) and not finding.has_quorum
 }
 

@@ -50,11 +50,27 @@ fn require_impartial(state: State, moderator: MemberId, id: ProposalId) {
 
 pub fn make(edit state: State, id: RulingId, ruling: Ruling) {
   require_reviews_done(state)
-  for decision in ruling.decisions { require_listed(state, decision) }
+  for decision in ruling.decisions {
+    invariant every other in ruling.decisions {
+      _rest.has(other) or review.lacks_support(state, other)
+    }
+
+    require_listed(state, decision)
+  }
+
   for decision in ruling.decisions { require_impartial(state, ruling.moderator, decision) }
 
   if ruling.verdict is :undo { undoing.carry_out(edit state, ruling.decisions) }
   for decision in ruling.decisions {
+    invariant every other: ProposalId {
+      state.judgments.row(other)
+        == if ruling.decisions.has(other) and not _rest.has(other) {
+          some(Judgment { ruling: id, verdict: ruling.verdict })
+        } else {
+          (old state).judgments.row(other)
+        }
+    }
+
     state.judgments.insert(decision, Judgment { ruling: id, verdict: ruling.verdict })
   }
 

@@ -247,16 +247,24 @@ pub State is saved_state.Stored {
 
     by_decision = questions.all_changes(before.questions, (id, old_question, new_question) => {
       revision = old_question?.revision else return true
-      if has_new_undo(before, after, id) { return true }
       (_, proposal) = proposals.find(it => it.decided, (id, revision)) else return false
       new_question?.revision == revision + 1
         and proposal.decision is some(decision)
         and proposal.is_carried_by(decision.qualified)
     })
 
+    by_undo = rulings.size() > before.rulings.size()
+      and rulings.all_changes(before.rulings, (_, _, new_ruling) => {
+        ruling = new_ruling else return false
+        questions.all_changes(before.questions, (id, _, _) => {
+          ruling.verdict is :undo
+            and ruling.decisions.any(decision => proposals.read(decision, it => it.question) == id)
+        })
+      })
+
     kept_by_decision = tx.keeps_rule(
       "a question changes only by a decision that has its quorum, or an undo",
-      by_decision,
+      by_decision or by_undo,
     )
     proved require kept_by_decision
 
@@ -411,13 +419,6 @@ pub State is saved_state.Stored {
 // Whether a stamp was given out by the change from `before` to `after`.
 fn is_new(stamp: Stamp, before: State, after: State) -> Bool {
   before.latest < stamp <= after.latest
-}
-
-// Whether the change from `before` to `after` undid one of this question's decisions.
-fn has_new_undo(before: State, after: State, question: QuestionId) -> Bool {
-  not after.judgments.all_changes(before.judgments, (decision, _, judgment) => {
-    judgment?.verdict != :undo or before.proposals.read(decision, it => it.question) != question
-  })
 }
 
 // This says again what `proposals.carry_out` does, so that a slip there can't pass the rule.
