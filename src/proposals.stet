@@ -176,6 +176,10 @@ pub fn propose(
     decision: none,
   })
 
+  prove if replay.all_are_replayed(old state) { replay.all_are_replayed(state) } by {
+    replay.support_keeps_replay(old state, state, id)
+  }
+
   support(edit state, id, proposer, now)
 }
 
@@ -237,6 +241,8 @@ pub fn support(edit state: State, id: ProposalId, member: MemberId, now: Moment)
       }
   }
 
+  claim if succeeds and replay.all_are_replayed(old state) { replay.all_are_replayed(state) }
+
   var proposal = error.found(state.proposals.get(id))
   if status(state, proposal) is not :pending {
     fail error.conflict("the proposal has been decided or has lapsed", code: "not_pending")
@@ -257,6 +263,9 @@ pub fn support(edit state: State, id: ProposalId, member: MemberId, now: Moment)
   }
 
   state.proposals.put(id, proposal)
+  prove if replay.all_are_replayed(old state) { replay.all_are_replayed(state) } by {
+    replay.support_keeps_replay(old state, state, id)
+  }
 }
 
 // `newest` has just been judged, and isn't replayed again.

@@ -5,6 +5,7 @@ import server/store
 import ./access { MemberId }
 import ./proposals { ProposalId, Reason }
 import ./questions
+import ./replay
 import ./review
 import ./state { State }
 import ./undoing
@@ -38,6 +39,10 @@ pub fn require_listed(state: State, id: ProposalId) {
   if state.judgments.has(id) or not review.lacks_support(state, id) {
     fail error.conflict("that isn't one of the unsupported decisions", code: "not_listed")
   }
+
+  if state.proposals.read(id, it => it.decision is not none) != true {
+    panic("a finding is about a decision")
+  }
 }
 
 fn require_impartial(state: State, moderator: MemberId, id: ProposalId) {
@@ -48,12 +53,62 @@ fn require_impartial(state: State, moderator: MemberId, id: ProposalId) {
   }
 }
 
+spec fn is_listed(state: State, id: ProposalId) -> Bool {
+  state.judgments.row(id) is none
+    and review.lacks_support(state, id)
+    and state.proposals.row(id)?.decision is not none
+}
+
+spec fn is_impartial(state: State, moderator: MemberId, id: ProposalId) -> Bool {
+  state.proposals.row(id) is some(proposal)
+    and not proposal.supporters.has(moderator)
+    and state.questions.row(proposal.question) is some(question)
+    and question.author != moderator
+}
+
 pub fn make(edit state: State, id: RulingId, ruling: Ruling) {
+  spec judgment = Judgment { ruling: id, verdict: ruling.verdict }
+  spec undone = if ruling.verdict is :undo { ruling.decisions } else { Set<ProposalId>() }
+
+  claim if succeeds {
+    state.corrections.count_by(it => it.is_reviewed, false) == 0
+      and every decision in ruling.decisions {
+        is_listed(old state, decision) and is_impartial(old state, ruling.moderator, decision)
+      }
+  }
+
+  // It saves the ruling, its judgments and the questions that it restores, and nothing else.
+  claim identical(state, State {
+    ..old state,
+    questions: state.questions,
+    rulings: state.rulings,
+    judgments: state.judgments,
+  })
+
+  claim if succeeds {
+    (old state).rulings.row(id) is none
+      and identical(state.rulings.row(id), some(ruling))
+      and state.rulings.differs_only_at((old state).rulings, id)
+      and state.rulings.size() == (old state).rulings.size() + 1
+  }
+
+  claim if succeeds {
+    every other: ProposalId {
+      state.judgments.row(other)
+        == if ruling.decisions.has(other) {
+          some(judgment)
+        } else {
+          (old state).judgments.row(other)
+        }
+    }
+  }
+
+  claim if succeeds { undoing.has_undone(old state, state, undone) }
+  claim if succeeds and replay.all_are_replayed(old state) { replay.all_are_replayed(state) }
+
   require_reviews_done(state)
   for decision in ruling.decisions {
-    invariant every other in ruling.decisions {
-      _rest.has(other) or review.lacks_support(state, other)
-    }
+    invariant every other in ruling.decisions { _rest.has(other) or is_listed(state, other) }
 
     require_listed(state, decision)
   }
@@ -65,7 +120,7 @@ pub fn make(edit state: State, id: RulingId, ruling: Ruling) {
     invariant every other: ProposalId {
       state.judgments.row(other)
         == if ruling.decisions.has(other) and not _rest.has(other) {
-          some(Judgment { ruling: id, verdict: ruling.verdict })
+          some(judgment)
         } else {
           (old state).judgments.row(other)
         }
@@ -75,4 +130,7 @@ pub fn make(edit state: State, id: RulingId, ruling: Ruling) {
   }
 
   state.rulings.insert(id, ruling)
+  prove if replay.all_are_replayed(old state) { replay.all_are_replayed(state) } by {
+    replay.ruling_keeps_replay(old state, state, undone)
+  }
 }

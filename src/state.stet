@@ -8,6 +8,7 @@ import ./member_names { NewNames }
 import ./merit
 import ./proposals { Action, Proposal, ProposalId, ProposalIndexes }
 import ./questions { Answer, AnswerId, AnswerIndexes, Question, QuestionId, QuestionIndexes }
+import ./replay
 import ./review { Finding, FindingIndexes, FindingKey }
 import ./rulings { Judgment, Judgments, Ruling, RulingId }
 import ./topics { TopicId, Topics }
@@ -78,6 +79,7 @@ spec fn State.has_complete_records(self) -> Bool {
 
 pub proof fn starts_out_sound() {
   claim State {}.has_no_cycle() and State {}.has_true_subjects() and State {}.has_complete_records()
+  claim replay.all_are_replayed(State {})
 }
 
 // Each new decision records just the supporters who hold its privilege at that moment.
@@ -410,6 +412,11 @@ pub State is saved_state.Stored {
       proved require if before.has_no_cycle() { after.has_no_cycle() }
       proved require if before.has_true_subjects() { after.has_true_subjects() }
       proved require if before.has_complete_records() { after.has_complete_records() }
+      proved require if replay.all_are_replayed(before) { replay.all_are_replayed(after) }
+      proved require if replay.all_are_replayed(before) and before.has_true_subjects() {
+        replay.keeps_what_was_asked(before, after)
+      }
+
       proved require has_qualified_decisions(before, after)
       proved require has_recorded_merges(before, after)
     }

@@ -1,26 +1,13 @@
 // Works out what a question is without some of its decisions. Replaying the others would leave each
-// part as the last of them set it, so this only looks for that one, however many came before.
+// part as the last of them set it, so this reads just that one.
+part proofs/undos
+
 import error
 import ./proposals { Action, Edit, Part, Proposal, ProposalId }
 import ./questions { Question, QuestionId }
+import ./replay
 import ./rulings
 import ./state { State }
-
-spec fn touches(state: State, undone: Set<ProposalId>, id: QuestionId) -> Bool {
-  any decision in undone { state.proposals.row(decision)?.question == id }
-}
-
-spec fn is_carried_out(before: State, after: State, id: QuestionId, is_done: Bool) -> Bool {
-  if not is_done {
-    return identical(after.questions.row(id), before.questions.row(id))
-  }
-
-  before.questions.row(id) is some(was)
-    and after.questions.row(id) is some(question)
-    and question.revision - 1 == was.revision
-    and (question.author, question.asked_at) == (was.author, was.asked_at)
-    and question.posted_size() == was.posted_size()
-}
 
 fn questions_of(state: State, decisions: Set<ProposalId>) -> Set<QuestionId> {
   claim every id: QuestionId { result.has(id) == touches(state, decisions, id) }
@@ -33,21 +20,22 @@ fn questions_of(state: State, decisions: Set<ProposalId>) -> Set<QuestionId> {
 
 pub fn carry_out(edit state: State, undone: Set<ProposalId>) {
   claim identical(state, State { ..old state, questions: state.questions })
-  claim if succeeds {
-    every id: QuestionId {
-      is_carried_out(old state, state, id, touches(state, undone, id))
-    }
-  }
+  claim if succeeds { has_undone(old state, state, undone) }
 
   touched = questions_of(state, undone)
   for id in touched {
     invariant identical(state, State { ..old state, questions: state.questions })
     invariant every other: QuestionId {
-      is_carried_out(old state, state, other, touched.has(other) and not _rest.has(other))
+      is_carried_out(old state, state, other, undone, touched.has(other) and not _rest.has(other))
     }
 
     var question = without(state, id, undone)
+    spec replayed = question
     question.revision += 1
+    prove every part: Part { replay.is_replayed(old state, id, question, part, undone) } by {
+      replay.carries_over(state, old state, id, replayed, question, part, undone, undone)
+    }
+
     state.questions.put(id, question)
   }
 }
@@ -59,6 +47,18 @@ pub fn without(state: State, id: QuestionId, undone: Set<ProposalId>) -> Questio
       and (result.author, result.asked_at, result.revision)
         == (was.author, was.asked_at, was.revision)
       and result.posted_size() == was.posted_size()
+  }
+
+  claim if succeeds {
+    every part: Part { replay.is_replayed(state, id, result, part, undone) }
+  }
+
+  claim if succeeds {
+    state.questions.row(id) is some(was) and every part: Part {
+      part is :is_closed
+        or not replay.is_untouched(state, id, part)
+        or replay.is_same_in(part, result, was)
+    }
   }
 
   var question = questions.stored(state, id)
@@ -87,6 +87,19 @@ fn text_lost() -> error.Error {
 
 // Returns an action that would put this part right, or none if no decision has ever set it.
 fn source(state: State, id: QuestionId, part: Part, undone: Set<ProposalId>) -> Action? {
+  claim (result is none) == replay.is_untouched(state, id, part)
+  claim every question: Question {
+    if (if result is some(action) {
+      replay.is_as_set_by(question, part, action)
+    } else {
+      part is not :is_closed or not question.is_closed
+    }) {
+      replay.is_replayed(state, id, question, part, undone)
+    }
+  }
+
+  claim if result is some(action) { part is :is_closed or action is :revise(_) }
+
   decisions = proposals.all_setting(state, id, part)
   if decisions.last_where(it => not undone.has(it) and not rulings.is_undone(state, it))
       is some(last) {
