@@ -24,7 +24,6 @@ pub fn carry_out(edit state: State, undone: Set<ProposalId>) {
 
   touched = questions_of(state, undone)
   for id in touched {
-    invariant identical(state, State { ..old state, questions: state.questions })
     invariant every other: QuestionId {
       is_carried_out(old state, state, other, undone, touched.has(other) and not _rest.has(other))
     }

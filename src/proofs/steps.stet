@@ -21,18 +21,6 @@ pub proof fn carries_over(
   }
 
   claim is_replayed(after, id, question, part, left)
-
-  prove every last: ProposalId {
-    if follows_last(before, id, was, part, undone, last) {
-      follows_last(after, id, question, part, left, last)
-    }
-  }
-
-  prove every first: ProposalId {
-    if follows_first(before, id, was, part, first) {
-      follows_first(after, id, question, part, first)
-    }
-  }
 }
 
 // Just this proposal has changed, and its question has if it's now decided.
@@ -64,7 +52,6 @@ pub proof fn support_keeps_replay(before: State, after: State, supported: Propos
 
   claim all_are_replayed(after)
 
-  prove is_in_order(after)
   prove every id: QuestionId {
     every part: Part {
       after.questions.row(id) is not some(question) or is_replayed(after, id, question, part, Set())
@@ -107,7 +94,6 @@ pub proof fn ruling_keeps_replay(before: State, after: State, undone: Set<Propos
 
   claim all_are_replayed(after)
 
-  prove is_in_order(after)
   prove every id: QuestionId {
     every part: Part {
       after.questions.row(id) is not some(question) or is_replayed(after, id, question, part, Set())
