@@ -3,7 +3,7 @@
 An HTTP service for a Chinese question and answer community, in which members earn the right to
 edit, close or reopen questions in the subjects where their answers are valued. When moderators
 strike votes or merge topics, it replays the history and lists the decisions that no longer had
-enough qualified supporters.
+enough qualified supporters. Moderators then uphold or undo those.
 
 ## Running it
 
@@ -49,7 +49,34 @@ the privilege at that moment.
 
 A strike or a merge is a *correction*. Scores and privileges change at once, as if the votes had
 never been cast or the topics had always been one. The past decisions are then reviewed in the
-background, each as of the moment when it was made.
+background, each as of the moment when it was made. A moderator may merge topics in which they have
+a score, and that can raise it.
+
+## Rulings
+
+A moderator can *uphold* or *undo* the decisions in `GET /unsupported-decisions`, which then leave
+that list for good. A ruling is final, even if a later correction restores a decision's support.
+Each correction's own list keeps the decision. Any member can read the ruling on the proposal,
+reason included.
+
+Upholding changes nothing else. Undoing leaves the question as it was asked, with every decision
+that isn't undone applied in order, so later work survives. Its pending proposals lapse, even if it
+looks the same. Answers stay, past votes and decisions keep the tags that they had, and nobody's
+count of text changes.
+
+A ruling is refused whole, by the first of these that applies:
+
+| Refusal | When |
+|-|-|
+| 409 `review_running` | Any correction awaits its review |
+| 409 `not_listed` | An id isn't in `GET /unsupported-decisions` now |
+| 403 `own_decision` | The moderator, even the admin, supported one of the decisions or asked its question |
+| 409 `text_lost` | An undo would bring back a first title or body that wasn't kept |
+
+**Builds from before rulings didn't keep a question's first title or body** when an edit overwrote
+it. An undo that needs one gives `text_lost`. Such a decision can still be upheld, and members can
+still edit the question. Every other undo works on that data. Those builds won't open the data once
+it has a ruling or a first text.
 
 ## Which rings are flagged
 
@@ -96,7 +123,7 @@ A list marked … has `items`, takes `?limit=` up to 200, and goes on with `?fro
 | `GET /members/:id` | Their score in each topic, and the privileges earned there |
 | `GET /members/:id/topics/:topic` | Their score, what they may do there, and each grant and withdrawal |
 | `POST /questions/:id/proposals`, and `GET` … | `{reason, action}`. The action is `{"type":"close"}`, `{"type":"reopen"}`, or `{"type":"edit"}` with any of `title`, `body` and `tags` |
-| `GET /proposals/:id`, `POST /proposals/:id/support` | Its `status` is `pending`, `decided` or `lapsed` |
+| `GET /proposals/:id`, `POST /proposals/:id/support` | Its `status` is `pending`, `decided` or `lapsed`. Its `ruling` is null, or the ruling without its `decisions` |
 
 | For moderators | Body or result |
 |-|-|
@@ -108,7 +135,10 @@ A list marked … has `items`, takes `?limit=` up to 200, and goes on with `?fro
 | `POST /merges` | `{source, target, reason}` |
 | `GET /corrections` …, `/corrections/:id` | Who corrected what, and whether it `is_reviewed` yet |
 | `GET /corrections/:id/unsupported-decisions` … | Those whose qualified supporters it changed, leaving too few. It's 409 until the review is done |
-| `GET /unsupported-decisions` … | All that are short of support, after the reviews so far |
+| `GET /unsupported-decisions` … | All that are short of support after the reviews so far, and haven't been ruled on. Items in both lists have the question's present `title`, the action's `type`, `decided_at` and `ruling` |
+| `GET /proposals/:id/if-undone` | The question as undoing just that decision would leave it. Of a ruling's refusals, it gives only `not_listed` and `text_lost` |
+| `POST /rulings` | `{decisions, verdict, reason}`, with 1 to 200 proposal ids, and `"uphold"` or `"undo"`. A repeated id counts once |
+| `GET /rulings` … | `{id, moderator, verdict, reason, made_at, decisions}`, newest first |
 | `PUT /moderators/:id`, `DELETE /moderators/:id` | Appoints or dismisses one. Only the admin may |
 
 Joining under a name that differs from a member's only in case or full-width forms gives 409 `taken`.
@@ -147,15 +177,23 @@ The proofs are about calls that return, and take the store's word for how its ta
   author, in the tags that the question has then.
 - Only a moderator strikes a vote or changes the topic tree, and neither can be undone.
 - Nobody strikes a down vote on their own answer, not even the admin.
-- A question changes only by a decision that records a quorum of different supporters, who each gave
-  their own support. It changes just as was proposed, and the record never changes.
+- A question changes only by an undo of one of its decisions, or by a decision that records a quorum
+  of different supporters, who each gave their own support. A decision changes it just as was
+  proposed, and its record never changes.
 - No vote, decision or correction is backdated. Each is dated by the clock, unless that has been
   set back.
 - What a review has saved is never removed or changed, and nothing is added to it once it's done.
+- A decision is ruled on at most once, and only by a moderator who neither supported it nor asked
+  the question. No review may be waiting, and the latest that changed its qualified supporters must
+  have left too few.
+- A ruling changes no vote, topic or finding, and so no score or privilege. An undo makes the
+  question's pending proposals lapse, and leaves its asker's count of text as it was.
 
 **Proved of every route and job, and not checked as it runs:**
 - The qualified supporters that a decision records are just those who held its privilege at that
   moment, in the question's subject.
+- A question's title, body, tags and whether it's closed are each as the last decision that names
+  them and isn't undone set them, or else as they were asked (src/replay.stet).
 - The topic tree has no cycle, now or as it was at any time. A walk up it ends even on damaged data.
 - Every strike and merge is recorded, with all that its review needs.
 
@@ -172,12 +210,15 @@ were proved, or was changed by hand.
   them. A plain model with its own is compared with the service on random histories.
 - That a merge joins the two topics that were named, that a valid strike, merge or proposal is
   accepted, and that an edit which changes nothing is refused.
+- That a valid ruling is accepted, that a refused one gets the right code, and that `text_lost` is
+  given just when it has to be. A plain model that replays each question is compared with the service
+  on random histories, and test/old_data.py rules on data that the previous build saved.
 - That a review's memory doesn't depend on what the edits say, and that the rings are found in time.
   The second is tried on drawn votes in hostile shapes.
 - That every correction gets a review, which runs through all its batches and gives the same answer
   however late it runs, and that the lists show what it saved.
 - That a reply shows what was worked out, and for today. Who may call each route, requests that
-  race, and a crash or a bad disk during a strike.
+  race, and a crash or a bad disk during a strike or a ruling.
 - That no reply or refusal to a member or a guest depends on who else cast a vote. A scene is played
   with two different voters, and all that the others can read or try is compared, except for timing.
 - Which names are refused.
@@ -195,6 +236,10 @@ The data is held in memory, at about 700 bytes a vote, and a replay's time grows
 that a member has received. With 450,000 votes shared by three members, a profile took 0.1 s, a
 decision by all three 0.35 s, and a merge's review 0.7 s. Other writes wait for a decision, and it's
 refused after about a second, so its supporters can have about a million votes between them.
+
+Undoing edits of 200 questions of the greatest length took 0.1 s. An undo's time also grows with how
+many decisions its questions have had: with 30,000 on one, it took 0.04 s. It's refused after about
+a second too.
 
 With 20,000 members and 500,000 votes, most of them for ten members, listing the rings took 0.6 s.
 slow/rings.py measures that. As many votes that were arranged to be slow took up to 5 s. The time for
