@@ -27,6 +27,10 @@ None.
 16. A decision is ruled on at most once, only while it lacks support, and only by a moderator who
     neither supported it nor asked the question.
 17. No ruling changes a score, a privilege or what a review saved.
+18. Only a moderator who isn't one of its members makes a clearance.
+19. Making or withdrawing a clearance changes no score, privilege or decision.
+20. A cleared group is still flagged. `GET /rings` leaves out a flagged group just when one clearance
+    in force has all of its members, and shows every other whole.
 
 ## Other rules
 - Reputation is always worked out from the history, so changing a weight or a threshold also changes
@@ -57,6 +61,10 @@ None.
   width that they joined with. An admin who's added by `ADMIN_NAME` is only compared by case.
 - Topic names are unique, ignoring case, full-width forms and spaces at either end.
 - Rings are found from all up votes that aren't struck, however old.
+- A clearance stays in force until it's withdrawn, even if its maker is dismissed. Any moderator may
+  withdraw it, even one of its members, and no record of it is then kept.
+- A clearance's `members` are in the order in which they were sent. The same members can be cleared
+  twice, and then stay cleared until both are withdrawn.
 - Scores are shown rounded down to two places, and may be negative.
 - If the clock is set back, votes keep the age that they had at the latest vote, support or correction.
 - Accounts and posts can't be deleted, since the history depends on them.
@@ -65,4 +73,4 @@ None.
 - A question counts toward its author's bytes as they asked it, and an edit toward its proposer's,
   whether or not it's decided. A question that was edited before there was a limit counts as it
   stood then, since its first text is gone. An undo changes nobody's count, and a moderator's
-  reasons for corrections and rulings don't count.
+  reasons for corrections, rulings and clearances don't count.
