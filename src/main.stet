@@ -13,6 +13,7 @@ import ./access
 import ./member_names { EarlierNames }
 import ./review_jobs
 import ./routes/account_routes
+import ./routes/clearance_routes
 import ./routes/correction_routes
 import ./routes/proposal_routes
 import ./routes/question_routes
@@ -36,6 +37,7 @@ fn add_routes(edit router: http.Router<Text>) {
   router.background(() => review_jobs.run())
   ruling_routes.add_routes(edit router)
   ring_routes.add_routes(edit router)
+  clearance_routes.add_routes(edit router)
   router.health("/healthz", () => true)
 }
 

@@ -27,13 +27,14 @@ fn set_up_customer(name: Str) -> Customer {
   _ = admin.if_undone(listed[1])
   _ = admin.merge(admin.add_topic("{name} spare"), topic)
   _ = admin.try_ring_strike([member.id, helper.id])
+  _ = admin.clear([member.id, helper.id])
   Customer {
     people: [member.client],
     staff: [admin.client],
     staff_only: [
       "/moderators/*", "POST /topics", "/strikes/*", "/merges", "/rings", "/corrections/*",
       "/unsupported-decisions", "/members/:id/votes-cast", "/members/:id/votes-received",
-      "/rulings", "/proposals/:id/if-undone",
+      "/rulings", "/proposals/:id/if-undone", "/clearances/*",
     ],
   }
 }

@@ -152,3 +152,9 @@ pub fn Person.undo(self, decisions: [Text]) -> Text { created(@try_ruling("undo"
 pub fn Person.if_undone(self, proposal: Str) -> Reply {
   @client.get("/proposals/{proposal}/if-undone")
 }
+
+pub fn Person.try_clearance(self, members: [Text], reason: Str = "已核实") -> Reply {
+  @client.post("/clearances", json.object().put("members", members).put("reason", reason).finish())
+}
+
+pub fn Person.clear(self, members: [Text]) -> Text { created(@try_clearance(members)) }

@@ -2,6 +2,7 @@
 import server/saved_state { Tx }
 import server/store
 import ./access
+import ./clearances { Clearance, ClearanceId }
 import ./corrections { Correction, CorrectionId, CorrectionIndexes }
 import ./history { Stamp }
 import ./member_names { NewNames }
@@ -29,6 +30,7 @@ pub data State {
   findings: store.Table<FindingKey, Finding, store.InMemory, FindingIndexes> = store.Table(),
   rulings: store.Table<RulingId, Ruling> = store.Table(),
   judgments: Judgments = store.Table(),
+  clearances: store.Table<ClearanceId, Clearance> = store.Table(),
   latest: Stamp = Stamp { day: 0, sequence: 0 },
   new_names: NewNames = store.Table(),
 }
@@ -122,6 +124,7 @@ pub State is saved_state.Stored {
       findings,
       rulings,
       judgments,
+      clearances,
       latest,
       new_names: _,
     } = after
@@ -406,6 +409,37 @@ pub State is saved_state.Stored {
     kept_history_stays =
       tx.keeps_rule("a ruling changes no score, privilege or finding", history_stays)
     proved require kept_history_stays
+
+    fair_clearances = clearances.all_changes(
+      before.clearances,
+      (_, old_clearance, new_clearance) => {
+        clearance = new_clearance else return true
+        old_clearance is none
+          and access.is_by_moderator(tx)
+          and clearance.moderator == tx.user_id
+          and not clearance.members.has(tx.user_id)
+      },
+    )
+
+    kept_fair_clearances = tx.keeps_rule(
+      "a clearance is made by a moderator who isn't in it, and is never edited",
+      fair_clearances,
+    )
+    proved require kept_fair_clearances
+
+    only_clears = clearances.all_changes(before.clearances, (_, _, _) => {
+      latest == before.latest
+        and votes.all_changes(before.votes, (_, _, _) => false)
+        and topics.all_changes(before.topics, (_, _, _) => false)
+        and questions.all_changes(before.questions, (_, _, _) => false)
+        and proposals.all_changes(before.proposals, (_, _, _) => false)
+        and findings.all_changes(before.findings, (_, _, _) => false)
+        and rulings.all_changes(before.rulings, (_, _, _) => false)
+    })
+
+    kept_only_clears =
+      tx.keeps_rule("a clearance changes no score, privilege or decision", only_clears)
+    proved require kept_only_clears
 
     // These would take too long to check at each change, so they're only proved.
     if not tx.skips_proof {

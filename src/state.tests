@@ -477,6 +477,57 @@ test "a ruling changes no score, privilege or finding" {
   }) == "a ruling changes no score, privilege or finding"
 }
 
+const clearance = Clearance {
+  moderator: "du",
+  members: Set.of(["an", "bo"]),
+  reason: "已核实",
+  made_at: start,
+}
+
+test "a clearance is made by a moderator who isn't in it, and is never edited" {
+  rule = "a clearance is made by a moderator who isn't in it, and is never edited"
+  (member, role, named, id, broken) = each<(Str, Int, Str, Str, Str?)>(
+    ("du", moderator_role, "du", "new", none),
+    ("du", access.member_role, "du", "new", rule),
+    ("du", moderator_role, "en", "new", rule),
+    ("an", access.admin_role, "an", "new", rule),
+    ("en", moderator_role, "en", "saved", rule),
+  )
+
+  var before = reviewed()
+  before.clearances.put("saved", clearance)
+  expect broken_from(before, member, role, state => {
+    state.clearances.put(id, Clearance { ..clearance, moderator: named })
+  }) == broken
+}
+
+test "a clearance changes no score, privilege or decision" {
+  // Each of these starts from a State in which no other rule would refuse the change.
+  part = each("latest", "topics", "votes", "questions", "proposals", "findings", "rulings")
+  var before = reviewed()
+  match part {
+    "votes" => before.latest = earlier
+    "questions" => before.questions.put("question", question)
+    "proposals" => before.proposals.put("proposal", closing)
+    "findings" => before.corrections.put("unreviewed", strike_record("an"))
+    else => {}
+  }
+
+  expect broken_from(before, "du", moderator_role, state => {
+    state.clearances.put("new", clearance)
+    match part {
+      "latest" => _ = state.new_stamp(start)
+      "topics" => state.topics.put("physics", Topic { name: "物理", parent: none })
+      "votes" => state.votes.put(("an", now), vote_by("du"))
+      "questions" => state.questions.put("question", closed)
+      "proposals" => _ = state.proposals.update("proposal", it => { it.supporters.add("du") })
+      "findings" =>
+        state.findings.put(("proposal", now), Finding { ..finding, correction: "unreviewed" })
+      else => save_ruling(edit state)
+    }
+  }) == "a clearance changes no score, privilege or decision"
+}
+
 test "a member has quotas of 20,000 posts and 200,000 votes" {
   set_time_limit(120s)
   extra = each(0, 1)

@@ -91,10 +91,7 @@ data NewRingStrike is Json { members: RingMembers, reason: Reason }
 
 fn strike_ring(caller: Staff<Text>, request: Request, new: NewRingStrike) -> Response {
   database.write(request, caller, (state, tx) => {
-    if new.members.any(id => tx.members.get(id) is none) {
-      fail error.bad_request("there is no such member", code: "unknown_member")
-    }
-
+    access.require_members(tx, new.members)
     correct(edit state, edit tx, new.reason, (draft, order) => {
       corrections.strike_ring(edit draft, order, Set.of(new.members))
     })

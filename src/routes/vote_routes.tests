@@ -69,6 +69,7 @@ test "nothing that a member can read or try tells them who cast a vote" {
       expect outsider.try_ring_strike([an.id, asker.id]).status() == status
       expect outsider.try_merge(math, synonym).status() == status
       expect outsider.try_ruling("uphold", [proposal]).status() == status
+      expect outsider.try_clearance([an.id, asker.id]).status() == status
     }
 
     for person in [asker, stranger, an] { worlds.also_get(["/members/{person.id}/topics/{math}"]) }

@@ -1,0 +1,100 @@
+import server/scenarios { kill, start }
+import /src/scene { Person, created, log_in, refusal, sign_up, with_server }
+
+with scenarios
+
+// An, Bo and Cy are one ring, and Di, En and Fu are another. Gu has no votes.
+data Town { admin: Person, math: Text, people: Map<Text, Person> }
+
+fn with_town(play: fn(Town)) {
+  with_server(() => {
+    admin = log_in("admin")
+    var town = Town { admin, math: admin.add_topic("数学"), people: Map() }
+    for name in "an bo cy di en fu gu".words() { town.people[name] = sign_up(name) }
+    for ring in [["an", "bo", "cy"], ["di", "en", "fu"]] {
+      for i, voter in ring { town.praise(voter, ring[(i + 1) % 3], 5) }
+    }
+
+    play(town)
+  })
+}
+
+fn Town.praise(self, voter: Str, author: Str, count: Size) {
+  _ = @people[voter].praise(@people[author], [@math], count)
+}
+
+fn Town.ids(self, names: Str) -> List<Text> { names.words().map(name => @people[name].id) }
+fn Town.clear(self, names: Str) -> Text { @admin.clear(@ids(names)) }
+
+fn Town.appoint(self, name: Str) -> Person {
+  expect @admin.client.put("/moderators/{@people[name].id}", "").status() == 204
+  @people[name]
+}
+
+fn Town.in_force(self) -> List<Text> {
+  listing = @admin.client.get("/clearances")
+  List.filled_by(listing.int_at("items.size"), i => listing.text_at("items.{i}.id"))
+}
+
+fn restart() {
+  kill()
+  start([])
+}
+
+test "a clearance is listed as it was made, also after a restart" {
+  with_town(it => {
+    members = it.ids("cy gu an")
+    made = it.admin.try_clearance(members)
+    expect made.body
+      == json.object()
+        .put("id", created(made))
+        .put("moderator", it.admin.id)
+        .put("members", members)
+        .put("reason", "已核实")
+        .put("made_at", made.text_at("made_at"))
+        .finish()
+    expect made.text_at("made_at").starts_with("2027-03-01T09:")
+
+    if each(false, true) { restart() }
+    expect it.admin.client.get("/clearances").json_at("items") == "[{made.body}]"
+  })
+}
+
+test "clearances are paged, newest first" {
+  with_town(it => {
+    (older, newer) = (it.clear("an bo"), it.clear("an bo"))
+    first = it.admin.client.get("/clearances?limit=1")
+    second = it.admin.client.get("/clearances?limit=1&from={first.text_at("next")}")
+    expect first.text_at("items.0.id") == newer and second.text_at("items.0.id") == older
+  })
+}
+
+test "a clearance is refused for the first reason that applies" {
+  with_town(it => {
+    (admin, an, bo) = (it.admin, it.appoint("an"), it.people["bo"])
+    expect refusal(an.try_clearance(it.ids("an bo cy"))) == (403, "own_group")
+    expect refusal(admin.try_clearance([admin.id, bo.id])) == (403, "own_group")
+    for id in ["x", "", "bo", bo.id[..31], an.id.upper_ascii(), "\u{0}", "长".repeat(20_000)] {
+      expect refusal(an.try_clearance([an.id, id])) == (400, "unknown_member")
+    }
+
+    most = List.filled_by(199, i => "{i}") + [an.id]
+    expect refusal(an.try_clearance(most)) == (400, "unknown_member")
+    for members in [[], [an.id], most + [bo.id], it.ids("bo bo cy"), [an.id, "x", "x"]] {
+      expect refusal(an.try_clearance(members)) == (400, "bad_request")
+    }
+
+    for reason in ["", "\u{3000}", "长".repeat(501)] {
+      expect refusal(an.try_clearance(it.ids("di en"), reason)) == (400, "bad_request")
+    }
+
+    for reply in [bo.try_clearance(it.ids("di en fu")), bo.client.get("/clearances")] {
+      expect reply.status() == 403
+    }
+
+    expect it.in_force().is_empty()
+
+    made = an.clear(it.ids("di en fu"))
+    expect it.in_force() == [made]
+  })
+}
