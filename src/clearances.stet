@@ -16,3 +16,8 @@ pub fn make(edit state: State, id: ClearanceId, clearance: Clearance) {
 
   state.clearances.insert(id, clearance)
 }
+
+pub fn withdraw(edit state: State, id: ClearanceId) {
+  if not state.clearances.has(id) { fail error.not_found() }
+  state.clearances.remove(id)
+}

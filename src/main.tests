@@ -27,6 +27,7 @@ fn set_up_customer(name: Str) -> Customer {
   _ = admin.if_undone(listed[1])
   _ = admin.merge(admin.add_topic("{name} spare"), topic)
   _ = admin.try_ring_strike([member.id, helper.id])
+  admin.withdraw(admin.clear([member.id, helper.id]))
   _ = admin.clear([member.id, helper.id])
   Customer {
     people: [member.client],

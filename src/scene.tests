@@ -158,3 +158,9 @@ pub fn Person.try_clearance(self, members: [Text], reason: Str = "已核实") ->
 }
 
 pub fn Person.clear(self, members: [Text]) -> Text { created(@try_clearance(members)) }
+
+pub fn Person.try_withdrawal(self, clearance: Str) -> Reply {
+  @client.delete("/clearances/{clearance}")
+}
+
+pub fn Person.withdraw(self, clearance: Str) { expect @try_withdrawal(clearance).status() == 204 }

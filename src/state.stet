@@ -427,6 +427,12 @@ pub State is saved_state.Stored {
     )
     proved require kept_fair_clearances
 
+    withdrawn_by_moderator =
+      clearances.all_old_rows(before.clearances, _ => access.is_by_moderator(tx))
+    kept_withdrawn_by_moderator =
+      tx.keeps_rule("only a moderator withdraws a clearance", withdrawn_by_moderator)
+    proved require kept_withdrawn_by_moderator
+
     only_clears = clearances.all_changes(before.clearances, (_, _, _) => {
       latest == before.latest
         and votes.all_changes(before.votes, (_, _, _) => false)

@@ -501,10 +501,22 @@ test "a clearance is made by a moderator who isn't in it, and is never edited" {
   }) == broken
 }
 
+test "only a moderator withdraws a clearance" {
+  (role, broken) = each<(Int, Str?)>(
+    (moderator_role, none),
+    (access.member_role, "only a moderator withdraws a clearance"),
+  )
+
+  var before = reviewed()
+  before.clearances.put("saved", clearance)
+  expect broken_from(before, "an", role, state => state.clearances.remove("saved")) == broken
+}
+
 test "a clearance changes no score, privilege or decision" {
   // Each of these starts from a State in which no other rule would refuse the change.
   part = each("latest", "topics", "votes", "questions", "proposals", "findings", "rulings")
   var before = reviewed()
+  before.clearances.put("saved", clearance)
   match part {
     "votes" => before.latest = earlier
     "questions" => before.questions.put("question", question)
@@ -514,7 +526,12 @@ test "a clearance changes no score, privilege or decision" {
   }
 
   expect broken_from(before, "du", moderator_role, state => {
-    state.clearances.put("new", clearance)
+    if each(false, true) {
+      state.clearances.remove("saved")
+    } else {
+      state.clearances.put("new", clearance)
+    }
+
     match part {
       "latest" => _ = state.new_stamp(start)
       "topics" => state.topics.put("physics", Topic { name: "物理", parent: none })

@@ -11,6 +11,7 @@ import /src/state { database }
 pub fn add_routes(edit router: http.Router<Text>) {
   router.read("GET /clearances", list)
   router.write("POST /clearances", make)
+  router.write("DELETE /clearances/:id", withdraw)
 }
 
 data ClearanceView is Json {
@@ -51,5 +52,12 @@ fn make(caller: Staff<Text>, request: Request, new: NewClearance) -> Response {
 
     clearances.make(edit state, id, clearance)
     Created(view(id, clearance)).respond()
+  })
+}
+
+fn withdraw(caller: Staff<Text>, request: Request, id: Str) -> Response {
+  database.write(request, caller, (state, _) => {
+    clearances.withdraw(edit state, id)
+    http.empty(204)
   })
 }

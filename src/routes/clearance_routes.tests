@@ -88,13 +88,38 @@ test "a clearance is refused for the first reason that applies" {
       expect refusal(an.try_clearance(it.ids("di en"), reason)) == (400, "bad_request")
     }
 
-    for reply in [bo.try_clearance(it.ids("di en fu")), bo.client.get("/clearances")] {
+    for reply in [
+      bo.try_clearance(it.ids("di en fu")),
+      bo.client.get("/clearances"),
+      bo.try_withdrawal("x"),
+    ] {
       expect reply.status() == 403
     }
 
     expect it.in_force().is_empty()
 
     made = an.clear(it.ids("di en fu"))
-    expect it.in_force() == [made]
+    expect bo.try_withdrawal(made).status() == 403 and it.in_force() == [made]
+  })
+}
+
+test "any moderator withdraws a clearance, once" {
+  with_town(it => {
+    made = it.clear("an bo cy")
+    moderator = it.appoint(each("gu", "an"))
+    moderator.withdraw(made)
+    if each(false, true) { restart() }
+    expect it.in_force().is_empty()
+    for id in [made, "x", "x".repeat(4_000)] { expect moderator.try_withdrawal(id).status() == 404 }
+  })
+}
+
+test "a clearance outlasts its maker's dismissal, and the withdrawal of another" {
+  with_town(it => {
+    gu = it.appoint("gu")
+    (kept, other) = (gu.clear(it.ids("an bo cy")), it.clear("an bo cy"))
+    expect it.admin.client.delete("/moderators/{gu.id}").status() == 204
+    it.admin.withdraw(other)
+    expect it.in_force() == [kept]
   })
 }
