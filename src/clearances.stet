@@ -1,13 +1,23 @@
 // Moderators' records of the groups that they've checked and found honest. A clearance takes no
 // stamp, since it's no part of the history that scores and reviews replay.
 import error
+import server/store
 import ./access { MemberId }
 import ./proposals { Reason }
+import ./rings { Ties }
 import ./state { State }
 
 pub type ClearanceId = Text
 
 pub data Clearance { moderator: MemberId, members: Set<MemberId>, reason: Reason, made_at: Moment }
+
+pub data ClearanceIndexes { member: store.Index<MemberId> }
+
+pub ClearanceIndexes is store.Indexes<ClearanceId, Clearance> {
+  fn add_keys(edit self, _id: ClearanceId, clearance: Clearance) {
+    for member in clearance.members { @member.add(member) }
+  }
+}
 
 pub fn make(edit state: State, id: ClearanceId, clearance: Clearance) {
   if clearance.members.has(clearance.moderator) {
@@ -20,4 +30,19 @@ pub fn make(edit state: State, id: ClearanceId, clearance: Clearance) {
 pub fn withdraw(edit state: State, id: ClearanceId) {
   if not state.clearances.has(id) { fail error.not_found() }
   state.clearances.remove(id)
+}
+
+// Whether one clearance has every member of the group. Two don't add up.
+fn is_cleared(state: State, group: [MemberId]) -> Bool {
+  for row in state.clearances.all_with_key(it => it.member, group[0]) {
+    members = row.value().members
+    if group.all(member => members.has(member)) { return true }
+  }
+
+  false
+}
+
+// The flagged groups that moderators have yet to clear.
+pub fn uncleared_rings(state: State, ties: Ties) -> List<List<MemberId>> {
+  rings.find(ties).filter(ring => not is_cleared(state, ring))
 }

@@ -2,7 +2,7 @@
 import server/saved_state { Tx }
 import server/store
 import ./access
-import ./clearances { Clearance, ClearanceId }
+import ./clearances { Clearance, ClearanceId, ClearanceIndexes }
 import ./corrections { Correction, CorrectionId, CorrectionIndexes }
 import ./history { Stamp }
 import ./member_names { NewNames }
@@ -30,7 +30,7 @@ pub data State {
   findings: store.Table<FindingKey, Finding, store.InMemory, FindingIndexes> = store.Table(),
   rulings: store.Table<RulingId, Ruling> = store.Table(),
   judgments: Judgments = store.Table(),
-  clearances: store.Table<ClearanceId, Clearance> = store.Table(),
+  clearances: store.Table<ClearanceId, Clearance, store.InMemory, ClearanceIndexes> = store.Table(),
   latest: Stamp = Stamp { day: 0, sequence: 0 },
   new_names: NewNames = store.Table(),
 }

@@ -1,3 +1,4 @@
+import json
 import server/scenarios { kill, start }
 import /src/scene { Person, created, log_in, refusal, sign_up, with_server }
 
@@ -34,6 +35,16 @@ fn Town.appoint(self, name: Str) -> Person {
 fn Town.in_force(self) -> List<Text> {
   listing = @admin.client.get("/clearances")
   List.filled_by(listing.int_at("items.size"), i => listing.text_at("items.{i}.id"))
+}
+
+// The groups in `GET /rings`, in order of their members' names.
+fn Town.shown(self) -> List<Text> {
+  name_of = Map.of(@people.keys(), name => (@people[name].id, name))
+  rings = json.parse(@admin.client.get("/rings").body).at("rings").items().map(ring => {
+    ring.at("members").items().map(member => name_of[member.at("id").text()]).sorted().join(" ")
+  })
+
+  rings.sorted()
 }
 
 fn restart() {
@@ -100,6 +111,7 @@ test "a clearance is refused for the first reason that applies" {
 
     made = an.clear(it.ids("di en fu"))
     expect bo.try_withdrawal(made).status() == 403 and it.in_force() == [made]
+    expect it.shown() == ["an bo cy"]
   })
 }
 
@@ -109,7 +121,7 @@ test "any moderator withdraws a clearance, once" {
     moderator = it.appoint(each("gu", "an"))
     moderator.withdraw(made)
     if each(false, true) { restart() }
-    expect it.in_force().is_empty()
+    expect it.in_force().is_empty() and it.shown() == ["an bo cy", "di en fu"]
     for id in [made, "x", "x".repeat(4_000)] { expect moderator.try_withdrawal(id).status() == 404 }
   })
 }
@@ -120,6 +132,80 @@ test "a clearance outlasts its maker's dismissal, and the withdrawal of another"
     (kept, other) = (gu.clear(it.ids("an bo cy")), it.clear("an bo cy"))
     expect it.admin.client.delete("/moderators/{gu.id}").status() == 204
     it.admin.withdraw(other)
-    expect it.in_force() == [kept]
+    expect it.in_force() == [kept] and it.shown() == ["di en fu"]
+  })
+}
+
+test "a cleared group leaves the rings and keeps its scores, even after it casts more votes" {
+  with_town(it => {
+    an = it.people["an"]
+    expect it.shown() == ["an bo cy", "di en fu"]
+    made = it.clear("an bo cy")
+    if each(false, true) { restart() }
+    if each(false, true) { it.praise("an", "bo", 1) }
+    expect it.in_force() == [made] and it.shown() == ["di en fu"]
+    expect an.score(it.math) == "50.00" and an.privileges(it.math) == `["editing"]`
+  })
+}
+
+test "two clearances don't add up, and one can cover several groups" {
+  with_town(it => {
+    before = it.admin.client.get("/rings").body
+    (first, second) = (it.clear("an bo"), it.clear("bo cy gu"))
+    expect it.admin.client.get("/rings").body == before and it.shown() == ["an bo cy", "di en fu"]
+
+    all_seven = it.clear("an bo cy di en fu gu")
+    expect it.shown().is_empty() and it.in_force() == [all_seven, second, first]
+  })
+}
+
+test "a cleared group that gains a member is shown whole" {
+  with_town(it => {
+    _ = it.clear("an bo cy")
+    it.praise("cy", "gu", 5)
+    it.praise("gu", "an", 5)
+    expect it.shown() == ["an bo cy gu", "di en fu"]
+  })
+}
+
+test "clearing a ring inside a larger one leaves the larger, and clearing that leaves neither" {
+  with_town(it => {
+    for (voter, author) in [("an", "bo"), ("bo", "an")] { it.praise(voter, author, 20) }
+    expect it.shown() == ["an bo", "an bo cy", "di en fu"]
+    (names, left) =
+      each<(Str, List<Text>)>(("an bo", ["an bo cy", "di en fu"]), ("an bo cy", ["di en fu"]))
+
+    _ = it.clear(names)
+    expect it.shown() == left
+  })
+}
+
+test "a group can be cleared before it's flagged" {
+  with_town(it => {
+    hu = sign_up("hu")
+    made = it.admin.clear([hu.id, it.people["gu"].id])
+    _ = hu.praise(it.people["gu"], [it.math], 5)
+    _ = it.people["gu"].praise(hu, [it.math], 5)
+    expect it.shown() == ["an bo cy", "di en fu"]
+
+    it.admin.withdraw(made)
+    expect it.admin.client.get("/rings").int_at("rings.size") == 3
+  })
+}
+
+test "a cleared group's votes can be struck, as a ring or by id, and the clearance stays" {
+  with_town(it => {
+    Town { admin, math, .. } = it
+    an = it.people["an"]
+    made = it.clear("an bo cy")
+    if each(false, true) {
+      received = admin.client.get("/members/{an.id}/votes-received")
+      _ = admin.strike(List.filled_by(5, i => received.text_at("items.{i}.id")))
+    } else {
+      strike = admin.try_ring_strike(it.ids("an bo cy"))
+      expect strike.status() == 201 and strike.int_at("effect.vote_count") == 15
+    }
+
+    expect an.score(math) == "0.00" and an.privileges(math) == "[]" and it.in_force() == [made]
   })
 }

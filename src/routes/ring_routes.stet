@@ -3,6 +3,7 @@ import json { Json }
 import server/http { Request, Staff }
 import server/verbs { Verbs }
 import /src/access { MemberId }
+import /src/clearances
 import /src/rings { Ties }
 import /src/state { database }
 import /src/votes
@@ -30,6 +31,6 @@ fn view(ties: Ties, ring: [MemberId]) -> RingView {
 fn list(_: Staff<Text>, request: Request) -> RingsView {
   database.read(request, state => {
     ties = votes.ties(state)
-    RingsView { rings: rings.find(ties).map(ring => view(ties, ring)) }
+    RingsView { rings: clearances.uncleared_rings(state, ties).map(ring => view(ties, ring)) }
   })
 }
