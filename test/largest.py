@@ -19,20 +19,20 @@ def start():
     return server
 
 
-def call(who, path, body=None, statuses=(200, 201)):
+def call(who, path, body=None, statuses=(200, 201), method="GET"):
     if not hasattr(local, "link"):
         local.link = http.client.HTTPConnection("127.0.0.1", int(os.environ["PORT"]), timeout=120)
     headers = {"content-type": "application/json"}
     if who:
         headers["authorization"] = "Bearer " + who["token"]
     if body is None:
-        local.link.request("GET", path, headers=headers)
+        local.link.request(method, path, headers=headers)
     else:
         local.link.request("POST", path, json.dumps(body).encode(), headers)
     reply = local.link.getresponse()
     text = reply.read()
     assert reply.status in statuses, (path, reply.status, text[:300])
-    return json.loads(text)
+    return json.loads(text) if text else None
 
 
 def each(function, items, workers=16):
@@ -48,17 +48,22 @@ def timed(label, work):
     return result
 
 
+def all_pages(who, path):
+    items, cursor = [], ""
+    while cursor is not None:
+        page = call(who, f"{path}?limit=200&from={cursor}")
+        items += page["items"]
+        cursor = page.get("next")
+    return items
+
+
 def unsupported_after(admin, correction):
     deadline = time.monotonic() + 120
     while not call(admin, f"/corrections/{correction['id']}")["is_reviewed"]:
         assert time.monotonic() < deadline, "the review didn't finish"
         time.sleep(0.01)
-    path, listed, cursor = f"/corrections/{correction['id']}/unsupported-decisions", [], ""
-    while cursor is not None:
-        page = call(admin, f"{path}?limit=200&from={cursor}")
-        listed += [item["proposal"] for item in page["items"]]
-        cursor = page.get("next")
-    return listed
+    path = f"/corrections/{correction['id']}/unsupported-decisions"
+    return [item["proposal"] for item in all_pages(admin, path)]
 
 
 def add_branch(admin, name):
@@ -88,12 +93,29 @@ def check_ring(admin, question):
     members = sorted(member["id"] for member in ring)
     flagged = timed("finding rings", lambda: call(admin, "/rings"))["rings"]
     assert [[member["id"] for member in it["members"]] for it in flagged] == [members]
+    check_clearances(admin, members)
 
     order = {"members": members, "reason": "互赞"}
     assert call(admin, "/strikes/ring", order, statuses=[409])["error"] == "too_many_votes"
     call(admin, "/strikes", {"votes": votes[5_000:], "reason": "互赞"})
     strike = timed("striking a ring", lambda: call(admin, "/strikes/ring", order))
     assert strike["effect"]["vote_count"] == 5_000
+
+
+def check_clearances(admin, ring):
+    """200 of the largest clearances each lack one of the ring, and then one has them all."""
+    others = [member["id"] for member in each(join, [f"路人{i}" for i in range(151)], workers=2)]
+    clear = lambda members: call(admin, "/clearances", {"members": members, "reason": "𠮷" * 500})
+    made = each(clear, [ring[:-1] + others] * 200)
+    listed = timed("listing 200 clearances", lambda: all_pages(admin, "/clearances"))
+    assert listed == sorted(made, key=lambda it: it["id"], reverse=True)
+    assert len(timed("finding rings past them", lambda: call(admin, "/rings"))["rings"]) == 1
+
+    whole = timed("clearing 200 members", lambda: clear(others[1:] + ring))["id"]
+    assert call(admin, "/rings")["rings"] == []
+    withdraw = lambda: call(admin, f"/clearances/{whole}", statuses=[204], method="DELETE")
+    timed("withdrawing that", withdraw)
+    assert len(call(admin, "/rings")["rings"]) == 1
 
 
 def check_long_review(admin, tags):

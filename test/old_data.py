@@ -3,7 +3,7 @@
 
 There, six members have 15 up votes each in 数学, and Wu has asked "原题" with the body "原文". An and
 Bo edited the title to "甲" and then to "乙", closed the question with Cy, and moved it to 园艺. Then
-all of An's votes were struck.
+all of An's votes were struck. That build had no clearances either.
 """
 import http.client, json, os, pathlib, subprocess, tarfile, time
 
@@ -70,6 +70,10 @@ def check():
 
     rule("undo", [spam])
     assert shown("title", "body") == ["甲", "原文"]
+
+    assert call(admin, "/clearances")["items"] == []
+    clearance = call(admin, "/clearances", {"members": [di["id"], en["id"]], "reason": "已核实"})
+    assert call(admin, "/clearances")["items"] == [clearance]
 
 
 with tarfile.open(pathlib.Path(__file__).with_name("before_rulings.tar.xz")) as archive:

@@ -1,5 +1,6 @@
 import json
-import server/scenarios { kill, start }
+import tasks
+import server/scenarios { kill, start, wait }
 import /src/scene { Person, created, log_in, refusal, sign_up, with_server }
 
 with scenarios
@@ -207,5 +208,37 @@ test "a cleared group's votes can be struck, as a ring or by id, and the clearan
     }
 
     expect an.score(math) == "0.00" and an.privileges(math) == "[]" and it.in_force() == [made]
+  })
+}
+
+test "when two moderators withdraw a clearance as it's made again, one does, and the new one stays" {
+  with_town(it => {
+    (made, moderators) = (it.clear("an bo cy"), [it.admin, it.appoint("gu")])
+    (statuses, again) = simulate(only: [], () => {
+      tasks.all(
+        () => tasks.map_index(2, i => moderators[i].try_withdrawal(made).status()),
+        () => it.clear("an bo cy"),
+      )
+    })
+
+    expect statuses.sorted() == [204, 404]
+    expect it.in_force() == [again] and it.shown() == ["di en fu"]
+  })
+}
+
+test "whatever fails, a clearance is saved whole or not at all, and is made once when it's retried" {
+  set_time_limit(120s)
+  with_town(it => {
+    Town { admin, .. } = it
+    retrying = Person { id: admin.id, client: admin.client.with_header("idempotency-key", "k") }
+    reply = simulate(() => retrying.try_clearance(it.ids("an bo cy")))
+    wait(1m)
+
+    is_saved = it.in_force().size == 1
+    if reply.end is :status(201) { expect is_saved }
+    expect it.shown().has("an bo cy") != is_saved
+
+    made = retrying.clear(it.ids("an bo cy"))
+    expect it.in_force() == [made] and it.shown() == ["di en fu"]
   })
 }

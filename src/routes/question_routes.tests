@@ -58,6 +58,7 @@ test "a member who has posted 20,000,000 bytes can post no more, but can vote an
     vote = an.up_vote(bo.answer(question))
     expect admin.client.put("/moderators/{an.id}", "").status() == 204
     expect an.try_strike([vote]).status() == 201
+    expect an.try_clearance([admin.id, bo.id]).status() == 201
   })
 }
 
