@@ -4,6 +4,7 @@ import error
 import server/store
 import ./access { MemberId }
 import ./proposals { Reason }
+import ./ring_check
 import ./rings { Ties }
 import ./state { State }
 
@@ -15,6 +16,10 @@ pub data ClearanceIndexes { member: store.Index<MemberId> }
 
 pub ClearanceIndexes is store.Indexes<ClearanceId, Clearance> {
   fn add_keys(edit self, _id: ClearanceId, clearance: Clearance) {
+    claim every member: MemberId {
+      @member.has(member) == ((old @member).has(member) or clearance.members.has(member))
+    }
+
     for member in clearance.members { @member.add(member) }
   }
 }
@@ -33,7 +38,18 @@ pub fn withdraw(edit state: State, id: ClearanceId) {
 }
 
 // Whether one clearance has every member of the group. Two don't add up.
+spec fn is_in_one_clearance(state: State, group: [MemberId]) -> Bool {
+  any id: ClearanceId {
+    state.clearances.row(id) is some(clearance)
+      and every member in group { clearance.members.has(member) }
+  }
+}
+
 fn is_cleared(state: State, group: [MemberId]) -> Bool {
+  require not group.is_empty()
+
+  claim result == is_in_one_clearance(state, group)
+
   for row in state.clearances.all_with_key(it => it.member, group[0]) {
     members = row.value().members
     if group.all(member => members.has(member)) { return true }
@@ -44,5 +60,20 @@ fn is_cleared(state: State, group: [MemberId]) -> Bool {
 
 // The flagged groups that moderators have yet to clear.
 pub fn uncleared_rings(state: State, ties: Ties) -> List<List<MemberId>> {
+  claim every group: List<MemberId> {
+    result.has(group) == (rings.find(ties).has(group) and not is_in_one_clearance(state, group))
+  }
+
+  // Clearing others never hides a ring that's certain to be flagged.
+  claim every ring: List<MemberId> {
+    every hub: MemberId {
+      if ring_check.is_certain(ties, ring, hub) and not is_in_one_clearance(state, ring) {
+        any group in result {
+          every member in ring { group.has(member) }
+        }
+      }
+    }
+  }
+
   rings.find(ties).filter(ring => not is_cleared(state, ring))
 }
