@@ -50,12 +50,10 @@ fn is_cleared(state: State, group: [MemberId]) -> Bool {
 
   claim result == is_in_one_clearance(state, group)
 
-  for row in state.clearances.all_with_key(it => it.member, group[0]) {
-    members = row.value().members
-    if group.all(member => members.has(member)) { return true }
-  }
-
-  false
+  candidates = state.clearances.all_with_key(it => it.member, group[0]).keys()
+  candidates.any(id => {
+    state.clearances.read(id, it => group.all(member => it.members.has(member))) == true
+  })
 }
 
 // The flagged groups that moderators have yet to clear.
