@@ -1,7 +1,9 @@
 # Notes
 
 ## Open questions
-None.
+- May a clearance hide a ring that rule 9 says is flagged "whatever anyone else does"? It does today
+  (rule 20), since the best answerers, whom clearances are for, exchange votes and so form just such
+  rings. Rule 9 is taken to be about what the search finds.
 
 ## Rules that must always hold
 1. A vote counts at most once toward any topic, however many tags lead there.

@@ -106,6 +106,24 @@ returned votes is also listed by itself, even inside a larger one.
 Look at a ring's members before you strike it. It can include a follower who mostly votes for the
 club and has votes from it, or be two clubs that a few votes link.
 
+## Clearances
+
+A moderator who has checked a group and found it honest can *clear* it, whether or not it's flagged
+now. `GET /rings` then leaves out each flagged group whose members are all in one clearance, however
+they vote later. Two clearances don't add up, and a group with anyone else in it is shown whole.
+**A large clearance also hides any smaller ring that forms among its members,** until it's withdrawn.
+
+A clearance changes no score, privilege or decision, and its members' votes can still be struck. It's
+refused by the first of these that applies:
+
+| Refusal | When |
+|-|-|
+| 400 `bad_request` | There are under 2 ids or over 200, one is repeated, or the reason is blank or too long |
+| 400 `unknown_member` | An id is nobody's |
+| 403 `own_group` | The moderator, even the admin, is one of the members |
+
+Builds from before clearances won't open data that has one.
+
 ## API
 
 Bodies are JSON, and an error is `{"error": code, "message": …}`. All but `/join`, `/login` and
@@ -129,7 +147,10 @@ A list marked … has `items`, takes `?limit=` up to 200, and goes on with `?fro
 |-|-|
 | `POST /topics` | `{name, parent}`, with no parent for a root |
 | `GET /members/:id/votes-cast` …, `/members/:id/votes-received` … | Votes, with their ids and voters |
-| `GET /rings` | The rings that are flagged now |
+| `GET /rings` | The rings that are flagged now, except those that are cleared |
+| `POST /clearances` | `{members, reason}`, with 2 to 200 different member ids |
+| `GET /clearances` … | Those in force, newest first, as `{id, moderator, members, reason, made_at}` |
+| `DELETE /clearances/:id` | Withdraws one, whoever made it. It's 404 if that isn't in force |
 | `POST /strikes` | `{votes, reason}`, with up to 5,000 vote ids. It's refused whole, with 403 `own_answer`, if it would strike a down vote on the caller's own answer |
 | `POST /strikes/ring` | `{members, reason}`. It strikes their up votes for each other, and is refused if there are over 5,000 |
 | `POST /merges` | `{source, target, reason}` |
@@ -171,6 +192,8 @@ The proofs are about calls that return, and take the store's word for how its ta
   with who is left and whether that's a quorum. All that it finds is saved.
 - Every ring that's certain to be flagged is found, by itself or inside a larger group. That covers
   counting the votes, the search and making the list.
+- A flagged group is left out of that list just when one clearance has all of its members, and every
+  other stays whole. So a ring that's certain to be flagged is listed unless it's cleared itself.
 
 **Proved of every route and job, and also checked before each change is saved** (src/state.stet):
 - Nobody votes for themselves, twice on one answer or in another's name. A vote goes to the answer's
@@ -188,6 +211,10 @@ The proofs are about calls that return, and take the store's word for how its ta
   have left too few.
 - A ruling changes no vote, topic or finding, and so no score or privilege. An undo makes the
   question's pending proposals lapse, and leaves its asker's count of text as it was.
+- A clearance is made only by a moderator who isn't one of its members, and in their own name. It's
+  never edited, and only a moderator withdraws it.
+- Making or withdrawing a clearance changes no vote, topic, question, proposal, finding or ruling,
+  and so no score, privilege or decision. Nor does a strike remove a clearance.
 
 **Proved of every route and job, and not checked as it runs:**
 - The qualified supporters that a decision records are just those who held its privilege at that
@@ -212,13 +239,15 @@ were proved, or was changed by hand.
   accepted, and that an edit which changes nothing is refused.
 - That a valid ruling is accepted, that a refused one gets the right code, and that `text_lost` is
   given just when it has to be. A plain model that replays each question is compared with the service
-  on random histories, and test/old_data.py rules on data that the previous build saved.
+  on random histories, and test/old_data.py rules on data that an older build saved.
+- That a valid clearance is accepted and saved as it was sent, that a refused one gets the right
+  code, and that a withdrawal removes just the one that's named.
 - That a review's memory doesn't depend on what the edits say, and that the rings are found in time.
   The second is tried on drawn votes in hostile shapes.
 - That every correction gets a review, which runs through all its batches and gives the same answer
   however late it runs, and that the lists show what it saved.
 - That a reply shows what was worked out, and for today. Who may call each route, requests that
-  race, and a crash or a bad disk during a strike or a ruling.
+  race, and a crash or a bad disk during a strike, a ruling or a clearance.
 - That no reply or refusal to a member or a guest depends on who else cast a vote. A scene is played
   with two different voters, and all that the others can read or try is compared, except for timing.
 - Which names are refused.
@@ -244,3 +273,7 @@ a second too.
 With 20,000 members and 500,000 votes, most of them for ten members, listing the rings took 0.6 s.
 slow/rings.py measures that. As many votes that were arranged to be slow took up to 5 s. The time for
 those grows faster than the votes do, and the list fails after 30 s.
+
+Each flagged group is compared with the clearances that name its first member. With 200 groups, and
+10,000 clearances of 200 members that named all of those, the list took 1.3 s. A clearance of that
+size takes about 30 KB of memory.
