@@ -173,7 +173,8 @@ allowed here too. A lookup ignores spaces at either end.
 
 ## What's proved, and what isn't
 
-The proofs are about calls that return, and take the store's word for how its tables behave.
+The proofs don't show that a request or a review finishes, and they assume that the store works as
+documented. They go by what's saved, so reading a request and writing its reply are only tested.
 
 **Proved of the calculations,** starting from the saved votes and topics (src/merit.stet):
 - A score is exactly the sum of the member's votes that aren't struck. Each counts once in a topic,
@@ -183,42 +184,42 @@ The proofs are about calls that return, and take the store's word for how its ta
   threshold and hasn't been below the lower one since. A grant and a withdrawal that follow each
   other are more than 20 points apart, which is two up votes.
 - A strike marks just the chosen votes. Scores and privileges are then what they would be if those
-  had never been saved.
+  had never been saved, except that any fading caused by a wrong clock stays (see Running it).
 - A vote is accepted unless the answer is missing, is the voter's own or already has their vote.
   Support for a pending proposal is accepted just when the member is qualified, and decides it just
-  when a quorum of its supporters are. A quota can still refuse a vote, and the time limit under
-  Size can refuse support.
-- Each batch of a review finds just the decisions whose qualified supporters the correction changed,
-  with who is left and whether that's a quorum. All that it finds is saved.
+  when enough of its supporters are. A quota can still refuse a vote, and the time limit under Size
+  can refuse support.
+- A review takes the decisions in batches. In each, it finds just those whose qualified supporters
+  the correction changed, who is left, and whether they're enough. Saving a batch loses none of that.
 - Every ring that's certain to be flagged is found, by itself or inside a larger group. That covers
   counting the votes, the search and making the list.
-- A flagged group is left out of that list just when one clearance has all of its members, and every
-  other stays whole. So a ring that's certain to be flagged is listed unless it's cleared itself.
+- A flagged group is left out of that list just when one clearance has all of its members. Every
+  other group stays whole, so clearing just some of its members never hides it.
 
 **Proved of every route and job, and also checked before each change is saved** (src/state.stet):
 - Nobody votes for themselves, twice on one answer or in another's name. A vote goes to the answer's
   author, in the tags that the question has then.
 - Only a moderator strikes a vote or changes the topic tree, and neither can be undone.
 - Nobody strikes a down vote on their own answer, not even the admin.
-- A question changes only by an undo of one of its decisions, or by a decision that records a quorum
-  of different supporters, who each gave their own support. A decision changes it just as was
+- A question changes only by an undo of one of its decisions, or by a decision that records enough
+  different supporters, who each gave their own support. A decision changes it just as was
   proposed, and its record never changes.
-- No vote, decision or correction is backdated. Each is dated by the clock, unless that has been
-  set back.
+- No vote, decision or correction is backdated. Each counts from the day on which it's made, unless
+  the clock has been set back. Working out that day from the clock is only tested.
 - What a review has saved is never removed or changed, and nothing is added to it once it's done.
 - A decision is ruled on at most once, and only by a moderator who neither supported it nor asked
-  the question. No review may be waiting, and the latest that changed its qualified supporters must
-  have left too few.
-- A ruling changes no vote, topic or finding, and so no score or privilege. An undo makes the
+  the question. Every review has to be done, and the last one to report on that decision has to have
+  found too few qualified supporters.
+- A ruling changes no score or privilege, and nothing that a review saved. An undo makes the
   question's pending proposals lapse, and leaves its asker's count of text as it was.
 - A clearance is made only by a moderator who isn't one of its members, and in their own name. It's
   never edited, and only a moderator withdraws it.
-- Making or withdrawing a clearance changes no vote, topic, question, proposal, finding or ruling,
-  and so no score, privilege or decision. Nor does a strike remove a clearance.
+- Making or withdrawing a clearance changes no score, privilege, question, decision or ruling, and
+  nothing that a review saved. A strike never removes a clearance.
 
 **Proved of every route and job, and not checked as it runs:**
-- The qualified supporters that a decision records are just those who held its privilege at that
-  moment, in the question's subject.
+- A decision records as qualified just those of its supporters who held its privilege at that moment,
+  in the question's subject.
 - A question's title, body, tags and whether it's closed are each as the last decision that names
   them and isn't undone set them, or else as they were asked (src/replay.stet).
 - The topic tree has no cycle, now or as it was at any time. A walk up it ends even on damaged data.
@@ -244,10 +245,11 @@ were proved, or was changed by hand.
   code, and that a withdrawal removes just the one that's named.
 - That a review's memory doesn't depend on what the edits say, and that the rings are found in time.
   The second is tried on drawn votes in hostile shapes.
-- That every correction gets a review, which runs through all its batches and gives the same answer
+- That every correction gets a review, which runs and saves all its batches and gives the same answer
   however late it runs, and that the lists show what it saved.
-- That a reply shows what was worked out, and for today. Who may call each route, requests that
-  race, and a crash or a bad disk during a strike, a ruling or a clearance.
+- That a reply shows what was worked out, and for today.
+- Who may call each route, and that only the admin appoints or dismisses a moderator.
+- Requests that race, and a crash or a bad disk during a strike, a ruling or a clearance.
 - That no reply or refusal to a member or a guest depends on who else cast a vote. A scene is played
   with two different voters, and all that the others can read or try is compared, except for timing.
 - Which names are refused.
