@@ -194,6 +194,25 @@ test "a group can be cleared before it's flagged" {
   })
 }
 
+test "a clearance doesn't hide a ring that's certain to be flagged, or a group that has one" {
+  with_town(town => {
+    var it = copy town
+    it.people["hu"] = sign_up("hu")
+    _ = it.clear("an bo cy gu hu")
+    expect it.shown() == ["di en fu"]
+
+    for (voter, author) in [("gu", "hu"), ("hu", "gu")] { it.praise(voter, author, 15) }
+    expect it.shown() == ["di en fu", "gu hu"]
+
+    _ = it.clear("gu hu")
+    if each(false, true) { restart() }
+    expect it.shown() == ["di en fu", "gu hu"]
+
+    for (voter, author) in [("bo", "an"), ("an", "cy")] { it.praise(voter, author, 5) }
+    expect it.shown() == ["an bo cy", "di en fu", "gu hu"]
+  })
+}
+
 test "a cleared group's votes can be struck, as a ring or by id, and the clearance stays" {
   with_town(it => {
     Town { admin, math, .. } = it
