@@ -59,19 +59,13 @@ fn is_cleared(state: State, group: [MemberId]) -> Bool {
 // The flagged groups that moderators have yet to clear.
 pub fn uncleared_rings(state: State, ties: Ties) -> List<List<MemberId>> {
   claim every group: List<MemberId> {
-    result.has(group) == (rings.find(ties).has(group) and not is_in_one_clearance(state, group))
+    result.has(group)
+      == (rings.find(ties).has(group)
+        and (not is_in_one_clearance(state, group) or ring_check.has_certain_ring(ties, group)))
   }
 
-  // Clearing others never hides a ring that's certain to be flagged.
-  claim every ring: List<MemberId> {
-    every hub: MemberId {
-      if ring_check.is_certain(ties, ring, hub) and not is_in_one_clearance(state, ring) {
-        any group in result {
-          every member in ring { group.has(member) }
-        }
-      }
-    }
-  }
+  // No clearance hides a ring that's certain to be flagged.
+  claim ring_check.has_every_certain_ring(result, ties)
 
   rings.find(ties).filter(ring => not is_cleared(state, ring))
 }

@@ -51,6 +51,15 @@ pub spec fn is_certain(ties: Ties, ring: [MemberId], hub: MemberId) -> Bool {
     }
 }
 
+// Whether such a ring lies within the group, or is all of it.
+pub spec fn has_certain_ring(ties: Ties, group: [MemberId]) -> Bool {
+  any ring: List<MemberId> {
+    any hub: MemberId {
+      is_certain(ties, ring, hub) and every member in ring { group.has(member) }
+    }
+  }
+}
+
 // Each is there by itself, or inside a larger group.
 pub spec fn has_every_certain_ring(flagged: [List<MemberId>], ties: Ties) -> Bool {
   every ring: List<MemberId> {
