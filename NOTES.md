@@ -1,9 +1,7 @@
 # Notes
 
 ## Open questions
-- May a clearance hide a ring that rule 9 says is flagged "whatever anyone else does"? It does today
-  (rule 20), since the best answerers, whom clearances are for, exchange votes and so form just such
-  rings. Rule 9 is taken to be about what the search finds.
+None.
 
 ## Rules that must always hold
 1. A vote counts at most once toward any topic, however many tags lead there.
@@ -19,7 +17,8 @@
    the topic tree.
 8. Every group that's flagged is a ring.
 9. If a member of a ring has exchanged votes with all its other members, and with at most 49 members
-   in all, that ring is flagged, by itself or inside a larger one, whatever anyone else does.
+   in all, `GET /rings` has that ring, by itself or inside a larger one, whatever anyone else does.
+   No clearance hides it.
 10. No topic is ever its own broader topic.
 11. No reply tells anyone but a moderator who cast someone else's vote.
 12. No post takes a member past their limit of text.
@@ -32,7 +31,8 @@
 18. Only a moderator who isn't one of its members makes a clearance.
 19. Making or withdrawing a clearance changes no score, privilege or decision.
 20. A cleared group is still flagged. `GET /rings` leaves out a flagged group just when one clearance
-    in force has all of its members, and shows every other whole.
+    in force has all of its members, and no ring of rule 9's kind lies within that group. It shows
+    every other whole.
 
 ## Other rules
 - Reputation is always worked out from the history, so changing a weight or a threshold also changes

@@ -109,9 +109,13 @@ club and has votes from it, or be two clubs that a few votes link.
 ## Clearances
 
 A moderator who has checked a group and found it honest can *clear* it, whether or not it's flagged
-now. `GET /rings` then leaves out each flagged group whose members are all in one clearance, however
-they vote later. Two clearances don't add up, and a group with anyone else in it is shown whole.
-**A large clearance also hides any smaller ring that forms among its members,** until it's withdrawn.
+now. `GET /rings` then leaves out a flagged group whose members are all in one clearance, unless a
+ring that's certain to be flagged lies within that group. Every other group is shown whole, and two
+clearances don't add up.
+
+**An honest group stays listed if it has a ring that's certain to be flagged,** as when a few good
+answerers mostly vote for each other. Clearing it is accepted, but doesn't hide it. A large clearance
+does hide any other kind of ring that forms among its members, until it's withdrawn.
 
 A clearance changes no score, privilege or decision, and its members' votes can still be struck. It's
 refused by the first of these that applies:
@@ -147,7 +151,7 @@ A list marked … has `items`, takes `?limit=` up to 200, and goes on with `?fro
 |-|-|
 | `POST /topics` | `{name, parent}`, with no parent for a root |
 | `GET /members/:id/votes-cast` …, `/members/:id/votes-received` … | Votes, with their ids and voters |
-| `GET /rings` | The rings that are flagged now, except those that are cleared |
+| `GET /rings` | The rings that are flagged now, except those that a clearance hides |
 | `POST /clearances` | `{members, reason}`, with 2 to 200 different member ids |
 | `GET /clearances` … | Those in force, newest first, as `{id, moderator, members, reason, made_at}` |
 | `DELETE /clearances/:id` | Withdraws one, whoever made it. It's 404 if that isn't in force |
@@ -191,10 +195,10 @@ documented. They go by what's saved, so reading a request and writing its reply 
   can refuse support.
 - A review takes the decisions in batches. In each, it finds just those whose qualified supporters
   the correction changed, who is left, and whether they're enough. Saving a batch loses none of that.
-- Every ring that's certain to be flagged is found, by itself or inside a larger group. That covers
-  counting the votes, the search and making the list.
-- A flagged group is left out of that list just when one clearance has all of its members. Every
-  other group stays whole, so clearing just some of its members never hides it.
+- Every ring that's certain to be flagged is in the list for `GET /rings`, by itself or inside a larger
+  group, whatever is cleared. That covers counting the votes, the search and making the list.
+- A flagged group is left out of that list just when one clearance has all of its members, and no ring
+  that's certain to be flagged lies within the group. Every other group stays whole.
 
 **Proved of every route and job, and also checked before each change is saved** (src/state.stet):
 - Nobody votes for themselves, twice on one answer or in another's name. A vote goes to the answer's

@@ -3,6 +3,7 @@
 import error
 import server/store
 import ./access { MemberId }
+import ./certain_rings
 import ./proposals { Reason }
 import ./ring_check
 import ./rings { Ties }
@@ -56,8 +57,8 @@ fn is_cleared(state: State, group: [MemberId]) -> Bool {
   })
 }
 
-// The flagged groups that moderators have yet to clear.
-pub fn uncleared_rings(state: State, ties: Ties) -> List<List<MemberId>> {
+// The flagged groups that moderators are shown.
+pub fn rings_to_show(state: State, ties: Ties) -> List<List<MemberId>> {
   claim every group: List<MemberId> {
     result.has(group)
       == (rings.find(ties).has(group)
@@ -67,5 +68,6 @@ pub fn uncleared_rings(state: State, ties: Ties) -> List<List<MemberId>> {
   // No clearance hides a ring that's certain to be flagged.
   claim ring_check.has_every_certain_ring(result, ties)
 
-  rings.find(ties).filter(ring => not is_cleared(state, ring))
+  rings.find(ties)
+    .filter(group => not is_cleared(state, group) or certain_rings.any_within(ties, group))
 }

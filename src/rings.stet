@@ -24,9 +24,9 @@ const work_to_start = 30
 const min_rounds = 20
 
 // How many up votes each member has given each other member.
-pub type Ties = Map<MemberId, Map<MemberId, Int>>
+pub type Ties = Map<MemberId, Map<MemberId, Size>>
 
-fn is_mostly_inside(votes_inside: Int, votes_cast: Int) -> Bool {
+pub fn is_mostly_inside(votes_inside: Int, votes_cast: Int) -> Bool {
   votes_inside >= min_votes_inside and votes_inside > votes_cast - votes_inside
 }
 
@@ -76,7 +76,7 @@ fn backing_of(voters: [Voter], voter: Voter) -> Map<Int, Int> {
 }
 
 fn renumbered(
-  given: Map<MemberId, Int>,
+  given: Map<MemberId, Size>,
   numbers: Map<MemberId, Int>,
   ids: [MemberId],
 ) -> Map<Int, Size> {

@@ -1,6 +1,7 @@
 import graph
 import random
 import tasks
+import ./certain_rings
 
 fn give(edit ties: Ties, voter: Str, author: Str, count: Int) {
   if voter != author {
@@ -133,6 +134,29 @@ fn is_never_missed(ties: Ties, group: [Text]) -> Bool {
     partners = ties[hub].keys().filter(other => count_given(ties, other, hub) > 0)
     partners.size <= 49 and group.all(member => member == hub or partners.has(member))
   })
+}
+
+test "of all the groups among six members, just those with a ring that's never missed have one found" (
+  seed: u32,
+) {
+  var ties: Ties = Map(), rng = random.new(seed)
+  six = names("s", 6)
+  for voter in six {
+    for author in six {
+      if rng.chance(0.7) { give(edit ties, voter, author, rng.between(1, 60)) }
+    }
+
+    for outsider in names("m", rng.between(43, 48)) { exchange(edit ties, voter, outsider) }
+  }
+
+  groups = List.filled_by(64, choice => {
+    List.filled_by(6, i => i).filter(i => ((choice >> i) & 1) == 1).map(i => six[i])
+  })
+
+  certain = groups.filter(group => is_never_missed(ties, group))
+  for group in groups {
+    expect certain_rings.any_within(ties, group) == certain.any(ring => is_flagged([group], ring))
+  }
 }
 
 fn is_flagged(flagged: [List<Text>], group: [Text]) -> Bool {

@@ -93,7 +93,7 @@ def check_ring(admin, question):
     members = sorted(member["id"] for member in ring)
     flagged = timed("finding rings", lambda: call(admin, "/rings"))["rings"]
     assert [[member["id"] for member in it["members"]] for it in flagged] == [members]
-    check_clearances(admin, members)
+    check_clearances(admin, question, members)
 
     order = {"members": members, "reason": "互赞"}
     assert call(admin, "/strikes/ring", order, statuses=[409])["error"] == "too_many_votes"
@@ -102,20 +102,30 @@ def check_ring(admin, question):
     assert strike["effect"]["vote_count"] == 5_000
 
 
-def check_clearances(admin, ring):
-    """200 of the largest clearances each lack one of the ring, and then one has them all."""
-    others = [member["id"] for member in each(join, [f"路人{i}" for i in range(151)], workers=2)]
+def check_clearances(admin, question, club):
+    """200 of the largest clearances each lack one of a ring, and then one has them all.
+
+    The club is certain to be flagged, so it stays listed though they all have it.
+    """
+    people = each(join, [f"路人{i}" for i in range(151)], workers=2)
+    for voter, author in zip(people[:50], people[1:50] + people[:1]):
+        for _ in range(5):
+            vote(voter, answer(author, question))
+    ids = [member["id"] for member in people]
+    ring, others = sorted(ids[:50]), ids[50:] + club
+    rings = lambda: call(admin, "/rings")["rings"]
+    shown = lambda: sorted([member["id"] for member in it["members"]] for it in rings())
     clear = lambda members: call(admin, "/clearances", {"members": members, "reason": "𠮷" * 500})
     made = each(clear, [ring[:-1] + others] * 200)
     listed = timed("listing 200 clearances", lambda: all_pages(admin, "/clearances"))
     assert listed == sorted(made, key=lambda it: it["id"], reverse=True)
-    assert len(timed("finding rings past them", lambda: call(admin, "/rings"))["rings"]) == 1
+    assert timed("finding rings past them", shown) == sorted([ring, club])
 
     whole = timed("clearing 200 members", lambda: clear(others[1:] + ring))["id"]
-    assert call(admin, "/rings")["rings"] == []
+    assert shown() == [club]
     withdraw = lambda: call(admin, f"/clearances/{whole}", statuses=[204], method="DELETE")
     timed("withdrawing that", withdraw)
-    assert len(call(admin, "/rings")["rings"]) == 1
+    assert shown() == sorted([ring, club])
 
 
 def check_long_review(admin, tags):

@@ -8,7 +8,7 @@ spec fn are_places_in(numbers: Map<MemberId, Int>, ids: [MemberId]) -> Bool {
 
 spec fn is_renumbering(
   by_number: Map<Int, Size>,
-  given: Map<MemberId, Int>,
+  given: Map<MemberId, Size>,
   ids: [MemberId],
 ) -> Bool {
   (every author, _ in by_number { 0 <= author < ids.size })

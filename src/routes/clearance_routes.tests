@@ -171,10 +171,16 @@ test "a cleared group that gains a member is shown whole" {
 
 test "clearing a ring inside a larger one leaves the larger, and clearing that leaves neither" {
   with_town(it => {
-    for (voter, author) in [("an", "bo"), ("bo", "an")] { it.praise(voter, author, 20) }
-    expect it.shown() == ["an bo", "an bo cy", "di en fu"]
-    (names, left) =
-      each<(Str, List<Text>)>(("an bo", ["an bo cy", "di en fu"]), ("an bo cy", ["di en fu"]))
+    for (voter, author) in [("an", "bo"), ("bo", "cy"), ("cy", "an")] {
+      it.praise(voter, author, 5)
+    }
+
+    for (voter, author) in [("cy", "gu"), ("gu", "an")] { it.praise(voter, author, 5) }
+    expect it.shown() == ["an bo cy", "an bo cy gu", "di en fu"]
+    (names, left) = each<(Str, List<Text>)>(
+      ("an bo cy", ["an bo cy gu", "di en fu"]),
+      ("an bo cy gu", ["di en fu"]),
+    )
 
     _ = it.clear(names)
     expect it.shown() == left
@@ -183,10 +189,9 @@ test "clearing a ring inside a larger one leaves the larger, and clearing that l
 
 test "a group can be cleared before it's flagged" {
   with_town(it => {
-    hu = sign_up("hu")
-    made = it.admin.clear([hu.id, it.people["gu"].id])
-    _ = hu.praise(it.people["gu"], [it.math], 5)
-    _ = it.people["gu"].praise(hu, [it.math], 5)
+    ring = [it.people["gu"], sign_up("hu"), sign_up("wu")]
+    made = it.admin.clear(ring.map(member => member.id))
+    for i, voter in ring { _ = voter.praise(ring[(i + 1) % 3], [it.math], 5) }
     expect it.shown() == ["an bo cy", "di en fu"]
 
     it.admin.withdraw(made)
@@ -210,6 +215,18 @@ test "a clearance doesn't hide a ring that's certain to be flagged, or a group t
 
     for (voter, author) in [("bo", "an"), ("an", "cy")] { it.praise(voter, author, 5) }
     expect it.shown() == ["an bo cy", "di en fu", "gu hu"]
+  })
+}
+
+test "a cleared group is shown whole while a smaller ring within it is certain to be flagged" {
+  with_town(it => {
+    _ = it.clear("an bo cy")
+    it.praise("an", "bo", 1)
+    returned = it.people["bo"].praise(it.people["an"], [it.math], 6)
+    expect it.shown() == ["an bo", "an bo cy", "di en fu"]
+
+    _ = it.admin.strike(returned)
+    expect it.shown() == ["di en fu"]
   })
 }
 

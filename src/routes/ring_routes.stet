@@ -31,6 +31,6 @@ fn view(ties: Ties, ring: [MemberId]) -> RingView {
 fn list(_: Staff<Text>, request: Request) -> RingsView {
   database.read(request, state => {
     ties = votes.ties(state)
-    RingsView { rings: clearances.uncleared_rings(state, ties).map(ring => view(ties, ring)) }
+    RingsView { rings: clearances.rings_to_show(state, ties).map(ring => view(ties, ring)) }
   })
 }
