@@ -82,6 +82,10 @@ pub fn retitle(title: Str) -> Text {
 
 pub fn retag(tags: [Text]) -> Text { json.object().put("type", "edit").put("tags", tags).finish() }
 
+pub fn retitle_and_retag(title: Str, tags: [Text]) -> Text {
+  json.object().put("type", "edit").put("title", title).put("tags", tags).finish()
+}
+
 pub fn Person.try_proposal(self, question: Str, action: Str) -> Reply {
   @client.post("/questions/{question}/proposals", "\{\"reason\":\"理由\",\"action\":{action}}")
 }

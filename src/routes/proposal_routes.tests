@@ -1,6 +1,9 @@
 import tasks
 import server/scenarios { day, move_clock }
-import /src/scene { Person, close, log_in, refusal, reopen, retag, retitle, with_server }
+import /src/scene {
+  Person, close, created, log_in, refusal, reopen, retag, retitle, retitle_and_retag, sign_up,
+  with_server,
+}
 
 with scenarios
 
@@ -165,5 +168,33 @@ test "however tags are written, an edit is accepted just when it changes what's 
     } else {
       expect reply.status() == 201
     }
+  })
+}
+
+test "a question that's moved can still be closed and edited by the subject that it was asked in" {
+  with_server(() => {
+    (admin, gu) = (log_in("admin"), sign_up("gu"))
+    (math, garden) = (admin.add_topic("数学"), admin.add_topic("园艺"))
+    [an, bo, cy] = experts(admin, math, "an bo cy", 15) else panic("there are three")
+    [di, en, fu] = ["di", "en", "fu"].map(name => admin.make_expert(name, math, 15))
+      else panic("there are three")
+    question = created(sign_up("wu").try_question("原题", "原文", [math]))
+    expect bo.support(an.propose(question, retitle_and_retag("广告", [garden]))) == "decided"
+
+    var votes_for_gu = List<Text>()
+    for _ in 0..5 { votes_for_gu.push(admin.up_vote(gu.answer(question))) }
+    expect gu.score(garden) == "50.00" and gu.score(math) == "0.00"
+
+    closing = cy.propose(question, close)
+    expect di.person.support(closing) == "pending" and en.person.support(closing) == "decided"
+    moving_back = cy.propose(question, retitle_and_retag("原题", [math]))
+    expect gu.support(moving_back) == "decided"
+    expect gu.client.get("/proposals/{moving_back}").json_at("decision.qualified")
+      == json.encode([cy.id, gu.id])
+    expect refusal(gu.try_proposal(question, retitle("新"))) == (403, "not_qualified")
+
+    expect admin.unsupported_after(admin.strike(fu.votes)).is_empty()
+    expect admin.unsupported_after(admin.strike(di.votes)) == [closing]
+    expect admin.unsupported_after(admin.strike(votes_for_gu)) == [moving_back]
   })
 }
