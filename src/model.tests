@@ -9,10 +9,14 @@ pub const to_edit = Need { gained_at: 50, kept_at: 30, quorum: 2 }
 pub const to_close = Need { gained_at: 100, kept_at: 60, quorum: 3 }
 pub const to_reopen = Need { gained_at: 150, kept_at: 90, quorum: 3 }
 
-pub data Decision { time: Int, day: Int, need: Need, tags: List<Int>, supporters: List<Int> }
+pub data Question { asked_with: List<Int>, tags: List<Int> }
+
+// `question` is as it was before the decision.
+pub data Decision { time: Int, day: Int, need: Need, question: Question, supporters: List<Int> }
 
 pub data Model {
   parents: Map<Int, Int?> = Map(),
+  questions: Map<Text, Question> = Map(),
   votes: List<Vote> = [],
   decisions: List<Decision> = [],
 }
@@ -59,9 +63,13 @@ pub fn Model.holds(self, member: Int, topic: Int, need: Need, day: Int, time: In
   is_held
 }
 
+fn Model.covers(self, topic: Int, tags: [Int]) -> Bool {
+  tags.any(tag => @levels_up(tag, topic) is not none)
+}
+
 pub fn Model.qualified(self, decision: Decision) -> List<Int> {
-  subjects =
-    @parents.keys().filter(topic => decision.tags.any(tag => @levels_up(tag, topic) is not none))
+  Question { asked_with, tags } = decision.question
+  subjects = @parents.keys().filter(topic => @covers(topic, tags) or @covers(topic, asked_with))
   decision.supporters.filter(member => {
     subjects.any(topic => @holds(member, topic, decision.need, decision.day, decision.time))
   })
@@ -74,7 +82,12 @@ pub fn Model.merge(edit self, source: Int, target: Int) {
   }
 
   for edit vote in @votes { vote.tags = renamed(vote.tags, source, target) }
-  for edit decision in @decisions { decision.tags = renamed(decision.tags, source, target) }
+  for _, edit question in @questions { question.rename(source, target) }
+  for edit decision in @decisions { decision.question.rename(source, target) }
+}
+
+fn Question.rename(edit self, source: Int, target: Int) {
+  (@asked_with, @tags) = (renamed(@asked_with, source, target), renamed(@tags, source, target))
 }
 
 fn renamed(tags: [Int], source: Int, target: Int) -> List<Int> {

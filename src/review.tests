@@ -22,6 +22,7 @@ type World {
   state: State = State {},
   model: Model = Model {},
   expected: List<Expected> = [],
+  moved: List<Text> = [],  // the questions whose tags have been edited
   day: Int = 0,
   time: Int = 0,
 }
@@ -50,10 +51,18 @@ fn World.add_topic(edit self, number: Int) {
   @model.parents[number] = parent
 }
 
-// Asks a question whose id is the time, and returns its tags.
-fn World.ask(edit self, is_closed: Bool) -> List<Int> {
+fn World.some_tags(edit self) -> List<Int> {
   var tags = List<Int>()
   for _ in 0..=@rng.below(3) { tags.push(@some_topic()) }
+  tags
+}
+
+// Returns the id of a question that has been moved, or of a new one.
+fn World.some_question(edit self, is_closed: Bool) -> Text {
+  moved = @moved.filter(id => questions.stored(@state, id).is_closed == is_closed)
+  if not moved.is_empty() and @rng.chance(0.5) { return moved[@rng.below(moved.size)] }
+
+  (id, tags) = (id_at(@time), @some_tags())
   question = Question {
     author: "asker",
     title: "t",
@@ -63,16 +72,17 @@ fn World.ask(edit self, is_closed: Bool) -> List<Int> {
     is_closed,
   }
 
-  questions.ask(edit @state, id_at(@time), question)
-  tags
+  questions.ask(edit @state, id, question)
+  @model.questions[id] = model.Question { asked_with: tags, tags }
+  id
 }
 
 fn World.vote(edit self) {
   id = id_at(@time)
-  tags = @ask(is_closed: false)
+  question = @some_question(is_closed: false)
   author = @rng.below(member_count)
   is_up = @rng.below(5) > 0
-  answer = Answer { question: id, author: "{author}", body: "b", answered_at: @now() }
+  answer = Answer { question, author: "{author}", body: "b", answered_at: @now() }
   questions.add_answer(edit @state, id, answer)
   votes.cast(edit @state, id, "voter", id, if is_up { :up } else { :down }, @now())
   @model.votes.push(model.Vote {
@@ -80,7 +90,7 @@ fn World.vote(edit self) {
     day: @day,
     author,
     points: if is_up { 10 } else { -2 },
-    tags,
+    tags: @model.questions[question].tags,
   })
 }
 
@@ -96,33 +106,54 @@ fn need_for(privilege: Privilege) -> Need {
 fn World.decide(edit self) {
   id = id_at(@time)
   privilege = Privilege.all[@rng.below(3)]
+  new_tags: List<Int>? = if privilege is :editing and @rng.chance(0.7) {
+    @some_tags()
+  } else {
+    none
+  }
+
   action: Action = match privilege {
-    :editing => :revise(Edit { title: "new", body: none, tags: none })
+    :editing => :revise(Edit { title: id, body: none, tags: new_tags.map(tags => names(tags)) })
     :closing => :close
     :reopening => :reopen
   }
 
-  tags = @ask(is_closed: privilege is :reopening)
+  question = @some_question(is_closed: privilege is :reopening)
+  revision = questions.stored(@state, question).revision
   need = need_for(privilege)
-  var decision = model.Decision { time: @time, day: @day, need, tags, supporters: [] }
+  var decision = model.Decision {
+    time: @time,
+    day: @day,
+    need,
+    question: @model.questions[question],
+    supporters: [],
+  }
+
   for member in 0..member_count {
     is_qualified = @model.qualified(model.Decision { ..decision, supporters: [member] }) == [member]
-    expect @try_support(id, "{member}", action) == is_qualified
+    expect @try_support(id, "{member}", question, action) == is_qualified
     if is_qualified { decision.supporters.push(member) }
     is_decided = decision.supporters.size == need.quorum
-    expect (questions.stored(@state, id).revision == 1) == is_decided
-    if is_decided { return @model.decisions.push(decision) }
+    expect (questions.stored(@state, question).revision == revision + 1) == is_decided
+    if not is_decided { continue }
+
+    if new_tags is some(tags) {
+      @model.questions[question].tags = tags
+      @moved.push_unique(question)
+    }
+
+    return @model.decisions.push(decision)
   }
 }
 
 // As in the store, a change that fails saves nothing.
-fn World.try_support(edit self, id: Text, member: Text, action: Action) -> Bool {
+fn World.try_support(edit self, id: Text, member: Text, question: Text, action: Action) -> Bool {
   var draft = copy @state
   {
     if draft.proposals.has(id) {
       proposals.support(edit draft, id, member, @now())
     } else {
-      proposals.propose(edit draft, id, member, id, action, "why", @now())
+      proposals.propose(edit draft, id, member, question, action, "why", @now())
     }
   } catch error.Error { status: 403, .. } {
     return false
