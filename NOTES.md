@@ -33,6 +33,7 @@ None.
 20. A cleared group is still flagged. `GET /rings` leaves out a flagged group just when one clearance
     in force has all of its members, and no ring of rule 9's kind lies within that group. It shows
     every other whole.
+21. No edit takes a question out of reach of the subjects in which it was asked.
 
 ## Other rules
 - Reputation is always worked out from the history, so changing a weight or a threshold also changes
@@ -56,7 +57,8 @@ None.
 - A decision or an undo makes the question's pending proposals lapse. Support can't be withdrawn.
 - A proposal's support is only counted when someone gives it, or gives it again.
 - An edit is refused if, when it's proposed, it would change nothing that the question shows.
-- An edit that changes tags needs supporters who are qualified under the old ones.
+- An edit that changes tags needs supporters who are qualified under the old ones, or under those
+  that the question was asked with. Tags that it only had in between qualify nobody.
 - A merged topic's id and name stand for the target from then on, and its narrower topics move under
   the target. A topic can't be merged into a narrower one.
 - For members' names, "ｶﾞ" is a form of "ガ", but "x²" isn't one of "x2". A member logs in under the

@@ -43,9 +43,15 @@ topic, only the nearest counts. A vote fades evenly to nothing over 730 days, at
 | `closing` | 100 | 60 | 3 |
 | `reopening` | 150 | 90 | 3 |
 
-A privilege in a topic covers the questions that are tagged with it or with a narrower one. One
-member proposes an action, and it takes effect once enough supporters, counting the proposer, hold
-the privilege at that moment.
+A privilege in a topic covers the questions that are tagged with it or with a narrower one, or that
+were asked with such a tag, following merges. One member proposes an action, and it takes effect once
+enough supporters, counting the proposer, hold the privilege at that moment. Some may qualify by the
+present tags and others by the first ones, and reviews judge them in the same way.
+
+A proposal that was saved before the first tags counted, even a pending one, is judged by just the
+tags that its question had then. Builds from that time won't open data that has a newer proposal.
+
+A vote counts only in the tags that the question has when it's cast.
 
 A strike or a merge is a *correction*. Scores and privileges change at once, as if the votes had
 never been cast or the topics had always been one. The past decisions are then reviewed in the
@@ -223,7 +229,9 @@ documented. They go by what's saved, so reading a request and writing its reply 
 
 **Proved of every route and job, and not checked as it runs:**
 - A decision records as qualified just those of its supporters who held its privilege at that moment,
-  in the question's subject.
+  in one of the proposal's subjects.
+- A new proposal's subjects are the tags that its question has, and those that it was asked with. So
+  no edit takes a question out of their reach.
 - A question's title, body, tags and whether it's closed are each as the last decision that names
   them and isn't undone set them, or else as they were asked (src/replay.stet).
 - The topic tree has no cycle, now or as it was at any time. A walk up it ends even on damaged data.

@@ -111,7 +111,7 @@ pub spec fn is_qualified_supporter(
       state.topics,
       member,
       proposal.privilege(),
-      proposal.tags,
+      proposal.tags + proposal.lost_tags,
       at,
       hindsight,
     )

@@ -12,7 +12,7 @@ import ./questions { Body, Question, QuestionId, Tags, Title }
 import ./replay { revision_of }
 import ./reputation
 import ./state { State }
-import ./topics
+import ./topics { TopicId }
 
 pub type ProposalId = Text
 pub type Reason = Text where it.char_count() <= 500 and not unicode.trim(it).is_empty()
@@ -46,8 +46,8 @@ pub data Decision {
   asked_body: Body? = none,
 }
 
-// `revision` and `tags` are the question's, from when this was proposed. The tags say whose subject
-// it is, so an edit can't bring in its own supporters by changing them.
+// `revision` and `tags` are the question's, from when this was proposed. `lost_tags` are those that
+// it was asked with and no longer had, and are empty in a proposal that predates the field.
 pub data Proposal {
   question: QuestionId,
   revision: Int,
@@ -57,6 +57,7 @@ pub data Proposal {
   reason: Reason,
   supporters: Set<MemberId>,
   decision: Decision?,
+  lost_tags: List<TopicId> = [],
 }
 
 // A question, and one of its revisions.
@@ -118,7 +119,22 @@ fn first_to_set(state: State, question: QuestionId, part: Part) -> ProposalId? {
     every id: ProposalId { not replay.sets(state, id, question, part) }
   }
 
+  claim every other: ProposalId {
+    if result is some(id) and replay.sets(state, other, question, part) {
+      revision_of(state, id) <= revision_of(state, other)
+    }
+  }
+
   walk_setting(state, question, part).limit(1).keys().first()
+}
+
+fn asked_tags(state: State, id: QuestionId, question: Question) -> Tags {
+  proved require state.questions.row(id) == question
+
+  claim replay.was_asked_with(state, id, result)
+
+  first = first_to_set(state, id, :tags) else return question.tags
+  stored(state, first).tags
 }
 
 // The bytes that count toward the proposer's quota.
@@ -128,6 +144,10 @@ fn Proposal.posted_size(self) -> Size {
 }
 
 pub fn Proposal.privilege(self) -> Privilege { privilege_for(@action) }
+
+// The tags that say who may support this. So an edit can't bring in its own supporters by changing
+// them, or take the question away from those whom it was asked of.
+pub fn Proposal.subjects(self) -> List<TopicId> { @tags + @lost_tags }
 
 pub fn Proposal.is_carried_by(self, qualified: Set<MemberId>) -> Bool {
   // The rules and the reviews' claims call this too, so they wouldn't notice a mistake in it.
@@ -174,6 +194,7 @@ pub fn propose(
     reason,
     supporters: Set(),
     decision: none,
+    lost_tags: asked_tags(state, question_id, question).filter(tag => not question.tags.has(tag)),
   })
 
   prove if replay.all_are_replayed(old state) { replay.all_are_replayed(state) } by {
@@ -226,7 +247,7 @@ pub fn support(edit state: State, id: ProposalId, member: MemberId, now: Moment)
         state.topics,
         member,
         was.privilege(),
-        was.tags,
+        was.tags + was.lost_tags,
         state.latest,
         state.latest,
       ))
@@ -251,7 +272,7 @@ pub fn support(edit state: State, id: ProposalId, member: MemberId, now: Moment)
   stamp = state.new_stamp(now)
 
   // This comes first, so that someone with no privilege can't set off the others' replays.
-  if not reputation.qualifies(state, member, proposal.privilege(), proposal.tags, stamp) {
+  if not reputation.qualifies(state, member, proposal.privilege(), proposal.subjects(), stamp) {
     fail error.forbidden("you don't hold that privilege in this subject", code: "not_qualified")
   }
 
@@ -280,7 +301,7 @@ fn qualified_supporters(
     state.topics,
     newest,
     proposal.privilege(),
-    proposal.tags,
+    proposal.tags + proposal.lost_tags,
     at,
     at,
   )
@@ -290,7 +311,7 @@ fn qualified_supporters(
   var qualified = Set<MemberId>()
   for supporter in proposal.supporters {
     if supporter == newest
-        or reputation.qualifies(state, supporter, proposal.privilege(), proposal.tags, at) {
+        or reputation.qualifies(state, supporter, proposal.privilege(), proposal.subjects(), at) {
       qualified.add(supporter)
     }
   }

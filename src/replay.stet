@@ -75,6 +75,12 @@ pub spec fn follows_last(
     }
 }
 
+pub spec fn is_first_to_set(state: State, first: ProposalId, id: QuestionId, part: Part) -> Bool {
+  sets(state, first, id, part) and every other: ProposalId {
+    not sets(state, other, id, part) or revision_of(state, first) <= revision_of(state, other)
+  }
+}
+
 pub spec fn follows_first(
   state: State,
   id: QuestionId,
@@ -92,6 +98,14 @@ pub spec fn follows_first(
 
 pub spec fn is_untouched(state: State, id: QuestionId, part: Part) -> Bool {
   every other: ProposalId { not sets(state, other, id, part) }
+}
+
+// `keeps_what_was_asked` says that these are the tags that the question was first saved with.
+pub spec fn was_asked_with(state: State, id: QuestionId, tags: Tags) -> Bool {
+  is_untouched(state, id, :tags) and state.questions.row(id)?.tags == tags
+    or any first: ProposalId {
+      is_first_to_set(state, first, id, :tags) and state.proposals.row(first)?.tags == tags
+    }
 }
 
 // The part is as the last decision that stands set it, or as it was asked if none does.

@@ -12,7 +12,6 @@ import ./merit {
 }
 import ./privileges { Privilege }
 import ./proposals { Proposal, ProposalId }
-import ./questions { Tags }
 import ./reputation
 import ./state { State }
 import ./topics { TopicId, Topics, lineage }
@@ -51,7 +50,7 @@ data Case {
   id: ProposalId,
   decided: Stamp,
   privilege: Privilege,
-  tags: Tags,
+  subjects: List<TopicId>,
   supporters: Set<MemberId>,
 }
 
@@ -185,7 +184,7 @@ fn case_for(correction: Correction, id: ProposalId, proposal: Proposal) -> Case?
     id,
     decided,
     privilege: proposal.privilege(),
-    tags: proposal.tags,
+    subjects: proposal.subjects(),
     supporters: proposal.supporters,
   }
 }
@@ -230,10 +229,10 @@ fn qualified_supporters(state: State, cases: [Case], hindsight: Stamp) -> List<S
         }
       }
 
-      Case { decided, privilege, tags, .. } = cases[i]
-      paths = topics.paths(state.topics, tags, hindsight)
+      Case { decided, privilege, subjects, .. } = cases[i]
+      paths = topics.paths(state.topics, subjects, hindsight)
       proof reputation.judged_by_paths(
-        earned, state, member, privilege, tags, paths, decided, hindsight,
+        earned, state, member, privilege, subjects, paths, decided, hindsight,
       )
       if earned.qualified(privilege, paths, decided) { qualified[i].add(member) }
     }

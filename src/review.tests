@@ -255,7 +255,7 @@ fn play(seed: u64) -> (Int, Int) {
       1..=2 => world.strike()
       3 => world.day += world.rng.below(400)
       4..=9 => world.day += world.rng.below(10)
-      10..=19 => world.decide()
+      10..=24 => world.decide()
       else => world.vote()
     }
   }

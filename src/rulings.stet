@@ -4,7 +4,7 @@ import error
 import server/store
 import ./access { MemberId }
 import ./proposals { ProposalId, Reason }
-import ./questions
+import ./questions { QuestionId }
 import ./replay
 import ./review
 import ./state { State }
@@ -104,6 +104,13 @@ pub fn make(edit state: State, id: RulingId, ruling: Ruling) {
   }
 
   claim if succeeds { undoing.has_undone(old state, state, undone) }
+  claim every other: QuestionId {
+    if succeeds and not identical(state.questions.row(other), (old state).questions.row(other)) {
+      ruling.verdict is :undo
+        and ruling.decisions.any(decision => state.proposals.row(decision)?.question == other)
+    }
+  }
+
   claim if succeeds and replay.all_are_replayed(old state) { replay.all_are_replayed(state) }
 
   require_reviews_done(state)

@@ -8,7 +8,7 @@ import ./history { Stamp }
 import ./member_names { NewNames }
 import ./merit
 import ./proposals { Action, Proposal, ProposalId, ProposalIndexes }
-import ./questions { Answer, AnswerId, AnswerIndexes, Question, QuestionId, QuestionIndexes }
+import ./questions { Answer, AnswerId, AnswerIndexes, Question, QuestionId, QuestionIndexes, Tags }
 import ./replay
 import ./review { Finding, FindingIndexes, FindingKey }
 import ./rulings { Judgment, Judgments, Ruling, RulingId }
@@ -91,6 +91,19 @@ spec fn has_qualified_decisions(before: State, after: State) -> Bool {
         and proposal.decision is some(decision)
         and before.proposals.row(id)?.decision is none {
       merit.are_the_qualified(decision.qualified, after, proposal, decision.stamp, decision.stamp)
+    }
+  }
+}
+
+// No edit takes a question out of reach. Each new proposal is judged by the tags that its question
+// has and those that it was asked with, and by no others.
+spec fn has_asked_subjects(before: State, after: State) -> Bool {
+  every id: ProposalId {
+    if after.proposals.row(id) is some(proposal) and before.proposals.row(id) is none {
+      any asked: Tags {
+        replay.was_asked_with(before, proposal.question, asked)
+          and proposal.lost_tags == asked.filter(tag => not proposal.tags.has(tag))
+      }
     }
   }
 }
@@ -458,6 +471,7 @@ pub State is saved_state.Stored {
       }
 
       proved require has_qualified_decisions(before, after)
+      proved require has_asked_subjects(before, after)
       proved require has_recorded_merges(before, after)
     }
   }

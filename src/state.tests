@@ -203,6 +203,7 @@ test "a proposal stays as it was made, and support is one's own" {
   expect proposing("an", "proposal", supported) == rule
   expect proposing("an", "proposal", Proposal { ..closing, action: :reopen }) == rule
   expect proposing("an", "proposal", Proposal { ..closing, tags: ["physics"] }) == rule
+  expect proposing("an", "proposal", Proposal { ..closing, lost_tags: ["physics"] }) == rule
   expect broken_by("an", state => state.proposals.remove("proposal")) == rule
 }
 

@@ -1,9 +1,8 @@
 #!/usr/bin/env python3
-"""Rules on the decisions in before_rulings.tar.xz, which the last build without rulings saved.
+"""Opens data that older builds saved.
 
-There, six members have 15 up votes each in 数学, and Wu has asked "原题" with the body "原文". An and
-Bo edited the title to "甲" and then to "乙", closed the question with Cy, and moved it to 园艺. Then
-all of An's votes were struck. That build had no clearances either.
+In each archive, six members have 15 up votes each in 数学, and Wu has asked "原题" there with the
+body "原文".
 """
 import http.client, json, os, pathlib, subprocess, tarfile, time
 
@@ -27,12 +26,38 @@ def log_in(name):
     return call(None, "/login", {"name": name, "password": f"{name} password"}, 200)
 
 
-def check():
+def praise(admin, author, question):
+    """The saved votes fade as this test gets older, so an editor is given new ones."""
+    for _ in range(5):
+        answer = call(author, f"/questions/{question}/answers", {"body": "答"})["id"]
+        call(admin, f"/answers/{answer}/votes", {"direction": "up"})
+
+
+def votes_received(admin, member):
+    return call(admin, f"/members/{member['id']}/votes-received")["items"]
+
+
+def strike(admin, votes):
+    order = {"votes": [vote["id"] for vote in votes], "reason": "刷票"}
+    correction = call(admin, "/strikes", order)["id"]
+    deadline = time.monotonic() + 60
+    while not call(admin, f"/corrections/{correction}")["is_reviewed"]:
+        assert time.monotonic() < deadline, "the review didn't finish"
+        time.sleep(0.01)
+
+
+def check_before_rulings():
+    """That build had no rulings or clearances.
+
+    An and Bo edited the title to "甲" and then to "乙", closed the question with Cy, and moved it to
+    园艺. Then all of An's votes were struck.
+    """
     admin, an, di, en = map(log_in, ["admin", "an", "di", "en"])
     listed = lambda: call(admin, "/unsupported-decisions")["items"]
     assert [item["type"] for item in listed()] == ["edit", "close", "edit", "edit"]
     moving, closing, second, first = [item["proposal"] for item in listed()]
-    path = "/questions/" + listed()[0]["question"]
+    question = listed()[0]["question"]
+    path = f"/questions/{question}"
     math = call(admin, "/topics/named/%E6%95%B0%E5%AD%A6")["id"]
     assert call(an, f"/members/{an['id']}/topics/{math}")["score"] == 0
 
@@ -53,21 +78,13 @@ def check():
     assert call(admin, f"/proposals/{first}/if-undone", status=409)["error"] == "text_lost"
     rule("uphold", [first])
 
-    # The saved votes fade as this test gets older, so the editors are given new ones.
-    for editor in [di, en] * 5:
-        answer = call(editor, f"{path}/answers", {"body": "答"})["id"]
-        call(admin, f"/answers/{answer}/votes", {"direction": "up"})
+    for editor in [di, en]:
+        praise(admin, editor, question)
 
     change = {"action": {"type": "edit", "body": "广告"}, "reason": "改"}
     spam = call(di, f"{path}/proposals", change)["id"]
     assert call(en, f"/proposals/{spam}/support", {}, 200)["status"] == "decided"
-    votes = [vote["id"] for vote in call(admin, f"/members/{di['id']}/votes-received")["items"]]
-    strike = call(admin, "/strikes", {"votes": votes, "reason": "刷票"})["id"]
-    deadline = time.monotonic() + 60
-    while not call(admin, f"/corrections/{strike}")["is_reviewed"]:
-        assert time.monotonic() < deadline, "the review didn't finish"
-        time.sleep(0.01)
-
+    strike(admin, votes_received(admin, di))
     rule("undo", [spam])
     assert shown("title", "body") == ["甲", "原文"]
 
@@ -76,13 +93,41 @@ def check():
     assert call(admin, "/clearances")["items"] == [clearance]
 
 
-with tarfile.open(pathlib.Path(__file__).with_name("before_rulings.tar.xz")) as archive:
-    archive.extractall()
-with open("server.log", "a") as log:
-    server = subprocess.Popen([os.environ["PROGRAM"]], stdout=subprocess.PIPE, stderr=log)
-try:
-    assert server.stdout.readline(), "the server didn't start"
-    check()
-finally:
-    server.kill()
-    server.wait()
+def check_before_asked_tags():
+    """That build judged a proposal by its question's present tags alone.
+
+    An and Bo moved the question to 园艺. Gu and Hu got 5 votes each there, and then Gu got 5 on
+    another question in 数学. Those two retitled it "甲", and Hu's proposal of "乙" is pending.
+    """
+    admin, cy, gu = map(log_in, ["admin", "cy", "gu"])
+    listed = lambda: [item["proposal"] for item in call(admin, "/unsupported-decisions")["items"]]
+    moved, other = [question["id"] for question in call(admin, "/questions")["items"]]
+    proposals = f"/questions/{moved}/proposals"
+    _, retitling, pending = [proposal["id"] for proposal in call(admin, proposals)["items"]]
+    assert listed() == []
+
+    praise(admin, cy, other)
+    call(cy, proposals, {"action": {"type": "edit", "title": "丙"}, "reason": "改"})
+    assert call(cy, f"/proposals/{pending}/support", {}, 403)["error"] == "not_qualified"
+
+    in_garden = sorted(votes_received(admin, gu), key=lambda vote: vote["id"])[:5]
+    strike(admin, in_garden)
+    assert listed() == [retitling]
+
+
+def open_and_check(name, check):
+    with tarfile.open(pathlib.Path(__file__).with_name(f"{name}.tar.xz")) as archive:
+        archive.extractall(name)
+    with open("server.log", "a") as log:
+        program = os.environ["PROGRAM"]
+        server = subprocess.Popen([program], cwd=name, stdout=subprocess.PIPE, stderr=log)
+    try:
+        assert server.stdout.readline(), "the server didn't start"
+        check()
+    finally:
+        server.kill()
+        server.wait()
+
+
+open_and_check("before_rulings", check_before_rulings)
+open_and_check("before_asked_tags", check_before_asked_tags)

@@ -6,13 +6,13 @@ spec fn is_case(state: State, correction: Correction, case: Case) -> Bool {
     and proposal.decision?.stamp == case.decided
     and case.decided < correction.stamp
     and case.privilege == proposal.privilege()
-    and identical(case.tags, proposal.tags)
+    and case.subjects == proposal.tags + proposal.lost_tags
     and identical(case.supporters, proposal.supporters)
 }
 
 spec fn Case.counts(self, state: State, member: MemberId, hindsight: Stamp) -> Bool {
   @supporters.has(member)
-    and is_qualified(state.votes, state.topics, member, @privilege, @tags, @decided, hindsight)
+    and is_qualified(state.votes, state.topics, member, @privilege, @subjects, @decided, hindsight)
 }
 
 spec fn needs_a_look(state: State, correction: Correction, id: ProposalId) -> Bool {
@@ -67,7 +67,7 @@ proof fn same_privileges(
     }
   }
 
-  prove every tag in proposal.tags {
+  prove every tag in proposal.tags + proposal.lost_tags {
     lineage(state.topics, tag, one) == lineage(state.topics, tag, other)
   } by {
     topics.only_merges_change_lineages(state.topics, tag, one, other)

@@ -281,9 +281,11 @@ test "restored tags follow merges, and only new votes and proposals go by them" 
     science = admin.add_topic("理科")
     _ = admin.unsupported_after(admin.merge(it.math, science))
     _ = it.strike("an")
-    expect refusal(it.experts["di"].try_proposal(it.question, close)) == (403, "not_qualified")
+    hu = admin.make_expert("hu", garden, 10).person
+    for person in [it.experts["di"], hu] { _ = person.propose(it.question, close) }
 
     _ = admin.undo([moving])
+    expect refusal(hu.try_proposal(it.question, close)) == (403, "not_qualified")
     expect it.shown().json_at("tags") == json.encode([science])
     expect gu.score(garden) == "10.00" and gu.score(science) == "0.00"
     _ = wu.up_vote(answer)
