@@ -9,20 +9,26 @@ pub fn with_server(scene: fn()) {
 
 pub data Person { id: Text, client: TestClient }
 
-fn try_enter(path: Str, name: Str) -> Reply {
-  anonymous()
-    .post(path, json.object().put("name", name).put("password", "{name} password").finish())
+pub fn try_enter(path: Str, name: Str, password: Str) -> Reply {
+  anonymous().post(path, json.object().put("name", name).put("password", password).finish())
 }
 
-fn enter(path: Str, name: Str) -> Person {
-  reply = try_enter(path, name)
+fn enter(path: Str, name: Str, password: Str) -> Person {
+  reply = try_enter(path, name, password)
   Person { id: reply.text_at("id"), client: as_user(name).with_login(reply) }
 }
 
-pub fn try_sign_up(name: Str) -> Reply { try_enter("/join", name) }
-pub fn try_log_in(name: Str) -> Reply { try_enter("/login", name) }
-pub fn sign_up(name: Str) -> Person { enter("/join", name) }
-pub fn log_in(name: Str) -> Person { enter("/login", name) }
+pub fn try_sign_up(name: Str) -> Reply { try_enter("/join", name, "{name} password") }
+pub fn try_log_in(name: Str) -> Reply { try_enter("/login", name, "{name} password") }
+pub fn sign_up(name: Str) -> Person { enter("/join", name, "{name} password") }
+pub fn log_in(name: Str) -> Person { log_in_with(name, "{name} password") }
+pub fn log_in_with(name: Str, password: Str) -> Person { enter("/login", name, password) }
+
+pub fn Person.is_logged_in(self) -> Bool {
+  status = @client.get("/topics").status()
+  expect status is 200 | 401
+  status == 200
+}
 
 // Returns the id of what a request created.
 pub fn created(reply: Reply) -> Text {

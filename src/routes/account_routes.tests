@@ -1,6 +1,6 @@
 import random
 import tasks
-import server/scenarios { kill, start, wait }
+import server/scenarios { kill, start, start_command, wait }
 import /src/scene { refusal, sign_up, try_sign_up, with_server }
 
 with scenarios
@@ -88,5 +88,52 @@ test "whatever fails during a sign-up, its name is taken just when its account w
     expect refusal(try_sign_up("bo")) == (409, "taken")
     is_saved = scene.try_log_in("ｌｉｎ").status() == 200
     expect try_sign_up("lin").status() == if is_saved { 409 } else { 200 }
+  })
+}
+
+test "a reset gives the admin a new password, and ends just their sessions" {
+  with_server(() => {
+    (admin, an) = (scene.log_in("admin"), sign_up("an"))
+    start(["ADMIN_RESET=1", "ADMIN_PASSWORD=a new password"])
+    expect not admin.is_logged_in() and an.is_logged_in()
+    expect scene.try_log_in("admin").status() == 401
+
+    owner = scene.log_in_with("admin", "a new password")
+    expect owner.id == admin.id and owner.client.put("/moderators/{an.id}", "").status() == 204
+
+    start(["ADMIN_RESET=", "ADMIN_PASSWORD=admin password"])
+    expect owner.is_logged_in() and scene.log_in_with("admin", "a new password").id == admin.id
+    expect scene.try_log_in("admin").status() == 401
+  })
+}
+
+// Returns what the server said.
+fn refused_reset(name: Str, password: Str) -> Text {
+  server = start_command("ADMIN_RESET=1 ADMIN_NAME='{name}' ADMIN_PASSWORD='{password}'")
+  expect server.wait_for_exit(1m) == 2
+  server.stderr()
+}
+
+test "a reset fails, and changes no account, unless it has an admin's name and a good password" {
+  with_server(() => {
+    (admin, an) = (scene.log_in("admin"), sign_up("an"))
+    expect admin.client.put("/moderators/{an.id}", "").status() == 204
+    kill()
+
+    (name, password, why) = each(
+      ("An", "a new password", "ADMIN_NAME"),
+      ("nobody", "nobody password", "ADMIN_NAME"),
+      ("", "a new password", "ADMIN_NAME"),
+      ("admin", "x", "too short"),
+      ("admin", "password", "too common"),
+      ("admin", "", "ADMIN_PASSWORD"),
+    )
+
+    expect refused_reset(name, password).contains(why)
+
+    start([])
+    expect admin.is_logged_in() and an.is_logged_in()
+    expect scene.log_in("admin").id == admin.id and scene.log_in("an").id == an.id
+    expect scene.try_log_in("nobody").status() == 401
   })
 }
