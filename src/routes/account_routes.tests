@@ -1,7 +1,7 @@
 import random
 import tasks
-import server/scenarios { kill, start, start_command, wait }
-import /src/scene { refusal, sign_up, try_sign_up, with_server }
+import server/scenarios { kill, power_loss, start, start_command, wait }
+import /src/scene { Person, refusal, sign_up, try_sign_up, with_server }
 
 with scenarios
 
@@ -135,5 +135,72 @@ test "a reset fails, and changes no account, unless it has an admin's name and a
     expect admin.is_logged_in() and an.is_logged_in()
     expect scene.log_in("admin").id == admin.id and scene.log_in("an").id == an.id
     expect scene.try_log_in("nobody").status() == 401
+  })
+}
+
+data Account { password: Text, session: Person }
+
+const admins: List<Text> = ["admin", "Straßenbaü"]
+const everyone: List<Text> = admins + ["an", "bo"]
+
+// The last few are like the second admin's name, and `/join` refuses some of them for that.
+const passwords: List<Text> = [
+  "admin password",
+  "a new password",
+  " 一个很长的新密码 ",
+  "1234567",
+  "iloveyou",
+  "straßenbaü",
+  "STRASSENBAU\u{308}",
+  "Straßenbau",
+  "Ｓtraßenbaü",
+]
+
+// Whatever has leaked, only the owner's last reset says who gets in as an admin.
+test "after any starts, each account opens to just its latest password and the sessions since" (
+  seed: u32,
+) {
+  set_time_limit(120s)
+  with_server(() => {
+    start(["ADMIN_NAME={admins[1]}", "ADMIN_PASSWORD={admins[1]} password"])
+    expect scene.log_in("admin").client.put("/moderators/{sign_up("an").id}", "").status() == 204
+    _ = sign_up("bo")
+    var rng = random.new(seed), accounts = Map<Text, Account>(), ended = List<Person>()
+    for name in everyone {
+      accounts[name] = Account { password: "{name} password", session: scene.log_in(name) }
+    }
+
+    for _ in 0..4 {
+      (name, password) = (rng.sample(admins + everyone, 1)[0], rng.sample(passwords, 1)[0])
+      is_allowed = scene.try_enter("/join", name, password).text_at("error") == "taken"
+      power_loss()
+      if rng.chance(0.2) {
+        start([
+          "ADMIN_RESET={rng.sample(["", "0"], 1)[0]}",
+          "ADMIN_NAME={name}",
+          "ADMIN_PASSWORD={password}",
+        ])
+      } else if admins.has(name) and is_allowed {
+        start(["ADMIN_RESET=1", "ADMIN_NAME={name}", "ADMIN_PASSWORD={password}"])
+        was = accounts[name]
+        expect (scene.try_enter("/login", name, was.password).status() == 200)
+          == (was.password == password)
+        accounts[name] = Account { password, session: scene.log_in_with(name, password) }
+        ended.push(was.session)
+        expect accounts[name].session.id == was.session.id
+      } else {
+        _ = refused_reset(name, password)
+        start(["ADMIN_RESET="])
+      }
+
+      expect ended.all(session => not session.is_logged_in())
+      for each_name, account in accounts {
+        expect account.session.is_logged_in()
+        expect scene.log_in_with(each_name, account.password).id == account.session.id
+      }
+
+      expect (scene.try_enter("/login", name, password).status() == 200)
+        == (password == accounts[name].password)
+    }
   })
 }
