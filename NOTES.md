@@ -34,6 +34,8 @@ None.
     in force has all of its members, and no ring of rule 9's kind lies within that group. It shows
     every other whole.
 21. No edit takes a question out of reach of the subjects in which it was asked.
+22. Once the service has started with `ADMIN_RESET=1`, that admin's earlier password and sessions let
+    nobody in. A reset that's refused changes no account, and none adds one or changes a role.
 
 ## Other rules
 - Reputation is always worked out from the history, so changing a weight or a threshold also changes
@@ -63,6 +65,8 @@ None.
   the target. A topic can't be merged into a narrower one.
 - For members' names, "ｶﾞ" is a form of "ガ", but "x²" isn't one of "x2". A member logs in under the
   width that they joined with. An admin who's added by `ADMIN_NAME` is only compared by case.
+- `ADMIN_RESET` may also be `true`, `yes` or `on`. If it's empty, `0`, `false`, `no` or `off`, the
+  start is an ordinary one, and a value that's neither a yes nor a no stops it.
 - Topic names are unique, ignoring case, full-width forms and spaces at either end.
 - Rings are found from all up votes that aren't struck, however old.
 - A clearance stays in force until it's withdrawn, even if its maker is dismissed. Any moderator may

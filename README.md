@@ -31,6 +31,22 @@ In another shell, this earns 小林 ten points in 代数 and five in 数学:
 while the clock is far ahead fades every score to that date. Setting the clock back or striking the
 vote restores nothing. Only a backup from before it does.
 
+### Taking the service back
+
+An ordinary start uses `ADMIN_PASSWORD` only to add an admin whose name is new. If an admin's
+password has leaked or is lost, stop the service and start it like this:
+
+    ADMIN_RESET=1 ADMIN_NAME=admin ADMIN_PASSWORD='a new long password' tmp/main
+
+Before it serves any request, that admin gets the new password and all their sessions end. If the
+name isn't already an admin's, or `/join` would refuse the password, it changes no account, says why
+and exits with 2.
+
+Leave `ADMIN_RESET` out of later starts, or each will do that again. What was done with the old
+password stays done, so look through `GET /corrections`, `/rulings` and `/clearances`. Any moderator
+who was appointed with it stays one until you dismiss them. No route lists the moderators, but the
+log's `audit` lines show each `PUT /moderators/:id`.
+
 ## How privileges are earned
 
 An up vote on an answer gives its author 10 points in each of the question's tags, and a down vote
@@ -265,6 +281,8 @@ were proved, or was changed by hand.
 - That no reply or refusal to a member or a guest depends on who else cast a vote. A scene is played
   with two different voters, and all that the others can read or try is compared, except for timing.
 - Which names are refused.
+- That `ADMIN_RESET` replaces just that admin's password and sessions, or is refused and changes nothing.
+  That's tried on drawn restarts, and with a crash or a bad disk.
 - That clubs are flagged once and whole, and that chains of rings are followed to their ends. Those
   are tried on drawn communities.
 

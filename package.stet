@@ -8,3 +8,5 @@ limits src/main.stet
   may edit ($DATA or data) including $MORE_DATA
   // A change that called this would be left out of the proofs of `State.rules`.
   nobody may use saved_state.Tx.skip_proof
+  // These pass over the library's check of who may change an account, and read a password.
+  only src/admin_reset may use members.allowed_by_app, settings.Secret.expose

@@ -10,6 +10,7 @@ import server/http
 import server/members
 import server/saved_state
 import ./access
+import ./admin_reset
 import ./member_names { EarlierNames }
 import ./review_jobs
 import ./routes/account_routes
@@ -57,8 +58,14 @@ fn main() {
 
   // Check the settings first, since opening the data may upgrade it, and that can't be undone.
   http_config.validate(host)
+  wanted_reset = admin_reset.from_settings()
   with saved_state.Store = database.open() {
-    members.add_admin_from_env("ADMIN_NAME", "ADMIN_PASSWORD", database, role: access.admin_role)
+    if wanted_reset is some(reset) {
+      reset.carry_out()
+    } else {
+      members.add_admin_from_env("ADMIN_NAME", "ADMIN_PASSWORD", database, role: access.admin_role)
+    }
+
     with settings.Given = settings.give(EarlierNames(database.members().list().items)) {
       cores.each(config.core_count(port), _ => {
         http.serve(

@@ -204,3 +204,46 @@ test "after any starts, each account opens to just its latest password and the s
     }
   })
 }
+
+test "a reset refuses a password that's like the admin's name just when /join does" {
+  with_server(() => {
+    name = "Siteß-fish-é-σ"
+    start(["ADMIN_NAME={name}", "ADMIN_PASSWORD={name} password"])
+    password = each(
+      name,
+      "SITESS-FISH-E\u{301}-Σ",
+      "ſıteẞ-fİsh-é-ς",
+      "Siteß-ﬁsh-é-σ",
+      "Siteß-fish-e-σ",
+      "Ｓiteß-fish-é-σ",
+      " {name}\u{3000}",
+      "{name}\u{200b}",
+    )
+
+    is_allowed = scene.try_enter("/join", name, password).text_at("error") == "taken"
+    kill()
+    if is_allowed {
+      start(["ADMIN_RESET=1", "ADMIN_PASSWORD={password}"])
+      expect scene.log_in_with(name, password).is_logged_in()
+    } else {
+      expect refused_reset(name, password).contains("can't be the admin's name")
+    }
+  })
+}
+
+test "whatever fails during a reset, the old password and its sessions end together" {
+  set_time_limit(120s)
+  with_server(() => {
+    admin = scene.log_in("admin")
+    kill()
+    simulate(() => {
+      server = start_command("ADMIN_RESET=1 ADMIN_PASSWORD='a new password'")
+      if server.wait_for_exit(1s) is none { server.signal(:kill) }
+    })
+
+    start([])
+    is_reset = scene.try_enter("/login", "admin", "a new password").status() == 200
+    expect admin.is_logged_in() != is_reset
+    expect scene.try_log_in("admin").status() == if is_reset { 401 } else { 200 }
+  })
+}
