@@ -1,7 +1,8 @@
 import tasks
 import server/scenarios { kill, set_disk_fault, start, wait }
 import /src/scene {
-  Person, close, created, log_in, refusal, reopen, retag, retitle, sign_up, with_server,
+  Person, close, created, log_in, refusal, reopen, retag, retitle, retitle_and_retag, sign_up,
+  with_server,
 }
 
 with scenarios
@@ -208,6 +209,30 @@ test "an undone edit gives back just what later work hasn't replaced" {
         expect refusal(admin.try_ruling(verdict, [id])) == (409, "not_listed")
       }
     }
+  })
+}
+
+test "an undo takes away spam that a later edit only sent back unchanged" {
+  with_community(it => {
+    Community { admin, math, garden, .. } = it
+    spam = it.decide("an bo", retitle_and_retag("广告", [math, garden]))
+    form = json.object()
+      .put("type", "edit")
+      .put("title", "广告")
+      .put("body", "新文")
+      .put("tags", [math, garden])
+      .finish()
+    honest = it.decide("cy di", form)
+    expect refusal(it.experts["cy"].try_proposal(it.question, form)) == (400, "no_change")
+
+    _ = it.strike("an")
+    expect admin.unsupported_now() == [spam]
+    preview = admin.if_undone(spam)
+    expect wording(preview) == ("原题", "新文") and preview.json_at("tags") == json.encode([math])
+
+    _ = admin.undo([spam])
+    expect it.shown().body == preview.body
+    expect admin.client.get("/proposals/{honest}").json_at("action") == rewrite("新文")
   })
 }
 
