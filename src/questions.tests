@@ -52,13 +52,15 @@ fn some_text(edit rng: random.Rng, mark: Int) -> Text {
   "{mark}." + ["a", "é", "文", "😀"][rng.below(4)].repeat(rng.below(8))
 }
 
-// Returns an action and how many bytes of text it has.
-fn some_action(edit rng: random.Rng, mark: Int) -> (Action, Int) {
+// Returns an action and how many bytes of new text it has.
+fn some_action(edit rng: random.Rng, mark: Int, question: Question) -> (Action, Int) {
   title = some_text(edit rng, mark)
   body = some_text(edit rng, mark)
-  match rng.below(3) {
+  match rng.below(5) {
     0 => (:revise(Edit { title, body: none, tags: none }), title.size)
     1 => (:revise(Edit { title: none, body, tags: ["数学"] }), body.size)
+    2 => (:revise(Edit { title, body: question.body, tags: none }), title.size)
+    3 => (:revise(Edit { title: question.title, body, tags: none }), body.size)
     else => (:revise(Edit { title, body, tags: none }), title.size + body.size)
   }
 }
@@ -71,7 +73,7 @@ test "a post is accepted just when it keeps its author within 20,000,000 bytes" 
     id = "step {step}"
     text = some_text(edit rng, step)
     question = asked[rng.below(asked.size)]
-    (action, action_size) = some_action(edit rng, step)
+    (action, action_size) = some_action(edit rng, step, stored(state, question))
     var size = text.size, is_accepted = false
     match rng.below(4) {
       0 => is_accepted =

@@ -96,7 +96,12 @@ fn World.some_change(edit self, question: Text, mark: Text) -> (Action, Change) 
     change.tags = [if was.tags == ["甲"] { "乙" } else { "甲" }]
   }
 
-  (:revise(Edit { title: change.title, body: change.body, tags: change.tags }), change)
+  // A form also sends back what's unchanged.
+  var sent = Edit { title: change.title, body: change.body, tags: change.tags }
+  if sent.title is none and @rng.chance(0.5) { sent.title = was.title }
+  if sent.body is none and @rng.chance(0.5) { sent.body = was.body }
+  if sent.tags is none and @rng.chance(0.5) { sent.tags = was.tags + was.tags[..@rng.below(2)] }
+  (:revise(sent), change)
 }
 
 fn World.decide(edit self) {

@@ -7,7 +7,7 @@ import ./corrections { Correction, CorrectionId, CorrectionIndexes }
 import ./history { Stamp }
 import ./member_names { NewNames }
 import ./merit
-import ./proposals { Action, Proposal, ProposalId, ProposalIndexes }
+import ./proposals { Action, Edit, Proposal, ProposalId, ProposalIndexes }
 import ./questions { Answer, AnswerId, AnswerIndexes, Question, QuestionId, QuestionIndexes, Tags }
 import ./replay
 import ./review { Finding, FindingIndexes, FindingKey }
@@ -263,6 +263,18 @@ pub State is saved_state.Stored {
       tx.keeps_rule("a proposal stays as it was made, and support is one's own", fair_proposals)
     proved require kept_fair_proposals
 
+    // An undo leaves a part as the last edit to name it set it, which would keep the undone text.
+    real_edits = proposals.all_changes(before.proposals, (_, old_proposal, new_proposal) => {
+      if old_proposal is not none { return true }
+      proposal = new_proposal else return true
+      :revise(change) = proposal.action else return true
+      before.questions.get(proposal.question) is some(question)
+        and names_only_changes(change, question, before)
+    })
+
+    kept_real_edits = tx.keeps_rule("a new edit names only what it changes", real_edits)
+    proved require kept_real_edits
+
     by_decision = questions.all_changes(before.questions, (id, old_question, new_question) => {
       revision = old_question?.revision else return true
       (_, proposal) = proposals.find(it => it.decided, (id, revision)) else return false
@@ -480,6 +492,14 @@ pub State is saved_state.Stored {
 // Whether a stamp was given out by the change from `before` to `after`.
 fn is_new(stamp: Stamp, before: State, after: State) -> Bool {
   before.latest < stamp <= after.latest
+}
+
+fn names_only_changes(change: Edit, question: Question, state: State) -> Bool {
+  change.title != question.title
+    and change.body != question.body
+    and (change.tags is not some(tags)
+      or topics.resolve_all(state.topics, tags, state.latest)
+        != topics.resolve_all(state.topics, question.tags, state.latest))
 }
 
 // This says again what `proposals.carry_out` does, so that a slip there can't pass the rule.

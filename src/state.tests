@@ -207,6 +207,26 @@ test "a proposal stays as it was made, and support is one's own" {
   expect broken_by("an", state => state.proposals.remove("proposal")) == rule
 }
 
+test "a new edit names only what it changes" {
+  rule = "a new edit names only what it changes"
+  var before = community()
+  for name in ["math", "physics"] { before.topics.put(name, Topic { name, parent: none }) }
+  merge = Merge { into: "math", stamp: earlier }
+  before.topics.put("sums", Topic { name: "sums", parent: none, merge })
+  all_new = Edit { title: "新", body: "新", tags: ["math", "physics"] }
+  (change, broken) = each<(Edit, Str?)>(
+    (all_new, none),
+    (Edit { ..all_new, title: "题" }, rule),
+    (Edit { ..all_new, body: "文" }, rule),
+    (Edit { ..all_new, tags: ["math"] }, rule),
+    (Edit { ..all_new, tags: ["sums", "math"] }, rule),
+  )
+
+  new = Proposal { ..closing, action: :revise(change), supporters: Set.of(["an"]) }
+  expect broken_from(before, "an", access.member_role, state => state.proposals.put("new", new))
+    == broken
+}
+
 const closed = Question { ..question, is_closed: true, revision: 1 }
 
 // Chen gives the last support, and saves these.
