@@ -36,6 +36,7 @@ None.
 21. No edit takes a question out of reach of the subjects in which it was asked.
 22. Once the service has started with `ADMIN_RESET=1`, that admin's earlier password and sessions let
     nobody in. A reset that's refused changes no account, and none adds one or changes a role.
+23. A new edit names only the parts that it changes, so sending text back can't save it from an undo.
 
 ## Other rules
 - Reputation is always worked out from the history, so changing a weight or a threshold also changes
@@ -46,7 +47,6 @@ None.
   the order in which they were first named.
 - `if-undone` gives `not_listed`, as a ruling does, even for an id that's no proposal's.
 - Anyone who gave a decision their support counts as its supporter, qualified or not.
-- An edit overwrites each part that it names, even with the same text.
 - A merge can take privileges away, as when the old topic's parent loses its votes.
 - A vote can't be taken back. Only a strike removes it.
 - Moderators and authors get no privileges from being so. A qualified member may support a proposal
@@ -58,7 +58,8 @@ None.
 - A closed question takes no answers. It can still be edited, and its answers can be voted on.
 - A decision or an undo makes the question's pending proposals lapse. Support can't be withdrawn.
 - A proposal's support is only counted when someone gives it, or gives it again.
-- An edit is refused if, when it's proposed, it would change nothing that the question shows.
+- An edit is compared with the question only when it's proposed. Titles and bodies have to match
+  exactly to count as unchanged, and tags have to show as the same topics in the same order.
 - An edit that changes tags needs supporters who are qualified under the old ones, or under those
   that the question was asked with. Tags that it only had in between qualify nobody.
 - A merged topic's id and name stand for the target from then on, and its narrower topics move under

@@ -69,6 +69,11 @@ tags that its question had then. Builds from that time won't open data that has 
 
 A vote counts only in the tags that the question has when it's cast.
 
+When an edit is proposed, a title, body or list of tags that would change nothing is treated as if it
+had been left out. It isn't in the proposal's `action`, and doesn't count toward the limit of text. An
+edit with nothing left gets 400 `no_change`. Edits that were saved before that rule stay as they were
+sent, so text that one of those repeated still outlasts an undo of the edit that first set it.
+
 A strike or a merge is a *correction*. Scores and privileges change at once, as if the votes had
 never been cast or the topics had always been one. The past decisions are then reviewed in the
 background, each as of the moment when it was made. A moderator may merge topics in which they have
@@ -230,6 +235,8 @@ documented. They go by what's saved, so reading a request and writing its reply 
 - A question changes only by an undo of one of its decisions, or by a decision that records enough
   different supporters, who each gave their own support. A decision changes it just as was
   proposed, and its record never changes.
+- A new edit never names a title, body or list of tags that the question already shows. Working out
+  which topics the tags show as is only tested.
 - No vote, decision or correction is backdated. Each counts from the day on which it's made, unless
   the clock has been set back. Working out that day from the clock is only tested.
 - What a review has saved is never removed or changed, and nothing is added to it once it's done.
@@ -265,7 +272,8 @@ were proved, or was changed by hand.
 - The numbers above, and which privilege each action needs, since the claims and the code share
   them. A plain model with its own is compared with the service on random histories.
 - That a merge joins the two topics that were named, that a valid strike, merge or proposal is
-  accepted, and that an edit which changes nothing is refused.
+  accepted, that an edit keeps each part that it does change, and that one which changes nothing is
+  refused.
 - That a valid ruling is accepted, that a refused one gets the right code, and that `text_lost` is
   given just when it has to be. A plain model that replays each question is compared with the service
   on random histories, and test/old_data.py rules on data that an older build saved.

@@ -184,13 +184,12 @@ pub fn propose(
   now: Moment,
 ) {
   question = error.found(state.questions.get(question_id))
-  require_possible(state, question, action)
   state.proposals.insert(id, Proposal {
     question: question_id,
     revision: question.revision,
     tags: question.tags,
     proposer,
-    action,
+    action: effect_of(state, question, action),
     reason,
     supporters: Set(),
     decision: none,
@@ -204,27 +203,35 @@ pub fn propose(
   support(edit state, id, proposer, now)
 }
 
-fn require_possible(state: State, question: Question, action: Action) {
+// Returns what the action would do to the question, and refuses one that would do nothing.
+fn effect_of(state: State, question: Question, action: Action) -> Action {
   match action {
-    :revise(change) => {
-      if change.tags is some(tags) { topics.require_all_known(state.topics, tags) }
-      if changes_nothing(state, question, change) {
-        fail error.bad_request("the edit changes nothing", code: "no_change")
-      }
-    }
+    :revise(sent) => return :revise(changes_in(state, question, sent))
     :close => questions.require_open(question)
     :reopen => if not question.is_closed {
       fail error.conflict("the question is open", code: "question_open")
     }
   }
+
+  action
 }
 
-// Tags are compared as they're shown, since different ids can stand for one topic.
-fn changes_nothing(state: State, question: Question, change: Edit) -> Bool {
-  (change.title is none or change.title == question.title)
-    and (change.body is none or change.body == question.body)
-    and topics.resolve_all(state.topics, change.tags else question.tags, state.latest)
-      == topics.resolve_all(state.topics, question.tags, state.latest)
+// A form sends back the parts that it leaves alone, and those mustn't outlast an undo of the edit
+// that set them. Tags are compared as they're shown, since different ids can stand for one topic.
+fn changes_in(state: State, question: Question, take change: Edit) -> Edit {
+  if change.title == question.title { change.title = none }
+  if change.body == question.body { change.body = none }
+  if change.tags is some(tags) {
+    topics.require_all_known(state.topics, tags)
+    shown = topics.resolve_all(state.topics, question.tags, state.latest)
+    if topics.resolve_all(state.topics, tags, state.latest) == shown { change.tags = none }
+  }
+
+  if change.title is none and change.body is none and change.tags is none {
+    fail error.bad_request("the edit changes nothing", code: "no_change")
+  }
+
+  change
 }
 
 fn revised(take question: Question, change: Edit) -> Question {

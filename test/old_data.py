@@ -94,12 +94,13 @@ def check_before_rulings():
 
 
 def check_before_asked_tags():
-    """That build judged a proposal by its question's present tags alone.
+    """That build judged a proposal by its question's present tags alone, and saved edits whole.
 
     An and Bo moved the question to 园艺. Gu and Hu got 5 votes each there, and then Gu got 5 on
     another question in 数学. Those two retitled it "甲", and Hu's proposal of "乙" is pending.
+    En and Fu retitled the other "广告", and Cy and Di sent that title back with a new body.
     """
-    admin, cy, gu = map(log_in, ["admin", "cy", "gu"])
+    admin, cy, en, gu = map(log_in, ["admin", "cy", "en", "gu"])
     listed = lambda: [item["proposal"] for item in call(admin, "/unsupported-decisions")["items"]]
     moved, other = [question["id"] for question in call(admin, "/questions")["items"]]
     proposals = f"/questions/{moved}/proposals"
@@ -113,6 +114,11 @@ def check_before_asked_tags():
     in_garden = sorted(votes_received(admin, gu), key=lambda vote: vote["id"])[:5]
     strike(admin, in_garden)
     assert listed() == [retitling]
+
+    spam, form = call(admin, f"/questions/{other}/proposals")["items"]
+    assert set(form["action"]) == {"type", "title", "body", "tags"}
+    strike(admin, votes_received(admin, en))
+    assert call(admin, f"/proposals/{spam['id']}/if-undone")["title"] == "广告"
 
 
 def open_and_check(name, check):
