@@ -1,6 +1,8 @@
 import tasks
 import server/scenarios { day, move_clock, set_disk_fault, wait }
-import /src/scene { Person, close, created, log_in, refusal, reopen, retitle, sign_up, with_server }
+import /src/scene {
+  Person, close, created, log_in, refusal, reopen, retag, retitle, sign_up, with_server,
+}
 
 with scenarios
 
@@ -127,6 +129,24 @@ test "a merge lists a decision whose question has left its supporters' subject" 
     moved = edit_together(an, bo, apple)
     _ = edit_together(an, bo, pear)
     expect admin.unsupported_after(admin.merge(apple, company)) == [moved]
+  })
+}
+
+test "a merge of a topic that no question has any more lists what its old votes supported" {
+  with_server(() => {
+    admin = log_in("admin")
+    (math, garden) = (admin.add_topic("数学"), admin.add_topic("园艺"))
+    geometry = admin.add_topic("几何", math)
+    (an, bo) = (admin.make_expert("an", math, 15).person, admin.make_expert("bo", math, 15).person)
+    (gu, question) = (sign_up("gu"), admin.ask([admin.add_topic("平面", geometry)]))
+    for _ in 0..20 { _ = admin.up_vote(gu.answer(question)) }
+    expect gu.score(math) == "50.00"
+
+    moving = an.propose(question, retag([math]))
+    expect bo.support(moving) == "decided"
+    retitling = edit_together(gu, an, math)
+    expect admin.unsupported_after(admin.merge(admin.add_topic("新"), math)).is_empty()
+    expect admin.unsupported_after(admin.merge(geometry, garden)) == [moving, retitling]
   })
 }
 
