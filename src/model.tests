@@ -17,6 +17,7 @@ pub data Decision { time: Int, day: Int, need: Need, question: Question, support
 pub data Model {
   parents: Map<Int, Int?> = Map(),
   questions: Map<Text, Question> = Map(),
+  ever_tagged: List<Int> = [],
   votes: List<Vote> = [],
   decisions: List<Decision> = [],
 }
@@ -75,12 +76,15 @@ pub fn Model.qualified(self, decision: Decision) -> List<Int> {
   })
 }
 
+pub fn Model.is_unused(self, topic: Int) -> Bool { not @covers(topic, @ever_tagged) }
+
 pub fn Model.merge(edit self, source: Int, target: Int) {
   _ = @parents.swap_remove(source)
   for _, edit parent in @parents {
     if parent == source { parent = target }
   }
 
+  @ever_tagged = renamed(@ever_tagged, source, target)
   for edit vote in @votes { vote.tags = renamed(vote.tags, source, target) }
   for _, edit question in @questions { question.rename(source, target) }
   for edit decision in @decisions { decision.question.rename(source, target) }

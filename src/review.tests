@@ -15,7 +15,7 @@ const member_count = 4
 const topic_count = 6
 
 // What a correction should have found: the qualified supporters of each decision that it changed.
-data Expected { correction: Text, qualified: Map<Text, List<Text>> }
+data Expected { correction: Text, qualified: Map<Text, List<Text>>, is_of_unused_topic: Bool }
 
 type World {
   rng: random.Rng,
@@ -41,14 +41,19 @@ fn World.some_topic(edit self) -> Int {
   live[@rng.below(live.size)]
 }
 
-fn World.add_topic(edit self, number: Int) {
-  parent: Int? = if number == 0 or @rng.below(4) == 0 { none } else { @some_topic() }
+fn World.some_parent(edit self) -> Int? {
+  if @model.parents.is_empty() or @rng.below(4) == 0 { none } else { @some_topic() }
+}
+
+fn World.add_topic(edit self, parent: Int?) -> Int {
+  number = @state.topics.size()
   topics.add(edit @state.topics, "{number}", Topic {
     name: "{number}",
     parent: parent.map(it => "{it}"),
   })
 
   @model.parents[number] = parent
+  number
 }
 
 fn World.some_tags(edit self) -> List<Int> {
@@ -74,6 +79,7 @@ fn World.some_question(edit self, is_closed: Bool) -> Text {
 
   questions.ask(edit @state, id, question)
   @model.questions[id] = model.Question { asked_with: tags, tags }
+  @model.ever_tagged += tags
   id
 }
 
@@ -139,6 +145,7 @@ fn World.decide(edit self) {
 
     if new_tags is some(tags) {
       @model.questions[question].tags = tags
+      @model.ever_tagged += tags
       @moved.push_unique(question)
     }
 
@@ -172,11 +179,17 @@ fn World.strike(edit self) {
 
   if ids.is_empty() { return }
   corrections.strike_votes(edit @state, @order(), ids)
-  @expect_review(before)
+  @expect_review(before, is_of_unused_topic: false)
 }
 
-fn World.merge(edit self) {
-  source = @some_topic()
+// Its narrower topic, if it has one, may be used after the merge and before the review.
+fn World.merge_new_topic(edit self) {
+  source = @add_topic(@some_parent())
+  if @rng.chance(0.3) { _ = @add_topic(source) }
+  @merge(source)
+}
+
+fn World.merge(edit self, source: Int) {
   target = @some_topic()
   if @model.levels_up(target, source) is not none {
     expect corrections.merge_topics(
@@ -191,10 +204,10 @@ fn World.merge(edit self) {
   before = copy @model
   @model.merge(source, target)
   corrections.merge_topics(edit @state, @order(), "{source}", "{target}")
-  @expect_review(before)
+  @expect_review(before, before.is_unused(source))
 }
 
-fn World.expect_review(edit self, before: Model) {
+fn World.expect_review(edit self, before: Model, is_of_unused_topic: Bool) {
   var qualified = Map<Text, List<Text>>()
   for i, decision in @model.decisions {
     left = @model.qualified(decision)
@@ -203,7 +216,7 @@ fn World.expect_review(edit self, before: Model) {
     }
   }
 
-  @expected.push(Expected { correction: id_at(@time), qualified })
+  @expected.push(Expected { correction: id_at(@time), qualified, is_of_unused_topic })
 }
 
 fn World.compare_standings(self) {
@@ -224,7 +237,10 @@ fn World.compare_standings(self) {
 // The reviews run after everything else, newest first and in small batches, to show that none of
 // that matters. Returns how many decisions are unsupported in the end.
 fn World.compare_reviews(edit self) -> Int {
-  for Expected { correction, qualified } in copy @expected.reversed() {
+  for Expected { correction, qualified, is_of_unused_topic } in copy @expected.reversed() {
+    // A batch of one would end at the first decision whose supporters' votes had to be replayed.
+    if is_of_unused_topic { expect examine(@state, correction, none, 1).last is none }
+
     var found = Map<Text, List<Text>>(), after: Text? = none
     while not corrections.stored(@state, correction).is_reviewed {
       batch = examine(@state, correction, after, 3)
@@ -247,15 +263,16 @@ fn World.compare_reviews(edit self) -> Int {
 // Returns how many decisions were made, and how many of them ended up unsupported.
 fn play(seed: u64) -> (Int, Int) {
   var world = World { rng: random.new(seed) }
-  for number in 0..topic_count { world.add_topic(number) }
+  for _ in 0..topic_count { _ = world.add_topic(world.some_parent()) }
   for time in 0..300 {
     world.time = time
     match world.rng.below(100) {
-      0 => world.merge()
+      0 => world.merge(world.some_topic())
       1..=2 => world.strike()
       3 => world.day += world.rng.below(400)
       4..=9 => world.day += world.rng.below(10)
       10..=24 => world.decide()
+      25 => world.merge_new_topic()
       else => world.vote()
     }
   }
