@@ -221,7 +221,8 @@ documented. They go by what's saved, so reading a request and writing its reply 
   when enough of its supporters are. A quota can still refuse a vote, and the time limit under Size
   can refuse support.
 - A review takes the decisions in batches. In each, it finds just those whose qualified supporters
-  the correction changed, who is left, and whether they're enough. Saving a batch loses none of that.
+  the correction changed, who is left, and whether they're enough. That holds too when it passes over
+  them all for a merge of an unused topic. Saving a batch loses none of that.
 - Every ring that's certain to be flagged is in the list for `GET /rings`, by itself or inside a larger
   group, whatever is cleared. That covers counting the votes, the search and making the list.
 - A flagged group is left out of that list just when one clearance has all of its members, and no ring
@@ -281,6 +282,7 @@ were proved, or was changed by hand.
   code, and that a withdrawal removes just the one that's named.
 - That a review's memory doesn't depend on what the edits say, and that the rings are found in time.
   The second is tried on drawn votes in hostile shapes.
+- That a merge of an unused topic is reviewed without replaying anyone's votes, and in time.
 - That every correction gets a review, which runs and saves all its batches and gives the same answer
   however late it runs, and that the lists show what it saved.
 - That a reply shows what was worked out, and for today.
@@ -305,6 +307,12 @@ The data is held in memory, at about 700 bytes a vote, and a replay's time grows
 that a member has received. With 450,000 votes shared by three members, a profile took 0.1 s, a
 decision by all three 0.35 s, and a merge's review 0.7 s. Other writes wait for a decision, and it's
 refused after about a second, so its supporters can have about a million votes between them.
+
+In a community of 5,055 topics, 30,000 questions, 540,000 votes and 28,500 edits, **a merge of used
+topics took 6 s to review,** and rulings wait for that. It took 0.2 s, whatever the target, if the
+source was *unused*: no question had ever been tagged with it, a narrower topic, or a topic merged
+into any of those. slow/merges.py measures both. Reviews run one at a time, so a quick one waits for
+any that came before it.
 
 Undoing edits of 200 questions of the greatest length took 0.1 s. An undo's time also grows with how
 many decisions its questions have had: with 30,000 on one, it took 0.04 s. It's refused after about

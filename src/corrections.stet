@@ -39,12 +39,15 @@ pub CorrectionIndexes is store.Indexes<CorrectionId, Correction> {
   }
 }
 
-// All that happened at a strike's stamp is that the members whom it names lost votes.
+// All that happened at a strike's stamp is that the members whom it names lost votes. No vote was
+// cast or struck at a merge's.
 pub spec fn Correction.is_complete(self, state: State) -> Bool {
-  @effect is not :strike(struck)
-    or (every id: TopicId { state.topics.row(id)?.merge?.stamp != @stamp }) and every key: VoteKey {
+  (@effect is :merge(_) or every id: TopicId { state.topics.row(id)?.merge?.stamp != @stamp })
+    and every key: VoteKey {
       if state.votes.row(key) is some(vote) {
-        key.1 != @stamp and (vote.strike?.stamp != @stamp or struck.authors.has(key.0))
+        key.1 != @stamp
+          and (vote.strike?.stamp != @stamp
+            or @effect is :strike(struck) and struck.authors.has(key.0))
       }
     }
 }

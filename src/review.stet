@@ -15,6 +15,7 @@ import ./proposals { Proposal, ProposalId }
 import ./reputation
 import ./state { State }
 import ./topics { TopicId, Topics, lineage }
+import ./votes { VoteKey }
 
 // A correction changed which supporters were qualified when a proposal was decided.
 pub data Finding { correction: CorrectionId, qualified: Set<MemberId>, has_quorum: Bool }
@@ -105,6 +106,19 @@ pub fn examine(state: State, id: CorrectionId, after: ProposalId?, limit: Size) 
   claim result.last is not some(last) or is_between(last, after, none)
 
   correction = corrections.stored(state, id)
+  if correction.effect is :merge(_)
+      and not moves_a_used_topic(state, correction.stamp.just_before(), correction.stamp) {
+    prove every key: ProposalId {
+      if state.proposals.row(key) is some(proposal) and record.is_complete(state) {
+        not is_changed(state, proposal, before, record.stamp)
+      }
+    } by {
+      unused_topics_change_nothing(state, record, key, before)
+    }
+
+    return Batch { findings: [], last: none }
+  }
+
   cases = cases_for(state, correction, after, limit)
   without = qualified_supporters(state, cases, correction.stamp.just_before())
   with_it = qualified_supporters(state, cases, correction.stamp)
@@ -139,6 +153,66 @@ pub fn examine(state: State, id: CorrectionId, after: ProposalId?, limit: Size) 
   }
 
   Batch { findings, last: if cases.size == limit { cases[limit - 1].id } else { none } }
+}
+
+// This goes by the tags that earlier votes and decisions had, and not by those that questions have
+// now, since a question can move away and leave its votes behind.
+fn moves_a_used_topic(state: State, before: Stamp, merged: Stamp) -> Bool {
+  claim result != moves_nothing_used(state, before, merged)
+
+  var unmoved = Set<TopicId>()
+  for row in state.proposals.all() {
+    invariant all_stay_put(state.topics, unmoved, before, merged)
+    invariant every id: ProposalId {
+      _rest.rows_left().has(id) or decision_stays_put(state, id, before, merged)
+    }
+
+    if row.read(it => it.decision is some(decision) and decision.stamp < merged)
+        and moves_any(state.topics, row.read(it => it.subjects()), before, merged, edit unmoved) {
+      prove not decision_stays_put(state, row.key(), before, merged)
+      return true
+    }
+  }
+
+  for row in state.votes.all() {
+    invariant all_stay_put(state.topics, unmoved, before, merged)
+    invariant every key: VoteKey {
+      _rest.rows_left().has(key) or vote_stays_put(state, key, before, merged)
+    }
+
+    if row.key().1 < merged
+        and moves_any(state.topics, row.value().tags, before, merged, edit unmoved) {
+      prove not vote_stays_put(state, row.key(), before, merged)
+      return true
+    }
+  }
+
+  false
+}
+
+// Whether a merge changed the way up from any of these tags. `unmoved` saves looking one up twice.
+fn moves_any(
+  tree: Topics,
+  tags: [TopicId],
+  before: Stamp,
+  merged: Stamp,
+  edit unmoved: Set<TopicId>,
+) -> Bool {
+  proved require all_stay_put(tree, unmoved, before, merged)
+
+  claim all_stay_put(tree, unmoved, before, merged)
+  claim result != stay_put(tree, tags, before, merged)
+
+  for done, tag in tags {
+    invariant all_stay_put(tree, unmoved, before, merged)
+    invariant stay_put(tree, tags[..done], before, merged)
+
+    if unmoved.has(tag) { continue }
+    if topics.path(tree, tag, before) != topics.path(tree, tag, merged) { return true }
+    unmoved.add(tag)
+  }
+
+  false
 }
 
 fn cases_for(state: State, correction: Correction, after: ProposalId?, limit: Size) -> List<Case> {

@@ -64,7 +64,7 @@ spec fn State.has_true_subjects(self) -> Bool {
   }
 }
 
-// A review relies on this to skip the decisions that a strike can't have changed.
+// A review relies on this to skip the decisions that a correction can't have changed.
 spec fn State.has_complete_records(self) -> Bool {
   (every id: TopicId {
     @topics.row(id)?.merge is not some(merge) or merge.stamp <= @latest

@@ -30,15 +30,38 @@ spec fn supports(member: MemberId, cases: [Case], i: Int) -> Bool {
   0 <= i < cases.size and cases[i].supporters.has(member)
 }
 
+spec fn stay_put(tree: Topics, tags: [TopicId], one: Stamp, other: Stamp) -> Bool {
+  every tag in tags { lineage(tree, tag, one) == lineage(tree, tag, other) }
+}
+
+spec fn all_stay_put(tree: Topics, tags: Set<TopicId>, one: Stamp, other: Stamp) -> Bool {
+  every tag in tags { lineage(tree, tag, one) == lineage(tree, tag, other) }
+}
+
+spec fn decision_stays_put(state: State, id: ProposalId, before: Stamp, merged: Stamp) -> Bool {
+  state.proposals.row(id) is not some(proposal)
+    or proposal.decision is not some(decision)
+    or decision.stamp >= merged
+    or stay_put(state.topics, proposal.tags + proposal.lost_tags, before, merged)
+}
+
+spec fn vote_stays_put(state: State, key: VoteKey, before: Stamp, merged: Stamp) -> Bool {
+  state.votes.row(key) is not some(vote)
+    or key.1 >= merged
+    or stay_put(state.topics, vote.tags, before, merged)
+}
+
+spec fn moves_nothing_used(state: State, before: Stamp, merged: Stamp) -> Bool {
+  (every id: ProposalId { decision_stays_put(state, id, before, merged) })
+    and every key: VoteKey { vote_stays_put(state, key, before, merged) }
+}
+
 proof fn same_weight(tree: Topics, tags: [TopicId], topic: TopicId, one: Stamp, other: Stamp) {
-  require topics.has_no_merge_between(tree, one, other)
+  require stay_put(tree, tags, one, other)
 
   claim weight_in(tree, tags, topic, one) == weight_in(tree, tags, topic, other)
 
-  if tags.last() is some(tag) {
-    topics.only_merges_change_lineages(tree, tag, one, other)
-    same_weight(tree, tags[..tags.size - 1], topic, one, other)
-  }
+  if tags.size > 0 { same_weight(tree, tags[..tags.size - 1], topic, one, other) }
 }
 
 proof fn same_privileges(
@@ -49,12 +72,17 @@ proof fn same_privileges(
   one: Stamp,
   other: Stamp,
 ) {
-  require topics.has_no_merge_between(state.topics, one, other)
-  require identical(received(state.votes, member, one), received(state.votes, member, other))
+  require stay_put(state.topics, proposal.tags + proposal.lost_tags, one, other)
+  require every (key, vote) in state.votes.entries() {
+    merit.counts_for(member, key, vote, one) == merit.counts_for(member, key, vote, other)
+      and (not merit.counts_for(member, key, vote, one)
+        or stay_put(state.topics, vote.tags, one, other))
+  }
 
   claim is_qualified_supporter(state, member, proposal, at, one)
     == is_qualified_supporter(state, member, proposal, at, other)
 
+  prove identical(received(state.votes, member, one), received(state.votes, member, other))
   prove every topic: TopicId {
     gains_of(state.votes, state.topics, member, topic, one)
       == gains_of(state.votes, state.topics, member, topic, other)
@@ -66,11 +94,31 @@ proof fn same_privileges(
       same_weight(state.topics, vote.tags, topic, one, other)
     }
   }
+}
 
-  prove every tag in proposal.tags + proposal.lost_tags {
-    lineage(state.topics, tag, one) == lineage(state.topics, tag, other)
-  } by {
-    topics.only_merges_change_lineages(state.topics, tag, one, other)
+// A merge changes nothing if it moves no tag that a vote or a decision had gone by.
+proof fn unused_topics_change_nothing(
+  state: State,
+  record: Correction,
+  id: ProposalId,
+  before: Stamp,
+) {
+  require record.is_complete(state), record.effect is :merge(_)
+  require moves_nothing_used(state, before, record.stamp)
+  require every other: Stamp { (other <= before) == (other < record.stamp) }
+
+  claim state.proposals.row(id) is not some(proposal)
+    or not is_changed(state, proposal, before, record.stamp)
+
+  if state.proposals.row(id) is some(proposal)
+      and proposal.decision is some(decision)
+      and decision.stamp < record.stamp {
+    prove every member: MemberId {
+      is_qualified_supporter(state, member, proposal, decision.stamp, before)
+        == is_qualified_supporter(state, member, proposal, decision.stamp, record.stamp)
+    } by {
+      same_privileges(state, member, proposal, decision.stamp, before, record.stamp)
+    }
   }
 }
 
@@ -82,6 +130,11 @@ proof fn others_are_unchanged(state: State, record: Correction, proposal: Propos
   claim not is_changed(state, proposal, before, record.stamp)
 
   prove topics.has_no_merge_between(state.topics, before, record.stamp)
+  prove every tag: TopicId {
+    lineage(state.topics, tag, before) == lineage(state.topics, tag, record.stamp)
+  } by {
+    topics.only_merges_change_lineages(state.topics, tag, before, record.stamp)
+  }
 
   if proposal.decision is some(decision) {
     prove every member: MemberId {
