@@ -324,4 +324,5 @@ those grows faster than the votes do, and the list fails after 30 s.
 
 Each flagged group is compared with the clearances that name its first member. With 200 groups, and
 10,000 clearances of 200 members that named all of those, the list took 1.3 s. A clearance of that
-size takes about 30 KB of memory.
+size takes about 30 KB of memory. Looking within a cleared group of 50 for a ring that's certain to be
+flagged took up to 5 ms more.
