@@ -94,7 +94,6 @@ proof fn more_members_get_more_votes(
     <= group.sum(author => votes_between(ties, voter, author))
 
   if ring.last() is some(last) and group.find(last) is some(place) {
-    sum_without(group, place, author => votes_between(ties, voter, author))
     more_members_get_more_votes(ties, voter, ring[..ring.size - 1], group.without(place))
   }
 }

@@ -162,7 +162,6 @@ fn moves_a_used_topic(state: State, before: Stamp, merged: Stamp) -> Bool {
 
   var unmoved = Set<TopicId>()
   for row in state.proposals.all() {
-    invariant all_stay_put(state.topics, unmoved, before, merged)
     invariant every id: ProposalId {
       _rest.rows_left().has(id) or decision_stays_put(state, id, before, merged)
     }
@@ -175,11 +174,6 @@ fn moves_a_used_topic(state: State, before: Stamp, merged: Stamp) -> Bool {
   }
 
   for row in state.votes.all() {
-    invariant all_stay_put(state.topics, unmoved, before, merged)
-    invariant every key: VoteKey {
-      _rest.rows_left().has(key) or vote_stays_put(state, key, before, merged)
-    }
-
     if row.key().1 < merged
         and moves_any(state.topics, row.value().tags, before, merged, edit unmoved) {
       prove not vote_stays_put(state, row.key(), before, merged)
@@ -203,10 +197,7 @@ fn moves_any(
   claim all_stay_put(tree, unmoved, before, merged)
   claim result != stay_put(tree, tags, before, merged)
 
-  for done, tag in tags {
-    invariant all_stay_put(tree, unmoved, before, merged)
-    invariant stay_put(tree, tags[..done], before, merged)
-
+  for tag in tags {
     if unmoved.has(tag) { continue }
     if topics.path(tree, tag, before) != topics.path(tree, tag, merged) { return true }
     unmoved.add(tag)

@@ -56,14 +56,6 @@ spec fn moves_nothing_used(state: State, before: Stamp, merged: Stamp) -> Bool {
     and every key: VoteKey { vote_stays_put(state, key, before, merged) }
 }
 
-proof fn same_weight(tree: Topics, tags: [TopicId], topic: TopicId, one: Stamp, other: Stamp) {
-  require stay_put(tree, tags, one, other)
-
-  claim weight_in(tree, tags, topic, one) == weight_in(tree, tags, topic, other)
-
-  if tags.size > 0 { same_weight(tree, tags[..tags.size - 1], topic, one, other) }
-}
-
 proof fn same_privileges(
   state: State,
   member: MemberId,
@@ -90,8 +82,6 @@ proof fn same_privileges(
     prove every (_, vote) in received(state.votes, member, one) {
       weight_in(state.topics, vote.tags, topic, one)
         == weight_in(state.topics, vote.tags, topic, other)
-    } by {
-      same_weight(state.topics, vote.tags, topic, one, other)
     }
   }
 }
@@ -129,7 +119,6 @@ proof fn others_are_unchanged(state: State, record: Correction, proposal: Propos
 
   claim not is_changed(state, proposal, before, record.stamp)
 
-  prove topics.has_no_merge_between(state.topics, before, record.stamp)
   prove every tag: TopicId {
     lineage(state.topics, tag, before) == lineage(state.topics, tag, record.stamp)
   } by {
@@ -143,11 +132,6 @@ proof fn others_are_unchanged(state: State, record: Correction, proposal: Propos
           == is_qualified_supporter(state, member, proposal, decision.stamp, record.stamp)
       }
     } by {
-      prove every (key, vote) in state.votes.entries() {
-        merit.counts_for(member, key, vote, before)
-          == merit.counts_for(member, key, vote, record.stamp)
-      }
-
       same_privileges(state, member, proposal, decision.stamp, before, record.stamp)
     }
   }
