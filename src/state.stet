@@ -11,13 +11,13 @@ import ./proposals { Action, Edit, Proposal, ProposalId, ProposalIndexes }
 import ./questions { Answer, AnswerId, AnswerIndexes, Question, QuestionId, QuestionIndexes, Tags }
 import ./replay
 import ./review { Finding, FindingIndexes, FindingKey }
+import ./rules/history_rules
+import ./rules/post_rules
+import ./rules/topic_rules
+import ./rules/vote_rules
 import ./rulings { Judgment, Judgments, Ruling, RulingId }
 import ./topics { TopicId, Topics }
 import ./votes { Vote, VoteIndexes, VoteKey }
-
-const max_posts_per_member = 20_000
-const max_bytes_per_member = 20_000_000
-const max_votes_per_member = 200_000
 
 pub data State {
   topics: Topics = store.Table(),
@@ -44,14 +44,6 @@ pub fn State.new_stamp(edit self, now: Moment) -> Stamp {
   @latest = @latest.next(now)
   @latest
 }
-
-fn State.bytes_posted_by(self, member: Str) -> Int {
-  @questions.sum_by(it => it.author, member)
-    + @answers.sum_by(it => it.author, member)
-    + @proposals.sum_by(it => it.proposer, member)
-}
-
-spec fn State.has_no_cycle(self) -> Bool { topics.is_tree(@topics, @latest) }
 
 // A proposal that could still take effect has the tags that its question has now.
 spec fn State.has_true_subjects(self) -> Bool {
@@ -80,7 +72,7 @@ spec fn State.has_complete_records(self) -> Bool {
 }
 
 pub proof fn starts_out_sound() {
-  claim State {}.has_no_cycle() and State {}.has_true_subjects() and State {}.has_complete_records()
+  claim State {}.has_true_subjects() and State {}.has_complete_records()
   claim replay.all_are_replayed(State {})
 }
 
@@ -130,7 +122,7 @@ pub State is saved_state.Stored {
     State {
       topics,
       questions,
-      answers,
+      answers: _,
       votes,
       proposals,
       corrections,
@@ -142,105 +134,9 @@ pub State is saved_state.Stored {
       new_names: _,
     } = after
 
-    by_moderator = topics.all_changes(before.topics, (_, _, _) => access.is_by_moderator(tx))
-    kept_by_moderator = tx.keeps_rule("only a moderator changes the topic tree", by_moderator)
-    proved require kept_by_moderator
-
-    topics_stay = topics.all_changes(before.topics, (_, old_topic, new_topic) => {
-      topic = new_topic else return false
-      was = old_topic else return topic.merge is none
-      topic.parent == was.parent
-        and (topic.merge == was.merge
-          or was.merge is none
-            and topic.merge is some(merge)
-            and is_new(merge.stamp, before, after))
-    })
-
-    kept_topics_stay = tx.keeps_rule("a topic moves only by a merge, which is final", topics_stay)
-    proved require kept_topics_stay
-
-    own_posts = questions.all_new_values(before.questions, it => it.author, id => id == tx.user_id)
-      and answers.all_new_values(before.answers, it => it.author, id => id == tx.user_id)
-    kept_own_posts = tx.keeps_rule("nobody posts in another member's name", own_posts)
-    proved require kept_own_posts
-
-    post_count = questions.count_by(it => it.author, tx.user_id)
-      + answers.count_by(it => it.author, tx.user_id)
-      + proposals.count_by(it => it.proposer, tx.user_id)
-    tx.guard_rule(
-      "a member's posts are within the quota",
-      post_count <= max_posts_per_member,
-      message: "You have posted too much.",
-    )
-
-    // Saved data may have a member who's already over, and who can still do all but post.
-    bytes = after.bytes_posted_by(tx.user_id)
-    tx.guard_rule(
-      "a member's text is within the quota",
-      bytes <= max_bytes_per_member or bytes <= before.bytes_posted_by(tx.user_id),
-      message: "You have posted too much.",
-    )
-
-    answers_stay = answers.all_changes(before.answers, (_, old_answer, new_answer) => {
-      posted = old_answer else return true
-      new_answer?.author == posted.author and new_answer?.question == posted.question
-    })
-
-    kept_answers_stay = tx.keeps_rule("an answer keeps its author and its question", answers_stay)
-    proved require kept_answers_stay
-
-    fair_votes = votes.all_changes(before.votes, ((author, _), old_vote, new_vote) => {
-      old_vote is not none
-        or new_vote is some(vote) and vote.voter == tx.user_id and vote.voter != author
-    })
-
-    kept_fair_votes =
-      tx.keeps_rule("a vote is the voter's own, and is for someone else", fair_votes)
-    proved require kept_fair_votes
-
-    true_to_answer = votes.all_changes(before.votes, ((author, _), old_vote, new_vote) => {
-      if old_vote is not none { return true }
-      vote = new_vote else return true
-      answer = answers.get(vote.answer) else return false
-      answer.author == author and questions.get(answer.question)?.tags == vote.tags
-    })
-
-    kept_true_to_answer =
-      tx.keeps_rule("a vote goes to the answer's author, in the question's tags", true_to_answer)
-    proved require kept_true_to_answer
-
-    voted_once = votes.all_changes(before.votes, (_, old_vote, new_vote) => {
-      if old_vote is not none { return true }
-      vote = new_vote else return true
-      votes.count_by(it => it.ballot, (vote.voter, vote.answer)) == 1
-    })
-
-    kept_voted_once = tx.keeps_rule("nobody votes twice on one answer", voted_once)
-    proved require kept_voted_once
-
-    only_struck = votes.all_changes(before.votes, (_, old_vote, new_vote) => {
-      standing = old_vote else return true
-      access.is_by_moderator(tx)
-        and new_vote is some(vote)
-        and Vote { ..vote, strike: none } == standing
-    })
-
-    kept_only_struck =
-      tx.keeps_rule("a vote changes only once, when a moderator strikes it", only_struck)
-    proved require kept_only_struck
-
-    impartial = votes.all_changes(before.votes, ((author, _), old_vote, _) => {
-      author != tx.user_id or old_vote?.direction != :down
-    })
-
-    kept_impartial = tx.keeps_rule("nobody strikes a down vote on their own answer", impartial)
-    proved require kept_impartial
-
-    tx.guard_rule(
-      "a member's votes are within the quota",
-      votes.count_by(it => it.voter, tx.user_id) <= max_votes_per_member,
-      message: "You have voted too much.",
-    )
+    topic_rules.enforce(before, after, edit tx)
+    post_rules.enforce(before, after, edit tx)
+    vote_rules.enforce(before, after, edit tx)
 
     decisions_stand = proposals.all_old_rows(before.proposals, it => it.decision is none)
     kept_decisions_stand = tx.keeps_rule("the record of a decision never changes", decisions_stand)
@@ -310,28 +206,7 @@ pub State is saved_state.Stored {
     kept_as_proposed = tx.keeps_rule("a decision does just what was proposed", as_proposed)
     proved require kept_as_proposed
 
-    // A review replays the history as it was at a stamp, so nothing may be added to the past.
-    in_order = before.latest <= latest
-      and votes.all_changes(before.votes, ((_, cast), old_vote, new_vote) => {
-        (old_vote is not none or is_new(cast, before, after))
-          and (new_vote?.strike is not some(strike) or is_new(strike.stamp, before, after))
-      })
-      and proposals.all_changes(before.proposals, (_, _, proposal) => {
-        proposal?.decision is not some(decision) or is_new(decision.stamp, before, after)
-      })
-      and corrections.all_new_values(
-        before.corrections,
-        it => it.stamp,
-        stamp => is_new(stamp, before, after),
-      )
-
-    kept_in_order = tx.keeps_rule("nothing is backdated", in_order)
-    proved require kept_in_order
-
-    // Otherwise supporters would be judged by votes that have since faded.
-    is_today = latest == before.latest or latest.day == before.latest.next(tx.now).day
-    kept_is_today = tx.keeps_rule("an event is dated by the clock", is_today)
-    proved require kept_is_today
+    history_rules.enforce(before, after, edit tx)
 
     // A review learns from the record which decisions to look at.
     recorded = votes.all_changes(before.votes, ((author, _), _, vote) => {
@@ -474,7 +349,6 @@ pub State is saved_state.Stored {
 
     // These would take too long to check at each change, so they're only proved.
     if not tx.skips_proof {
-      proved require if before.has_no_cycle() { after.has_no_cycle() }
       proved require if before.has_true_subjects() { after.has_true_subjects() }
       proved require if before.has_complete_records() { after.has_complete_records() }
       proved require if replay.all_are_replayed(before) { replay.all_are_replayed(after) }
@@ -487,11 +361,6 @@ pub State is saved_state.Stored {
       proved require has_recorded_merges(before, after)
     }
   }
-}
-
-// Whether a stamp was given out by the change from `before` to `after`.
-fn is_new(stamp: Stamp, before: State, after: State) -> Bool {
-  before.latest < stamp <= after.latest
 }
 
 fn names_only_changes(change: Edit, question: Question, state: State) -> Bool {
