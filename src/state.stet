@@ -6,13 +6,13 @@ import ./clearances { Clearance, ClearanceId, ClearanceIndexes }
 import ./corrections { Correction, CorrectionId, CorrectionIndexes }
 import ./history { Stamp }
 import ./member_names { NewNames }
-import ./merit
 import ./proposals { Action, Edit, Proposal, ProposalId, ProposalIndexes }
 import ./questions { Answer, AnswerId, AnswerIndexes, Question, QuestionId, QuestionIndexes, Tags }
-import ./replay
 import ./review { Finding, FindingIndexes, FindingKey }
 import ./rules/history_rules
 import ./rules/post_rules
+import ./rules/proposal_rules
+import ./rules/question_rules
 import ./rules/topic_rules
 import ./rules/vote_rules
 import ./rulings { Judgment, Judgments, Ruling, RulingId }
@@ -45,17 +45,6 @@ pub fn State.new_stamp(edit self, now: Moment) -> Stamp {
   @latest
 }
 
-// A proposal that could still take effect has the tags that its question has now.
-spec fn State.has_true_subjects(self) -> Bool {
-  every id: ProposalId {
-    if @proposals.row(id) is some(proposal) {
-      @questions.row(proposal.question) is some(question)
-        and proposal.revision <= question.revision
-        and (proposal.revision < question.revision or proposal.tags == question.tags)
-    }
-  }
-}
-
 // A review relies on this to skip the decisions that a correction can't have changed.
 spec fn State.has_complete_records(self) -> Bool {
   (every id: TopicId {
@@ -71,34 +60,7 @@ spec fn State.has_complete_records(self) -> Bool {
     }
 }
 
-pub proof fn starts_out_sound() {
-  claim State {}.has_true_subjects() and State {}.has_complete_records()
-  claim replay.all_are_replayed(State {})
-}
-
-// Each new decision records just the supporters who hold its privilege at that moment.
-spec fn has_qualified_decisions(before: State, after: State) -> Bool {
-  every id: ProposalId {
-    if after.proposals.row(id) is some(proposal)
-        and proposal.decision is some(decision)
-        and before.proposals.row(id)?.decision is none {
-      merit.are_the_qualified(decision.qualified, after, proposal, decision.stamp, decision.stamp)
-    }
-  }
-}
-
-// No edit takes a question out of reach. Each new proposal is judged by the tags that its question
-// has and those that it was asked with, and by no others.
-spec fn has_asked_subjects(before: State, after: State) -> Bool {
-  every id: ProposalId {
-    if after.proposals.row(id) is some(proposal) and before.proposals.row(id) is none {
-      any asked: Tags {
-        replay.was_asked_with(before, proposal.question, asked)
-          and proposal.lost_tags == asked.filter(tag => not proposal.tags.has(tag))
-      }
-    }
-  }
-}
+pub proof fn starts_out_sound() { claim State {}.has_complete_records() }
 
 // Each new merge has a record, without which it would never be reviewed.
 spec fn has_recorded_merges(before: State, after: State) -> Bool {
@@ -138,74 +100,8 @@ pub State is saved_state.Stored {
     post_rules.enforce(before, after, edit tx)
     vote_rules.enforce(before, after, edit tx)
 
-    decisions_stand = proposals.all_old_rows(before.proposals, it => it.decision is none)
-    kept_decisions_stand = tx.keeps_rule("the record of a decision never changes", decisions_stand)
-    proved require kept_decisions_stand
-
-    fair_proposals = proposals.all_changes(before.proposals, (_, old_proposal, new_proposal) => {
-      proposal = new_proposal else return false
-      if old_proposal is some(was) {
-        Proposal { ..proposal, supporters: was.supporters, decision: was.decision } == was
-          and proposal.supporters.all(id => id == tx.user_id or was.supporters.has(id))
-      } else {
-        question = before.questions.get(proposal.question) else return false
-        (proposal.revision, proposal.tags) == (question.revision, question.tags)
-          and proposal.proposer == tx.user_id
-          and proposal.supporters.all(id => id == tx.user_id)
-      }
-    })
-
-    kept_fair_proposals =
-      tx.keeps_rule("a proposal stays as it was made, and support is one's own", fair_proposals)
-    proved require kept_fair_proposals
-
-    // An undo leaves a part as the last edit to name it set it, which would keep the undone text.
-    real_edits = proposals.all_changes(before.proposals, (_, old_proposal, new_proposal) => {
-      if old_proposal is not none { return true }
-      proposal = new_proposal else return true
-      :revise(change) = proposal.action else return true
-      before.questions.get(proposal.question) is some(question)
-        and names_only_changes(change, question, before)
-    })
-
-    kept_real_edits = tx.keeps_rule("a new edit names only what it changes", real_edits)
-    proved require kept_real_edits
-
-    by_decision = questions.all_changes(before.questions, (id, old_question, new_question) => {
-      revision = old_question?.revision else return true
-      (_, proposal) = proposals.find(it => it.decided, (id, revision)) else return false
-      new_question?.revision == revision + 1
-        and proposal.decision is some(decision)
-        and proposal.is_carried_by(decision.qualified)
-    })
-
-    by_undo = rulings.size() > before.rulings.size()
-      and rulings.all_changes(before.rulings, (_, _, new_ruling) => {
-        ruling = new_ruling else return false
-        questions.all_changes(before.questions, (id, _, _) => {
-          ruling.verdict is :undo
-            and ruling.decisions.any(decision => proposals.read(decision, it => it.question) == id)
-        })
-      })
-
-    kept_by_decision = tx.keeps_rule(
-      "a question changes only by a decision that has its quorum, or an undo",
-      by_decision or by_undo,
-    )
-    proved require kept_by_decision
-
-    as_proposed = proposals.all_changes(before.proposals, (_, _, new_proposal) => {
-      proposal = new_proposal else return true
-      proposal.decision is none
-        or before.questions.get(proposal.question) is some(was)
-          and was.revision == proposal.revision
-          and questions.get(proposal.question) is some(question)
-          and is_outcome(question, was, proposal.action)
-    })
-
-    kept_as_proposed = tx.keeps_rule("a decision does just what was proposed", as_proposed)
-    proved require kept_as_proposed
-
+    proposal_rules.enforce(before, after, edit tx)
+    question_rules.enforce(before, after, edit tx)
     history_rules.enforce(before, after, edit tx)
 
     // A review learns from the record which decisions to look at.
@@ -349,42 +245,8 @@ pub State is saved_state.Stored {
 
     // These would take too long to check at each change, so they're only proved.
     if not tx.skips_proof {
-      proved require if before.has_true_subjects() { after.has_true_subjects() }
       proved require if before.has_complete_records() { after.has_complete_records() }
-      proved require if replay.all_are_replayed(before) { replay.all_are_replayed(after) }
-      proved require if replay.all_are_replayed(before) and before.has_true_subjects() {
-        replay.keeps_what_was_asked(before, after)
-      }
-
-      proved require has_qualified_decisions(before, after)
-      proved require has_asked_subjects(before, after)
       proved require has_recorded_merges(before, after)
     }
   }
-}
-
-fn names_only_changes(change: Edit, question: Question, state: State) -> Bool {
-  change.title != question.title
-    and change.body != question.body
-    and (change.tags is not some(tags)
-      or topics.resolve_all(state.topics, tags, state.latest)
-        != topics.resolve_all(state.topics, question.tags, state.latest))
-}
-
-// This says again what `proposals.carry_out` does, so that a slip there can't pass the rule.
-fn is_outcome(question: Question, was: Question, action: Action) -> Bool {
-  expected = match action {
-    :revise(change) => Question {
-      ..was,
-      title: change.title else was.title,
-      body: change.body else was.body,
-      tags: change.tags else was.tags,
-      size_before_edits: was.posted_size(),
-    }
-    :close => Question { ..was, is_closed: true }
-    :reopen => Question { ..was, is_closed: false }
-  }
-
-  question.revision - 1 == was.revision
-    and Question { ..question, revision: was.revision } == expected
 }
