@@ -1,9 +1,9 @@
-// These break each rule in `State.rules` on purpose. The routes never do, so nothing else would
+// These break each rule in src/rules/ on purpose. The routes never do, so nothing else would
 // notice if a rule were weakened. Each names the rule, since another might refuse the edit too.
 import ./access { moderator_role }
 import ./corrections { StruckVotes }
 import ./proposals { Decision, Edit }
-import ./rulings { Verdict }
+import ./rulings { Judgment, Verdict }
 import ./topics { Merge, Topic }
 import ./votes { Strike }
 import ./worth { Direction }
