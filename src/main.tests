@@ -2,14 +2,14 @@
 import server/access_test { Customer }
 import server/request_search
 import server/scenarios
-import ./scene { log_in, retitle, sign_up, with_server }
+import ./scene { decide, log_in, retitle, sign_up, with_server }
 
 with scenarios
 
 // The community shares everything, so a customer here is just a member and what they've done.
 fn set_up_customer(name: Str) -> Customer {
   (admin, member, helper) = (log_in("admin"), sign_up(name), sign_up("{name}-helper"))
-  _ = admin.client.put("/moderators/{helper.id}", "")
+  admin.appoint(helper)
   topic = admin.add_topic("{name} narrow", admin.add_topic("{name} broad"))
   _ = member.client.get("/topics/named/{name}%20broad")
   question = member.ask([topic])
@@ -18,7 +18,7 @@ fn set_up_customer(name: Str) -> Customer {
   _ = member.client.get("/members/{member.id}/topics/{topic}")
   (_, votes) = (admin.praise(member, [topic], 5), admin.praise(helper, [topic], 5))
   for version in 1..=2 {
-    _ = helper.support(member.propose(question, retitle("{name} title {version}")))
+    _ = decide([member, helper], question, retitle("{name} title {version}"))
   }
 
   _ = member.propose(question, retitle("{name} other title"))

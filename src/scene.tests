@@ -1,10 +1,16 @@
 // The steps that scenes share. A scene runs the real server on a simulated network, disk and clock.
 import json
-import server/scenarios { Reply, TestClient, anonymous, as_user, becomes_true }
+import server/scenarios { Reply, TestClient, anonymous, as_user, becomes_true, kill, start }
 import ./main
 
 pub fn with_server(scene: fn()) {
   scenarios.run(main.main, settings: ["ADMIN_NAME=admin", "ADMIN_PASSWORD=admin password"], scene)
+}
+
+// Kills the server, and starts it again on the same data.
+pub fn restart(settings: [Text] = []) {
+  kill()
+  start(settings)
 }
 
 pub data Person { id: Text, client: TestClient }
@@ -28,6 +34,23 @@ pub fn Person.is_logged_in(self) -> Bool {
   status = @client.get("/topics").status()
   expect status is 200 | 401
   status == 200
+}
+
+// The same member, whose writes all have one idempotency key.
+pub fn Person.retrying(self) -> Person {
+  Person { id: @id, client: @client.with_header("idempotency-key", "k") }
+}
+
+pub fn Person.try_appointment(self, id: Str) -> Reply { @client.put("/moderators/{id}", "") }
+pub fn Person.appoint(self, member: Person) { expect @try_appointment(member.id).status() == 204 }
+
+pub fn Person.dismiss(self, moderator: Person) {
+  expect @client.delete("/moderators/{moderator.id}").status() == 204
+}
+
+// Returns one field of each item in a list's page.
+pub fn column(listing: Reply, field: Str) -> List<Text> {
+  List.filled_by(listing.int_at("items.size"), i => listing.text_at("items.{i}.{field}"))
 }
 
 // Returns the id of what a request created.
@@ -86,6 +109,7 @@ pub fn retitle(title: Str) -> Text {
   json.object().put("type", "edit").put("title", title).finish()
 }
 
+pub fn rewrite(body: Str) -> Text { json.object().put("type", "edit").put("body", body).finish() }
 pub fn retag(tags: [Text]) -> Text { json.object().put("type", "edit").put("tags", tags).finish() }
 
 pub fn retitle_and_retag(title: Str, tags: [Text]) -> Text {
@@ -107,6 +131,26 @@ pub fn Person.try_support(self, proposal: Str) -> Reply {
 // Returns the proposal's status afterward.
 pub fn Person.support(self, proposal: Str) -> Text { @try_support(proposal).text_at("status") }
 
+pub fn Person.status_of(self, proposal: Str) -> Text {
+  @client.get("/proposals/{proposal}").text_at("status")
+}
+
+// The first of these members proposes the action, and the last one's support decides it.
+pub fn decide(people: [Person], question: Str, action: Str) -> Text {
+  proposal = people[0].propose(question, action)
+  for i in 1..people.size {
+    expect people[i].support(proposal) == if i < people.size - 1 { "pending" } else { "decided" }
+  }
+
+  expect people[0].status_of(proposal) == "decided"
+  proposal
+}
+
+// The first member asks a question, and the two of them retitle it "新".
+pub fn edit_together(first: Person, second: Person, topic: Text) -> Text {
+  decide([first, second], first.ask([topic]), retitle("新"))
+}
+
 pub data Expert { person: Person, votes: List<Text> }
 
 // Signs up a member, and gives them up votes in a topic.
@@ -114,6 +158,14 @@ pub fn Person.make_expert(self, name: Str, topic: Text, vote_count: Size) -> Exp
   person = sign_up(name)
   votes = @praise(person, [topic], vote_count)
   Expert { person, votes }
+}
+
+pub fn Person.make_experts(self, names: Str, topic: Text, vote_count: Size) -> List<Person> {
+  names.words().map(name => @make_expert(name, topic, vote_count).person)
+}
+
+pub fn Person.votes_received_by(self, member: Person) -> List<Text> {
+  column(@client.get("/members/{member.id}/votes-received"), "id")
 }
 
 pub fn Person.try_strike(self, votes: [Text]) -> Reply {
@@ -136,19 +188,15 @@ pub fn Person.try_merge(self, source: Str, target: Str) -> Reply {
 
 pub fn Person.merge(self, source: Str, target: Str) -> Text { created(@try_merge(source, target)) }
 
-fn proposals_in(listing: Reply) -> List<Text> {
-  List.filled_by(listing.int_at("items.size"), i => listing.text_at("items.{i}.proposal"))
-}
-
 // Waits for a correction's review, and returns the proposals that it lists.
 pub fn Person.unsupported_after(self, correction: Str) -> List<Text> {
   path = "/corrections/{correction}/unsupported-decisions"
   expect becomes_true(15m, () => @client.get(path).status() == 200)
-  proposals_in(@client.get(path))
+  column(@client.get(path), "proposal")
 }
 
 pub fn Person.unsupported_now(self) -> List<Text> {
-  proposals_in(@client.get("/unsupported-decisions"))
+  column(@client.get("/unsupported-decisions"), "proposal")
 }
 
 pub fn Person.try_ruling(self, verdict: Str, decisions: [Text]) -> Reply {

@@ -1,7 +1,7 @@
 import random
 import tasks
 import server/scenarios { kill, power_loss, start, start_command, wait }
-import /src/scene { Person, refusal, sign_up, try_sign_up, with_server }
+import /src/scene { Person, refusal, restart, sign_up, try_sign_up, with_server }
 
 with scenarios
 
@@ -52,10 +52,7 @@ test "a name is taken just when it differs from a member's only in case or width
         expect reply.status() == 409 and reply.text_at("error") == "taken"
       }
 
-      if rng.chance(0.1) {
-        kill()
-        start([])
-      }
+      if rng.chance(0.1) { restart() }
     }
   })
 }
@@ -72,8 +69,7 @@ test "of several who join at once under forms of one name, just one gets it" {
 test "members who already have forms of one name each log in to their own account" {
   with_server(() => {
     admin = scene.log_in("admin")
-    kill()
-    start(["ADMIN_NAME=ａｄｍｉｎ", "ADMIN_PASSWORD=ａｄｍｉｎ password"])
+    restart(["ADMIN_NAME=ａｄｍｉｎ", "ADMIN_PASSWORD=ａｄｍｉｎ password"])
     expect scene.log_in("admin").id == admin.id and scene.log_in("ａｄｍｉｎ").id != admin.id
     expect refusal(try_sign_up("ａdmin")) == (409, "taken")
   })
@@ -99,7 +95,8 @@ test "a reset gives the admin a new password, and ends just their sessions" {
     expect scene.try_log_in("admin").status() == 401
 
     owner = scene.log_in_with("admin", "a new password")
-    expect owner.id == admin.id and owner.client.put("/moderators/{an.id}", "").status() == 204
+    expect owner.id == admin.id
+    owner.appoint(an)
 
     start(["ADMIN_RESET=", "ADMIN_PASSWORD=admin password"])
     expect owner.is_logged_in() and scene.log_in_with("admin", "a new password").id == admin.id
@@ -117,7 +114,7 @@ fn refused_reset(name: Str, password: Str) -> Text {
 test "a reset fails, and changes no account, unless it has an admin's name and a good password" {
   with_server(() => {
     (admin, an) = (scene.log_in("admin"), sign_up("an"))
-    expect admin.client.put("/moderators/{an.id}", "").status() == 204
+    admin.appoint(an)
     kill()
 
     (name, password, why) = each(
@@ -163,7 +160,7 @@ test "after any starts, each account opens to just its latest password and the s
   set_time_limit(120s)
   with_server(() => {
     start(["ADMIN_NAME={admins[1]}", "ADMIN_PASSWORD={admins[1]} password"])
-    expect scene.log_in("admin").client.put("/moderators/{sign_up("an").id}", "").status() == 204
+    scene.log_in("admin").appoint(sign_up("an"))
     _ = sign_up("bo")
     var rng = random.new(seed), accounts = Map<Text, Account>(), ended = List<Person>()
     for name in everyone {

@@ -1,7 +1,7 @@
 import json
 import tasks
-import server/scenarios { kill, start, wait }
-import /src/scene { Person, created, log_in, refusal, sign_up, with_server }
+import server/scenarios { wait }
+import /src/scene { Person, column, created, log_in, refusal, restart, sign_up, with_server }
 
 with scenarios
 
@@ -29,14 +29,11 @@ fn Town.ids(self, names: Str) -> List<Text> { names.words().map(name => @people[
 fn Town.clear(self, names: Str) -> Text { @admin.clear(@ids(names)) }
 
 fn Town.appoint(self, name: Str) -> Person {
-  expect @admin.client.put("/moderators/{@people[name].id}", "").status() == 204
+  @admin.appoint(@people[name])
   @people[name]
 }
 
-fn Town.in_force(self) -> List<Text> {
-  listing = @admin.client.get("/clearances")
-  List.filled_by(listing.int_at("items.size"), i => listing.text_at("items.{i}.id"))
-}
+fn Town.in_force(self) -> List<Text> { column(@admin.client.get("/clearances"), "id") }
 
 // The groups in `GET /rings`, in order of their members' names.
 fn Town.shown(self) -> List<Text> {
@@ -46,11 +43,6 @@ fn Town.shown(self) -> List<Text> {
   })
 
   rings.sorted()
-}
-
-fn restart() {
-  kill()
-  start([])
 }
 
 test "a clearance is listed as it was made, also after a restart" {
@@ -131,7 +123,7 @@ test "a clearance outlasts its maker's dismissal, and the withdrawal of another"
   with_town(it => {
     gu = it.appoint("gu")
     (kept, other) = (gu.clear(it.ids("an bo cy")), it.clear("an bo cy"))
-    expect it.admin.client.delete("/moderators/{gu.id}").status() == 204
+    it.admin.dismiss(gu)
     it.admin.withdraw(other)
     expect it.in_force() == [kept] and it.shown() == ["di en fu"]
   })
@@ -236,8 +228,7 @@ test "a cleared group's votes can be struck, as a ring or by id, and the clearan
     an = it.people["an"]
     made = it.clear("an bo cy")
     if each(false, true) {
-      received = admin.client.get("/members/{an.id}/votes-received")
-      _ = admin.strike(List.filled_by(5, i => received.text_at("items.{i}.id")))
+      _ = admin.strike(admin.votes_received_by(an))
     } else {
       strike = admin.try_ring_strike(it.ids("an bo cy"))
       expect strike.status() == 201 and strike.int_at("effect.vote_count") == 15
@@ -265,8 +256,7 @@ test "when two moderators withdraw a clearance as it's made again, one does, and
 test "whatever fails, a clearance is saved whole or not at all, and is made once when it's retried" {
   set_time_limit(120s)
   with_town(it => {
-    Town { admin, .. } = it
-    retrying = Person { id: admin.id, client: admin.client.with_header("idempotency-key", "k") }
+    retrying = it.admin.retrying()
     reply = simulate(() => retrying.try_clearance(it.ids("an bo cy")))
     wait(1m)
 

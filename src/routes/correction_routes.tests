@@ -43,7 +43,7 @@ test "a vote is struck once, by a moderator, and can't be cast again" {
 test "a moderator can't strike a down vote on their own answer, but another moderator can" {
   with_server(() => {
     (admin, mo, bo) = (log_in("admin"), sign_up("mo"), sign_up("bo"))
-    expect admin.client.put("/moderators/{mo.id}", "").status() == 204
+    admin.appoint(mo)
     math = admin.add_topic("数学")
     question = admin.ask([math])
     answer = mo.answer(question)

@@ -1,27 +1,18 @@
 import tasks
 import server/scenarios { day, move_clock }
 import /src/scene {
-  Person, close, created, log_in, refusal, reopen, retag, retitle, retitle_and_retag, sign_up,
-  with_server,
+  close, created, decide, log_in, refusal, reopen, retag, retitle, retitle_and_retag, rewrite,
+  sign_up, with_server,
 }
 
 with scenarios
-
-fn experts(admin: Person, topic: Text, names: Str, vote_count: Size) -> List<Person> {
-  var people = List<Person>()
-  for name in names.words() {
-    people.push(admin.make_expert(name, topic, vote_count).person)
-  }
-
-  people
-}
 
 test "three members close a question, which then takes no answers until three reopen it" {
   with_server(() => {
     admin = log_in("admin")
     math = admin.add_topic("数学")
     question = admin.ask([admin.add_topic("代数", math)])
-    [an, bo, chen] = experts(admin, math, "an bo chen", 15) else panic("there are three")
+    [an, bo, chen] = admin.make_experts("an bo chen", math, 15) else panic("there are three")
     expect refusal(an.try_proposal(question, reopen)) == (409, "question_open")
 
     closing = an.propose(question, close)
@@ -31,8 +22,7 @@ test "three members close a question, which then takes no answers until three re
     expect refusal(an.try_answer(question)) == (409, "question_closed")
     expect refusal(an.try_proposal(question, close)) == (409, "question_closed")
 
-    reopening = bo.propose(question, reopen)
-    expect an.support(reopening) == "pending" and chen.support(reopening) == "decided"
+    _ = decide([bo, an, chen], question, reopen)
     expect an.try_answer(question).status() == 201
   })
 }
@@ -63,7 +53,7 @@ test "a supporter whose privilege has faded no longer counts" {
     proposal = an.propose(an.ask([math]), retitle("新"))
 
     move_clock(day * 300)
-    [bo, chen] = experts(log_in("admin"), math, "bo chen", 5) else panic("there are two")
+    [bo, chen] = log_in("admin").make_experts("bo chen", math, 5) else panic("there are two")
     expect bo.support(proposal) == "pending" and chen.support(proposal) == "decided"
     expect bo.client.get("/proposals/{proposal}").json_at("decision.qualified")
       == json.encode([bo.id, chen.id])
@@ -73,7 +63,7 @@ test "a supporter whose privilege has faded no longer counts" {
 test "a privilege fades even if nothing else happens in the community" {
   with_server(() => {
     math = log_in("admin").add_topic("数学")
-    [an, _] = experts(log_in("admin"), math, "an bo", 5) else panic("there are two")
+    [an, _] = log_in("admin").make_experts("an bo", math, 5) else panic("there are two")
     question = an.ask([math])
     proposal = an.propose(question, retitle("新"))
 
@@ -88,14 +78,13 @@ test "an edit changes just what it names, and is refused if that's no change" {
   with_server(() => {
     admin = log_in("admin")
     math = admin.add_topic("数学")
-    [an, bo] = experts(admin, math, "an bo", 5) else panic("there are two")
+    [an, bo] = admin.make_experts("an bo", math, 5) else panic("there are two")
     question = admin.ask([math])
-    rewrite = `{"type":"edit","body":"请举例。"}`
-    expect bo.support(an.propose(question, rewrite)) == "decided"
+    _ = decide([an, bo], question, rewrite("请举例。"))
 
     shown = an.client.get("/questions/{question}")
     expect shown.text_at("body") == "请举例。" and shown.text_at("title") == "为什么？"
-    expect refusal(an.try_proposal(question, rewrite)) == (400, "no_change")
+    expect refusal(an.try_proposal(question, rewrite("请举例。"))) == (400, "no_change")
     expect refusal(an.try_proposal(question, retitle("为什么？"))) == (400, "no_change")
   })
 }
@@ -104,11 +93,11 @@ test "a new tag gets the votes that are cast after the edit, and not the earlier
   with_server(() => {
     admin = log_in("admin")
     (math, physics) = (admin.add_topic("数学"), admin.add_topic("物理"))
-    [an, bo] = experts(admin, math, "an bo", 5) else panic("there are two")
+    [an, bo] = admin.make_experts("an bo", math, 5) else panic("there are two")
     question = admin.ask([math])
     answer = admin.answer(question)
     _ = an.up_vote(answer)
-    expect bo.support(an.propose(question, retag([physics]))) == "decided"
+    _ = decide([an, bo], question, retag([physics]))
     _ = bo.up_vote(answer)
     expect admin.score(math) == "10.00" and admin.score(physics) == "10.00"
   })
@@ -118,7 +107,7 @@ test "when two edits get their last support at once, one takes effect and the ot
   with_server(() => {
     admin = log_in("admin")
     math = admin.add_topic("数学")
-    [an, bo] = experts(admin, math, "an bo", 5) else panic("there are two")
+    [an, bo] = admin.make_experts("an bo", math, 5) else panic("there are two")
     question = admin.ask([math])
     (people, titles) = ([an, bo], ["甲", "乙"])
     edits = [bo.propose(question, retitle(titles[0])), an.propose(question, retitle(titles[1]))]
@@ -128,7 +117,7 @@ test "when two edits get their last support at once, one takes effect and the ot
     expect statuses.sorted() == [200, 409]
     winner = if statuses[0] == 200 { 0 } else { 1 }
     expect an.client.get("/questions/{question}").text_at("title") == titles[winner]
-    expect an.client.get("/proposals/{edits[1 - winner]}").text_at("status") == "lapsed"
+    expect an.status_of(edits[1 - winner]) == "lapsed"
   })
 }
 
@@ -175,20 +164,18 @@ test "a question that's moved can still be closed and edited by the subject that
   with_server(() => {
     (admin, gu) = (log_in("admin"), sign_up("gu"))
     (math, garden) = (admin.add_topic("数学"), admin.add_topic("园艺"))
-    [an, bo, cy] = experts(admin, math, "an bo cy", 15) else panic("there are three")
+    [an, bo, cy] = admin.make_experts("an bo cy", math, 15) else panic("there are three")
     [di, en, fu] = ["di", "en", "fu"].map(name => admin.make_expert(name, math, 15))
       else panic("there are three")
     question = created(sign_up("wu").try_question("原题", "原文", [math]))
-    expect bo.support(an.propose(question, retitle_and_retag("广告", [garden]))) == "decided"
+    _ = decide([an, bo], question, retitle_and_retag("广告", [garden]))
 
     var votes_for_gu = List<Text>()
     for _ in 0..5 { votes_for_gu.push(admin.up_vote(gu.answer(question))) }
     expect gu.score(garden) == "50.00" and gu.score(math) == "0.00"
 
-    closing = cy.propose(question, close)
-    expect di.person.support(closing) == "pending" and en.person.support(closing) == "decided"
-    moving_back = cy.propose(question, retitle_and_retag("原题", [math]))
-    expect gu.support(moving_back) == "decided"
+    closing = decide([cy, di.person, en.person], question, close)
+    moving_back = decide([cy, gu], question, retitle_and_retag("原题", [math]))
     expect gu.client.get("/proposals/{moving_back}").json_at("decision.qualified")
       == json.encode([cy.id, gu.id])
     expect refusal(gu.try_proposal(question, retitle("新"))) == (403, "not_qualified")

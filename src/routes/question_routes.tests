@@ -1,5 +1,5 @@
-import server/scenarios { kill, start }
-import /src/scene { Person, created, log_in, refusal, sign_up, with_server }
+import server/scenarios
+import /src/scene { Person, created, log_in, refusal, restart, sign_up, with_server }
 
 with scenarios
 
@@ -11,8 +11,7 @@ test "questions and answers are listed, and survive a crash" {
     answer = bo.answer(older)
     expect bo.try_answer("nothing").status() == 404
 
-    kill()
-    start([])
+    restart()
     expect bo.client.get("/questions").text_at("items.0.id") == newer
     expect bo.client.get("/questions/{older}").text_at("title") == "为什么？"
     expect lin.client.get("/questions/{older}/answers").text_at("items.0.id") == answer
@@ -50,13 +49,12 @@ test "a member who has posted 20,000,000 bytes can post no more, but can vote an
     expect an.try_answer(question, "a").status() == 409
     expect an.try_question("a", "a", [math]).status() == 409
 
-    kill()
-    start([])
+    restart()
     expect an.try_answer(question, "a").status() == 409
     expect an.try_question("a", "a", [math]).status() == 409
 
     vote = an.up_vote(bo.answer(question))
-    expect admin.client.put("/moderators/{an.id}", "").status() == 204
+    admin.appoint(an)
     expect an.try_strike([vote]).status() == 201
     expect an.try_clearance([admin.id, bo.id]).status() == 201
   })

@@ -1,16 +1,11 @@
 import tasks
 import server/scenarios { day, move_clock, set_disk_fault, wait }
 import /src/scene {
-  Person, close, created, log_in, refusal, reopen, retag, retitle, sign_up, with_server,
+  close, created, decide, edit_together, log_in, refusal, reopen, retag, retitle, sign_up,
+  with_server,
 }
 
 with scenarios
-
-fn edit_together(first: Person, second: Person, topic: Text) -> Text {
-  proposal = first.propose(first.ask([topic]), retitle("新"))
-  expect second.support(proposal) == "decided"
-  proposal
-}
 
 test "a strike lists just the decisions that were short of support when they were made" {
   with_server(() => {
@@ -67,8 +62,7 @@ test "what a review listed stays as it is when a topic is made" {
     admin = log_in("admin")
     math = admin.add_topic("数学")
     (an, bo) = (admin.make_expert("an", math, 5), admin.make_expert("bo", math, 5).person)
-    decision = an.person.propose(admin.ask([math]), retitle("新"))
-    expect bo.support(decision) == "decided"
+    decision = edit_together(an.person, bo, math)
     strike = admin.strike([an.votes[0]])
     expect admin.unsupported_after(strike) == [decision] and admin.unsupported_now() == [decision]
 
@@ -105,8 +99,7 @@ test "a decision that loses support twice is listed under each strike, and once 
     math = admin.add_topic("数学")
     (an, bo) = (admin.make_expert("an", math, 10), admin.make_expert("bo", math, 10))
     chen = admin.make_expert("chen", math, 10).person
-    decision = an.person.propose(an.person.ask([math]), close)
-    expect bo.person.support(decision) == "pending" and chen.support(decision) == "decided"
+    decision = decide([an.person, bo.person, chen], an.person.ask([math]), close)
 
     expect admin.unsupported_after(admin.strike([an.votes[0]])) == [decision]
     second = admin.strike([bo.votes[0]])
@@ -125,7 +118,7 @@ test "a merge lists a decision whose question has left its supporters' subject" 
     fruit = admin.add_topic("水果")
     (apple, pear) = (admin.add_topic("苹果", fruit), admin.add_topic("梨", fruit))
     company = admin.add_topic("苹果公司", admin.add_topic("科技"))
-    (an, bo) = (admin.make_expert("an", fruit, 5).person, admin.make_expert("bo", fruit, 5).person)
+    [an, bo] = admin.make_experts("an bo", fruit, 5) else panic("there are two")
     moved = edit_together(an, bo, apple)
     _ = edit_together(an, bo, pear)
     expect admin.unsupported_after(admin.merge(apple, company)) == [moved]
@@ -137,13 +130,12 @@ test "a merge of a topic that no question has any more lists what its old votes 
     admin = log_in("admin")
     (math, garden) = (admin.add_topic("数学"), admin.add_topic("园艺"))
     geometry = admin.add_topic("几何", math)
-    (an, bo) = (admin.make_expert("an", math, 15).person, admin.make_expert("bo", math, 15).person)
+    [an, bo] = admin.make_experts("an bo", math, 15) else panic("there are two")
     (gu, question) = (sign_up("gu"), admin.ask([admin.add_topic("平面", geometry)]))
     for _ in 0..20 { _ = admin.up_vote(gu.answer(question)) }
     expect gu.score(math) == "50.00"
 
-    moving = an.propose(question, retag([math]))
-    expect bo.support(moving) == "decided"
+    moving = decide([an, bo], question, retag([math]))
     retitling = edit_together(gu, an, math)
     expect admin.unsupported_after(admin.merge(admin.add_topic("新"), math)).is_empty()
     expect admin.unsupported_after(admin.merge(geometry, garden)) == [moving, retitling]
@@ -185,7 +177,7 @@ test "whatever fails, a strike that's retried is made once and gets its review" 
     math = admin.add_topic("数学")
     (an, bo) = (admin.make_expert("an", math, 5), admin.make_expert("bo", math, 5))
     decision = edit_together(an.person, bo.person, math)
-    retrying = Person { id: admin.id, client: admin.client.with_header("idempotency-key", "k") }
+    retrying = admin.retrying()
     reply = simulate(() => {
       sent = retrying.try_strike(an.votes)
       wait(2s)

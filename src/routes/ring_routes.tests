@@ -1,6 +1,6 @@
 import json
 import server/scenarios
-import /src/scene { Person, close, created, log_in, refusal, sign_up, with_server }
+import /src/scene { Person, close, created, decide, log_in, refusal, sign_up, with_server }
 
 with scenarios
 
@@ -14,8 +14,7 @@ test "a ring is flagged, and striking its votes lists the question that it close
     _ = ring[0].praise(admin, [math], 1)
     expect ring[1].try_vote(ring[0].answer(admin.ask([math])), "down").status() == 201
 
-    closing = ring[0].propose(admin.ask([math]), close)
-    expect ring[1].support(closing) == "pending" and ring[2].support(closing) == "decided"
+    closing = decide(ring, admin.ask([math]), close)
 
     flagged = admin.client.get("/rings")
     expect flagged.int_at("rings.size") == 1 and flagged.int_at("rings.0.members.size") == 3

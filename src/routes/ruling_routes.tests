@@ -1,8 +1,8 @@
 import tasks
-import server/scenarios { kill, set_disk_fault, start, wait }
+import server/scenarios { set_disk_fault, wait }
 import /src/scene {
-  Person, close, created, log_in, refusal, reopen, retag, retitle, retitle_and_retag, sign_up,
-  with_server,
+  Person, close, created, decide, log_in, refusal, reopen, restart, retag, retitle,
+  retitle_and_retag, rewrite, sign_up, with_server,
 }
 
 with scenarios
@@ -33,39 +33,23 @@ fn with_community(play: fn(Community)) {
 
 // The first of these members proposes the action, and the others support it.
 fn Community.decide(self, names: Str, action: Str) -> Text {
-  people = names.words().map(name => @experts[name])
-  proposal = people[0].propose(@question, action)
-  for person in people[1..] { _ = person.support(proposal) }
-  expect @status(proposal) == "decided"
-  proposal
+  decide(names.words().map(name => @experts[name]), @question, action)
 }
 
 // Strikes all the votes that a member received, and waits for the review.
 fn Community.strike(self, name: Str) -> Text {
-  received = @admin.client.get("/members/{@experts[name].id}/votes-received")
-  votes = List.filled_by(received.int_at("items.size"), i => received.text_at("items.{i}.id"))
-  strike = @admin.strike(votes)
+  strike = @admin.strike(@admin.votes_received_by(@experts[name]))
   _ = @admin.unsupported_after(strike)
   strike
 }
 
 fn Community.title(self) -> Text { @shown().text_at("title") }
 
-fn Community.appoint(self, person: Person) {
-  expect @admin.client.put("/moderators/{person.id}", "").status() == 204
-}
-
-fn Community.status(self, proposal: Str) -> Text {
-  @wu.client.get("/proposals/{proposal}").text_at("status")
-}
-
 fn Community.shown(self) -> scenarios.Reply { @wu.client.get("/questions/{@question}") }
 
 fn wording(question: scenarios.Reply) -> (Text, Text) {
   (question.text_at("title"), question.text_at("body"))
 }
-
-fn rewrite(body: Str) -> Text { json.object().put("type", "edit").put("body", body).finish() }
 
 test "an upheld decision leaves the list, and its question and pending proposals stay" {
   with_community(it => {
@@ -89,7 +73,7 @@ test "an upheld decision leaves the list, and its question and pending proposals
     expect ruling.body == brief.put("decisions", [decision]).finish()
 
     expect admin.unsupported_now().is_empty() and it.shown().body == before
-    expect it.status(decision) == "decided" and it.status(pending) == "pending"
+    expect it.wu.status_of(decision) == "decided" and it.wu.status_of(pending) == "pending"
     expect refusal(admin.try_ruling("uphold", [decision])) == (409, "not_listed")
   })
 }
@@ -115,7 +99,7 @@ test "a ruling is refused whole, for the first reason that applies to any of its
     (own, other) = (it.decide("an bo", retitle("甲")), it.decide("an cy", rewrite("乙")))
     supported = it.decide("di en", retitle("丙"))
     _ = it.strike("an")
-    for person in [bo, wu] { it.appoint(person) }
+    for person in [bo, wu] { admin.appoint(person) }
 
     expect refusal(bo.try_ruling("uphold", [other, own])) == (403, "own_decision")
     expect refusal(wu.try_ruling("uphold", [other])) == (403, "own_decision")
@@ -153,7 +137,7 @@ test "if-undone shows the question without one decision, and changes nothing" {
     after = it.shown().body
 
     // Whoever asked the question can't rule on it, but may look.
-    it.appoint(wu)
+    admin.appoint(wu)
     expect wu.if_undone(decision).body == before and after != before
     expect it.shown().body == after and admin.unsupported_now() == [decision]
 
@@ -191,17 +175,14 @@ test "an undone edit gives back just what later work hasn't replaced" {
     expect wording(it.shown()) == ("加微信", "新文")
 
     ruling = admin.undo([spam])
-    if each(false, true) {
-      kill()
-      start([])
-    }
+    if each(false, true) { restart() }
 
     expect wording(it.shown()) == ("原题", "新文") and admin.unsupported_now().is_empty()
     listed = admin.client.get(strikes_list)
     expect listed.text_at("items.0.proposal") == spam and listed.text_at("items.0.title") == "原题"
     expect listed.text_at("items.0.ruling.verdict") == "undo"
     expect wu.client.get("/proposals/{spam}").text_at("ruling.id") == ruling
-    expect it.status(spam) == "decided"
+    expect it.wu.status_of(spam) == "decided"
     made = admin.client.get("/rulings")
     expect made.int_at("items.size") == 1 and made.text_at("items.0.id") == ruling
     for verdict in ["uphold", "undo"] {
@@ -265,7 +246,7 @@ test "an undo makes pending proposals lapse, even if the question looks the same
     _ = it.strike("an")
     (verdict, status) = each(("undo", "lapsed"), ("uphold", "pending"))
     _ = created(it.admin.try_ruling(verdict, [closing]))
-    expect it.shown().json_at("is_closed") == "true" and it.status(proposal) == status
+    expect it.shown().json_at("is_closed") == "true" and it.wu.status_of(proposal) == status
   })
 }
 
@@ -323,7 +304,7 @@ test "only a moderator who had no part in a decision rules on it" {
   with_community(it => {
     Community { admin, wu, .. } = it
     (bo, di) = (it.experts["bo"], it.experts["di"])
-    for person in [bo, wu] { it.appoint(person) }
+    for person in [bo, wu] { admin.appoint(person) }
     (title, body) = (it.decide("an bo", retitle("加微信")), it.decide("an cy", rewrite("广告")))
     _ = it.strike("an")
     expect refusal(bo.try_ruling("undo", [title, body])) == (403, "own_decision")
@@ -350,8 +331,7 @@ test "a ruling needs a decision that lacks support now, and is final whatever is
     down = created(admin.try_vote(hu.answer(it.question), "down"))
     ups = admin.praise(hu, [math], 6)
     expect hu.score(math) == "58.00"
-    decision = hu.propose(it.question, retitle("甲"))
-    expect it.experts["bo"].support(decision) == "decided"
+    decision = decide([hu, it.experts["bo"]], it.question, retitle("甲"))
     expect admin.unsupported_after(admin.strike([ups[0]])) == [decision]
 
     match each(0..3) {
@@ -386,8 +366,7 @@ fn with_spam(play: fn(Spam)) {
     math = admin.add_topic("数学")
     (an, bo) = (admin.make_expert("an", math, 5), admin.make_expert("bo", math, 5).person)
     question = created(bo.try_question("原题", "原文", [math]))
-    decision = an.person.propose(question, retitle("加微信"))
-    expect bo.support(decision) == "decided"
+    decision = decide([an.person, bo], question, retitle("加微信"))
     expect admin.unsupported_after(admin.strike(an.votes)) == [decision]
     play(Spam { admin, math, question, bo, decision })
   })
@@ -398,7 +377,7 @@ fn Spam.wording(self) -> (Text, Text) { wording(@bo.client.get("/questions/{@que
 test "when two moderators rule on one decision at once, just one ruling is made" {
   with_spam(it => {
     (moderators, verdicts) = ([it.admin, sign_up("du")], ["undo", "uphold"])
-    _ = it.admin.client.put("/moderators/{moderators[1].id}", "")
+    it.admin.appoint(moderators[1])
     statuses = simulate(only: [], () => {
       tasks.map_index(2, i => moderators[i].try_ruling(verdicts[i], [it.decision]).status())
     })
@@ -428,7 +407,7 @@ test "whatever fails, an undo is saved whole or not at all, and is made once whe
   set_time_limit(120s)
   with_spam(it => {
     Spam { admin, decision, .. } = it
-    retrying = Person { id: admin.id, client: admin.client.with_header("idempotency-key", "k") }
+    retrying = admin.retrying()
     reply = simulate(() => retrying.try_ruling("undo", [decision]))
     wait(1m)
 

@@ -21,11 +21,11 @@ test "only a moderator adds topics, and only an admin appoints one" {
   with_server(() => {
     (admin, lin, bo) = (log_in("admin"), sign_up("小林"), sign_up("bo"))
     expect lin.try_topic("数学").status() == 403
-    expect admin.client.put("/moderators/{lin.id}", "").status() == 204
+    admin.appoint(lin)
     expect lin.try_topic("数学").status() == 201
-    expect lin.client.put("/moderators/{bo.id}", "").status() == 403
-    expect admin.client.put("/moderators/nobody", "").status() == 404
-    expect admin.client.delete("/moderators/{lin.id}").status() == 204
+    expect lin.try_appointment(bo.id).status() == 403
+    expect admin.try_appointment("nobody").status() == 404
+    admin.dismiss(lin)
     expect lin.try_topic("物理").status() == 403
   })
 }
