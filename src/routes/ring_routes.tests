@@ -1,6 +1,7 @@
 import json
 import server/scenarios
-import /src/scene { Person, close, created, decide, log_in, refusal, sign_up, with_server }
+import /src/community { Community, Tallies }
+import /src/scene { close, created, decide, log_in, refusal, sign_up, with_server }
 
 with scenarios
 
@@ -36,35 +37,17 @@ test "a ring is flagged, and striking its votes lists the question that it close
   })
 }
 
-// Members go by names such as "c1". Each has one answer, which all their votes are for.
-data Community {
-  admin: Person,
-  topic: Text,
-  question: Text,
-  people: Map<Text, Person> = Map(),
-  answers: Map<Text, Text> = Map(),
-}
-
+// Members go by names such as "c1".
 fn names(prefix: Str, count: Size) -> List<Text> { List.filled_by(count, i => "{prefix}{i + 1}") }
 
-fn Community.admit(edit self, members: [Text]) {
-  for name in members {
-    person = sign_up(name)
-    @answers[name] = person.answer(@question)
-    @people[name] = person
-  }
-}
-
-fn Community.vote(self, voter: Str, author: Str) { _ = @people[voter].up_vote(@answers[author]) }
-
-fn Community.exchange(self, one: Str, other: Str) {
+fn Community.exchange(edit self, one: Str, other: Str) {
   @vote(one, other)
   @vote(other, one)
 }
 
 // Each member votes for those who are these steps further around the circle.
 fn Community.add_circle(edit self, members: [Text], steps: [Int]) {
-  @admit(members)
+  @admit(members.join(" "))
   for i, voter in members {
     for step in steps { @vote(voter, members[(i + step).floor_mod(members.size)]) }
   }
@@ -75,25 +58,13 @@ fn Community.add_club(edit self, members: [Text]) {
 }
 
 fn town() -> Community {
-  admin = log_in("admin")
-  topic = admin.add_topic("数学")
-  var community = Community { admin, topic, question: admin.ask([topic]) }
+  var community = Community("asker")
   community.add_circle(names("h", 60), [-3, -2, -1, 1, 2, 3])
   community
 }
 
-// A ring's members by name, each with their up votes inside it and in all.
-type Tallies = Map<Text, (Int, Int)>
-
 fn tallies(members: [Text], inside: Int, cast: Int) -> Tallies {
   Map.of(members, name => (name, (inside, cast)))
-}
-
-fn Community.flagged(self) -> List<Tallies> {
-  name_of = Map.of(@people.keys(), name => (@people[name].id, name))
-  json.decode<RingsView>(@admin.client.get("/rings").body).rings.map(ring => {
-    Map.of(ring.members, it => (name_of[it.id], (it.up_votes_inside, it.up_votes_cast)))
-  })
 }
 
 // A club whose first member has also voted for one outsider.
@@ -106,20 +77,20 @@ fn club_with_contact(members: [Text]) -> Tallies {
 test "a club stays flagged when a member exchanges votes with an outsider, until it's struck" {
   with_server(() => {
     var community = town()
-    expect community.flagged().is_empty()
+    expect community.rings().is_empty()
 
     club = names("c", 11)
     community.add_club(club)
-    expect community.flagged() == [tallies(club, 10, 10)]
+    expect community.rings() == [tallies(club, 10, 10)]
 
     community.exchange("c1", "h1")
-    expect community.flagged() == [club_with_contact(club)]
+    expect community.rings() == [club_with_contact(club)]
 
-    strike = community.admin.try_ring_strike(club.map(name => community.people[name].id))
+    strike = community.admin.try_ring_strike(community.ids(club.join(" ")))
     expect strike.int_at("effect.vote_count") == 110
-    expect community.people["c1"].score(community.topic) == "10.00"
-    expect community.people["c2"].score(community.topic) == "0.00"
-    expect community.flagged().is_empty()
+    expect community.people["c1"].score(community.math) == "10.00"
+    expect community.people["c2"].score(community.math) == "0.00"
+    expect community.rings().is_empty()
   })
 }
 
@@ -131,7 +102,7 @@ test "a club is flagged when every member exchanges votes with five outsiders" {
       for step in 0..=44 by 11 { community.exchange("c{i}", "h{i + step}") }
     }
 
-    expect community.flagged() == [tallies(names("c", 11), 10, 15)]
+    expect community.rings() == [tallies(names("c", 11), 10, 15)]
   })
 }
 
@@ -141,7 +112,7 @@ test "a club is flagged without the member who gives it just half of their votes
     club = names("c", 11)
     community.add_club(club)
     for i in 1..=55 by 6 { community.exchange("c1", "h{i}") }
-    expect community.flagged() == [tallies(club[1..], 9, 10)]
+    expect community.rings() == [tallies(club[1..], 9, 10)]
   })
 }
 
@@ -150,7 +121,7 @@ test "a club of fifty with an outside contact is flagged whole" {
     var community = town()
     community.add_club(names("c", 50))
     community.exchange("c1", "h1")
-    expect community.flagged() == [club_with_contact(names("c", 50))]
+    expect community.rings() == [club_with_contact(names("c", 50))]
   })
 }
 
@@ -162,7 +133,7 @@ test "two clubs with outside contacts are two rings" {
     community.exchange("c1", "h1")
     community.exchange("d1", "h30")
 
-    flagged = community.flagged()
+    flagged = community.rings()
     expect flagged.size == 2 and clubs.all(club => flagged.has(club_with_contact(club)))
   })
 }
@@ -176,7 +147,7 @@ test "a circle whose votes are never returned is flagged despite an outside cont
 
     var expected = tallies(circle, 10, 10)
     expected["c1"] = (10, 11)
-    expect community.flagged() == [expected]
+    expect community.rings() == [expected]
   })
 }
 
@@ -184,11 +155,11 @@ test "all 25 rings are flagged when each hangs from the one before" {
   set_time_limit(120s)
   with_server(() => {
     var community = town(), expected = List<Tallies>()
-    community.admit(["z"] + names("k", 25))
+    community.admit("z " + names("k", 25).join(" "))
     for i in 1..=25 {
       teams = ["A", "B", "C"].map(team => names("{team}{i}-", 5))
       members = teams[0] + teams[1] + teams[2]
-      community.admit(members)
+      community.admit(members.join(" "))
       for n, team in teams {
         for voter in team {
           for author in teams[(n + 1) % 3] { community.vote(voter, author) }
@@ -209,7 +180,7 @@ test "all 25 rings are flagged when each hangs from the one before" {
     for author in names("h", 50) { community.vote("z", author) }
     community.vote("h1", "z")
 
-    flagged = community.flagged()
+    flagged = community.rings()
     expect flagged.size == 25 and expected.all(ring => flagged.has(ring))
   })
 }

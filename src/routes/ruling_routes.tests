@@ -1,61 +1,19 @@
+import json
 import tasks
 import server/scenarios { set_disk_fault, wait }
+import /src/community { Community, with_experts, wording }
 import /src/scene {
-  Person, close, created, decide, log_in, refusal, reopen, restart, retag, retitle,
-  retitle_and_retag, rewrite, sign_up, with_server,
+  close, created, decide, refusal, reopen, restart, retag, retitle, retitle_and_retag, rewrite,
+  sign_up, with_server,
 }
 
 with scenarios
 
-// Wu has asked `question` in 数学, where the other six hold every privilege.
-data Community {
-  admin: Person,
-  math: Text,
-  garden: Text,
-  question: Text,
-  wu: Person,
-  experts: Map<Text, Person>,
-}
-
-fn with_community(play: fn(Community)) {
-  with_server(() => {
-    (admin, wu) = (log_in("admin"), sign_up("wu"))
-    (math, garden) = (admin.add_topic("数学"), admin.add_topic("园艺"))
-    var experts = Map<Text, Person>()
-    for name in "an bo cy di en fu".words() {
-      experts[name] = admin.make_expert(name, math, 15).person
-    }
-
-    question = created(wu.try_question("原题", "原文", [math]))
-    play(Community { admin, math, garden, question, wu, experts })
-  })
-}
-
-// The first of these members proposes the action, and the others support it.
-fn Community.decide(self, names: Str, action: Str) -> Text {
-  decide(names.words().map(name => @experts[name]), @question, action)
-}
-
-// Strikes all the votes that a member received, and waits for the review.
-fn Community.strike(self, name: Str) -> Text {
-  strike = @admin.strike(@admin.votes_received_by(@experts[name]))
-  _ = @admin.unsupported_after(strike)
-  strike
-}
-
-fn Community.title(self) -> Text { @shown().text_at("title") }
-
-fn Community.shown(self) -> scenarios.Reply { @wu.client.get("/questions/{@question}") }
-
-fn wording(question: scenarios.Reply) -> (Text, Text) {
-  (question.text_at("title"), question.text_at("body"))
-}
-
 test "an upheld decision leaves the list, and its question and pending proposals stay" {
-  with_community(it => {
-    Community { admin, wu, .. } = it
+  with_experts(it => {
+    (admin, wu) = (it.admin, it.asker)
     decision = it.decide("an bo cy", close)
-    pending = it.experts["di"].propose(it.question, retitle("新"))
+    pending = it.people["di"].propose(it.question, retitle("新"))
     strike = it.strike("an")
     before = it.shown().body
     expect wu.client.get("/proposals/{decision}").json_at("ruling") == "null"
@@ -73,13 +31,13 @@ test "an upheld decision leaves the list, and its question and pending proposals
     expect ruling.body == brief.put("decisions", [decision]).finish()
 
     expect admin.unsupported_now().is_empty() and it.shown().body == before
-    expect it.wu.status_of(decision) == "decided" and it.wu.status_of(pending) == "pending"
+    expect wu.status_of(decision) == "decided" and wu.status_of(pending) == "pending"
     expect refusal(admin.try_ruling("uphold", [decision])) == (409, "not_listed")
   })
 }
 
 test "rulings are paged, newest first" {
-  with_community(it => {
+  with_experts(it => {
     edits = ["甲", "乙", "丙"].map(title => it.decide("an bo", retitle(title)))
     _ = it.strike("an")
     older = it.admin.uphold([edits[2], edits[0], edits[2]])
@@ -93,13 +51,11 @@ test "rulings are paged, newest first" {
 }
 
 test "a ruling is refused whole, for the first reason that applies to any of its decisions" {
-  with_community(it => {
-    Community { admin, wu, .. } = it
-    bo = it.experts["bo"]
+  with_experts(it => {
+    (admin, bo, wu) = (it.admin, it.appoint("bo"), it.appoint("wu"))
     (own, other) = (it.decide("an bo", retitle("甲")), it.decide("an cy", rewrite("乙")))
     supported = it.decide("di en", retitle("丙"))
     _ = it.strike("an")
-    for person in [bo, wu] { admin.appoint(person) }
 
     expect refusal(bo.try_ruling("uphold", [other, own])) == (403, "own_decision")
     expect refusal(wu.try_ruling("uphold", [other])) == (403, "own_decision")
@@ -110,10 +66,10 @@ test "a ruling is refused whole, for the first reason that applies to any of its
     expect admin.unsupported_now() == [other, own]
 
     // The ruling arrives while the merge is being saved, and so gets in ahead of its review.
-    spare = admin.add_topic("花卉")
+    (spare, garden) = (admin.add_topic("花卉"), admin.add_topic("园艺"))
     set_disk_fault(:slow(2s))
     (merge, early) = tasks.all(
-      () => admin.merge(spare, it.garden),
+      () => admin.merge(spare, garden),
       () => {
         wait(1s)
         bo.try_ruling("uphold", [own, "x"])
@@ -127,9 +83,10 @@ test "a ruling is refused whole, for the first reason that applies to any of its
 }
 
 test "if-undone shows the question without one decision, and changes nothing" {
-  with_community(it => {
-    Community { admin, wu, .. } = it
-    action = each(retitle("加微信"), rewrite("广告"), retag([it.garden]), close)
+  with_experts(it => {
+    (admin, wu) = (it.admin, it.asker)
+    garden = admin.add_topic("园艺")
+    action = each(retitle("加微信"), rewrite("广告"), retag([garden]), close)
     supported = it.decide("di en", `{"type":"edit","title":"原题","body":"新文"}`)
     before = it.shown().body
     decision = it.decide("an bo" + if action == close { " cy" } else { "" }, action)
@@ -149,7 +106,7 @@ test "if-undone shows the question without one decision, and changes nothing" {
 }
 
 test "if-undone brings back the title and the body that were asked, whichever was edited first" {
-  with_community(it => {
+  with_experts(it => {
     edits = [it.decide("an bo", retitle("加微信")), it.decide("an bo", rewrite("广告"))]
     _ = it.strike("an")
     expect edits.map(id => wording(it.admin.if_undone(id)))
@@ -158,8 +115,8 @@ test "if-undone brings back the title and the body that were asked, whichever wa
 }
 
 test "an undone edit gives back just what later work hasn't replaced" {
-  with_community(it => {
-    Community { admin, wu, .. } = it
+  with_experts(it => {
+    (admin, wu) = (it.admin, it.asker)
     spam = it.decide("an bo", `{"type":"edit","title":"加微信","body":"广告"}`)
     later = it.decide("di en", rewrite("新文"))
     strikes_list = "/corrections/{it.strike("an")}/unsupported-decisions"
@@ -182,7 +139,7 @@ test "an undone edit gives back just what later work hasn't replaced" {
     expect listed.text_at("items.0.proposal") == spam and listed.text_at("items.0.title") == "原题"
     expect listed.text_at("items.0.ruling.verdict") == "undo"
     expect wu.client.get("/proposals/{spam}").text_at("ruling.id") == ruling
-    expect it.wu.status_of(spam) == "decided"
+    expect wu.status_of(spam) == "decided"
     made = admin.client.get("/rulings")
     expect made.int_at("items.size") == 1 and made.text_at("items.0.id") == ruling
     for verdict in ["uphold", "undo"] {
@@ -194,8 +151,9 @@ test "an undone edit gives back just what later work hasn't replaced" {
 }
 
 test "an undo takes away spam that a later edit only sent back unchanged" {
-  with_community(it => {
-    Community { admin, math, garden, .. } = it
+  with_experts(it => {
+    Community { admin, math, .. } = it
+    garden = admin.add_topic("园艺")
     spam = it.decide("an bo", retitle_and_retag("广告", [math, garden]))
     form = json.object()
       .put("type", "edit")
@@ -204,7 +162,7 @@ test "an undo takes away spam that a later edit only sent back unchanged" {
       .put("tags", [math, garden])
       .finish()
     honest = it.decide("cy di", form)
-    expect refusal(it.experts["cy"].try_proposal(it.question, form)) == (400, "no_change")
+    expect refusal(it.people["cy"].try_proposal(it.question, form)) == (400, "no_change")
 
     _ = it.strike("an")
     expect admin.unsupported_now() == [spam]
@@ -218,7 +176,7 @@ test "an undo takes away spam that a later edit only sent back unchanged" {
 }
 
 test "two edits of one title can be ruled on in any order, or together" {
-  with_community(it => {
+  with_experts(it => {
     (first, second) = (it.decide("an bo", retitle("甲")), it.decide("an bo", retitle("乙")))
     _ = it.strike("an")
 
@@ -239,29 +197,29 @@ test "two edits of one title can be ruled on in any order, or together" {
 }
 
 test "an undo makes pending proposals lapse, even if the question looks the same" {
-  with_community(it => {
+  with_experts(it => {
     closing = it.decide("an bo cy", close)
     for action in [reopen, close] { _ = it.decide("di en fu", action) }
-    proposal = it.experts["di"].propose(it.question, reopen)
+    proposal = it.people["di"].propose(it.question, reopen)
     _ = it.strike("an")
     (verdict, status) = each(("undo", "lapsed"), ("uphold", "pending"))
     _ = created(it.admin.try_ruling(verdict, [closing]))
-    expect it.shown().json_at("is_closed") == "true" and it.wu.status_of(proposal) == status
+    expect it.shown().json_at("is_closed") == "true" and it.asker.status_of(proposal) == status
   })
 }
 
 test "a proposal that an edit made lapse stays lapsed when the edit is undone" {
-  with_community(it => {
-    proposal = it.experts["di"].propose(it.question, rewrite("新文"))
+  with_experts(it => {
+    proposal = it.people["di"].propose(it.question, rewrite("新文"))
     spam = it.decide("an bo", retitle("加微信"))
     _ = it.strike("an")
     _ = it.admin.undo([spam])
-    expect refusal(it.experts["en"].try_support(proposal)) == (409, "not_pending")
+    expect refusal(it.people["en"].try_support(proposal)) == (409, "not_pending")
   })
 }
 
 test "undoing a reopening closes the question again, and keeps its answers" {
-  with_community(it => {
+  with_experts(it => {
     _ = it.decide("di en fu", close)
     reopening = it.decide("an bo cy", reopen)
     gu = sign_up("gu")
@@ -278,8 +236,9 @@ test "undoing a reopening closes the question again, and keeps its answers" {
 }
 
 test "restored tags follow merges, and only new votes and proposals go by them" {
-  with_community(it => {
-    Community { admin, wu, garden, .. } = it
+  with_experts(it => {
+    (admin, wu) = (it.admin, it.asker)
+    garden = admin.add_topic("园艺")
     moving = it.decide("an bo", retag([garden]))
     gu = sign_up("gu")
     answer = gu.answer(it.question)
@@ -288,7 +247,7 @@ test "restored tags follow merges, and only new votes and proposals go by them" 
     _ = admin.unsupported_after(admin.merge(it.math, science))
     _ = it.strike("an")
     hu = admin.make_expert("hu", garden, 10).person
-    for person in [it.experts["di"], hu] { _ = person.propose(it.question, close) }
+    for person in [it.people["di"], hu] { _ = person.propose(it.question, close) }
 
     _ = admin.undo([moving])
     expect refusal(hu.try_proposal(it.question, close)) == (403, "not_qualified")
@@ -301,10 +260,8 @@ test "restored tags follow merges, and only new votes and proposals go by them" 
 }
 
 test "only a moderator who had no part in a decision rules on it" {
-  with_community(it => {
-    Community { admin, wu, .. } = it
-    (bo, di) = (it.experts["bo"], it.experts["di"])
-    for person in [bo, wu] { admin.appoint(person) }
+  with_experts(it => {
+    (admin, bo, wu, di) = (it.admin, it.appoint("bo"), it.appoint("wu"), it.people["di"])
     (title, body) = (it.decide("an bo", retitle("加微信")), it.decide("an cy", rewrite("广告")))
     _ = it.strike("an")
     expect refusal(bo.try_ruling("undo", [title, body])) == (403, "own_decision")
@@ -325,13 +282,13 @@ test "only a moderator who had no part in a decision rules on it" {
 }
 
 test "a ruling needs a decision that lacks support now, and is final whatever is struck later" {
-  with_community(it => {
+  with_experts(it => {
     Community { admin, math, .. } = it
     hu = sign_up("hu")
     down = created(admin.try_vote(hu.answer(it.question), "down"))
     ups = admin.praise(hu, [math], 6)
     expect hu.score(math) == "58.00"
-    decision = decide([hu, it.experts["bo"]], it.question, retitle("甲"))
+    decision = decide([hu, it.people["bo"]], it.question, retitle("甲"))
     expect admin.unsupported_after(admin.strike([ups[0]])) == [decision]
 
     match each(0..3) {
@@ -356,66 +313,61 @@ test "a ruling needs a decision that lacks support now, and is final whatever is
   })
 }
 
-// This is quicker to set up than a Community, for scenes that run many times.
-data Spam { admin: Person, math: Text, question: Text, bo: Person, decision: Text }
-
-// An and Bo have changed the title, and that decision is listed.
-fn with_spam(play: fn(Spam)) {
+// An and Bo have changed the title, and that decision is listed. This is quicker to set up than
+// `with_experts`, for scenes that run many times.
+fn with_spam(play: fn(edit Community, Text)) {
   with_server(() => {
-    admin = log_in("admin")
-    math = admin.add_topic("数学")
-    (an, bo) = (admin.make_expert("an", math, 5), admin.make_expert("bo", math, 5).person)
-    question = created(bo.try_question("原题", "原文", [math]))
-    decision = decide([an.person, bo], question, retitle("加微信"))
-    expect admin.unsupported_after(admin.strike(an.votes)) == [decision]
-    play(Spam { admin, math, question, bo, decision })
+    var community = Community("bo")
+    community.admit("an")
+    community.endorse("an bo", 5)
+    decision = community.decide("an bo", retitle("加微信"))
+    expect community.admin.unsupported_after(community.strike("an")) == [decision]
+    play(edit community, decision)
   })
 }
 
-fn Spam.wording(self) -> (Text, Text) { wording(@bo.client.get("/questions/{@question}")) }
-
 test "when two moderators rule on one decision at once, just one ruling is made" {
-  with_spam(it => {
-    (moderators, verdicts) = ([it.admin, sign_up("du")], ["undo", "uphold"])
-    it.admin.appoint(moderators[1])
+  with_spam((it, decision) => {
+    it.admit("du")
+    (moderators, verdicts) = ([it.admin, it.appoint("du")], ["undo", "uphold"])
     statuses = simulate(only: [], () => {
-      tasks.map_index(2, i => moderators[i].try_ruling(verdicts[i], [it.decision]).status())
+      tasks.map_index(2, i => moderators[i].try_ruling(verdicts[i], [decision]).status())
     })
 
     expect statuses.sorted() == [201, 409]
-    expect it.wording().0 == if statuses[0] == 201 { "原题" } else { "加微信" }
+    expect it.title() == if statuses[0] == 201 { "原题" } else { "加微信" }
   })
 }
 
 test "when an undo races the last support for an edit, that edit either lapses or survives" {
-  with_spam(it => {
+  with_spam((it, decision) => {
     cy = it.admin.make_expert("cy", it.math, 5).person
-    proposal = it.bo.propose(it.question, rewrite("新文"))
+    proposal = it.people["bo"].propose(it.question, rewrite("新文"))
     (reply, _) = simulate(only: [], () => {
-      tasks.all(() => cy.try_support(proposal), () => it.admin.undo([it.decision]))
+      tasks.all(() => cy.try_support(proposal), () => it.admin.undo([decision]))
     })
 
     if reply.status() == 200 {
-      expect it.wording() == ("原题", "新文")
+      expect wording(it.shown()) == ("原题", "新文")
     } else {
-      expect refusal(reply) == (409, "not_pending") and it.wording() == ("原题", "原文")
+      expect refusal(reply) == (409, "not_pending") and wording(it.shown()) == ("原题", "原文")
     }
   })
 }
 
 test "whatever fails, an undo is saved whole or not at all, and is made once when it's retried" {
   set_time_limit(120s)
-  with_spam(it => {
-    Spam { admin, decision, .. } = it
+  with_spam((it, decision) => {
+    admin = it.admin
     retrying = admin.retrying()
     reply = simulate(() => retrying.try_ruling("undo", [decision]))
     wait(1m)
 
     is_saved = admin.client.get("/rulings").int_at("items.size") == 1
     if reply.end is :status(201) { expect is_saved }
-    expect (it.wording().0 == "原题") == is_saved and admin.unsupported_now().is_empty() == is_saved
+    expect (it.title() == "原题") == is_saved and admin.unsupported_now().is_empty() == is_saved
 
     _ = retrying.undo([decision])
-    expect it.wording().0 == "原题" and admin.client.get("/rulings").int_at("items.size") == 1
+    expect it.title() == "原题" and admin.client.get("/rulings").int_at("items.size") == 1
   })
 }
