@@ -1,6 +1,6 @@
 // Posts of every kind near a member's limit of text, judged by a plain count of what they sent.
 import random
-import server/saved_state
+import ./fake_store
 import ./proposals { Action, Edit }
 import ./topics { Topic }
 import ./votes
@@ -33,18 +33,11 @@ fn answer_by(author: Str, body: Str) -> Answer {
   Answer { question: "question", author, body, answered_at: now }
 }
 
-// As in the store, a change that breaks a rule saves nothing.
-fn is_saved(edit state: State, member: Str, change: fn(edit State) fails error.Error) -> Bool {
-  var after = copy state, tx = saved_state.fake_tx(member, now)
-  change(edit after)
-  saved_state.run_rules(state, after, edit tx)
-  if tx.broken_rule is some(rule) {
-    expect "{rule.text()}" == "You have posted too much."
-    return false
-  }
-
-  state = after
-  true
+// Nothing but the limit may refuse a change here.
+fn fits(edit state: State, member: Str, change: fn(edit State) fails error.Error) -> Bool {
+  outcome = fake_store.save(edit state, member, now, change)
+  expect outcome == :saved or outcome == :broke_rule("You have posted too much.")
+  outcome == :saved
 }
 
 // Each text starts with a mark of its own, so that every edit changes something.
@@ -77,31 +70,31 @@ test "a post is accepted just when it keeps its author within 20,000,000 bytes" 
     var size = text.size, is_accepted = false
     match rng.below(4) {
       0 => is_accepted =
-        is_saved(edit state, "an", draft => add_answer(edit draft, id, answer_by("an", text)))
+        fits(edit state, "an", draft => add_answer(edit draft, id, answer_by("an", text)))
       1 => {
         size += "题".size
         is_accepted =
-          is_saved(edit state, "an", draft => ask(edit draft, id, question_by("an", "题", text)))
+          fits(edit state, "an", draft => ask(edit draft, id, question_by("an", "题", text)))
         if is_accepted { asked.push(id) }
       }
       2 => {
         size += action_size
-        is_accepted = is_saved(edit state, "an", draft => {
+        is_accepted = fits(edit state, "an", draft => {
           proposals.propose(edit draft, id, "an", question, action, text, now)
         })
 
         if is_accepted {
-          expect is_saved(edit state, "bo", draft => proposals.support(edit draft, id, "bo", now))
+          expect fits(edit state, "bo", draft => proposals.support(edit draft, id, "bo", now))
         }
       }
 
       // Bo's edit of An's question takes none of An's room and gives none back.
       else => {
-        expect is_saved(edit state, "bo", draft => {
+        expect fits(edit state, "bo", draft => {
           proposals.propose(edit draft, id, "bo", question, action, text, now)
         })
 
-        expect is_saved(edit state, "an", draft => proposals.support(edit draft, id, "an", now))
+        expect fits(edit state, "an", draft => proposals.support(edit draft, id, "an", now))
         continue
       }
     }
@@ -110,5 +103,5 @@ test "a post is accepted just when it keeps its author within 20,000,000 bytes" 
     if is_accepted { room -= size }
   }
 
-  expect is_saved(edit state, "an", draft => votes.cast(edit draft, "last", "an", "bo", :up, now))
+  expect fits(edit state, "an", draft => votes.cast(edit draft, "last", "an", "bo", :up, now))
 }

@@ -4,6 +4,7 @@ import error
 import random
 import tasks
 import ./corrections { Order }
+import ./fake_store { Outcome }
 import ./model { Model, Need }
 import ./privileges { Privilege }
 import ./proposals { Action, Edit }
@@ -137,7 +138,8 @@ fn World.decide(edit self) {
 
   for member in 0..member_count {
     is_qualified = @model.qualified(model.Decision { ..decision, supporters: [member] }) == [member]
-    expect @try_support(id, "{member}", question, action) == is_qualified
+    expect @support(id, "{member}", question, action)
+      == if is_qualified { :saved } else { :refused(403, "not_qualified") }
     if is_qualified { decision.supporters.push(member) }
     is_decided = decision.supporters.size == need.quorum
     expect (questions.stored(@state, question).revision == revision + 1) == is_decided
@@ -153,21 +155,14 @@ fn World.decide(edit self) {
   }
 }
 
-// As in the store, a change that fails saves nothing.
-fn World.try_support(edit self, id: Text, member: Text, question: Text, action: Action) -> Bool {
-  var draft = copy @state
-  {
-    if draft.proposals.has(id) {
-      proposals.support(edit draft, id, member, @now())
-    } else {
-      proposals.propose(edit draft, id, member, question, action, "why", @now())
-    }
-  } catch error.Error { status: 403, .. } {
-    return false
-  }
-
-  @state = draft
-  true
+// The first to support a proposal makes it.
+fn World.support(edit self, id: Text, member: Text, question: Text, action: Action) -> Outcome {
+  now = @now()
+  fake_store.save(edit @state, member, now, draft => if draft.proposals.has(id) {
+    proposals.support(edit draft, id, member, now)
+  } else {
+    proposals.propose(edit draft, id, member, question, action, "why", now)
+  })
 }
 
 fn World.strike(edit self) {

@@ -1,8 +1,8 @@
 // Plays random decisions, strikes and rulings on the service's State, and compares each refusal and
 // each question with the model's replay from the start.
 import random
-import server/saved_state
 import ./corrections { Order }
+import ./fake_store { Outcome }
 import ./model { Change, Wording }
 import ./proposals { Action, Decision, Edit }
 import ./questions { Answer, Question }
@@ -29,23 +29,13 @@ type World {
   asked: Map<Text, Wording> = Map(),
   made: List<Made> = [],
   unreviewed: List<Text> = [],
-  outcomes: Set<Text> = Set(),
+  outcomes: Set<Outcome> = Set(),
   last_id: Int = 0,
 }
 
 fn World.new_id(edit self) -> Text {
   @last_id += 1
   @last_id.zero_pad(4)
-}
-
-// Returns the refusal's code, or "saved". As in the store, a refusal saves nothing.
-fn World.act(edit self, member: Str, change: fn(edit State) fails error.Error) -> Text {
-  var after = copy @state, tx = saved_state.fake_tx(member, now, access.moderator_role)
-  change(edit after) catch e { return "{e.code}" }
-  saved_state.run_rules(@state, after, edit tx)
-  expect tx.broken_rule is none
-  @state = after
-  "saved"
 }
 
 fn World.praise(edit self, author: Text) {
@@ -109,13 +99,13 @@ fn World.decide(edit self) {
   (action, change) = @some_change(question, id)
   supporters = @rng.sample(experts, if action is :revise(_) { 2 } else { 3 })
   for i, member in supporters {
-    outcome = @act(member, draft => if i == 0 {
+    outcome = fake_store.save(edit @state, member, now, draft => if i == 0 {
       proposals.propose(edit draft, id, member, question, action, "理由", now)
     } else {
       proposals.support(edit draft, id, member, now)
     })
 
-    expect outcome == "saved"
+    expect outcome == :saved
   }
 
   @made.push(Made { id, question, change, supporters })
@@ -152,20 +142,23 @@ fn World.review(edit self) {
   review.save(edit @state, id, review.examine(@state, id, none, 1_000))
 }
 
-fn World.refusal(self, moderator: Text, verdict: Verdict, chosen: [Made]) -> Text? {
+fn World.expected_outcome(self, moderator: Text, verdict: Verdict, chosen: [Made]) -> Outcome {
   ids = chosen.map(it => it.id)
-  if not @unreviewed.is_empty() { return "review_running" }
-  if chosen.any(it => not it.lacks_support or it.verdict is not none) { return "not_listed" }
+  if not @unreviewed.is_empty() { return :refused(409, "review_running") }
+  if chosen.any(it => not it.lacks_support or it.verdict is not none) {
+    return :refused(409, "not_listed")
+  }
+
   if chosen.any(it => it.supporters.has(moderator) or it.question == moderator) {
-    return "own_decision"
+    return :refused(403, "own_decision")
   }
 
   outcomes = askers.map(question => @expected(question, ids))
   if verdict is :undo and outcomes.any(it => it.title is none or it.body is none) {
-    return "text_lost"
+    return :refused(409, "text_lost")
   }
 
-  none
+  :saved
 }
 
 fn World.rule(edit self) {
@@ -179,10 +172,13 @@ fn World.rule(edit self) {
   decisions = Set.of(chosen.map(it => it.id))
   ruling = Ruling { moderator, verdict, reason: "裁定", made_at: now, decisions }
   (id, before) = (@new_id(), copy @state)
-  outcome = @act(moderator, draft => make(edit draft, id, ruling))
-  expect outcome == (@refusal(moderator, verdict, chosen) else "saved")
+  outcome = fake_store.save(edit @state, moderator, now, access.moderator_role, draft => {
+    make(edit draft, id, ruling)
+  })
+
+  expect outcome == @expected_outcome(moderator, verdict, chosen)
   @outcomes.add(outcome)
-  if outcome != "saved" { return }
+  if outcome != :saved { return }
 
   for edit made in @made {
     if decisions.has(made.id) { made.verdict = verdict }
@@ -197,7 +193,7 @@ fn World.rule(edit self) {
 }
 
 // Returns how the rulings ended.
-fn play(seed: u64, old_decisions: Size) -> Set<Text> {
+fn play(seed: u64, old_decisions: Size) -> Set<Outcome> {
   var world = new_world(seed)
   for _ in 0..old_decisions { world.decide() }
   world.forget_first_texts()
@@ -224,7 +220,13 @@ test "every question and every ruling's outcome agree with the model" (seed: u64
 }
 
 test "the random rulings end in every way" {
-  var outcomes = Set<Text>()
+  var outcomes = Set<Outcome>()
   for seed in 0..10 { outcomes.add_all(play(u64(seed), 5)) }
-  expect outcomes == Set.of(["saved", "review_running", "not_listed", "own_decision", "text_lost"])
+  expect outcomes == Set.of([
+    Outcome.saved,
+    :refused(409, "review_running"),
+    :refused(409, "not_listed"),
+    :refused(403, "own_decision"),
+    :refused(409, "text_lost"),
+  ])
 }
