@@ -4,47 +4,16 @@
 It has 5,055 topics, 30,000 questions, 540,000 votes and 28,500 edits. Making those takes minutes,
 so run this by hand: stet build && PROGRAM=tmp/main PORT=8091 slow/merges.py
 """
-import http.client, json, os, random, subprocess, tempfile, threading, time
-from concurrent.futures import ThreadPoolExecutor
+import pathlib, random, sys, tempfile, time
+
+sys.path.insert(0, str(pathlib.Path(__file__).resolve().parent.parent / "test"))
+from harness import (
+    ADMIN, add_topic, answer, ask, call, each, edit, join, log_in, merge, server, strike,
+    unsupported_after, vote,
+)
 
 MEMBERS, EDITORS, QUESTIONS, ANSWERS, EDITS = 500, 300, 30_000, 135_000, 28_500
-PASSWORD = "a long password"
-local, rng = threading.local(), random.Random(1)
-
-
-def call(who, path, body=None):
-    if not hasattr(local, "link"):
-        local.link = http.client.HTTPConnection("127.0.0.1", int(os.environ["PORT"]), timeout=120)
-    headers = {"content-type": "application/json"}
-    if who:
-        headers["authorization"] = "Bearer " + who["token"]
-    if body is None:
-        local.link.request("GET", path, headers=headers)
-    else:
-        local.link.request("POST", path, json.dumps(body).encode(), headers)
-    reply = local.link.getresponse()
-    text = reply.read()
-    assert reply.status in [200, 201], (path, reply.status, text[:300])
-    return json.loads(text)
-
-
-def each(function, items, workers=16):
-    local.link.close()  # Otherwise the server may close it as idle. It reopens when it's next used.
-    with ThreadPoolExecutor(workers) as pool:
-        return list(pool.map(lambda arguments: function(*arguments), items))
-
-
-def add_topic(admin, name, parent=None):
-    return call(admin, "/topics", {"name": name, "parent": parent})["id"]
-
-
-def unsupported_after(admin, correction):
-    deadline = time.monotonic() + 120
-    while not call(admin, f"/corrections/{correction['id']}")["is_reviewed"]:
-        assert time.monotonic() < deadline, "the review didn't finish"
-        time.sleep(0.01)
-    listed = call(admin, f"/corrections/{correction['id']}/unsupported-decisions")
-    return [item["proposal"] for item in listed["items"]]
+rng = random.Random(1)
 
 
 def make_community(admin):
@@ -52,24 +21,12 @@ def make_community(admin):
     levels = [[add_topic(admin, f"话题{i}") for i in range(5)]]
     for count in [50, 500, 4_500]:
         parents = levels[-1]
-        topics = [(admin, f"话题{count}-{i}", parents[i % len(parents)]) for i in range(count)]
-        levels.append(each(add_topic, topics))
+        add = lambda i: add_topic(admin, f"话题{count}-{i}", parents[i % len(parents)])
+        levels.append(each(add, range(count)))
 
-    def join(name):
-        return call(None, "/join", {"name": name, "password": PASSWORD})
-
-    def ask(asker, tags):
-        return call(asker, "/questions", {"title": "问", "body": "问", "tags": tags})["id"]
-
-    def answer(author, question, voters):
-        path = "/answers/" + call(author, f"/questions/{question}/answers", {"body": "答"})["id"]
-        return [call(voter, f"{path}/votes", {"direction": "up"})["id"] for voter in voters]
-
-    def edit(question, proposer, supporter):
-        change = {"action": {"type": "edit", "title": "新"}, "reason": "改"}
-        proposal = call(proposer, f"/questions/{question}/proposals", change)["id"]
-        assert call(supporter, f"/proposals/{proposal}/support", {})["status"] == "decided"
-        return proposal
+    def answer_and_vote(author, question, voters):
+        id = answer(author, question)
+        return [vote(voter, id) for voter in voters]
 
     def some_tags():
         return [rng.choice(levels[0]), *rng.sample(levels[3], 3)]
@@ -77,31 +34,32 @@ def make_community(admin):
     def some_voters(author):
         return [voter for voter in rng.sample(people, 5) if voter is not author][:4]
 
-    people = each(join, [[f"成员{i}"] for i in range(MEMBERS)], workers=2)
-    questions = each(ask, [(rng.choice(people), some_tags()) for _ in range(QUESTIONS)])
+    people = each(join, [f"成员{i}" for i in range(MEMBERS)], workers=2)
+    to_ask = [(rng.choice(people), some_tags()) for _ in range(QUESTIONS)]
+    questions = each(lambda it: ask(*it), to_ask)
     authors = rng.choices(people, [1 / (i + 20) for i in range(MEMBERS)], k=ANSWERS)
-    votes = each(answer, [(it, rng.choice(questions), some_voters(it)) for it in authors])
-    each(edit, [(id, *rng.sample(people[:EDITORS], 2)) for id in questions[:EDITS]], workers=4)
+    to_answer = [(author, rng.choice(questions), some_voters(author)) for author in authors]
+    votes = each(lambda it: answer_and_vote(*it), to_answer)
+    to_edit = [(*rng.sample(people[:EDITORS], 2), id) for id in questions[:EDITS]]
+    each(lambda it: edit(*it, title="新"), to_edit, workers=4)
 
-    listed = edit(questions[-1], people[-1], people[-2])
+    listed = edit(people[-1], people[-2], questions[-1], title="新")
     struck = [id for author, ids in zip(authors, votes) if author is people[-1] for id in ids]
-    strike = call(admin, "/strikes", {"votes": struck, "reason": "刷票"})
-    assert unsupported_after(admin, strike) == [listed]
+    assert unsupported_after(admin, strike(admin, struck)) == [listed]
     return levels, listed
 
 
 def timed_merge(admin, label, source, target):
     """Returns how long its review took, and what that listed."""
     began = time.monotonic()
-    merge = call(admin, "/merges", {"source": source, "target": target, "reason": "同义"})
-    listed = unsupported_after(admin, merge)
+    listed = unsupported_after(admin, merge(admin, source, target))
     seconds = time.monotonic() - began
     print(f"merging {label}: {seconds:.3f} s", flush=True)
     return seconds, listed
 
 
 def check_merges():
-    admin = call(None, "/login", {"name": "admin", "password": PASSWORD})
+    admin = log_in("admin")
     levels, listed = make_community(admin)
     spare = [add_topic(admin, f"新话题{i}") for i in range(21)]
 
@@ -116,13 +74,5 @@ def check_merges():
     timed_merge(admin, "two roots", *levels[0][:2])
 
 
-with tempfile.TemporaryDirectory() as folder, open(f"{folder}/server.log", "w") as log:
-    env = dict(os.environ, ADMIN_NAME="admin", ADMIN_PASSWORD=PASSWORD)
-    program = os.path.abspath(env["PROGRAM"])
-    server = subprocess.Popen([program], cwd=folder, env=env, stdout=subprocess.PIPE, stderr=log)
-    try:
-        assert server.stdout.readline(), "the server didn't start"
-        check_merges()
-    finally:
-        server.kill()
-        server.wait()
+with tempfile.TemporaryDirectory() as folder, server(folder, **ADMIN):
+    check_merges()

@@ -4,36 +4,17 @@
 Ten popular members get most of the votes, and each returns 5,000. Signing everyone up takes
 minutes, so run this by hand: stet build && PROGRAM=tmp/main PORT=8091 slow/rings.py
 """
-import http.client, json, os, random, subprocess, tempfile, threading, time
-from concurrent.futures import ThreadPoolExecutor
+import pathlib, random, sys, tempfile, time
+
+sys.path.insert(0, str(pathlib.Path(__file__).resolve().parent.parent / "test"))
+from harness import ADMIN, add_topic, answer, ask, call, each, join, log_in, server, vote
 
 MEMBERS, VOTES, POPULAR, CLUBS = 20_000, 500_000, 10, 40
-PASSWORD = "a long password"
-local = threading.local()
 
 
-def call(member, token, path, body=None):
-    if not hasattr(local, "link"):
-        local.link = http.client.HTTPConnection("127.0.0.1", int(os.environ["PORT"]), timeout=120)
-
-    # Sign-ups are limited by address, so this stands in for a proxy with many clients.
-    headers = {"content-type": "application/json", "x-forwarded-for": f"192.0.2.{member % 250}"}
-    if token:
-        headers["authorization"] = "Bearer " + token
-    if body is None:
-        local.link.request("GET", path, headers=headers)
-    else:
-        local.link.request("POST", path, json.dumps(body).encode(), headers)
-    reply = local.link.getresponse()
-    text = reply.read()
-    assert reply.status in [200, 201], (path, reply.status, text[:300])
-    return json.loads(text)
-
-
-def each(function, items, workers):
-    local.link.close()  # Otherwise the server may close it as idle. It reopens when it's next used.
-    with ThreadPoolExecutor(workers) as pool:
-        return list(pool.map(function, items))
+def address_of(member):
+    """Sign-ups are limited by address, so this stands in for a proxy with many clients."""
+    return f"192.0.2.{member % 250}"
 
 
 def draw_votes():
@@ -60,28 +41,23 @@ def draw_votes():
 
 
 def check_rings():
-    admin = call(0, None, "/login", {"name": "admin", "password": PASSWORD})["token"]
-    topic = call(0, admin, "/topics", {"name": "数学"})["id"]
-    question = call(0, admin, "/questions", {"title": "问", "body": "问", "tags": [topic]})["id"]
+    admin = log_in("admin", address=address_of(0))
+    question = ask(admin, [add_topic(admin, "数学")])
 
-    def join(member):
-        person = call(member, None, "/join", {"name": f"成员{member}", "password": PASSWORD})
-        answers = [
-            call(member, person["token"], f"/questions/{question}/answers", {"body": "答"})["id"]
-            for _ in range(3 if member < POPULAR else 1)
-        ]
+    def admit(member):
+        person = join(f"成员{member}", address=address_of(member))
+        answers = [answer(person, question) for _ in range(3 if member < POPULAR else 1)]
         return dict(person, answers=answers)
 
-    def vote(voter, author, which):
-        path = f"/answers/{people[author]['answers'][which]}/votes"
-        call(voter, people[voter]["token"], path, {"direction": "up"})
+    def cast(voter, author, which):
+        vote(people[voter], people[author]["answers"][which])
 
-    people = each(join, range(MEMBERS), workers=4)
+    people = each(admit, range(MEMBERS), workers=4)
     clubs, ballots = draw_votes()
-    each(lambda ballot: vote(*ballot), ballots, workers=16)
+    each(lambda ballot: cast(*ballot), ballots)
 
     began = time.monotonic()
-    rings = call(0, admin, "/rings")["rings"]
+    rings = call(admin, "/rings")["rings"]
     seconds = time.monotonic() - began
     print(f"finding {len(rings)} rings: {seconds:.3f} s")
     flagged = [[member["id"] for member in ring["members"]] for ring in rings]
@@ -89,13 +65,5 @@ def check_rings():
     assert seconds < 10
 
 
-with tempfile.TemporaryDirectory() as folder, open(f"{folder}/server.log", "w") as log:
-    env = dict(os.environ, ADMIN_NAME="admin", ADMIN_PASSWORD=PASSWORD, STET_BEHIND_PROXY="https")
-    program = os.path.abspath(env["PROGRAM"])
-    server = subprocess.Popen([program], cwd=folder, env=env, stdout=subprocess.PIPE, stderr=log)
-    try:
-        assert server.stdout.readline(), "the server didn't start"
-        check_rings()
-    finally:
-        server.kill()
-        server.wait()
+with tempfile.TemporaryDirectory() as folder, server(folder, **ADMIN, STET_BEHIND_PROXY="https"):
+    check_rings()

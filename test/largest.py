@@ -3,42 +3,13 @@
 
 Three experts get ANSWERS x 50 votes each, on questions with five tags that are eight levels deep.
 """
-import http.client, json, os, subprocess, threading, time
-from concurrent.futures import ThreadPoolExecutor
+import os, time
+from harness import (
+    ADMIN, add_topic, all_pages, answer, ask, call, each, edit, join, log_in, merge, server, strike,
+    support, unsupported_after, vote,
+)
 
 ANSWERS = int(os.environ.get("ANSWERS", 100))
-PASSWORD = "a long password"
-local = threading.local()
-
-
-def start():
-    env = dict(os.environ, ADMIN_NAME="admin", ADMIN_PASSWORD=PASSWORD)
-    with open("server.log", "a") as log:
-        server = subprocess.Popen([env["PROGRAM"]], env=env, stdout=subprocess.PIPE, stderr=log)
-    assert server.stdout.readline(), "the server didn't start"
-    return server
-
-
-def call(who, path, body=None, statuses=(200, 201), method="GET"):
-    if not hasattr(local, "link"):
-        local.link = http.client.HTTPConnection("127.0.0.1", int(os.environ["PORT"]), timeout=120)
-    headers = {"content-type": "application/json"}
-    if who:
-        headers["authorization"] = "Bearer " + who["token"]
-    if body is None:
-        local.link.request(method, path, headers=headers)
-    else:
-        local.link.request("POST", path, json.dumps(body).encode(), headers)
-    reply = local.link.getresponse()
-    text = reply.read()
-    assert reply.status in statuses, (path, reply.status, text[:300])
-    return json.loads(text) if text else None
-
-
-def each(function, items, workers=16):
-    local.link.close()  # Otherwise the server may close it as idle. It reopens when it's next used.
-    with ThreadPoolExecutor(workers) as pool:
-        return list(pool.map(function, items))
 
 
 def timed(label, work):
@@ -48,41 +19,11 @@ def timed(label, work):
     return result
 
 
-def all_pages(who, path):
-    items, cursor = [], ""
-    while cursor is not None:
-        page = call(who, f"{path}?limit=200&from={cursor}")
-        items += page["items"]
-        cursor = page.get("next")
-    return items
-
-
-def unsupported_after(admin, correction):
-    deadline = time.monotonic() + 120
-    while not call(admin, f"/corrections/{correction['id']}")["is_reviewed"]:
-        assert time.monotonic() < deadline, "the review didn't finish"
-        time.sleep(0.01)
-    path = f"/corrections/{correction['id']}/unsupported-decisions"
-    return [item["proposal"] for item in all_pages(admin, path)]
-
-
 def add_branch(admin, name):
     parent = None
     for level in range(8):
-        parent = call(admin, "/topics", {"name": f"{name}-{level}", "parent": parent})["id"]
+        parent = add_topic(admin, f"{name}-{level}", parent)
     return parent
-
-
-def vote(voter, answer):
-    return call(voter, f"/answers/{answer}/votes", {"direction": "up"})["id"]
-
-
-def join(name):
-    return call(None, "/join", {"name": name, "password": PASSWORD})
-
-
-def answer(author, question):
-    return call(author, f"/questions/{question}/answers", {"body": "答"})["id"]
 
 
 def check_ring(admin, question):
@@ -97,9 +38,9 @@ def check_ring(admin, question):
 
     order = {"members": members, "reason": "互赞"}
     assert call(admin, "/strikes/ring", order, statuses=[409])["error"] == "too_many_votes"
-    call(admin, "/strikes", {"votes": votes[5_000:], "reason": "互赞"})
-    strike = timed("striking a ring", lambda: call(admin, "/strikes/ring", order))
-    assert strike["effect"]["vote_count"] == 5_000
+    strike(admin, votes[5_000:])
+    struck = timed("striking a ring", lambda: call(admin, "/strikes/ring", order))
+    assert struck["effect"]["vote_count"] == 5_000
 
 
 def check_clearances(admin, question, club):
@@ -131,19 +72,12 @@ def check_clearances(admin, question, club):
 def check_long_review(admin, tags):
     """A review takes 10,000 decisions at a time, so this one needs a second batch."""
     editors = each(join, ["编辑甲", "编辑乙"], workers=2)
-    asking = {"title": "问", "body": "问", "tags": tags}
-    questions = [call(editors[1], "/questions", asking)["id"] for _ in range(20)]
+    questions = [ask(editors[1], tags) for _ in range(20)]
     votes = [vote(admin, answer(editor, questions[0])) for editor in editors for _ in range(6)]
 
-    def edit(question, number):
-        change = {"action": {"type": "edit", "title": str(number)}, "reason": "改"}
-        proposal = call(editors[0], f"/questions/{question}/proposals", change)["id"]
-        assert call(editors[1], f"/proposals/{proposal}/support", {})["status"] == "decided"
-        return proposal
-
-    made = each(lambda question: [edit(question, number) for number in range(501)], questions)
-    strike = call(admin, "/strikes", {"votes": votes, "reason": "刷票"})
-    listed = timed("reviewing 10,020 edits", lambda: unsupported_after(admin, strike))
+    made = each(lambda id: [edit(*editors, id, title=str(i)) for i in range(501)], questions)
+    struck = strike(admin, votes)
+    listed = timed("reviewing 10,020 edits", lambda: unsupported_after(admin, struck))
     assert sorted(listed) == sorted(sum(made, []))
 
     # Newest first, so that each undo has to look past all the earlier ones.
@@ -163,19 +97,12 @@ def check_largest_undo(admin, tags):
     """One ruling brings back 200 questions, which are as long as they can be before and after."""
     asker, editor = each(join, ["提问者", "广告商"], workers=2)
     asked = {"title": "𠮷" * 150, "body": "𠮷" * 20_000, "tags": tags}
-    questions = each(lambda _: call(asker, "/questions", asked)["id"], range(200))
+    questions = each(lambda _: ask(asker, **asked), range(200))
     votes = [vote(admin, answer(who, questions[0])) for who in [asker, editor] for _ in range(6)]
 
-    def edit(question):
-        action = {"type": "edit", "title": "😀" * 150, "body": "😀" * 20_000, "tags": tags[::-1]}
-        change = {"action": action, "reason": "改"}
-        proposal = call(editor, f"/questions/{question}/proposals", change)["id"]
-        assert call(asker, f"/proposals/{proposal}/support", {})["status"] == "decided"
-        return proposal
-
-    made = each(edit, questions)
-    strike = call(admin, "/strikes", {"votes": votes, "reason": "刷票"})
-    assert sorted(unsupported_after(admin, strike)) == sorted(made)
+    parts = {"title": "😀" * 150, "body": "😀" * 20_000, "tags": tags[::-1]}
+    made = each(lambda question: edit(editor, asker, question, **parts), questions)
+    assert sorted(unsupported_after(admin, strike(admin, votes))) == sorted(made)
     timed("listing 200 long edits", lambda: call(admin, "/unsupported-decisions?limit=200"))
     preview = timed("a preview", lambda: call(admin, f"/proposals/{made[0]}/if-undone"))
     timed("undoing 200 long edits", lambda: undo(admin, made))
@@ -193,14 +120,13 @@ def check_text_quota(question):
 
 def check_community():
     """Returns an expert who still has all of their votes."""
-    admin = call(None, "/login", {"name": "admin", "password": PASSWORD})
+    admin = log_in("admin")
     people = each(join, [f"成员{i}" for i in range(53)], workers=2)
     experts, voters = people[:3], people[3:]
     tags = [add_branch(admin, f"话题{i}") for i in range(5)]
 
     # JSON's longest way to write a character is the 12 bytes that this one takes.
-    longest = {"title": "𠮷" * 150, "body": "𠮷" * 20_000, "tags": tags}
-    question = call(admin, "/questions", longest)["id"]
+    question = ask(admin, tags, title="𠮷" * 150, body="𠮷" * 20_000)
     authors = [expert for expert in experts for _ in range(ANSWERS)]
     answers = each(lambda author: answer(author, question), authors)
     ballots = [(voter, id) for id in answers for voter in voters]
@@ -210,18 +136,17 @@ def check_community():
 
     closing = {"action": {"type": "close"}, "reason": "理" * 500}
     proposal = call(experts[0], f"/questions/{question}/proposals", closing)["id"]
-    call(experts[1], f"/proposals/{proposal}/support", {})
-    decided = timed("deciding", lambda: call(experts[2], f"/proposals/{proposal}/support", {}))
-    assert decided["status"] == "decided"
+    support(experts[1], proposal)
+    assert timed("deciding", lambda: support(experts[2], proposal)) == "decided"
 
-    merge = call(admin, "/merges", {"source": tags[0], "target": tags[1], "reason": "同义"})
-    assert timed("reviewing a merge", lambda: unsupported_after(admin, merge)) == []
+    merged = merge(admin, tags[0], tags[1])
+    assert timed("reviewing a merge", lambda: unsupported_after(admin, merged)) == []
 
     received = votes[:ANSWERS * 50]
     listed = []
     for first in range(0, len(received), 5_000):
-        order = {"votes": received[first:first + 5_000], "reason": "理" * 500}
-        listed += unsupported_after(admin, call(admin, "/strikes", order))
+        struck = strike(admin, received[first:first + 5_000], "理" * 500)
+        listed += unsupported_after(admin, struck)
     assert listed == [proposal]
     check_long_review(admin, tags)
     check_largest_undo(admin, tags)
@@ -231,14 +156,10 @@ def check_community():
     return experts[1]
 
 
-server = start()
-try:
+with server(**ADMIN):
     expert = check_community()
-    server.kill()
-    server.wait()
-    local.link.close()
-    server = timed("restarting", start)
+
+killed = time.monotonic()
+with server(**ADMIN):
+    print(f"restarting: {time.monotonic() - killed:.3f} s")
     assert len(call(expert, f"/members/{expert['id']}")["topics"][0]["privileges"]) == 3
-finally:
-    server.kill()
-    server.wait()

@@ -4,46 +4,18 @@
 In each archive, six members have 15 up votes each in 数学, and Wu has asked "原题" there with the
 body "原文".
 """
-import http.client, json, os, pathlib, subprocess, tarfile, time
-
-
-def call(who, path, body=None, status=None):
-    link = http.client.HTTPConnection("127.0.0.1", int(os.environ["PORT"]), timeout=60)
-    headers = {"content-type": "application/json"}
-    if who:
-        headers["authorization"] = "Bearer " + who["token"]
-    if body is None:
-        link.request("GET", path, headers=headers)
-    else:
-        link.request("POST", path, json.dumps(body).encode(), headers)
-    reply = link.getresponse()
-    text = reply.read()
-    assert reply.status == (status or (200 if body is None else 201)), (path, reply.status, text)
-    return json.loads(text)
-
-
-def log_in(name):
-    return call(None, "/login", {"name": name, "password": f"{name} password"}, 200)
+import pathlib, tarfile
+from harness import answer, call, edit, log_in, server, strike, unsupported_after, vote
 
 
 def praise(admin, author, question):
     """The saved votes fade as this test gets older, so an editor is given new ones."""
     for _ in range(5):
-        answer = call(author, f"/questions/{question}/answers", {"body": "答"})["id"]
-        call(admin, f"/answers/{answer}/votes", {"direction": "up"})
+        vote(admin, answer(author, question))
 
 
 def votes_received(admin, member):
-    return call(admin, f"/members/{member['id']}/votes-received")["items"]
-
-
-def strike(admin, votes):
-    order = {"votes": [vote["id"] for vote in votes], "reason": "刷票"}
-    correction = call(admin, "/strikes", order)["id"]
-    deadline = time.monotonic() + 60
-    while not call(admin, f"/corrections/{correction}")["is_reviewed"]:
-        assert time.monotonic() < deadline, "the review didn't finish"
-        time.sleep(0.01)
+    return [item["id"] for item in call(admin, f"/members/{member['id']}/votes-received")["items"]]
 
 
 def check_before_rulings():
@@ -63,7 +35,7 @@ def check_before_rulings():
 
     def rule(verdict, decisions, status=201):
         order = {"decisions": decisions, "verdict": verdict, "reason": "裁定"}
-        return call(admin, "/rulings", order, status)
+        return call(admin, "/rulings", order, [status])
 
     def shown(*fields):
         return [call(admin, path)[field] for field in fields]
@@ -75,16 +47,14 @@ def check_before_rulings():
     rule("undo", [second, closing, moving])
     assert shown("title", "tags", "is_closed") == ["甲", [math], False]
     assert rule("undo", [first], 409)["error"] == "text_lost"
-    assert call(admin, f"/proposals/{first}/if-undone", status=409)["error"] == "text_lost"
+    assert call(admin, f"/proposals/{first}/if-undone", statuses=[409])["error"] == "text_lost"
     rule("uphold", [first])
 
     for editor in [di, en]:
         praise(admin, editor, question)
 
-    change = {"action": {"type": "edit", "body": "广告"}, "reason": "改"}
-    spam = call(di, f"{path}/proposals", change)["id"]
-    assert call(en, f"/proposals/{spam}/support", {}, 200)["status"] == "decided"
-    strike(admin, votes_received(admin, di))
+    spam = edit(di, en, question, body="广告")
+    unsupported_after(admin, strike(admin, votes_received(admin, di)))
     rule("undo", [spam])
     assert shown("title", "body") == ["甲", "原文"]
 
@@ -109,30 +79,23 @@ def check_before_asked_tags():
 
     praise(admin, cy, other)
     call(cy, proposals, {"action": {"type": "edit", "title": "丙"}, "reason": "改"})
-    assert call(cy, f"/proposals/{pending}/support", {}, 403)["error"] == "not_qualified"
+    assert call(cy, f"/proposals/{pending}/support", {}, [403])["error"] == "not_qualified"
 
-    in_garden = sorted(votes_received(admin, gu), key=lambda vote: vote["id"])[:5]
-    strike(admin, in_garden)
+    in_garden = sorted(votes_received(admin, gu))[:5]
+    unsupported_after(admin, strike(admin, in_garden))
     assert listed() == [retitling]
 
     spam, form = call(admin, f"/questions/{other}/proposals")["items"]
     assert set(form["action"]) == {"type", "title", "body", "tags"}
-    strike(admin, votes_received(admin, en))
+    unsupported_after(admin, strike(admin, votes_received(admin, en)))
     assert call(admin, f"/proposals/{spam['id']}/if-undone")["title"] == "广告"
 
 
 def open_and_check(name, check):
     with tarfile.open(pathlib.Path(__file__).with_name(f"{name}.tar.xz")) as archive:
         archive.extractall(name)
-    with open("server.log", "a") as log:
-        program = os.environ["PROGRAM"]
-        server = subprocess.Popen([program], cwd=name, stdout=subprocess.PIPE, stderr=log)
-    try:
-        assert server.stdout.readline(), "the server didn't start"
+    with server(name):
         check()
-    finally:
-        server.kill()
-        server.wait()
 
 
 open_and_check("before_rulings", check_before_rulings)
