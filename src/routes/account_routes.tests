@@ -244,3 +244,30 @@ test "whatever fails during a reset, the old password and its sessions end toget
     expect scene.try_log_in("admin").status() == if is_reset { 401 } else { 200 }
   })
 }
+
+test "logging out ends just that session, also after a restart" {
+  with_server(() => {
+    _ = sign_up("an")
+    (first, second) = (scene.log_in("an"), scene.log_in("an"))
+    expect first.client.post("/logout", "").status() == 204
+    if each(false, true) { restart() }
+    expect not first.is_logged_in() and second.is_logged_in()
+  })
+}
+
+test "ADMIN_RESET may be a word for yes or no, and any other stops the start" {
+  with_server(() => {
+    admin = scene.log_in("admin")
+    kill()
+    server = start_command("ADMIN_RESET=maybe ADMIN_PASSWORD='a new password'")
+    expect server.wait_for_exit(1m) == 2 and server.stderr().contains("ADMIN_RESET")
+
+    start(["ADMIN_RESET=off", "ADMIN_PASSWORD=a new password"])
+    expect admin.is_logged_in() and scene.log_in("admin").id == admin.id
+    expect scene.try_enter("/login", "admin", "a new password").status() == 401
+
+    restart(["ADMIN_RESET=yes", "ADMIN_PASSWORD=a new password"])
+    expect scene.log_in_with("admin", "a new password").id == admin.id
+    expect scene.try_log_in("admin").status() == 401 and not admin.is_logged_in()
+  })
+}

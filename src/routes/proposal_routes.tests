@@ -1,5 +1,6 @@
 import tasks
 import server/scenarios { day, move_clock }
+import /src/community { Community, with_experts, wording }
 import /src/scene {
   close, created, decide, log_in, refusal, reopen, retag, retitle, retitle_and_retag, rewrite,
   sign_up, with_server,
@@ -183,5 +184,63 @@ test "a question that's moved can still be closed and edited by the subject that
     expect admin.unsupported_after(admin.strike(fu.votes)).is_empty()
     expect admin.unsupported_after(admin.strike(di.votes)) == [closing]
     expect admin.unsupported_after(admin.strike(votes_for_gu)) == [moving_back]
+  })
+}
+
+test "tags that a question had only between its first and its present ones qualify nobody" {
+  with_experts(it => {
+    (garden, cooking) = (it.admin.add_topic("园艺"), it.admin.add_topic("烹饪"))
+    gu = it.admin.make_expert("gu", garden, 5).person
+    expect refusal(gu.try_proposal(it.question, retitle("新题"))) == (403, "not_qualified")
+
+    _ = it.decide("an bo", retag([garden]))
+    _ = decide([gu, it.people["an"]], it.question, retag([cooking]))
+    expect refusal(gu.try_proposal(it.question, retitle("新题"))) == (403, "not_qualified")
+    expect it.people["cy"].try_proposal(it.question, retitle("新题")).status() == 201
+  })
+}
+
+test "the tags that a question was asked with follow a merge, after it has lost them" {
+  with_experts(it => {
+    Community { admin, math, question, .. } = it
+    (garden, science) = (admin.add_topic("园艺"), admin.add_topic("理科"))
+    hu = admin.make_expert("hu", science, 5).person
+    _ = it.decide("an bo", retag([garden]))
+    expect refusal(hu.try_proposal(question, retitle("新题"))) == (403, "not_qualified")
+
+    expect admin.unsupported_after(admin.merge(math, science)).is_empty()
+    _ = decide([hu, it.people["cy"]], question, retitle("新题"))
+    expect it.title() == "新题" and it.shown().json_at("tags") == json.encode([garden])
+  })
+}
+
+test "a closed question can be edited and its answers voted on, and it stays closed" {
+  with_experts(it => {
+    (gu, hu) = (sign_up("gu"), sign_up("hu"))
+    answer = gu.answer(it.question)
+    _ = it.decide("an bo cy", close)
+    _ = it.admin.up_vote(answer)
+    expect gu.score(it.math) == "10.00"
+
+    _ = it.decide("di en", rewrite("新文"))
+    expect wording(it.shown()) == ("原题", "新文") and it.shown().json_at("is_closed") == "true"
+    expect refusal(hu.try_answer(it.question)) == (409, "question_closed")
+  })
+}
+
+test "a supporter who gets their privilege back counts when support is next given" {
+  with_experts(it => {
+    (admin, an, bo) = (it.admin, it.people["an"], it.people["bo"])
+    proposal = an.propose(it.question, retitle("新题"))
+    expect admin.unsupported_after(it.strike("an")).is_empty()
+    expect bo.support(proposal) == "pending"
+
+    it.endorse("an", 5)
+    expect bo.status_of(proposal) == "pending" and it.title() == "原题"
+
+    expect bo.support(proposal) == "decided"
+    expect bo.client.get("/proposals/{proposal}").json_at("decision.qualified")
+      == json.encode([an.id, bo.id])
+    expect it.title() == "新题" and admin.unsupported_now().is_empty()
   })
 }

@@ -1,6 +1,6 @@
 import random
 import server/scenarios
-import /src/scene { Person, log_in, refusal, sign_up, with_server }
+import /src/scene { Person, column, log_in, refusal, sign_up, with_server }
 
 with scenarios
 
@@ -137,6 +137,44 @@ test "a name that's free is accepted just when it's visible and can be looked up
           expect look_up(admin, typed).body == reply.body
         }
       }
+    }
+  })
+}
+
+test "a merged topic keeps its name, and its id stands for the target as a parent or a tag" {
+  with_server(() => {
+    (admin, wu, gu) = (log_in("admin"), sign_up("wu"), sign_up("gu"))
+    (math, sums) = (admin.add_topic("数学"), admin.add_topic("算学"))
+    _ = admin.unsupported_after(admin.merge(sums, math))
+    expect refusal(admin.try_topic("算学")) == (409, "name_taken")
+
+    algebra = admin.add_topic("代数", sums)
+    expect wu.client.get("/topics/{algebra}").json_at("broader") == json.encode([math])
+
+    question = wu.ask([sums, math, algebra])
+    expect wu.client.get("/questions/{question}").json_at("tags") == json.encode([math, algebra])
+    _ = admin.up_vote(gu.answer(question))
+    for topic in [sums, math, algebra] { expect gu.score(topic) == "10.00" }
+  })
+}
+
+fn has_next(page: scenarios.Reply) -> Bool {
+  json.parse(page.body).at("next").opt_text() is not none
+}
+
+test "a page has 50 topics unless it asks for 1 to 200, and the last has no next" {
+  with_server(() => {
+    admin = log_in("admin")
+    for name in ["数学", "园艺"] { _ = admin.add_topic(name) }
+    for i in 0..49 { _ = admin.add_topic("话题{i}") }
+
+    first = admin.client.get("/topics")
+    expect first.int_at("items.size") == 50 and has_next(first)
+    last = admin.client.get("/topics?from={first.text_at("next")}")
+    expect column(last, "name") == ["话题48"] and not has_next(last)
+    expect admin.client.get("/topics?limit=200").int_at("items.size") == 51
+    for limit in [0, 201] {
+      expect admin.client.get("/topics?limit={limit}").status() == 400
     }
   })
 }
