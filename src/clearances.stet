@@ -3,10 +3,11 @@
 import error
 import server/store
 import ./access { MemberId }
-import ./certain_rings
 import ./proposals { Reason }
-import ./ring_check
-import ./rings { Ties }
+import ./rings
+import ./rings/certain_rings
+import ./rings/definitions { has_certain_ring, has_every_certain_ring }
+import ./rings/ties { Ties }
 import ./state { State }
 
 pub type ClearanceId = Text
@@ -62,11 +63,11 @@ pub fn rings_to_show(state: State, ties: Ties) -> List<List<MemberId>> {
   claim every group: List<MemberId> {
     result.has(group)
       == (rings.find(ties).has(group)
-        and (not is_in_one_clearance(state, group) or ring_check.has_certain_ring(ties, group)))
+        and (not is_in_one_clearance(state, group) or has_certain_ring(ties, group)))
   }
 
   // No clearance hides a ring that's certain to be flagged.
-  claim ring_check.has_every_certain_ring(result, ties)
+  claim has_every_certain_ring(result, ties)
 
   rings.find(ties)
     .filter(group => not is_cleared(state, group) or certain_rings.any_within(ties, group))

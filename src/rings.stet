@@ -4,12 +4,10 @@ part proofs/numbering
 import graph { Graph }
 import random
 import ./access { MemberId }
-import ./reach { Reach }
-import ./ring_check { has_every_certain_ring, have_exchanged, is_certain, votes_between }
-
-// A larger group that keeps to itself is a community.
-pub const max_ring_size = 50
-const min_votes_inside = 5
+import ./rings/definitions { has_every_certain_ring, have_exchanged, is_certain, mostly_votes_for }
+import ./rings/reach { Reach }
+import ./rings/ring_check
+import ./rings/ties { Ties, is_mostly_inside, max_ring_size }
 
 // A chain of rings comes away from a community one at a time, at a round of splitting and trimming
 // for each, and hostile votes can make every round costly. This is how much work the whole search
@@ -22,13 +20,6 @@ const work_to_start = 30
 
 // A community gets this many rounds even when there's no work to spare. Ordinary votes need fewer.
 const min_rounds = 20
-
-// How many up votes each member has given each other member.
-pub type Ties = Map<MemberId, Map<MemberId, Size>>
-
-pub fn is_mostly_inside(votes_inside: Int, votes_cast: Int) -> Bool {
-  votes_inside >= min_votes_inside and votes_inside > votes_cast - votes_inside
-}
 
 // Members are numbered here, since the search goes over their ties many times.
 data Voter {
@@ -498,7 +489,7 @@ fn search(voters: [Voter], take spare_work: Int) -> List<List<Int>> {
 // Returns each ring's members in order, smallest ring first. One ring may be inside another.
 pub fn find(ties: Ties, spare_work: Int = max_spare_work) -> List<List<MemberId>> {
   // This holds because each group is checked, and not because the search is proved.
-  claim every ring in result { ring_check.is_ring(ties, ring) }
+  claim every ring in result { definitions.is_ring(ties, ring) }
 
   claim has_every_certain_ring(result, ties)
 

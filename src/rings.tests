@@ -1,7 +1,7 @@
 import graph
 import random
 import tasks
-import ./certain_rings
+import ./rings/certain_rings
 
 fn give(edit ties: Ties, voter: Str, author: Str, count: Int) {
   if voter != author {

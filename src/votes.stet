@@ -5,8 +5,8 @@ import ./access { MemberId }
 import ./corrections { CorrectionId }
 import ./history { Stamp }
 import ./questions { AnswerId, Tags }
-import ./ring_check { votes_between }
-import ./rings { Ties }
+import ./rings/definitions { votes_between }
+import ./rings/ties { Ties }
 import ./state { State }
 import ./worth { Direction }
 

@@ -73,7 +73,7 @@ proof fn keeps_to_its_numbers(
 ) {
   require is_numbering(voters, ties), are_numbers_for(numbers, ring, voters)
   require numbers.all_distinct(number => number), every number in numbers { circle.has(number) }
-  require 0 <= member < voters.size, ring_check.mostly_votes_for(ties, voters[member].id, ring)
+  require 0 <= member < voters.size, mostly_votes_for(ties, voters[member].id, ring)
 
   claim keeps_to(voters[member], numbers, circle)
 
@@ -105,7 +105,7 @@ proof fn is_certain_in_numbers(
   }
 
   prove every i, number in numbers { keeps_to(voters[number], numbers, circle) } by {
-    prove ring_check.mostly_votes_for(ties, ring[i], ring)
+    prove mostly_votes_for(ties, ring[i], ring)
     keeps_to_its_numbers(voters, ties, ring, numbers, circle, number)
   }
 }

@@ -9,7 +9,7 @@ import /src/access { MemberId }
 import /src/corrections { Correction, CorrectionId, Order }
 import /src/proposals { Reason }
 import /src/review_jobs
-import /src/rings
+import /src/rings/ties { max_ring_size }
 import /src/state { database, State }
 import /src/topics { TopicId }
 import /src/votes { VoteId }
@@ -86,7 +86,7 @@ fn strike_votes(caller: Staff<Text>, request: Request, new: NewStrike) -> Respon
   })
 }
 
-type RingMembers = List<MemberId> where 2 <= it.size <= rings.max_ring_size
+type RingMembers = List<MemberId> where 2 <= it.size <= max_ring_size
 data NewRingStrike is Json { members: RingMembers, reason: Reason }
 
 fn strike_ring(caller: Staff<Text>, request: Request, new: NewRingStrike) -> Response {

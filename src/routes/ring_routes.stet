@@ -4,7 +4,7 @@ import server/http { Request, Staff }
 import server/verbs { Verbs }
 import /src/access { MemberId }
 import /src/clearances
-import /src/rings { Ties }
+import /src/rings/ties { Ties }
 import /src/state { database }
 import /src/votes
 

@@ -1,13 +1,15 @@
 // Looks within a flagged group for a ring that's certain to be flagged. The search can't tell,
 // since it finds the largest ring around each hub, and that may reach outside the group.
-import ./access { MemberId }
-import ./ring_check { have_exchanged, is_certain, mostly_votes_for, votes_between }
-import ./rings { Ties }
+import ./definitions {
+  has_certain_ring, have_exchanged, is_certain, mostly_votes_for, votes_between,
+}
+import ./ties { Ties, is_mostly_inside, max_ring_size }
+import /src/access { MemberId }
 
 pub fn any_within(ties: Ties, group: [MemberId]) -> Bool {
   proved require group.all_distinct(member => member)
 
-  claim result == ring_check.has_certain_ring(ties, group)
+  claim result == has_certain_ring(ties, group)
 
   group.any(hub => has_one_around(ties, group, hub))
 }
@@ -33,7 +35,7 @@ fn has_one_around(ties: Ties, group: [MemberId], hub: MemberId) -> Bool {
 
     kept = left.filter(member => keeps_to(ties, member, left))
     if kept.size == left.size {
-      is_few = partner_count(ties, hub) < rings.max_ring_size
+      is_few = partner_count(ties, hub) < max_ring_size
       prove is_few == is_one_around(ties, group, hub, left)
       return is_few
     }
@@ -62,7 +64,7 @@ fn keeps_to(ties: Ties, voter: MemberId, group: [MemberId]) -> Bool {
   claim result == mostly_votes_for(ties, voter, group)
 
   given = ties.get(voter) else return false
-  rings.is_mostly_inside(group.sum(author => given.get(author) else 0), given.values().sum())
+  is_mostly_inside(group.sum(author => given.get(author) else 0), given.values().sum())
 }
 
 // This goes over the hub's own ties, and not over everyone who has voted.
