@@ -1,29 +1,13 @@
 // Why what's proved of the search, which knows members by number, is true of the counted votes.
 part of rings
 
-spec fn are_places_in(numbers: Map<MemberId, Int>, ids: [MemberId]) -> Bool {
-  (every number, id in ids { numbers.get(id) == number })
-    and every id, number in numbers { 0 <= number < ids.size and ids[number] == id }
-}
+proof fn larger_rings_miss_none(parts: [List<Int>], wholes: [List<Int>], voters: [Voter]) {
+  require misses_none(parts, voters)
+  require every ring in parts {
+    any whole in wholes { is_within(ring, whole) }
+  }
 
-spec fn is_renumbering(
-  by_number: Map<Int, Size>,
-  given: Map<MemberId, Size>,
-  ids: [MemberId],
-) -> Bool {
-  (every author, _ in by_number { 0 <= author < ids.size })
-    and every author, id in ids { by_number.get(author) == given.get(id) }
-}
-
-spec fn is_voter(voter: Voter, ties: Ties, number: Int) -> Bool {
-  ties.keys().get(number) == voter.id
-    and ties.get(voter.id) is some(given)
-    and voter.votes_cast == given.values().sum()
-    and is_renumbering(voter.given, given, ties.keys())
-}
-
-spec fn is_numbering(voters: [Voter], ties: Ties) -> Bool {
-  voters.size == ties.size and every number, voter in voters { is_voter(voter, ties, number) }
+  claim misses_none(wholes, voters)
 }
 
 spec fn number_of(ties: Ties, id: MemberId) -> Int { ties.keys().find(id) else -1 }

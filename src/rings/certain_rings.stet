@@ -1,10 +1,9 @@
 // Looks within a flagged group for a ring that's certain to be flagged. The search can't tell,
 // since it finds the largest ring around each hub, and that may reach outside the group.
-import ./definitions {
-  has_certain_ring, have_exchanged, is_certain, mostly_votes_for, votes_between,
-}
+import ./definitions { has_certain_ring, have_exchanged, is_certain, mostly_votes_for }
 import ./ties { Ties, is_mostly_inside, max_ring_size }
 import /src/access { MemberId }
+import /src/proofs/trimming
 
 pub fn any_within(ties: Ties, group: [MemberId]) -> Bool {
   proved require group.all_distinct(member => member)
@@ -46,7 +45,7 @@ fn has_one_around(ties: Ties, group: [MemberId], hub: MemberId) -> Bool {
       }
     } by {
       prove every member in ring { kept.has(member) } by {
-        more_members_get_more_votes(ties, member, ring, left)
+        trimming.ring_gets_no_more_than_its_group(ties, member, ring, left)
       }
     }
 
@@ -81,21 +80,4 @@ fn partner_count(ties: Ties, hub: MemberId) -> Int {
 
 spec fn is_one_around(ties: Ties, group: [MemberId], hub: MemberId, ring: [MemberId]) -> Bool {
   is_certain(ties, ring, hub) and every member in ring { group.has(member) }
-}
-
-proof fn more_members_get_more_votes(
-  ties: Ties,
-  voter: MemberId,
-  ring: [MemberId],
-  group: [MemberId],
-) {
-  require ring.all_distinct(member => member), every member in ring { group.has(member) }
-  decreases ring.size
-
-  claim ring.sum(author => votes_between(ties, voter, author))
-    <= group.sum(author => votes_between(ties, voter, author))
-
-  if ring.last() is some(last) and group.find(last) is some(place) {
-    more_members_get_more_votes(ties, voter, ring[..ring.size - 1], group.without(place))
-  }
 }
