@@ -3,27 +3,29 @@
 // - split_search.stet and hub_search.stet look for rings, and joining.stet joins overlapping ones.
 // - ring_check.stet confirms that each group is a ring, as definitions.stet defines one.
 // Clearances use certain_rings.stet, to look within a group that has been flagged.
-part proofs/numbering
-
 import ./access { MemberId }
-import ./rings/definitions { has_every_certain_ring, have_exchanged, is_certain, mostly_votes_for }
-import ./rings/hub_search { circle_around, keeps_to, misses_none, must_be_found, ring_around }
-import ./rings/joining { is_within, join_overlapping }
+import ./proofs/certainty
+import ./proofs/numbering
+import ./rings/definitions { has_every_certain_ring }
+import ./rings/hub_search {
+  circle_around, has_every_certain_by_number, is_certain_by_number, ring_around,
+}
+import ./rings/joining { join_overlapping }
 import ./rings/ring_check
 import ./rings/split_search { max_spare_work, rings_by_backing, rings_by_weight }
 import ./rings/ties { Ties }
-import ./rings/voters { Voter, is_numbering, is_voter, number_voters }
+import ./rings/voters { Voter, number_voters }
 
 fn search(voters: [Voter], take spare_work: Int) -> List<List<Int>> {
-  claim misses_none(result, voters)
+  claim has_every_certain_by_number(result, voters)
 
   by_weight = rings_by_weight(voters, edit spare_work)
   var parts = by_weight + rings_by_backing(voters, edit spare_work)
   for hub in 0..voters.size {
-    // These are what keep a ring from being missed. The other two searches only add to them.
+    // These are what make a ring certain to be flagged. The other two searches only add to them.
     invariant every done in 0..hub {
       every ring: List<Int> {
-        if must_be_found(voters, ring, done, circle_around(voters, done)) {
+        if is_certain_by_number(voters, ring, done, circle_around(voters, done)) {
           any found in parts {
             every member in ring { found.has(member) }
           }
@@ -37,7 +39,7 @@ fn search(voters: [Voter], take spare_work: Int) -> List<List<Int>> {
   // A ring that its ties' weight sets apart is flagged by itself, even inside a larger one.
   flagged = by_weight + join_overlapping(parts)
 
-  proof larger_rings_miss_none(parts, flagged, voters)
+  proof certainty.joining_keeps_certain_rings(parts, flagged, voters)
   flagged
 }
 
@@ -51,7 +53,7 @@ pub fn find(ties: Ties, spare_work: Int = max_spare_work) -> List<List<MemberId>
   voters = number_voters(ties)
   rings = search(voters, spare_work)
   named = rings.map(ring => names_of(voters, ring))
-  proof certain_rings_are_named(ties, voters, rings, named)
+  proof numbering.certain_rings_are_named(ties, voters, rings, named)
   flagged = Set.of(named).keys().sorted().sorted_by(ring => ring.size)
   prove every ring in named { flagged.has(ring) }
   for ring in flagged {

@@ -129,14 +129,14 @@ test "the check refuses two rings as one, a member who's listed twice, and 51 me
   expect ring_check.confirms(ties, one + other)
 }
 
-fn is_never_missed(ties: Ties, group: [Text]) -> Bool {
+fn is_certain(ties: Ties, group: [Text]) -> Bool {
   is_ring(ties, group) and group.any(hub => {
     partners = ties[hub].keys().filter(other => count_given(ties, other, hub) > 0)
     partners.size <= 49 and group.all(member => member == hub or partners.has(member))
   })
 }
 
-test "of all the groups among six members, just those with a ring that's never missed have one found" (
+test "of all the groups among six members, just those with a certain ring have one found" (
   seed: u32,
 ) {
   var ties: Ties = Map(), rng = random.new(seed)
@@ -153,7 +153,7 @@ test "of all the groups among six members, just those with a ring that's never m
     List.filled_by(6, i => i).filter(i => ((choice >> i) & 1) == 1).map(i => six[i])
   })
 
-  certain = groups.filter(group => is_never_missed(ties, group))
+  certain = groups.filter(group => is_certain(ties, group))
   for group in groups {
     expect certain_rings.any_within(ties, group) == certain.any(ring => is_flagged([group], ring))
   }
@@ -183,9 +183,7 @@ fn town() -> Ties {
   ties
 }
 
-test "of all the groups among six members, each ring of the kind that's never missed is flagged" (
-  seed: u32,
-) {
+test "of all the groups among six members, each certain ring is flagged" (seed: u32) {
   var ties = town(), rng = random.new(seed)
   six = names("s", 6)
   for voter in six {
@@ -200,7 +198,7 @@ test "of all the groups among six members, each ring of the kind that's never mi
   expect flagged.all(ring => is_ring(ties, ring))
   for choice in 0..64 {
     group = List.filled_by(6, i => i).filter(i => ((choice >> i) & 1) == 1).map(i => six[i])
-    if is_never_missed(ties, group) { expect is_flagged(flagged, group) }
+    if is_certain(ties, group) { expect is_flagged(flagged, group) }
   }
 }
 
@@ -230,9 +228,7 @@ test "a ring around a hub is flagged at any size, with all the outside contact t
 
   flagged = find(ties)
   expect flagged.all(ring => is_ring(ties, ring))
-  for ring in planted {
-    expect is_never_missed(ties, ring) and is_flagged(flagged, ring)
-  }
+  for ring in planted { expect is_certain(ties, ring) and is_flagged(flagged, ring) }
 }
 
 fn add_club(edit ties: Ties, club: [Text]) {
@@ -346,7 +342,7 @@ test "clubs that give one vote apiece are each flagged once and whole, among ord
   }
 }
 
-test "whatever is flagged among clubs that overlap is a ring, and none that must be is left out" (
+test "whatever is flagged among clubs that overlap is a ring, and no certain ring is left out" (
   seed: u32,
 ) {
   var ties: Ties = Map(), rng = random.new(seed), clubs = List<List<Text>>()
@@ -360,7 +356,7 @@ test "whatever is flagged among clubs that overlap is a ring, and none that must
 
   flagged = find(ties)
   expect flagged.all(ring => is_ring(ties, ring))
-  expect clubs.all(club => is_flagged(flagged, club) or not is_never_missed(ties, club))
+  expect clubs.all(club => is_flagged(flagged, club) or not is_certain(ties, club))
 }
 
 // This runs out of time if the search goes over a popular member's ties for each of their fans.

@@ -1,14 +1,13 @@
 // Why what's proved of the search, which knows members by number, is true of the counted votes.
-part of rings
-
-proof fn larger_rings_miss_none(parts: [List<Int>], wholes: [List<Int>], voters: [Voter]) {
-  require misses_none(parts, voters)
-  require every ring in parts {
-    any whole in wholes { is_within(ring, whole) }
-  }
-
-  claim misses_none(wholes, voters)
+import /src/access { MemberId }
+import /src/rings/definitions {
+  has_every_certain_ring, have_exchanged, is_certain, mostly_votes_for,
 }
+import /src/rings/hub_search {
+  circle_around, has_every_certain_by_number, is_certain_by_number, mostly_votes_by_number,
+}
+import /src/rings/ties { Ties }
+import /src/rings/voters { Voter, is_numbering, is_voter }
 
 spec fn number_of(ties: Ties, id: MemberId) -> Int { ties.keys().find(id) else -1 }
 
@@ -47,7 +46,7 @@ proof fn same_votes(voters: [Voter], ties: Ties, voter: Int, author: Int) {
   claim voters[voter].given.get(author) == ties.get(voters[voter].id)?.get(voters[author].id)
 }
 
-proof fn keeps_to_its_numbers(
+proof fn numbering_keeps_its_votes(
   voters: [Voter],
   ties: Ties,
   ring: [MemberId],
@@ -59,7 +58,7 @@ proof fn keeps_to_its_numbers(
   require numbers.all_distinct(number => number), every number in numbers { circle.has(number) }
   require 0 <= member < voters.size, mostly_votes_for(ties, voters[member].id, ring)
 
-  claim keeps_to(voters[member], numbers, circle)
+  claim mostly_votes_by_number(voters[member], numbers, circle)
 
   voter = voters[member]
   prove is_voter(voter, ties, member)
@@ -67,7 +66,7 @@ proof fn keeps_to_its_numbers(
   circle_has_the_votes(voter, numbers, circle)
 }
 
-proof fn is_certain_in_numbers(
+proof fn numbering_keeps_it_certain(
   voters: [Voter],
   ties: Ties,
   ring: [MemberId],
@@ -77,7 +76,7 @@ proof fn is_certain_in_numbers(
   require is_numbering(voters, ties), are_numbers_for(numbers, ring, voters)
   require numbers.has(hub), 0 <= hub < voters.size, is_certain(ties, ring, voters[hub].id)
 
-  claim must_be_found(voters, numbers, hub, circle_around(voters, hub))
+  claim is_certain_by_number(voters, numbers, hub, circle_around(voters, hub))
 
   circle = circle_around(voters, hub)
   prove ties.keys()[hub] == voters[hub].id
@@ -88,9 +87,9 @@ proof fn is_certain_in_numbers(
     prove number == hub or have_exchanged(ties, voters[hub].id, ring[i])
   }
 
-  prove every i, number in numbers { keeps_to(voters[number], numbers, circle) } by {
+  prove every i, number in numbers { mostly_votes_by_number(voters[number], numbers, circle) } by {
     prove mostly_votes_for(ties, ring[i], ring)
-    keeps_to_its_numbers(voters, ties, ring, numbers, circle, number)
+    numbering_keeps_its_votes(voters, ties, ring, numbers, circle, number)
   }
 }
 
@@ -101,7 +100,9 @@ proof fn certain_ring_is_found(
   ring: List<MemberId>,
   hub: MemberId,
 ) {
-  require is_numbering(voters, ties), misses_none(rings, voters), is_certain(ties, ring, hub)
+  require is_numbering(voters, ties),
+    has_every_certain_by_number(rings, voters),
+    is_certain(ties, ring, hub)
 
   claim any found in rings {
     every member in ring { found.has(number_of(ties, member)) }
@@ -110,16 +111,18 @@ proof fn certain_ring_is_found(
   claim every member in ring { voters.get(number_of(ties, member))?.id == member }
 
   numbers = ring.map(member => number_of(ties, member))
-  is_certain_in_numbers(voters, ties, ring, numbers, number_of(ties, hub))
+  numbering_keeps_it_certain(voters, ties, ring, numbers, number_of(ties, hub))
 }
 
-proof fn certain_rings_are_named(
+pub proof fn certain_rings_are_named(
   ties: Ties,
   voters: [Voter],
   rings: [List<Int>],
   named: [List<MemberId>],
 ) {
-  require is_numbering(voters, ties), misses_none(rings, voters), named.size == rings.size
+  require is_numbering(voters, ties),
+    has_every_certain_by_number(rings, voters),
+    named.size == rings.size
   require every i, ring in rings {
     every member in ring { voters.get(member) is some(voter) and named[i].has(voter.id) }
   }

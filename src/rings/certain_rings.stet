@@ -3,7 +3,7 @@
 import ./definitions { has_certain_ring, have_exchanged, is_certain, mostly_votes_for }
 import ./ties { Ties, is_mostly_inside, max_ring_size }
 import /src/access { MemberId }
-import /src/proofs/trimming
+import /src/proofs/certainty
 
 pub fn any_within(ties: Ties, group: [MemberId]) -> Bool {
   proved require group.all_distinct(member => member)
@@ -32,7 +32,7 @@ fn has_one_around(ties: Ties, group: [MemberId], hub: MemberId) -> Bool {
       }
     }
 
-    kept = left.filter(member => keeps_to(ties, member, left))
+    kept = left.filter(member => votes_mostly_inside(ties, member, left))
     if kept.size == left.size {
       is_few = partner_count(ties, hub) < max_ring_size
       prove is_few == is_one_around(ties, group, hub, left)
@@ -45,7 +45,7 @@ fn has_one_around(ties: Ties, group: [MemberId], hub: MemberId) -> Bool {
       }
     } by {
       prove every member in ring { kept.has(member) } by {
-        trimming.ring_gets_no_more_than_its_group(ties, member, ring, left)
+        certainty.ring_gets_no_more_than_its_group(ties, member, ring, left)
       }
     }
 
@@ -59,7 +59,7 @@ fn are_partners(ties: Ties, one: MemberId, other: MemberId) -> Bool {
   ties.get(one)?.get(other) is not none and ties.get(other)?.get(one) is not none
 }
 
-fn keeps_to(ties: Ties, voter: MemberId, group: [MemberId]) -> Bool {
+fn votes_mostly_inside(ties: Ties, voter: MemberId, group: [MemberId]) -> Bool {
   claim result == mostly_votes_for(ties, voter, group)
 
   given = ties.get(voter) else return false

@@ -1,7 +1,8 @@
-// The search that finds every certain ring, by trying each member as its hub.
+// The search that finds every certain ring, by trying each member as its hub. Its claims say the
+// definitions again in members' numbers, and src/proofs/numbering.stet leads from one to the other.
 import ./ties { is_mostly_inside, max_ring_size }
 import ./voters { Voter }
-import /src/proofs/trimming
+import /src/proofs/certainty
 
 // A member, and those who have exchanged votes with them.
 pub spec fn circle_around(voters: [Voter], hub: Int) -> [Int] {
@@ -21,16 +22,18 @@ fn circle_of(voters: [Voter], hub: Int) -> List<Int> {
   voters[hub].given.keys().filter(other => voters[other].given.has(hub)) + [hub]
 }
 
-// README.md's rule for each member of a ring, where the ring is some of those in `circle`.
-pub spec fn keeps_to(voter: Voter, ring: [Int], circle: [Int]) -> Bool {
+// `definitions.mostly_votes_for`, where the ring is some of those in `circle`.
+pub spec fn mostly_votes_by_number(voter: Voter, ring: [Int], circle: [Int]) -> Bool {
   inside = circle.sum(other => if ring.has(other) { voter.gave(other) } else { 0 })
   inside >= 5 and inside * 2 > voter.votes_cast
 }
 
-// The kind of ring that's never missed, where `circle` is the hub's.
-pub spec fn must_be_found(voters: [Voter], ring: [Int], hub: Int, circle: [Int]) -> Bool {
+// `definitions.is_certain`, where `circle` is the hub's.
+pub spec fn is_certain_by_number(voters: [Voter], ring: [Int], hub: Int, circle: [Int]) -> Bool {
   circle.size <= 50 and ring.has(hub) and every member in ring {
-    0 <= member < voters.size and circle.has(member) and keeps_to(voters[member], ring, circle)
+    0 <= member < voters.size
+      and circle.has(member)
+      and mostly_votes_by_number(voters[member], ring, circle)
   }
 }
 
@@ -48,7 +51,7 @@ pub fn ring_around(voters: [Voter], hub: Int) -> List<Int>? {
   }
 
   claim every ring: List<Int> {
-    if must_be_found(voters, ring, hub, circle_around(voters, hub)) {
+    if is_certain_by_number(voters, ring, hub, circle_around(voters, hub)) {
       result is some(found) and every member in ring { found.has(member) }
     }
   }
@@ -60,9 +63,11 @@ pub fn ring_around(voters: [Voter], hub: Int) -> List<Int>? {
     invariant group.size <= 50 and every member in group { circle.has(member) }
     invariant every ring: List<Int> {
       if every member in ring {
-        circle.has(member) and keeps_to(voters[member], ring, circle)
+        circle.has(member) and mostly_votes_by_number(voters[member], ring, circle)
       } {
-        every member in ring { group.has(member) and keeps_to(voters[member], ring, group) }
+        every member in ring {
+          group.has(member) and mostly_votes_by_number(voters[member], ring, group)
+        }
       }
     }
 
@@ -74,12 +79,16 @@ pub fn ring_around(voters: [Voter], hub: Int) -> List<Int>? {
     if kept.size == group.size { return group }
     prove kept == group.filter(member => kept.has(member))
     prove every ring: List<Int> {
-      if every member in ring { group.has(member) and keeps_to(voters[member], ring, group) } {
-        every member in ring { kept.has(member) and keeps_to(voters[member], ring, kept) }
+      if every member in ring {
+        group.has(member) and mostly_votes_by_number(voters[member], ring, group)
+      } {
+        every member in ring {
+          kept.has(member) and mostly_votes_by_number(voters[member], ring, kept)
+        }
       }
     } by {
       prove every member in ring { kept.has(member) } by {
-        trimming.ring_gets_no_more_than_its_circle(voters[member], ring, group)
+        certainty.ring_gets_no_more_than_its_circle(voters[member], ring, group)
         sum_same(
           group,
           other => voters[member].votes_for_one(other),
@@ -87,8 +96,8 @@ pub fn ring_around(voters: [Voter], hub: Int) -> List<Int>? {
         )
       }
 
-      prove every member in ring { keeps_to(voters[member], ring, kept) } by {
-        trimming.outsiders_can_be_dropped(voters[member], ring, group, kept)
+      prove every member in ring { mostly_votes_by_number(voters[member], ring, kept) } by {
+        certainty.outsiders_can_be_dropped(voters[member], ring, group, kept)
       }
     }
 
@@ -98,10 +107,11 @@ pub fn ring_around(voters: [Voter], hub: Int) -> List<Int>? {
   none
 }
 
-pub spec fn misses_none(rings: [List<Int>], voters: [Voter]) -> Bool {
+// `definitions.has_every_certain_ring`.
+pub spec fn has_every_certain_by_number(rings: [List<Int>], voters: [Voter]) -> Bool {
   every hub in 0..voters.size {
     every ring: List<Int> {
-      if must_be_found(voters, ring, hub, circle_around(voters, hub)) {
+      if is_certain_by_number(voters, ring, hub, circle_around(voters, hub)) {
         any found in rings {
           every member in ring { found.has(member) }
         }

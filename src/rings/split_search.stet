@@ -87,18 +87,21 @@ fn Core.drop(edit self, voters: [Voter], take leaving: List<Int>) -> List<Int> {
 // A group, and how many rounds of splitting and trimming have led to it.
 data Piece { members: List<Int>, rounds: Int }
 
+// The pieces that came away from a community, and what's left of it.
+data WornDown { pieces: List<Piece>, rest: List<Int> }
+
 // Goes on splitting and trimming a community, by dropping whoever's ties no longer lead to and from
-// one member. That seldom has to look at the rest, however many rounds it takes. Returns the pieces
-// that came away, and what's left, which has settled unless there was no more work to spare.
+// one member. That seldom has to look at the rest, however many rounds it takes. What's left has
+// settled, unless there was no more work to spare.
 fn wear_down(
   voters: [Voter],
   take core: Core,
   take rounds: Int,
   glue: Glue,
   edit spare_work: Int,
-) -> (List<Piece>, List<Int>) {
+) -> WornDown {
   group = core.inside.keys()
-  if rounds >= min_rounds and spare_work <= 0 { return ([], group) }
+  if rounds >= min_rounds and spare_work <= 0 { return WornDown { pieces: [], rest: group } }
 
   // A root that soon comes away wastes this work, so it isn't simply the first or the last member.
   var rng = random.new(u64(group.size))
@@ -122,16 +125,14 @@ fn wear_down(
   }
 
   spare_work -= from_root.work + to_root.work
-  (pieces, core.inside.keys())
+  WornDown { pieces, rest: core.inside.keys() }
 }
 
-// Returns the parts of these groups that are rings, and those that are still too large to be.
-fn held_by(
-  voters: [Voter],
-  groups: [List<Int>],
-  glue: Glue,
-  edit spare_work: Int,
-) -> (List<List<Int>>, List<List<Int>>) {
+// The parts that are rings, and those that are still too large to be.
+data Held { rings: List<List<Int>>, communities: List<List<Int>> }
+
+// Splits and trims these groups, until the glue holds each part together.
+fn held_by(voters: [Voter], groups: [List<Int>], glue: Glue, edit spare_work: Int) -> Held {
   var rings = List<List<Int>>(), communities = List<List<Int>>()
   var pending = groups.map(members => Piece { members, rounds: 0 })
   while pending.pop() is some(piece) {
@@ -143,7 +144,7 @@ fn held_by(
       } else if core.inside.size <= max_ring_size {
         pending.push(Piece { members: core.inside.keys(), rounds })
       } else {
-        (pieces, rest) = wear_down(voters, core, rounds, glue, edit spare_work)
+        WornDown { pieces, rest } = wear_down(voters, core, rounds, glue, edit spare_work)
         pending += pieces
         if rest.size > max_ring_size {
           communities.push(rest)
@@ -154,7 +155,7 @@ fn held_by(
     }
   }
 
-  (rings, communities)
+  Held { rings, communities }
 }
 
 fn numbers_of(voters: [Voter]) -> List<Int> { List.filled_by(voters.size, number => number) }
@@ -164,7 +165,7 @@ pub fn rings_by_weight(voters: [Voter], edit spare_work: Int) -> List<List<Int>>
   var found = List<List<Int>>(), min_votes = 1
   while min_votes <= strongest {
     for glue in [Glue.given(min_votes), :returned(min_votes)] {
-      found += held_by(voters, [numbers_of(voters)], glue, edit spare_work).0
+      found += held_by(voters, [numbers_of(voters)], glue, edit spare_work).rings
     }
 
     min_votes *= 2
@@ -177,7 +178,7 @@ pub fn rings_by_weight(voters: [Voter], edit spare_work: Int) -> List<List<Int>>
 pub fn rings_by_backing(voters: [Voter], edit spare_work: Int) -> List<List<Int>> {
   var found = List<List<Int>>(), too_large: List<List<Int>> = [numbers_of(voters)]
   for percent in 2..100 by 2 {
-    (rings, communities) = held_by(voters, too_large, :backed(percent), edit spare_work)
+    Held { rings, communities } = held_by(voters, too_large, :backed(percent), edit spare_work)
     found += rings
     too_large = communities
   }
