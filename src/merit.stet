@@ -98,6 +98,9 @@ pub spec fn is_qualified(
   }
 }
 
+// The tags that a proposal's question had when it was made, and those that it was asked with.
+pub spec fn subjects_of(proposal: Proposal) -> [TopicId] { proposal.tags + proposal.lost_tags }
+
 pub spec fn is_qualified_supporter(
   state: State,
   member: MemberId,
@@ -111,7 +114,7 @@ pub spec fn is_qualified_supporter(
       state.topics,
       member,
       proposal.privilege(),
-      proposal.tags + proposal.lost_tags,
+      subjects_of(proposal),
       at,
       hindsight,
     )

@@ -1,5 +1,6 @@
 // Posts of every kind near a member's limit of text, judged by a plain count of what they sent.
 import random
+import ./deciding
 import ./fake_store
 import ./proposals { Action, Edit }
 import ./topics { Topic }
@@ -80,21 +81,21 @@ test "a post is accepted just when it keeps its author within 20,000,000 bytes" 
       2 => {
         size += action_size
         is_accepted = fits(edit state, "an", draft => {
-          proposals.propose(edit draft, id, "an", question, action, text, now)
+          deciding.propose(edit draft, id, "an", question, action, text, now)
         })
 
         if is_accepted {
-          expect fits(edit state, "bo", draft => proposals.support(edit draft, id, "bo", now))
+          expect fits(edit state, "bo", draft => deciding.support(edit draft, id, "bo", now))
         }
       }
 
       // Bo's edit of An's question takes none of An's room and gives none back.
       else => {
         expect fits(edit state, "bo", draft => {
-          proposals.propose(edit draft, id, "bo", question, action, text, now)
+          deciding.propose(edit draft, id, "bo", question, action, text, now)
         })
 
-        expect fits(edit state, "an", draft => proposals.support(edit draft, id, "an", now))
+        expect fits(edit state, "an", draft => deciding.support(edit draft, id, "an", now))
         continue
       }
     }

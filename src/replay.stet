@@ -2,7 +2,8 @@
 // this. Applying decisions in order leaves each part as the last one to name it set it.
 part proofs/steps
 
-import ./proposals { Action, Part, Proposal, ProposalId }
+import ./parts { Part }
+import ./proposals { Action, Proposal, ProposalId }
 import ./questions { Question, QuestionId, Tags }
 import ./state { State }
 

@@ -8,7 +8,8 @@ import ./access { MemberId }
 import ./corrections { Correction, CorrectionId }
 import ./history { Stamp }
 import ./merit {
-  are_the_qualified, gains_of, is_qualified, is_qualified_supporter, received, weight_in,
+  are_the_qualified, gains_of, is_qualified, is_qualified_supporter, received, subjects_of,
+  weight_in,
 }
 import ./privileges { Privilege }
 import ./proposals { Proposal, ProposalId }

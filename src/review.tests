@@ -4,6 +4,7 @@ import error
 import random
 import tasks
 import ./corrections { Order }
+import ./deciding
 import ./fake_store { Outcome }
 import ./model { Model, Need }
 import ./privileges { Privilege }
@@ -159,9 +160,9 @@ fn World.decide(edit self) {
 fn World.support(edit self, id: Text, member: Text, question: Text, action: Action) -> Outcome {
   now = @now()
   fake_store.save(edit @state, member, now, draft => if draft.proposals.has(id) {
-    proposals.support(edit draft, id, member, now)
+    deciding.support(edit draft, id, member, now)
   } else {
-    proposals.propose(edit draft, id, member, question, action, "why", now)
+    deciding.propose(edit draft, id, member, question, action, "why", now)
   })
 }
 
@@ -320,8 +321,8 @@ fn community_with(edits: [Edit], reason: Text) -> State {
   for i, change in edits {
     id = id_at(i)
     questions.ask(edit state, id, Question { ..question, tags: ["代数"] })
-    proposals.propose(edit state, id, "an", id, :revise(change), reason, now)
-    proposals.support(edit state, id, "bo", now)
+    deciding.propose(edit state, id, "an", id, :revise(change), reason, now)
+    deciding.support(edit state, id, "bo", now)
   }
 
   state

@@ -2,6 +2,7 @@
 // each question with the model's replay from the start.
 import random
 import ./corrections { Order }
+import ./deciding
 import ./fake_store { Outcome }
 import ./model { Change, Wording }
 import ./proposals { Action, Decision, Edit }
@@ -100,9 +101,9 @@ fn World.decide(edit self) {
   supporters = @rng.sample(experts, if action is :revise(_) { 2 } else { 3 })
   for i, member in supporters {
     outcome = fake_store.save(edit @state, member, now, draft => if i == 0 {
-      proposals.propose(edit draft, id, member, question, action, "理由", now)
+      deciding.propose(edit draft, id, member, question, action, "理由", now)
     } else {
-      proposals.support(edit draft, id, member, now)
+      deciding.support(edit draft, id, member, now)
     })
 
     expect outcome == :saved

@@ -3,7 +3,8 @@
 part proofs/undos
 
 import error
-import ./proposals { Action, Edit, Part, Proposal, ProposalId }
+import ./parts { Part }
+import ./proposals { Action, Edit, Proposal, ProposalId }
 import ./questions { Question, QuestionId }
 import ./replay
 import ./rulings
@@ -99,7 +100,7 @@ fn source(state: State, id: QuestionId, part: Part, undone: Set<ProposalId>) -> 
 
   claim if result is some(action) { part is :is_closed or action is :revise(_) }
 
-  decisions = proposals.all_setting(state, id, part)
+  decisions = parts.all_setting(state, id, part)
   if decisions.last_where(it => not undone.has(it) and not rulings.is_undone(state, it))
       is some(last) {
     return proposals.stored(state, last).action

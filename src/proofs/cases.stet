@@ -6,7 +6,7 @@ spec fn is_case(state: State, correction: Correction, case: Case) -> Bool {
     and proposal.decision?.stamp == case.decided
     and case.decided < correction.stamp
     and case.privilege == proposal.privilege()
-    and case.subjects == proposal.tags + proposal.lost_tags
+    and case.subjects == subjects_of(proposal)
     and identical(case.supporters, proposal.supporters)
 }
 
@@ -42,7 +42,7 @@ spec fn decision_stays_put(state: State, id: ProposalId, before: Stamp, merged: 
   state.proposals.row(id) is not some(proposal)
     or proposal.decision is not some(decision)
     or decision.stamp >= merged
-    or stay_put(state.topics, proposal.tags + proposal.lost_tags, before, merged)
+    or stay_put(state.topics, subjects_of(proposal), before, merged)
 }
 
 spec fn vote_stays_put(state: State, key: VoteKey, before: Stamp, merged: Stamp) -> Bool {
@@ -64,7 +64,7 @@ proof fn same_privileges(
   one: Stamp,
   other: Stamp,
 ) {
-  require stay_put(state.topics, proposal.tags + proposal.lost_tags, one, other)
+  require stay_put(state.topics, subjects_of(proposal), one, other)
   require every (key, vote) in state.votes.entries() {
     merit.counts_for(member, key, vote, one) == merit.counts_for(member, key, vote, other)
       and (not merit.counts_for(member, key, vote, one)

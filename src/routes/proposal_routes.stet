@@ -6,6 +6,7 @@ import server/verbs { Verbs }
 import ./paging { Listing, Wanted }
 import ./ruling_routes { RulingView }
 import /src/access { MemberId }
+import /src/deciding
 import /src/proposals { Action, Proposal, ProposalId, Reason, Status }
 import /src/questions { QuestionId }
 import /src/state { database, State }
@@ -73,14 +74,14 @@ data NewProposal is Json { action: Action, reason: Reason }
 fn propose(caller: SignedIn<Text>, request: Request, id: Str, new: NewProposal) -> Response {
   database.write(request, caller, (state, tx) => {
     proposal_id = tx.new_id()
-    proposals.propose(edit state, proposal_id, tx.user_id, id, new.action, new.reason, tx.now)
+    deciding.propose(edit state, proposal_id, tx.user_id, id, new.action, new.reason, tx.now)
     Created(find(state, proposal_id)).respond()
   })
 }
 
 fn support(caller: SignedIn<Text>, request: Request, id: Str) -> Response {
   database.write(request, caller, (state, tx) => {
-    proposals.support(edit state, id, tx.user_id, tx.now)
+    deciding.support(edit state, id, tx.user_id, tx.now)
     http.json_of(200, find(state, id))
   })
 }

@@ -60,7 +60,7 @@ fn is_by_undo(before: State, after: State) -> Bool {
     })
 }
 
-// This says again what `proposals.carry_out` does, so that a slip there can't pass the rule.
+// This says again what `deciding.carry_out` does, so that a slip there can't pass the rule.
 fn is_outcome(question: Question, was: Question, action: Action) -> Bool {
   expected = match action {
     :revise(change) => Question {
