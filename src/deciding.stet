@@ -2,12 +2,12 @@
 // enough of its supporters hold the privilege that it needs.
 import error
 import ./access { MemberId }
+import ./as_asked
 import ./edits
 import ./history { Stamp }
 import ./merit { are_the_qualified, is_qualified, subjects_of }
-import ./parts { first_to_set }
 import ./proposals { Action, Decision, Edit, Proposal, ProposalId, Reason }
-import ./questions { Question, QuestionId, Tags }
+import ./questions { Question, QuestionId }
 import ./replay
 import ./reputation
 import ./state { State }
@@ -32,7 +32,7 @@ pub fn propose(
     reason,
     supporters: Set(),
     decision: none,
-    lost_tags: asked_tags(state, question_id, question).filter(tag => not question.tags.has(tag)),
+    lost_tags: as_asked.lost_tags(state, question_id, question),
   })
 
   prove if replay.all_are_replayed(old state) { replay.all_are_replayed(state) } by {
@@ -53,15 +53,6 @@ fn effect_of(state: State, question: Question, action: Action) -> Action {
   }
 
   action
-}
-
-fn asked_tags(state: State, id: QuestionId, question: Question) -> Tags {
-  proved require state.questions.row(id) == question
-
-  claim replay.was_asked_with(state, id, result)
-
-  first = first_to_set(state, id, :tags) else return question.tags
-  proposals.stored(state, first).tags
 }
 
 // Every supporter is judged afresh, since an earlier one may have lost the privilege meanwhile.
@@ -108,7 +99,12 @@ pub fn support(edit state: State, id: ProposalId, member: MemberId, now: Moment)
   proposal.supporters.add(member)
   qualified = qualified_supporters(state, proposal, member, stamp)
   if proposal.is_carried_by(qualified) {
-    proposal.decision = new_decision(state, proposal, stamp, now, qualified)
+    var decision = Decision { stamp, decided_at: now, qualified }
+    if proposal.action is :revise(change) {
+      as_asked.keep_texts(state, proposal.question, change, edit decision)
+    }
+
+    proposal.decision = decision
     carry_out(edit state, proposal)
   }
 
@@ -146,27 +142,6 @@ fn qualified_supporters(
   }
 
   qualified
-}
-
-fn new_decision(
-  state: State,
-  proposal: Proposal,
-  stamp: Stamp,
-  now: Moment,
-  qualified: Set<MemberId>,
-) -> Decision {
-  question = questions.stored(state, proposal.question)
-  var decision = Decision { stamp, decided_at: now, qualified }
-  :revise(change) = proposal.action else return decision
-  if change.title is not none and first_to_set(state, proposal.question, :title) is none {
-    decision.asked_title = question.title
-  }
-
-  if change.body is not none and first_to_set(state, proposal.question, :body) is none {
-    decision.asked_body = question.body
-  }
-
-  decision
 }
 
 fn carry_out(edit state: State, proposal: Proposal) {

@@ -1,6 +1,6 @@
 // Looks up which decisions have set each part of a question.
 import server/store
-import ./proposals { Proposal, ProposalId, Version }
+import ./proposals { Proposal, ProposalId }
 import ./questions { QuestionId }
 import ./replay { revision_of }
 import ./state { State }
@@ -8,7 +8,8 @@ import ./state { State }
 // The parts of a question that a decision can set.
 pub type Part = title | body | tags | is_closed
 
-type Walk = store.Iter<ProposalId, Proposal, store.InMemory, store.ByIndex<Version>>
+// Each index is by question, and then by revision.
+type Walk = store.Iter<ProposalId, Proposal, store.InMemory, store.ByIndex<(QuestionId, Int)>>
 
 inline fn walk_setting(state: State, question: QuestionId, part: Part) -> Walk {
   match part {

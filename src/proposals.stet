@@ -29,8 +29,8 @@ pub table privilege_for(action: Action) -> Privilege {
   :reopen    => :reopening
 }
 
-// `qualified` has the supporters who held the privilege at the moment of the decision. The first
-// edit of a title or a body keeps the text that was asked, unless it predates these fields.
+// `qualified` has the supporters who held the privilege at the moment of the decision.
+// src/as_asked.stet explains the last two fields.
 pub data Decision {
   stamp: Stamp,
   decided_at: Moment,
@@ -39,8 +39,8 @@ pub data Decision {
   asked_body: Body? = none,
 }
 
-// `revision` and `tags` are the question's, from when this was proposed. `lost_tags` are those that
-// it was asked with and no longer had, and are empty in a proposal that predates the field.
+// `revision` and `tags` are the question's, from when this was proposed. src/as_asked.stet explains
+// `lost_tags`.
 pub data Proposal {
   question: QuestionId,
   revision: Int,
@@ -54,7 +54,7 @@ pub data Proposal {
 }
 
 // A question, and one of its revisions.
-pub type Version = (QuestionId, Int)
+type Version = (QuestionId, Int)
 
 // The last four have the decisions that set each part, which src/parts.stet looks up.
 pub data ProposalIndexes {

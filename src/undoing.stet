@@ -1,10 +1,10 @@
-// Works out what a question is without some of its decisions. Replaying the others would leave each
-// part as the last of them set it, so this reads just that one.
+// Works out what a question is without some of its decisions. Applying the others in order would
+// leave each part as the last of them set it, so this reads just that one.
 part proofs/undos
 
-import error
+import ./as_asked
 import ./parts { Part }
-import ./proposals { Action, Edit, Proposal, ProposalId }
+import ./proposals { Action, Proposal, ProposalId }
 import ./questions { Question, QuestionId }
 import ./replay
 import ./rulings
@@ -65,55 +65,54 @@ pub fn without(state: State, id: QuestionId, undone: Set<ProposalId>) -> Questio
 
   // One that was edited before there was a quota would otherwise count by its new text.
   question.size_before_edits = question.posted_size()
-  if source(state, id, :title, undone) is some(:revise(change)) {
-    question.title = change.title else fail text_lost()
-  }
-
-  if source(state, id, :body, undone) is some(:revise(change)) {
-    question.body = change.body else fail text_lost()
-  }
-
-  if source(state, id, :tags, undone) is some(:revise(change)) {
-    question.tags = change.tags else panic("tags are never lost")
-  }
-
-  question.is_closed = source(state, id, :is_closed, undone) is some(:close)
+  restore(edit question, :title, source(state, id, :title, undone))
+  restore(edit question, :body, source(state, id, :body, undone))
+  restore(edit question, :tags, source(state, id, :tags, undone))
+  restore(edit question, :is_closed, source(state, id, :is_closed, undone))
   question
 }
 
-fn text_lost() -> error.Error {
-  error.conflict("the text that was asked was overwritten before it was kept", code: "text_lost")
+// Where a part comes from. It's set by the last decision that names it and stands. If all of those
+// are undone, it's as the first of them kept it, and if there never was one, it's untouched.
+type Source = set_by(Action) | kept_by(Proposal) | untouched
+
+spec fn is_from(question: Question, part: Part, origin: Source) -> Bool {
+  match origin {
+    :set_by(action) => replay.is_as_set_by(question, part, action)
+    :kept_by(first) => replay.is_as_kept_by(question, part, first)
+    :untouched => part is not :is_closed or not question.is_closed
+  }
 }
 
-// Returns an action that would put this part right, or none if no decision has ever set it.
-fn source(state: State, id: QuestionId, part: Part, undone: Set<ProposalId>) -> Action? {
-  claim (result is none) == replay.is_untouched(state, id, part)
+fn source(state: State, id: QuestionId, part: Part, undone: Set<ProposalId>) -> Source {
+  claim (result is :untouched) == replay.is_untouched(state, id, part)
+  claim result is not :set_by(action) or replay.names(action, part)
   claim every question: Question {
-    if (if result is some(action) {
-      replay.is_as_set_by(question, part, action)
-    } else {
-      part is not :is_closed or not question.is_closed
-    }) {
-      replay.is_replayed(state, id, question, part, undone)
-    }
+    if is_from(question, part, result) { replay.is_replayed(state, id, question, part, undone) }
   }
-
-  claim if result is some(action) { part is :is_closed or action is :revise(_) }
 
   decisions = parts.all_setting(state, id, part)
   if decisions.last_where(it => not undone.has(it) and not rulings.is_undone(state, it))
       is some(last) {
-    return proposals.stored(state, last).action
+    return :set_by(proposals.stored(state, last).action)
   }
 
-  reversal(proposals.stored(state, try decisions.first()))
+  first = decisions.first() else return :untouched
+  :kept_by(proposals.stored(state, first))
 }
 
-// This is as the question was asked, in the parts that `first` was the first to set.
-fn reversal(first: Proposal) -> Action {
-  :revise(Edit {
-    title: first.decision?.asked_title,
-    body: first.decision?.asked_body,
-    tags: first.tags,
-  })
+fn restore(edit question: Question, part: Part, origin: Source) {
+  match origin {
+    :set_by(:revise(change)) => {
+      if part is :title and change.title is some(title) { question.title = title }
+      if part is :body and change.body is some(body) { question.body = body }
+      if part is :tags and change.tags is some(tags) { question.tags = tags }
+    }
+    :set_by(:close) => question.is_closed = true
+    :set_by(:reopen) => question.is_closed = false
+    :kept_by(first) => as_asked.restore(edit question, part, first)
+
+    // The row still has it as it was asked, and every question is asked open.
+    :untouched => if part is :is_closed { question.is_closed = false }
+  }
 }
