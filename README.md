@@ -257,7 +257,7 @@ documented. They go by what's saved, so reading a request and writing its reply 
 - A new proposal's subjects are the tags that its question has, and those that it was asked with. So
   no edit takes a question out of their reach.
 - A question's title, body, tags and whether it's closed are each as the last decision that names
-  them and isn't undone set them, or else as they were asked (src/replay.stet).
+  them and isn't undone set them, or else as they were asked (src/revisions.stet).
 - The topic tree has no cycle, now or as it was at any time. A walk up it ends even on damaged data.
 - Every strike and merge is recorded, with all that its review needs.
 

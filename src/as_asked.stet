@@ -13,14 +13,14 @@ import error
 import ./parts { Part, first_to_set }
 import ./proposals { Decision, Edit, Proposal }
 import ./questions { Question, QuestionId, Tags }
-import ./replay
+import ./revisions
 import ./state { State }
 import ./topics { TopicId }
 
 fn tags(state: State, id: QuestionId, question: Question) -> Tags {
   proved require state.questions.row(id) == question
 
-  claim replay.was_asked_with(state, id, result)
+  claim revisions.was_asked_with(state, id, result)
 
   first = first_to_set(state, id, :tags) else return question.tags
   proposals.stored(state, first).tags

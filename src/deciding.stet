@@ -8,8 +8,8 @@ import ./history { Stamp }
 import ./merit { are_the_qualified, is_qualified, subjects_of }
 import ./proposals { Action, Decision, Edit, Proposal, ProposalId, Reason }
 import ./questions { Question, QuestionId }
-import ./replay
 import ./reputation
+import ./revisions
 import ./state { State }
 
 // The proposer is its first supporter, and so needs the privilege too.
@@ -35,8 +35,8 @@ pub fn propose(
     lost_tags: as_asked.lost_tags(state, question_id, question),
   })
 
-  prove if replay.all_are_replayed(old state) { replay.all_are_replayed(state) } by {
-    replay.support_keeps_replay(old state, state, id)
+  prove if revisions.all_follow_decisions(old state) { revisions.all_follow_decisions(state) } by {
+    revisions.still_follow_after_support(old state, state, id)
   }
 
   support(edit state, id, proposer, now)
@@ -82,7 +82,9 @@ pub fn support(edit state: State, id: ProposalId, member: MemberId, now: Moment)
       }
   }
 
-  claim if succeeds and replay.all_are_replayed(old state) { replay.all_are_replayed(state) }
+  claim if succeeds and revisions.all_follow_decisions(old state) {
+    revisions.all_follow_decisions(state)
+  }
 
   var proposal = error.found(state.proposals.get(id))
   if proposals.status(state, proposal) is not :pending {
@@ -109,8 +111,8 @@ pub fn support(edit state: State, id: ProposalId, member: MemberId, now: Moment)
   }
 
   state.proposals.put(id, proposal)
-  prove if replay.all_are_replayed(old state) { replay.all_are_replayed(state) } by {
-    replay.support_keeps_replay(old state, state, id)
+  prove if revisions.all_follow_decisions(old state) { revisions.all_follow_decisions(state) } by {
+    revisions.still_follow_after_support(old state, state, id)
   }
 }
 

@@ -109,7 +109,7 @@ pub data Change {
   is_closed: Bool? = none,
 }
 
-pub fn replay(asked: Wording, changes: [Change]) -> Wording {
+pub fn after_changes(asked: Wording, changes: [Change]) -> Wording {
   var wording = copy asked
   for change in changes {
     if change.title is some(title) { wording.title = title }

@@ -2,7 +2,7 @@
 import server/store
 import ./proposals { Proposal, ProposalId }
 import ./questions { QuestionId }
-import ./replay { revision_of }
+import ./revisions { revision_of }
 import ./state { State }
 
 // The parts of a question that a decision can set.
@@ -22,7 +22,7 @@ inline fn walk_setting(state: State, question: QuestionId, part: Part) -> Walk {
 
 // Returns the decisions that set this part of a question, in the order in which they were decided.
 pub fn all_setting(state: State, question: QuestionId, part: Part) -> List<ProposalId> {
-  claim every id: ProposalId { result.has(id) == replay.sets(state, id, question, part) }
+  claim every id: ProposalId { result.has(id) == revisions.sets(state, id, question, part) }
   claim every j in 0..result.size {
     every i in 0..j {
       revision_of(state, result[i]) <= revision_of(state, result[j])
@@ -34,13 +34,13 @@ pub fn all_setting(state: State, question: QuestionId, part: Part) -> List<Propo
 
 pub fn first_to_set(state: State, question: QuestionId, part: Part) -> ProposalId? {
   claim if result is some(id) {
-    replay.sets(state, id, question, part)
+    revisions.sets(state, id, question, part)
   } else {
-    every id: ProposalId { not replay.sets(state, id, question, part) }
+    every id: ProposalId { not revisions.sets(state, id, question, part) }
   }
 
   claim every other: ProposalId {
-    if result is some(id) and replay.sets(state, other, question, part) {
+    if result is some(id) and revisions.sets(state, other, question, part) {
       revision_of(state, id) <= revision_of(state, other)
     }
   }

@@ -5,8 +5,8 @@ import server/store
 import ./access { MemberId }
 import ./proposals { ProposalId, Reason }
 import ./questions { QuestionId }
-import ./replay
 import ./review
+import ./revisions
 import ./state { State }
 import ./undoing
 
@@ -111,7 +111,9 @@ pub fn make(edit state: State, id: RulingId, ruling: Ruling) {
     }
   }
 
-  claim if succeeds and replay.all_are_replayed(old state) { replay.all_are_replayed(state) }
+  claim if succeeds and revisions.all_follow_decisions(old state) {
+    revisions.all_follow_decisions(state)
+  }
 
   require_reviews_done(state)
   for decision in ruling.decisions {
@@ -137,7 +139,7 @@ pub fn make(edit state: State, id: RulingId, ruling: Ruling) {
   }
 
   state.rulings.insert(id, ruling)
-  prove if replay.all_are_replayed(old state) { replay.all_are_replayed(state) } by {
-    replay.ruling_keeps_replay(old state, state, undone)
+  prove if revisions.all_follow_decisions(old state) { revisions.all_follow_decisions(state) } by {
+    revisions.still_follow_after_ruling(old state, state, undone)
   }
 }

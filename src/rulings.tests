@@ -1,5 +1,5 @@
 // Plays random decisions, strikes and rulings on the service's State, and compares each refusal and
-// each question with the model's replay from the start.
+// each question with the model's, which applies its decisions from the start.
 import random
 import ./corrections { Order }
 import ./deciding
@@ -70,7 +70,7 @@ fn new_world(seed: u64) -> World {
 fn World.expected(self, question: Text, undone: [Text]) -> Wording {
   standing =
     @made.filter(it => it.question == question and it.verdict != :undo and not undone.has(it.id))
-  model.replay(@asked[question], standing.map(it => it.change))
+  model.after_changes(@asked[question], standing.map(it => it.change))
 }
 
 fn World.some_change(edit self, question: Text, mark: Text) -> (Action, Change) {

@@ -6,7 +6,7 @@ import ./as_asked
 import ./parts { Part }
 import ./proposals { Action, Proposal, ProposalId }
 import ./questions { Question, QuestionId }
-import ./replay
+import ./revisions
 import ./rulings
 import ./state { State }
 
@@ -30,10 +30,12 @@ pub fn carry_out(edit state: State, undone: Set<ProposalId>) {
     }
 
     var question = without(state, id, undone)
-    spec replayed = question
+    spec restored = question
     question.revision += 1
-    prove every part: Part { replay.is_replayed(old state, id, question, part, undone) } by {
-      replay.carries_over(state, old state, id, replayed, question, part, undone, undone)
+    prove every part: Part {
+      revisions.follows_decisions(old state, id, question, part, undone)
+    } by {
+      revisions.carries_over(state, old state, id, restored, question, part, undone, undone)
     }
 
     state.questions.put(id, question)
@@ -50,14 +52,14 @@ pub fn without(state: State, id: QuestionId, undone: Set<ProposalId>) -> Questio
   }
 
   claim if succeeds {
-    every part: Part { replay.is_replayed(state, id, result, part, undone) }
+    every part: Part { revisions.follows_decisions(state, id, result, part, undone) }
   }
 
   claim if succeeds {
     state.questions.row(id) is some(was) and every part: Part {
       part is :is_closed
-        or not replay.is_untouched(state, id, part)
-        or replay.is_same_in(part, result, was)
+        or not revisions.is_untouched(state, id, part)
+        or revisions.is_same_in(part, result, was)
     }
   }
 
@@ -78,17 +80,19 @@ type Source = set_by(Action) | kept_by(Proposal) | untouched
 
 spec fn is_from(question: Question, part: Part, origin: Source) -> Bool {
   match origin {
-    :set_by(action) => replay.is_as_set_by(question, part, action)
-    :kept_by(first) => replay.is_as_kept_by(question, part, first)
+    :set_by(action) => revisions.is_as_set_by(question, part, action)
+    :kept_by(first) => revisions.is_as_kept_by(question, part, first)
     :untouched => part is not :is_closed or not question.is_closed
   }
 }
 
 fn source(state: State, id: QuestionId, part: Part, undone: Set<ProposalId>) -> Source {
-  claim (result is :untouched) == replay.is_untouched(state, id, part)
-  claim result is not :set_by(action) or replay.names(action, part)
+  claim (result is :untouched) == revisions.is_untouched(state, id, part)
+  claim result is not :set_by(action) or revisions.names(action, part)
   claim every question: Question {
-    if is_from(question, part, result) { replay.is_replayed(state, id, question, part, undone) }
+    if is_from(question, part, result) {
+      revisions.follows_decisions(state, id, question, part, undone)
+    }
   }
 
   decisions = parts.all_setting(state, id, part)

@@ -1,5 +1,5 @@
 // Why a question still follows from its decisions after a support, or after a ruling.
-part of replay
+part of revisions
 
 // Nothing has happened to this part, but for the undoing that `undone` allowed for.
 pub proof fn carries_over(
@@ -12,7 +12,7 @@ pub proof fn carries_over(
   undone: Set<ProposalId>,
   left: Set<ProposalId>,
 ) {
-  require is_replayed(before, id, was, part, undone), is_same_in(part, question, was)
+  require follows_decisions(before, id, was, part, undone), is_same_in(part, question, was)
   require every other: ProposalId {
     sets(after, other, id, part) == sets(before, other, id, part)
       and stands(after, other, id, part, left) == stands(before, other, id, part, undone)
@@ -20,7 +20,7 @@ pub proof fn carries_over(
         or identical(after.proposals.row(other), before.proposals.row(other)))
   }
 
-  claim is_replayed(after, id, question, part, left)
+  claim follows_decisions(after, id, question, part, left)
 }
 
 // Just this proposal has changed, and its question has if it's now decided.
@@ -47,14 +47,15 @@ pub spec fn is_support(before: State, after: State, id: ProposalId) -> Bool {
     }
 }
 
-pub proof fn support_keeps_replay(before: State, after: State, supported: ProposalId) {
-  require is_support(before, after, supported), all_are_replayed(before)
+pub proof fn still_follow_after_support(before: State, after: State, supported: ProposalId) {
+  require is_support(before, after, supported), all_follow_decisions(before)
 
-  claim all_are_replayed(after)
+  claim all_follow_decisions(after)
 
   prove every id: QuestionId {
     every part: Part {
-      after.questions.row(id) is not some(question) or is_replayed(after, id, question, part, Set())
+      after.questions.row(id) is not some(question)
+        or follows_decisions(after, id, question, part, Set())
     }
   } by {
     if before.questions.row(id) is some(was) and after.questions.row(id) is some(question) {
@@ -82,21 +83,22 @@ pub spec fn is_ruling(before: State, after: State, undone: Set<ProposalId>) -> B
         before.questions.row(id) is some(was)
           and after.questions.row(id) is some(question)
           and question.revision > was.revision
-          and every part: Part { is_replayed(before, id, question, part, undone) }
+          and every part: Part { follows_decisions(before, id, question, part, undone) }
       } else {
         identical(after.questions.row(id), before.questions.row(id))
       }
     }
 }
 
-pub proof fn ruling_keeps_replay(before: State, after: State, undone: Set<ProposalId>) {
-  require is_ruling(before, after, undone), all_are_replayed(before)
+pub proof fn still_follow_after_ruling(before: State, after: State, undone: Set<ProposalId>) {
+  require is_ruling(before, after, undone), all_follow_decisions(before)
 
-  claim all_are_replayed(after)
+  claim all_follow_decisions(after)
 
   prove every id: QuestionId {
     every part: Part {
-      after.questions.row(id) is not some(question) or is_replayed(after, id, question, part, Set())
+      after.questions.row(id) is not some(question)
+        or follows_decisions(after, id, question, part, Set())
     }
   } by {
     if after.questions.row(id) is some(question) {

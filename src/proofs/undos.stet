@@ -22,10 +22,10 @@ spec fn is_carried_out(
     and (question.author, question.asked_at) == (was.author, was.asked_at)
     and question.posted_size() == was.posted_size()
     and every part: Part {
-      replay.is_replayed(before, id, question, part, undone)
+      revisions.follows_decisions(before, id, question, part, undone)
         and (part is :is_closed
-          or not replay.is_untouched(before, id, part)
-          or replay.is_same_in(part, question, was))
+          or not revisions.is_untouched(before, id, part)
+          or revisions.is_same_in(part, question, was))
     }
 }
 

@@ -3,7 +3,7 @@ import server/saved_state { Tx }
 import /src/merit
 import /src/proposals { Edit, Proposal, ProposalId }
 import /src/questions { Question, Tags }
-import /src/replay
+import /src/revisions
 import /src/state { State }
 import /src/topics
 
@@ -79,7 +79,7 @@ spec fn has_asked_subjects(before: State, after: State) -> Bool {
   every id: ProposalId {
     if after.proposals.row(id) is some(proposal) and before.proposals.row(id) is none {
       any asked: Tags {
-        replay.was_asked_with(before, proposal.question, asked)
+        revisions.was_asked_with(before, proposal.question, asked)
           and proposal.lost_tags == asked.filter(tag => not proposal.tags.has(tag))
       }
     }

@@ -3,7 +3,7 @@ import server/saved_state { Tx }
 import ./proposal_rules { has_true_subjects }
 import /src/proposals { Action }
 import /src/questions { Question }
-import /src/replay
+import /src/revisions
 import /src/state { State }
 
 pub fn enforce(before: State, after: State, edit tx: Tx) {
@@ -28,14 +28,17 @@ pub fn enforce(before: State, after: State, edit tx: Tx) {
 
   // These would take too long to check at each change, so they're only proved.
   if not tx.skips_proof {
-    proved require if replay.all_are_replayed(before) { replay.all_are_replayed(after) }
-    proved require if replay.all_are_replayed(before) and has_true_subjects(before) {
-      replay.keeps_what_was_asked(before, after)
+    proved require if revisions.all_follow_decisions(before) {
+      revisions.all_follow_decisions(after)
+    }
+
+    proved require if revisions.all_follow_decisions(before) and has_true_subjects(before) {
+      revisions.keeps_what_was_asked(before, after)
     }
   }
 }
 
-pub proof fn starts_out_sound() { claim replay.all_are_replayed(State {}) }
+pub proof fn starts_out_sound() { claim revisions.all_follow_decisions(State {}) }
 
 fn is_by_decision(before: State, after: State) -> Bool {
   after.questions.all_changes(before.questions, (id, old_question, new_question) => {

@@ -110,7 +110,7 @@ pub spec fn was_asked_with(state: State, id: QuestionId, tags: Tags) -> Bool {
 }
 
 // The part is as the last decision that stands set it, or as it was asked if none does.
-pub spec fn is_replayed(
+pub spec fn follows_decisions(
   state: State,
   id: QuestionId,
   question: Question,
@@ -148,10 +148,11 @@ pub spec fn is_in_order(state: State) -> Bool {
   }
 }
 
-pub spec fn all_are_replayed(state: State) -> Bool {
+pub spec fn all_follow_decisions(state: State) -> Bool {
   is_in_order(state) and every id: QuestionId {
     every part: Part {
-      state.questions.row(id) is not some(question) or is_replayed(state, id, question, part, Set())
+      state.questions.row(id) is not some(question)
+        or follows_decisions(state, id, question, part, Set())
     }
   }
 }
