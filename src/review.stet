@@ -3,6 +3,7 @@
 // late it runs, and whatever has been corrected since.
 part proofs/cases
 
+import error
 import server/store
 import ./access { MemberId }
 import ./corrections { Correction, CorrectionId }
@@ -32,19 +33,27 @@ pub FindingIndexes is store.Indexes<FindingKey, Finding> {
   }
 }
 
-pub fn latest_finding(state: State, id: ProposalId) -> (FindingKey, Finding)? {
-  state.findings.all().under(id).reversed().limit(1).to_list().first()
+// The refusal for whatever has to wait for a review.
+pub fn still_running() -> error.Error {
+  error.conflict("the history is still being replayed", code: "review_running")
 }
 
-// This goes by the reviews so far.
-pub fn lacks_support(state: State, id: ProposalId) -> Bool {
-  claim result == any stamp: Stamp {
+// This goes by the reviews so far. A later correction can give a decision its support back, as when
+// down votes are struck.
+pub spec fn lacks_support(state: State, id: ProposalId) -> Bool {
+  any stamp: Stamp {
     state.findings.row((id, stamp)) is some(finding)
       and not finding.has_quorum
       and every later: Stamp { later <= stamp or state.findings.row((id, later)) is none }
   }
+}
 
-  latest_finding(state, id) is some((_, finding)) and not finding.has_quorum
+// Returns the key of a decision's last finding, if that left it too few qualified supporters.
+pub fn shortfall(state: State, id: ProposalId) -> FindingKey? {
+  claim (result is not none) == lacks_support(state, id)
+
+  (key, finding) = try state.findings.all().under(id).reversed().limit(1).to_list().first()
+  if finding.has_quorum { none } else { key }
 }
 
 // What a review needs to know of a decision. A batch holds thousands, so it has none of the text.
@@ -60,11 +69,14 @@ data Case {
 pub data Batch { findings: List<(FindingKey, Finding)>, last: ProposalId? }
 
 // Whether the proposal was decided before a correction, which changed who was qualified for that.
-spec fn is_changed(state: State, proposal: Proposal, without: Stamp, with_it: Stamp) -> Bool {
-  proposal.decision is some(decision) and decision.stamp < with_it and any member: MemberId {
-    is_qualified_supporter(state, member, proposal, decision.stamp, without)
-      != is_qualified_supporter(state, member, proposal, decision.stamp, with_it)
-  }
+spec fn is_changed(state: State, id: ProposalId, without: Stamp, with_it: Stamp) -> Bool {
+  state.proposals.row(id) is some(proposal)
+    and proposal.decision is some(decision)
+    and decision.stamp < with_it
+    and any member: MemberId {
+      is_qualified_supporter(state, member, proposal, decision.stamp, without)
+        != is_qualified_supporter(state, member, proposal, decision.stamp, with_it)
+    }
 }
 
 spec fn is_true_finding(state: State, key: FindingKey, finding: Finding) -> Bool {
@@ -82,23 +94,20 @@ spec fn is_between(id: ProposalId, after: ProposalId?, last: ProposalId?) -> Boo
 pub fn examine(state: State, id: CorrectionId, after: ProposalId?, limit: Size) -> Batch {
   require limit > 0
 
-  spec record = corrections.stored(state, id)
-  spec before = record.stamp.just_before()
+  spec stamp = corrections.stored(state, id).stamp
 
   // Each finding is about a decision that the correction changed, and says who's left.
   claim every (key, finding) in result.findings {
-    (key.1, finding.correction) == (record.stamp, id)
+    (key.1, finding.correction) == (stamp, id)
       and is_true_finding(state, key, finding)
-      and state.proposals.row(key.0) is some(proposal)
-      and is_changed(state, proposal, before, record.stamp)
+      and is_changed(state, key.0, stamp.just_before(), stamp)
   }
 
-  // None is missed. src/state.stet proves that every record is complete.
+  // None is missed. src/rules/correction_rules.stet proves that every correction is complete.
   claim every key: ProposalId {
-    if state.proposals.row(key) is some(proposal)
-        and is_between(key, after, result.last)
-        and record.is_complete(state)
-        and is_changed(state, proposal, before, record.stamp) {
+    if is_between(key, after, result.last)
+        and corrections.stored(state, id).is_complete(state)
+        and is_changed(state, key, stamp.just_before(), stamp) {
       result.findings.any(((found, _)) => found.0 == key)
     }
   }
@@ -107,107 +116,86 @@ pub fn examine(state: State, id: CorrectionId, after: ProposalId?, limit: Size) 
   claim result.last is not some(last) or is_between(last, after, none)
 
   correction = corrections.stored(state, id)
-  if correction.effect is :merge(_)
-      and not moves_a_used_topic(state, correction.stamp.just_before(), correction.stamp) {
-    prove every key: ProposalId {
-      if state.proposals.row(key) is some(proposal) and record.is_complete(state) {
-        not is_changed(state, proposal, before, record.stamp)
-      }
-    } by {
-      unused_topics_change_nothing(state, record, key, before)
-    }
+  cases = cases_for(state, correction, after, limit)
+  Batch {
+    findings: findings_in(state, id, correction, cases),
+    last: if cases.size == limit { cases[limit - 1].id } else { none },
+  }
+}
 
-    return Batch { findings: [], last: none }
+// Compares who was qualified for each decision with the correction and without it.
+fn findings_in(
+  state: State,
+  id: CorrectionId,
+  correction: Correction,
+  cases: [Case],
+) -> List<(FindingKey, Finding)> {
+  proved require every case in cases { is_case(state, correction, case) }
+
+  spec stamp = correction.stamp
+
+  claim every (key, finding) in result {
+    (key.1, finding.correction) == (stamp, id)
+      and is_true_finding(state, key, finding)
+      and is_changed(state, key.0, stamp.just_before(), stamp)
   }
 
-  cases = cases_for(state, correction, after, limit)
-  without = qualified_supporters(state, cases, correction.stamp.just_before())
+  claim every case in cases {
+    if is_changed(state, case.id, stamp.just_before(), stamp) {
+      result.any(((found, _)) => found.0 == case.id)
+    }
+  }
+
+  before = correction.stamp.just_before()
+  without = qualified_supporters(state, cases, before)
   with_it = qualified_supporters(state, cases, correction.stamp)
 
   var findings = List<(FindingKey, Finding)>()
   for i, case in cases {
     invariant every done in cases[..i] {
-      if state.proposals.row(done.id) is some(proposal)
-          and is_changed(state, proposal, before, record.stamp) {
+      if is_changed(state, done.id, before, stamp) {
         findings.any(((found, _)) => found.0 == done.id)
       }
     }
 
-    prove state.proposals.row(case.id) is some(proposal)
-      and (with_it[i] != without[i]) == is_changed(state, proposal, before, record.stamp)
+    prove (with_it[i] != without[i]) == is_changed(state, case.id, before, stamp)
     qualified = with_it[i]
     if qualified == without[i] { continue }
     has_quorum = qualified.size >= case.privilege.quorum
     findings.push(((case.id, correction.stamp), Finding { correction: id, qualified, has_quorum }))
   }
 
-  prove every key: ProposalId {
-    if state.proposals.row(key) is some(proposal)
-        and record.is_complete(state)
-        and not could_affect(record, proposal) {
-      not is_changed(state, proposal, before, record.stamp)
-    }
-  } by {
-    if state.proposals.row(key) is some(skipped) {
-      others_are_unchanged(state, record, skipped, before)
-    }
-  }
-
-  Batch { findings, last: if cases.size == limit { cases[limit - 1].id } else { none } }
+  findings
 }
 
-// This goes by the tags that earlier votes and decisions had, and not by those that questions have
-// now, since a question can move away and leave its votes behind.
-fn moves_a_used_topic(state: State, before: Stamp, merged: Stamp) -> Bool {
-  claim result != moves_nothing_used(state, before, merged)
-
-  var unmoved = Set<TopicId>()
-  for row in state.proposals.all() {
-    invariant every id: ProposalId {
-      _rest.rows_left().has(id) or decision_stays_put(state, id, before, merged)
-    }
-
-    if row.read(it => it.decision is some(decision) and decision.stamp < merged)
-        and moves_any(state.topics, row.read(it => it.subjects()), before, merged, edit unmoved) {
-      prove not decision_stays_put(state, row.key(), before, merged)
-      return true
-    }
-  }
-
-  for row in state.votes.all() {
-    if row.key().1 < merged
-        and moves_any(state.topics, row.value().tags, before, merged, edit unmoved) {
-      prove not vote_stays_put(state, row.key(), before, merged)
-      return true
-    }
-  }
-
-  false
-}
-
-// Whether a merge changed the way up from any of these tags. `unmoved` saves looking one up twice.
-fn moves_any(
-  tree: Topics,
-  tags: [TopicId],
-  before: Stamp,
-  merged: Stamp,
-  edit unmoved: Set<TopicId>,
-) -> Bool {
-  proved require all_stay_put(tree, unmoved, before, merged)
-
-  claim all_stay_put(tree, unmoved, before, merged)
-  claim result != stay_put(tree, tags, before, merged)
-
-  for tag in tags {
-    if unmoved.has(tag) { continue }
-    if topics.path(tree, tag, before) != topics.path(tree, tag, merged) { return true }
-    unmoved.add(tag)
-  }
-
-  false
-}
-
+// Returns the next decisions that the correction could have changed. For a strike, those are the
+// ones whose supporters lost votes. For a merge it's all of them, or none if the topic was unused.
 fn cases_for(state: State, correction: Correction, after: ProposalId?, limit: Size) -> List<Case> {
+  require limit > 0
+
+  claim result.size <= limit
+  claim every case in result {
+    is_case(state, correction, case) and is_between(case.id, after, none)
+  }
+
+  claim every id: ProposalId {
+    if correction.is_complete(state)
+        and is_changed(state, id, correction.stamp.just_before(), correction.stamp)
+        and is_between(id, after, if result.size == limit { result[limit - 1].id } else { none }) {
+      result.any(case => case.id == id)
+    }
+  }
+
+  before = correction.stamp.just_before()
+  proof skipped_are_unchanged(state, correction, before)
+  if correction.effect is :merge(_) and not moves_a_used_topic(state, before, correction.stamp) {
+    return []
+  }
+
+  read_cases(state, correction, after, limit)
+}
+
+fn read_cases(state: State, correction: Correction, after: ProposalId?, limit: Size) -> List<Case> {
   require limit > 0
 
   claim result.size <= limit
@@ -260,6 +248,57 @@ fn could_affect(correction: Correction, proposal: Proposal) -> Bool {
     :strike(struck) => struck.authors.has_any(proposal.supporters)
     :merge(_) => true
   }
+}
+
+// This goes by the tags that earlier votes and decisions had, and not by those that questions have
+// now, since a question can move away and leave its votes behind.
+fn moves_a_used_topic(state: State, before: Stamp, merged: Stamp) -> Bool {
+  claim result != moves_nothing_used(state, before, merged)
+
+  var unmoved = Set<TopicId>()
+  for row in state.proposals.all() {
+    invariant every id: ProposalId {
+      _rest.rows_left().has(id) or decision_stays_put(state, id, before, merged)
+    }
+
+    if row.read(it => it.decision is some(decision) and decision.stamp < merged)
+        and moves_any(state.topics, row.read(it => it.subjects()), before, merged, edit unmoved) {
+      prove not decision_stays_put(state, row.key(), before, merged)
+      return true
+    }
+  }
+
+  for row in state.votes.all() {
+    if row.key().1 < merged
+        and moves_any(state.topics, row.value().tags, before, merged, edit unmoved) {
+      prove not vote_stays_put(state, row.key(), before, merged)
+      return true
+    }
+  }
+
+  false
+}
+
+// Whether a merge changed the way up from any of these tags. `unmoved` saves looking one up twice.
+fn moves_any(
+  tree: Topics,
+  tags: [TopicId],
+  before: Stamp,
+  merged: Stamp,
+  edit unmoved: Set<TopicId>,
+) -> Bool {
+  proved require all_stay_put(tree, unmoved, before, merged)
+
+  claim all_stay_put(tree, unmoved, before, merged)
+  claim result != stay_put(tree, tags, before, merged)
+
+  for tag in tags {
+    if unmoved.has(tag) { continue }
+    if topics.path(tree, tag, before) != topics.path(tree, tag, merged) { return true }
+    unmoved.add(tag)
+  }
+
+  false
 }
 
 // Returns who was qualified at each case's decision, given the corrections made by `hindsight`.
@@ -336,10 +375,10 @@ fn cases_by_member(cases: [Case]) -> Map<MemberId, List<Int>> {
 }
 
 pub fn save(edit state: State, id: CorrectionId, batch: Batch) {
-  require state.corrections.get(id) is some(record)
-    and not record.is_reviewed
+  require state.corrections.get(id) is some(correction)
+    and not correction.is_reviewed
     and every (key, finding) in batch.findings {
-      key.1 == record.stamp and finding.correction == id
+      key.1 == correction.stamp and finding.correction == id
     }
 
   // No finding is dropped or made up, and other reviews' findings stay as they are.

@@ -250,8 +250,7 @@ fn World.compare_reviews(edit self) -> Int {
 
   @model.decisions.count(decision => {
     is_unsupported = @model.qualified(decision).size < decision.need.quorum
-    expect (latest_finding(@state, id_at(decision.time)) is some((_, it)) and not it.has_quorum)
-      == is_unsupported
+    expect (shortfall(@state, id_at(decision.time)) is not none) == is_unsupported
     is_unsupported
   })
 }

@@ -5,7 +5,7 @@ import server/store
 import ./access { MemberId }
 import ./proposals { ProposalId, Reason }
 import ./questions { QuestionId }
-import ./review
+import ./review { FindingKey }
 import ./revisions
 import ./state { State }
 import ./undoing
@@ -30,16 +30,26 @@ pub fn is_undone(state: State, id: ProposalId) -> Bool { state.judgments.get(id)
 
 // Until every review is done, a decision that's listed may have its support back.
 fn require_reviews_done(state: State) {
-  if state.corrections.count_by(it => it.is_reviewed, false) > 0 {
-    fail error.conflict("the history is still being replayed", code: "review_running")
-  }
+  if state.corrections.count_by(it => it.is_reviewed, false) > 0 { fail review.still_running() }
+}
+
+// Returns the finding that puts a decision in `GET /unsupported-decisions`, if it's there.
+pub fn listed_by(state: State, id: ProposalId) -> FindingKey? {
+  claim (result is not none)
+    == (state.judgments.row(id) is none and review.lacks_support(state, id))
+
+  if state.judgments.has(id) { none } else { review.shortfall(state, id) }
 }
 
 pub fn require_listed(state: State, id: ProposalId) {
-  if state.judgments.has(id) or not review.lacks_support(state, id) {
+  claim if succeeds { is_listed(state, id) }
+
+  if listed_by(state, id) is none {
     fail error.conflict("that isn't one of the unsupported decisions", code: "not_listed")
   }
 
+  // Only a decision may be judged, or it could later take effect while counting as undone. A review
+  // reports on nothing else, but no rule says that of the saved findings, so the proof needs this.
   if state.proposals.read(id, it => it.decision is not none) != true {
     panic("a finding is about a decision")
   }

@@ -89,50 +89,73 @@ proof fn same_privileges(
 // A merge changes nothing if it moves no tag that a vote or a decision had gone by.
 proof fn unused_topics_change_nothing(
   state: State,
-  record: Correction,
+  correction: Correction,
   id: ProposalId,
   before: Stamp,
 ) {
-  require record.is_complete(state), record.effect is :merge(_)
-  require moves_nothing_used(state, before, record.stamp)
-  require every other: Stamp { (other <= before) == (other < record.stamp) }
+  require correction.is_complete(state), correction.effect is :merge(_)
+  require moves_nothing_used(state, before, correction.stamp)
+  require every other: Stamp { (other <= before) == (other < correction.stamp) }
 
-  claim state.proposals.row(id) is not some(proposal)
-    or not is_changed(state, proposal, before, record.stamp)
+  claim not is_changed(state, id, before, correction.stamp)
 
   if state.proposals.row(id) is some(proposal)
       and proposal.decision is some(decision)
-      and decision.stamp < record.stamp {
+      and decision.stamp < correction.stamp {
     prove every member: MemberId {
       is_qualified_supporter(state, member, proposal, decision.stamp, before)
-        == is_qualified_supporter(state, member, proposal, decision.stamp, record.stamp)
+        == is_qualified_supporter(state, member, proposal, decision.stamp, correction.stamp)
     } by {
-      same_privileges(state, member, proposal, decision.stamp, before, record.stamp)
+      same_privileges(state, member, proposal, decision.stamp, before, correction.stamp)
     }
   }
 }
 
 // A strike changes nothing for a decision whose supporters lost no votes in it.
-proof fn others_are_unchanged(state: State, record: Correction, proposal: Proposal, before: Stamp) {
-  require record.is_complete(state), not could_affect(record, proposal)
-  require every other: Stamp { (other <= before) == (other < record.stamp) }
+proof fn others_are_unchanged(state: State, correction: Correction, id: ProposalId, before: Stamp) {
+  require correction.is_complete(state), correction.effect is :strike(_)
+  require not needs_a_look(state, correction, id)
+  require every other: Stamp { (other <= before) == (other < correction.stamp) }
 
-  claim not is_changed(state, proposal, before, record.stamp)
+  claim not is_changed(state, id, before, correction.stamp)
 
   prove every tag: TopicId {
-    lineage(state.topics, tag, before) == lineage(state.topics, tag, record.stamp)
+    lineage(state.topics, tag, before) == lineage(state.topics, tag, correction.stamp)
   } by {
-    topics.only_merges_change_lineages(state.topics, tag, before, record.stamp)
+    topics.only_merges_change_lineages(state.topics, tag, before, correction.stamp)
   }
 
-  if proposal.decision is some(decision) {
+  if state.proposals.row(id) is some(proposal)
+      and proposal.decision is some(decision)
+      and decision.stamp < correction.stamp {
     prove every member: MemberId {
       if proposal.supporters.has(member) {
         is_qualified_supporter(state, member, proposal, decision.stamp, before)
-          == is_qualified_supporter(state, member, proposal, decision.stamp, record.stamp)
+          == is_qualified_supporter(state, member, proposal, decision.stamp, correction.stamp)
       }
     } by {
-      same_privileges(state, member, proposal, decision.stamp, before, record.stamp)
+      same_privileges(state, member, proposal, decision.stamp, before, correction.stamp)
+    }
+  }
+}
+
+spec fn is_skipped(state: State, correction: Correction, id: ProposalId, before: Stamp) -> Bool {
+  not needs_a_look(state, correction, id)
+    or correction.effect is :merge(_) and moves_nothing_used(state, before, correction.stamp)
+}
+
+proof fn skipped_are_unchanged(state: State, correction: Correction, before: Stamp) {
+  require every other: Stamp { (other <= before) == (other < correction.stamp) }
+
+  claim every id: ProposalId {
+    if correction.is_complete(state) and is_skipped(state, correction, id, before) {
+      not is_changed(state, id, before, correction.stamp)
+    }
+  } by {
+    if correction.effect is :strike(_) {
+      others_are_unchanged(state, correction, id, before)
+    } else if moves_nothing_used(state, before, correction.stamp) {
+      unused_topics_change_nothing(state, correction, id, before)
     }
   }
 }

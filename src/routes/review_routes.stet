@@ -11,6 +11,7 @@ import /src/privileges { Privilege }
 import /src/proposals { Action, ProposalId }
 import /src/questions { QuestionId }
 import /src/review { Finding }
+import /src/rulings
 import /src/state { database, State }
 
 pub fn add_routes(edit router: http.Router<Text>) {
@@ -66,23 +67,18 @@ fn list_for_correction(
 ) -> Listing<FindingView> {
   database.read(request, state => {
     // Part of the list could be mistaken for all of it.
-    if not error.found(state.corrections.get(id)).is_reviewed {
-      fail error.conflict("the history is still being replayed", code: "review_running")
-    }
+    if not error.found(state.corrections.get(id)).is_reviewed { fail review.still_running() }
 
     rows = state.findings.all_with_key(it => it.unsupported_after, id)
     paging.listing(rows.page(wanted.from, wanted.limit, (key, row) => view(state, key.0, row)))
   })
 }
 
-// A later correction can give a decision its support back, as when down votes are struck.
 fn list_current(_: Staff<Text>, request: Request, wanted: Wanted) -> Listing<FindingView> {
   database.read(request, state => {
     rows = state.findings.all_by(it => it.unsupported_after).reversed()
     paging.listing(rows.page(wanted.from, wanted.limit, (key, row) => {
-      if state.judgments.has(key.0) { return none }
-      (latest, _) = try review.latest_finding(state, key.0)
-      if latest == key { view(state, key.0, row) } else { none }
+      if rulings.listed_by(state, key.0) == key { view(state, key.0, row) } else { none }
     }))
   })
 }

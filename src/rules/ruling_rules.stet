@@ -32,7 +32,7 @@ pub fn enforce(before: State, after: State, edit tx: Tx) {
     "a decision is ruled on only while it lacks support",
     after.judgments.all_changes(before.judgments, (decision, _, _) => {
       before.corrections.count_by(it => it.is_reviewed, false) == 0
-        and review.lacks_support(before, decision)
+        and review.shortfall(before, decision) is not none
     }),
   )
   proved require kept
