@@ -54,7 +54,6 @@
 
 ### Questions
 - A closed question takes no answers. It can still be edited, and its answers can be voted on.
-- A decision makes the question's other pending proposals lapse.
 - Support can't be withdrawn. A proposal's support is only counted when someone gives it, or gives it
   again.
 - An edit is compared with the question only when it's proposed. Titles and bodies have to match
@@ -64,8 +63,7 @@
 - In characters, a topic's name may have 50, a title 150, a reason 500 and a body 20,000. A member
   may make 20,000 questions, answers and proposals in all, and cast 200,000 votes.
 - A question counts toward its author's bytes as they asked it, and an edit toward its proposer's,
-  whether or not it's decided. A question that was edited before there was a limit counts as it
-  stood then, since its first text is gone. A moderator's reasons don't count.
+  whether or not it's decided. A moderator's reasons don't count.
 
 ### Corrections and rulings
 - A strike passes over votes that are already struck, even a down vote on the moderator's own answer,
