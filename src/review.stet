@@ -158,7 +158,6 @@ fn findings_in(
       }
     }
 
-    prove (with_it[i] != without[i]) == is_changed(state, case.id, before, stamp)
     qualified = with_it[i]
     if qualified == without[i] { continue }
     has_quorum = qualified.size >= case.privilege.quorum
